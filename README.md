@@ -1,0 +1,2 @@
+# ponmove
+Moves ONUs between OLT ports through a rate-limited management API.
