@@ -1,0 +1,92 @@
+// Decides who gets which identifier on a port, and whether the port has room.
+//
+// Several moves run at once, and what the API said of a port may be out of date by the time it
+// arrives. So a move holds its place on both of its ports here, and a port counts as occupied by
+// everything that the API lists on it and everything that's held on it.
+import json { Json }
+
+pub type OnuId = u16
+pub data Onu { serial: Text, id: OnuId }
+
+// A port as the API described it. Identifiers run from `first_id` to `last_id`, inclusive.
+pub data Port { name: Text, capacity: Size, first_id: OnuId, last_id: OnuId, onus: List<Onu> }
+pub Port is Json
+
+pub data Hold { port: Text, serial: Text, id: OnuId }
+pub type Ledger { holds: List<Hold> = [] }
+
+pub shared port Slots = Ledger { assign, hold, release }
+
+pub fn Ledger.new() -> Ledger { Ledger {} }
+
+spec fn is_taken(holds: [Hold], port: Port, serial: Str, id: OnuId) -> Bool {
+  (any onu in port.onus { onu.id == id })
+    or (any hold in holds {
+      hold.port == port.name and hold.serial != serial and hold.id == id
+    })
+}
+
+// Counts the terminals that the port lists, and those besides `serial` that may yet appear on it.
+spec fn occupants(holds: [Hold], port: Port, serial: Str) -> Int {
+  port.onus.size + holds.count(
+    hold => hold.port == port.name
+      and hold.serial != serial
+      and every onu in port.onus { onu.serial != hold.serial }
+  )
+}
+
+// Gives a terminal an identifier and holds it, or returns none if the port has no room. The
+// identifier is `preferred` if that's free, and otherwise the lowest that is.
+pub fn Ledger.assign(edit self, port: Port, serial: Str, preferred: OnuId?) -> OnuId? {
+  // The identifier is in range, and nobody else has it.
+  claim if result is some(id) {
+    port.first_id <= id <= port.last_id and not is_taken(old @holds, port, serial, id)
+  }
+
+  // The terminal fits beside all that's listed or held.
+  claim if result is not none { occupants(old @holds, port, serial) + 1 <= port.capacity }
+
+  // It's only turned away from a port that's full or has no identifier left.
+  claim if result is none and occupants(old @holds, port, serial) < port.capacity {
+    every id: OnuId {
+      if port.first_id <= id <= port.last_id { is_taken(old @holds, port, serial, id) }
+    }
+  }
+
+  // Later calls will see this place, and everyone else's.
+  claim if result is some(id) { @holds.has(Hold { port: port.name, serial, id }) }
+  claim every hold in old @holds { hold.serial == serial or @holds.has(hold) }
+
+  id = try @choose(port, serial, preferred)
+  @hold(port.name, serial, id)
+  id
+}
+
+fn Ledger.choose(self, port: Port, serial: Str, preferred: OnuId?) -> OnuId? {
+  held = @holds.filter(hold => hold.port == port.name and hold.serial != serial)
+  unlisted = held.count(hold => not port.onus.any(onu => onu.serial == hold.serial))
+  if port.onus.size + unlisted >= port.capacity { return none }
+  if preferred is some(id) and is_free(port, held, id) { return id }
+
+  for id in port.first_id..=port.last_id {
+    if is_free(port, held, id) { return id }
+  }
+
+  none
+}
+
+fn is_free(port: Port, held: [Hold], id: OnuId) -> Bool {
+  port.first_id <= id <= port.last_id
+    and port.onus.all(onu => onu.id != id)
+    and held.all(hold => hold.id != id)
+}
+
+// Keeps a place that a terminal already has, so that it can go back there.
+pub fn Ledger.hold(edit self, port: Str, serial: Str, id: OnuId) {
+  @release(port, serial)
+  @holds.push(Hold { port, serial, id })
+}
+
+pub fn Ledger.release(edit self, port: Str, serial: Str) {
+  @holds.retain(hold => hold.port != port or hold.serial != serial)
+}

@@ -1,0 +1,65 @@
+fn port_with(capacity: Size, ids: [OnuId]) -> Port {
+  onus = ids.map(id => Onu { serial: "other {id}", id })
+  Port { name: "p", capacity, first_id: 1, last_id: 4, onus }
+}
+
+test "the preferred identifier is given if it's free, and otherwise the lowest" {
+  var ledger = Ledger.new()
+  port = port_with(8, [1])
+  expect ledger.assign(port, "A", 3) == 3
+  expect ledger.assign(port, "B", 3) == 2
+  expect ledger.assign(port, "C", 9) == 4
+  expect ledger.assign(port, "D", none) is none  // There's capacity, but no identifier.
+  expect ledger.assign(port, "A", 3) == 3
+}
+
+test "a held place counts against the capacity until it's released" {
+  var ledger = Ledger.new()
+  ledger.hold("p", "A", 2)
+  ledger.hold("q", "A", 3)
+  expect ledger.assign(port_with(2, [1]), "B", none) is none
+  ledger.release("p", "A")
+  expect ledger.assign(port_with(2, [1]), "B", none) == 2
+}
+
+test "a terminal that's both listed and held counts once" {
+  var ledger = Ledger.new()
+  ledger.hold("p", "other 1", 1)
+  expect ledger.assign(port_with(2, [1]), "B", none) == 2
+}
+
+test "odd ports have no room, and the highest identifier can be given" {
+  var ledger = Ledger.new()
+  expect ledger.assign(port_with(0, []), "A", 1) is none
+  expect ledger.assign(port_with(1, [1, 2]), "A", 3) is none
+  expect ledger.assign(Port { ..port_with(8, []), first_id: 5 }, "A", 5) is none
+  top = Port { ..port_with(8, [65534]), first_id: 65534, last_id: 65535 }
+  expect ledger.assign(top, "A", none) == 65535
+  expect ledger.assign(top, "B", none) is none
+}
+
+type Few = u16 where it <= 5
+type Step = assign(terminal: Few, preferred: Few?) | release(terminal: Few)
+
+test "a port takes terminals just until it's full, and no two share an identifier" (
+  capacity: Few,
+  steps: List<Step>,
+) {
+  var ledger = Ledger.new(), placed = Map<Few, OnuId>()
+  for step in steps {
+    match step {
+      :assign(terminal, preferred) => {
+        _ = placed.swap_remove(terminal)
+        given = ledger.assign(port_with(capacity, [2]), "{terminal}", preferred)
+        expect (given is not none) == (1 + placed.size < min(capacity, 4))
+        id = given else continue
+        expect [1, 3, 4].has(id) and not placed.values().has(id)
+        placed[terminal] = id
+      }
+      :release(terminal) => {
+        _ = placed.swap_remove(terminal)
+        ledger.release("p", "{terminal}")
+      }
+    }
+  }
+}
