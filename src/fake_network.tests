@@ -1,0 +1,82 @@
+// An access network for tests. It fails the test if it's ever asked to break a rule.
+import sim
+import ./olt { Olt, Place, Verdict }
+import ./slots { Onu, Port }
+
+pub data Registration { serial: Text, place: Place }
+
+// The ports are a, b and c, and each has the identifiers 1 to 4.
+pub shared data Network {
+  capacity: Size = 3,
+  registrations: List<Registration> = [],
+  dark_ports: List<Text> = [],  // Activations fail on these.
+}
+
+// Each terminal is written as its serial, its port and its identifier, as in "X a 1".
+pub fn network_of(terminals: [Str]) -> Network {
+  var network = Network {}
+  for terminal in terminals { network.add(terminal) }
+  network
+}
+
+pub fn Network.add(edit self, terminal: Str) {
+  [serial, port, id] = terminal.words().list() else panic("a terminal has three words")
+  place = Place { port, id: u16(id.to_int() else panic("an id is a number")), profile: "basic" }
+  @registrations.push(Registration { serial, place })
+}
+
+pub fn Network.summary(self) -> Text {
+  @registrations
+    .map(each => "{each.serial} {each.place.port} {each.place.id} {each.place.profile}")
+    .sorted()
+    .join(", ")
+}
+
+pub fn Network.places_of(self, serial: Str) -> List<Place> {
+  @registrations.filter(each => each.serial == serial).map(each => each.place)
+}
+
+pub fn Network.port(self, name: Str) -> Port? {
+  if name is not "a" | "b" | "c" { return none }
+  onus = @registrations
+    .filter(each => each.place.port == name)
+    .map(each => Onu { serial: each.serial, id: each.place.id })
+  Port { name, capacity: @capacity, first_id: 1, last_id: 4, onus }
+}
+
+pub fn Network.switch_off(edit self, serial: Str, port: Str) -> Verdict {
+  if not @places_of(serial).any(place => place.port == port) { return :failed("not registered") }
+  @registrations.retain(each => each.serial != serial or each.place.port != port)
+  :done
+}
+
+pub fn Network.switch_on(edit self, serial: Str, place: Place) -> Verdict {
+  neighbors = @registrations.filter(each => each.place.port == place.port)
+  expect @places_of(serial).is_empty()
+  expect 1 <= place.id <= 4 and neighbors.all(each => each.place.id != place.id)
+  expect neighbors.size < @capacity
+  if @dark_ports.has(place.port) { return :failed("no light") }
+
+  @registrations.push(Registration { serial, place })
+  :done
+}
+
+pub Network is Olt {
+  fn locate(self, serial: Str) -> Olt.locate {
+    if sim.should_fail("locate") { return :failed(:unreadable("status 500")) }
+    :found(@places_of(serial))
+  }
+
+  fn read_port(self, name: Str) -> Olt.read_port {
+    if sim.should_fail("read_port") { return :failed(:unavailable("no reply")) }
+    :found(@port(name) else return :failed(:unreadable("no such port")))
+  }
+
+  fn deactivate(edit self, _operation: Str, serial: Str, place: Place) -> Olt.deactivate {
+    :ok(@switch_off(serial, place.port))
+  }
+
+  fn activate(edit self, _operation: Str, serial: Str, place: Place) -> Olt.activate {
+    :ok(@switch_on(serial, place))
+  }
+}

@@ -1,0 +1,124 @@
+// Takes one terminal from its old port to its new one, or back again if that fails.
+import uuid
+import ./journal { Attempt, Journal, Outcome }
+import ./moves { Move }
+import ./olt { Olt, Place, Verdict }
+import ./slots { OnuId, Slots }
+
+// The new port can't take the terminal now. Nothing has been changed.
+pub data NoRoom {}
+
+const log_failed = "the log can't be written"
+
+// This only fails before it has changed anything.
+pub fn carry_out(move: Move) -> Outcome {
+  places = olt.locate(move.serial)
+  [home] = places else return outcome_for(move, places)
+  if home.port != move.old_port { return outcome_for(move, places) }
+
+  // The new place is secured first, so that nobody loses service for a move that can't fit.
+  new_id = assign(move.new_port, move.serial, none) else fail NoRoom {}
+  key = "{uuid.v4(Random.bytes(16))}"
+  attempt = Attempt { move, key, old_id: home.id, old_profile: home.profile, new_id }
+  if not Journal.start(attempt) { return call_off(move, log_failed) }
+
+  Slots.hold(move.old_port, move.serial, home.id)
+  match olt.deactivate(attempt.deactivation(), move.serial, home) {
+    :done => go_forward(attempt)
+    :failed(reason) => {
+      // An API that has restarted may call an operation failed because it had already been done.
+      is_gone = olt.locate(move.serial).is_empty() catch _ { false }
+      if is_gone {
+        return stranded("deactivation failed, yet the terminal is gone: {reason}")
+      }
+
+      call_off(move, "deactivation failed: {reason}")
+    }
+    :unknown(reason) => stranded("deactivation wasn't confirmed: {reason}")
+  }
+}
+
+// Describes a terminal that isn't where the move starts.
+fn outcome_for(move: Move, places: [Place]) -> Outcome {
+  [place] = places else return skipped(describe(places))
+  if place.port != move.new_port { return skipped(describe(places)) }
+  if place.profile != move.profile {
+    return skipped("already on the new port, but with the profile {place.profile}")
+  }
+
+  Outcome { ending: :completed, detail: "found on the new port with id {place.id}" }
+}
+
+fn describe(places: [Place]) -> Text {
+  if places.is_empty() { return "not registered on any port" }
+  "registered on {places.map(place => place.port).join(" and ")}"
+}
+
+fn go_forward(take attempt: Attempt) -> Outcome {
+  match bring_up(edit attempt, :new_port) {
+    :done => {
+      Slots.release(attempt.move.old_port, attempt.move.serial)
+      Outcome { ending: :completed, detail: "id {attempt.new_id}" }
+    }
+    :failed(reason) => go_back(attempt, "activation failed: {reason}")
+    // The activation may still happen, so a rollback could put the terminal on both ports.
+    :unknown(reason) => stranded("activation wasn't confirmed: {reason}")
+  }
+}
+
+fn go_back(take attempt: Attempt, cause: Str) -> Outcome {
+  Slots.release(attempt.move.new_port, attempt.move.serial)
+  match bring_up(edit attempt, :old_port) {
+    :done => Outcome { ending: :rolled_back, detail: "{cause}; back with id {attempt.old_id}" }
+    :failed(reason) => stranded("{cause}; rollback failed: {reason}")
+    :unknown(reason) => stranded("{cause}; rollback wasn't confirmed: {reason}")
+  }
+}
+
+type Side = old_port | new_port
+
+fn place_on(attempt: Attempt, side: Side) -> Place {
+  move = attempt.move
+  match side {
+    :old_port => Place { port: move.old_port, id: attempt.old_id, profile: attempt.old_profile }
+    :new_port => Place { port: move.new_port, id: attempt.new_id, profile: move.profile }
+  }
+}
+
+// Activates the terminal on one side of its move. The network is read again first, since others
+// may have changed it while the deactivation went on.
+fn bring_up(edit attempt: Attempt, side: Side) -> Verdict {
+  serial = attempt.move.serial
+  places = olt.locate(serial) catch e { return :failed(e.reason()) }
+  if not places.is_empty() { return :failed("the terminal is {describe(places)}") }
+
+  planned = place_on(attempt, side)
+  assigned = assign(planned.port, serial, planned.id) catch e { return :failed(e.reason()) }
+  id = assigned else return :failed("no room on {planned.port}")
+  if id != planned.id {
+    changed = match side {
+      :old_port => Attempt { ..attempt, old_id: id }
+      :new_port => Attempt { ..attempt, new_id: id }
+    }
+
+    if not Journal.start(changed) { return :failed(log_failed) }
+    attempt = changed
+  }
+
+  operation = if side is :old_port { attempt.rollback() } else { attempt.activation() }
+  olt.activate(operation, serial, Place { ..planned, id })
+}
+
+fn assign(port_name: Str, serial: Str, preferred: OnuId?) -> OnuId? {
+  Slots.assign(olt.read_port(port_name), serial, preferred)
+}
+
+// Ends a move whose terminal never left its old port.
+fn call_off(move: Move, reason: Str) -> Outcome {
+  Slots.release(move.old_port, move.serial)
+  Slots.release(move.new_port, move.serial)
+  skipped(reason)
+}
+
+pub fn skipped(reason: Str) -> Outcome { Outcome { ending: :skipped, detail: reason } }
+fn stranded(reason: Str) -> Outcome { Outcome { ending: :stranded, detail: reason } }

@@ -1,0 +1,108 @@
+import ./fake_network { Network, network_of }
+import ./slots { Ledger, Onu, Port }
+
+shared type GoodDisk {}
+
+GoodDisk is Journal {
+  fn start(self, _attempt: Attempt) -> Bool { true }
+}
+
+with Olt = network_of(["X a 2", "Y b 1"]), Slots = Ledger.new(), Journal = GoodDisk {}
+
+const x_to_b = Move { serial: "X", old_port: "a", new_port: "b", profile: "gold" }
+const untouched = "X a 2 basic, Y b 1 basic"
+
+fn port_b(ids: [OnuId]) -> Olt.read_port {
+  onus = ids.map(id => Onu { serial: "other {id}", id })
+  :found(Port { name: "b", capacity: 3, first_id: 1, last_id: 4, onus })
+}
+
+test "a terminal moves, and gets a free identifier and its new profile" {
+  expect carry_out(x_to_b) == Outcome { ending: :completed, detail: "id 2" }
+  expect Olt.summary() == "X b 2 gold, Y b 1 basic"
+  expect carry_out(x_to_b).detail == "found on the new port with id 2"
+  expect Olt.deactivate.calls.size == 1
+}
+
+test "a terminal that isn't on its old port is left alone" {
+  expect carry_out(Move { ..x_to_b, serial: "Z" }) == skipped("not registered on any port")
+  expect carry_out(Move { ..x_to_b, serial: "Y" })
+    == skipped("already on the new port, but with the profile basic")
+  expect carry_out(Move { ..x_to_b, old_port: "c" }) == skipped("registered on a")
+  Olt.add("X c 1")
+  expect carry_out(x_to_b) == skipped("registered on a and c")
+  expect Olt.deactivate never called
+}
+
+test "nothing is deactivated without room, a known port and a log" {
+  Olt.read_port.answer_next(port_b([1, 2, 3]))
+  expect carry_out(x_to_b) fails NoRoom {}
+  expect carry_out(Move { ..x_to_b, new_port: "z" }) fails olt.Problem.unreadable(_)
+  Olt.read_port.answer_next(port_b([]))
+  expect carry_out(Move { ..x_to_b, new_port: "B" }) fails olt.Problem.unreadable(_)
+  Journal.start.answer_next(false)
+  expect carry_out(x_to_b) == skipped(log_failed)
+  expect Olt.deactivate never called
+}
+
+test "a refused deactivation skips the move" {
+  Olt.deactivate.answer_next(:ok(:failed("locked")))
+  expect carry_out(x_to_b) == skipped("deactivation failed: locked")
+  expect Olt.summary() == untouched
+}
+
+test "a terminal that's gone after a refused deactivation is stranded" {
+  Olt.locate.answer_next(:found(Olt.places_of("X")))
+  Olt.locate.answer_next(:found([]))
+  Olt.deactivate.answer_next(:ok(:failed("not registered")))
+  expect carry_out(x_to_b).ending == :stranded
+  expect Olt.activate never called
+}
+
+test "a deactivation that's in doubt, or confirmed falsely, activates nothing" {
+  Olt.deactivate.answer_next(each(:ok(:unknown("no reply")), :timed_out, :ok(:done)))
+  expect carry_out(x_to_b).ending == :stranded
+  expect Olt.activate never called
+}
+
+test "a failed activation restores the old identifier and profile" {
+  Olt.activate.answer_next(:ok(:failed("no light")))
+  expect carry_out(x_to_b)
+    == Outcome { ending: :rolled_back, detail: "activation failed: no light; back with id 2" }
+  expect Olt.summary() == untouched
+}
+
+test "a failed rollback strands the terminal" {
+  Olt.activate.answer_next(:ok(:failed("no light")))
+  Olt.activate.answer_next(each(:ok(:failed("card removed")), :ok(:unknown("no reply"))))
+  expect carry_out(x_to_b).ending == :stranded
+}
+
+test "an activation that's in doubt isn't rolled back" {
+  Olt.activate.answer_next(each(:ok(:unknown("no reply")), :malformed))
+  expect carry_out(x_to_b).ending == :stranded
+  expect Olt.activate.calls.size == 1
+}
+
+test "an identifier that's taken during the deactivation is replaced, and logged" {
+  Olt.read_port.answer_next(port_b([]))
+  expect carry_out(x_to_b).detail == "id 2"
+  expect Journal.start.calls.map(call => call.args.attempt.new_id) == [1, 2]
+}
+
+test "a port that fills up during the deactivation sends the terminal back" {
+  Olt.read_port.answer_next(port_b([1]))
+  Olt.read_port.answer_next(port_b([1, 3, 4]))
+  expect carry_out(x_to_b).ending == :rolled_back
+  expect Olt.summary() == untouched
+}
+
+test "whatever calls are lost, confirmation comes first and no outage goes unreported" {
+  ending = simulate(() => carry_out(x_to_b).ending catch _ { :skipped })
+  expect before Olt.activate(_, serial, _) { Olt.deactivate(serial: serial) returned :ok(:done) }
+  match ending {
+    :completed => expect Olt.summary() == "X b 2 gold, Y b 1 basic"
+    :skipped | :rolled_back => expect Olt.summary() == untouched
+    :stranded => expect Olt.deactivate called
+  }
+}

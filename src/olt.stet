@@ -1,0 +1,63 @@
+// What a migration needs from the access network.
+import json { Json }
+import ./slots { OnuId, Port }
+
+// Where a terminal is registered, and with which service profile.
+pub data Place { port: Text, id: OnuId, profile: Text }
+pub Place is Json
+
+// How an operation ended. One that `failed` changed nothing and never will. One that's `unknown`
+// may have taken effect, or may yet.
+pub type Verdict = done | failed(Text) | unknown(Text)
+
+// `unavailable` is about the whole API, and `unreadable` only about what was asked for.
+pub type Problem = unavailable(Text) | unreadable(Text)
+
+pub fn Problem.reason(self) -> Text {
+  match self {
+    :unavailable(reason) | :unreadable(reason) => reason
+  }
+}
+
+// The provider does the waiting and retrying, and decides when to give up.
+pub port Olt {
+  locate(serial: Str) within forever -> found(List<Place>) | failed(Problem)
+  read_port(name: Str) within forever -> found(Port) | failed(Problem)
+  deactivate(operation: Str, serial: Str, place: Place) within forever -> Verdict
+  activate(operation: Str, serial: Str, place: Place) within forever -> Verdict
+}
+
+const no_answer = "the call was interrupted"
+
+pub fn locate(serial: Str) -> List<Place> {
+  match take Olt.locate(serial) {
+    :found(places) => places
+    :failed(problem) => fail problem
+    :timed_out | :canceled | :malformed => fail Problem.unavailable(no_answer)
+  }
+}
+
+pub fn read_port(name: Str) -> Port {
+  port = match take Olt.read_port(name) {
+    :found(found) => found
+    :failed(problem) => fail problem
+    :timed_out | :canceled | :malformed => fail Problem.unavailable(no_answer)
+  }
+
+  // Places are held by a port's name, so two spellings of one port could get the same identifier.
+  if port.name != name {
+    fail Problem.unreadable("the API spells port {name} as {port.name}")
+  }
+
+  port
+}
+
+pub fn deactivate(operation: Str, serial: Str, place: Place) -> Verdict {
+  :ok(verdict) = Olt.deactivate(operation, serial, place) else return :unknown(no_answer)
+  verdict
+}
+
+pub fn activate(operation: Str, serial: Str, place: Place) -> Verdict {
+  :ok(verdict) = Olt.activate(operation, serial, place) else return :unknown(no_answer)
+  verdict
+}
