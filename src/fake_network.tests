@@ -64,6 +64,7 @@ pub fn Network.switch_on(edit self, serial: Str, place: Place) -> Verdict {
 pub Network is Olt {
   fn locate(self, serial: Str) -> Olt.locate {
     if sim.should_fail("locate") { return :failed(:unreadable("status 500")) }
+    if sim.should_fail("outage") { return :failed(:unavailable("no reply")) }
     :found(@places_of(serial))
   }
 

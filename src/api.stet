@@ -1,0 +1,164 @@
+// Provides the port Olt over HTTP. API.md describes the calls.
+import backoff
+import json { Json }
+import rate_limit
+import tasks
+import web
+import ./olt { Olt, Place, Problem, Verdict }
+import ./slots { Port }
+
+pub shared port Turns = rate_limit.Limiter
+
+pub type CallsPerMinute = Int where 1 <= it <= 60_000
+
+// Spaces the calls evenly, which suits a throttle whatever period it counts over.
+pub fn turns(rate: CallsPerMinute) -> rate_limit.Limiter {
+  rate_limit.Limiter.new(rate_limit.WindowLimit { n: 1, per: 1m / rate })
+}
+
+// `patience` is how long to keep asking for one thing. Time spent waiting for a turn isn't counted,
+// so a long pause that the API asks for doesn't by itself fail a move.
+pub data Api { client: web.Client, patience: Duration }
+
+type Patience { left: Duration, tries: Int = 0 }
+
+// Sleeps before another try, or returns false if it's time to give up.
+fn Patience.wait(edit self) -> Bool {
+  if @left <= 0s { return false }
+  @tries += 1
+  delay = backoff.delay_after(@tries, 250ms, 5s)
+  @left -= delay
+  tasks.sleep(delay) is :woke
+}
+
+// Makes one call when its turn comes.
+fn Api.call(self, path: Url, request: web.Request, edit patience: Patience) -> web.SendResult {
+  rate_limit.wait_for_turn(Turns) catch e { return :not_sent(:no_turn(e)) }
+  sent_at = Clock.monotonic()
+
+  // `truncate_body` keeps the Retry-After of a reply whose body breaks off.
+  reply = @client.send(path, web.Request { ..request, truncate_body: true })
+  patience.left -= Clock.monotonic() - sent_at
+  if reply is :response(response) and requested_pause(response) is some(pause) {
+    Turns.pause(pause)
+  }
+
+  reply
+}
+
+fn requested_pause(response: web.Response) -> Duration? {
+  match response.status {
+    429 => response.retry_after(Clock.now()) else 1s
+    503 => response.retry_after(Clock.now())
+    else => none
+  }
+}
+
+fn decode<T: Json + Owned>(reply: web.SendResult) -> T {
+  :response(response) = reply else fail Problem.unavailable(reply.describe())
+  reason = "the API answered with status {response.status}"
+  if response.status is 401 | 403 { fail Problem.unavailable(reason) }
+  if not response.ok() { fail Problem.unreadable(reason) }
+  json.decode<T>(response.body) catch e { fail Problem.unreadable("the API's reply is wrong: {e}") }
+}
+
+// Whether asking again would be pointless.
+fn is_refusal(reply: web.SendResult) -> Bool {
+  match reply {
+    :response(response) => 300 <= response.status < 500 and response.status is not 408 | 429
+    :not_sent(cause) => cause.is_lasting()
+    :invalid(_) => true
+    :too_large(_, _) | :truncated(_, _) | :lost(_) | :timed_out | :canceled(_) => false
+  }
+}
+
+fn Api.read<T: Json + Owned>(self, path: Url) -> T {
+  var patience = Patience { left: @patience }
+  loop {
+    reply = @call(path, web.Request {}, edit patience)
+    return decode<T>(reply) catch problem {
+      if not is_refusal(reply) and patience.wait() { continue }
+      fail problem
+    }
+  }
+}
+
+// ## Operations
+
+type Action = deactivate | activate
+data Order is Json { action: Action, serial: Text, port: Text, id: slots.OnuId, profile: Text }
+
+type State = pending | done | failed
+data Progress is Json { state: State, reason: Text? }
+
+// A reply only settles an operation if it says so. Any other leaves it unknown.
+fn verdict_of(reply: web.SendResult) -> Verdict {
+  progress = decode<Progress>(reply) catch problem { return :unknown(problem.reason()) }
+  match progress.state {
+    :pending => :unknown("it's still pending")
+    :done => :done
+    :failed => :failed(progress.reason else "no reason was given")
+  }
+}
+
+// Starts an operation and waits for it to end. One that takes too long is canceled, so that it
+// can't take effect after the move has gone on without it.
+fn Api.perform(self, operation: Str, action: Action, serial: Str, place: Place) -> Verdict {
+  body =
+    json.encode(Order { action, serial, port: place.port, id: place.id, profile: place.profile })
+  var patience = Patience { left: @patience }, is_accepted = false, may_have_arrived = false
+  loop {
+    request = if is_accepted {
+      web.Request {}
+    } else {
+      web.Request { method: "PUT", body: :json(body) }
+    }
+
+    reply = @call("/operations/{operation}", request, edit patience)
+    verdict = verdict_of(reply)
+    :unknown(reason) = verdict else return verdict
+
+    if reply is :response(response) and response.ok() { is_accepted = true }
+    if not reply.shows_not_done() { may_have_arrived = true }
+    if is_refusal(reply) or not patience.wait() {
+      if not may_have_arrived { return :failed(reason) }
+      settled = @settle(operation)
+      return if settled is :failed(why) {
+        :failed("{why} (given up on, as {reason})")
+      } else {
+        settled
+      }
+    }
+  }
+}
+
+// Cancels an operation, and finds out how it ended.
+fn Api.settle(self, operation: Str) -> Verdict {
+  var patience = Patience { left: @patience }
+  loop {
+    reply = @call("/operations/{operation}", web.Request { method: "DELETE" }, edit patience)
+    verdict = verdict_of(reply)
+    if verdict is not :unknown(_) or is_refusal(reply) or not patience.wait() { return verdict }
+  }
+}
+
+data Registrations is Json { registrations: List<Place> }
+
+pub Api is Olt {
+  fn locate(self, serial: Str) -> Olt.locate {
+    found = @read<Registrations>("/registrations?serial={serial}") catch e { return :failed(e) }
+    :found(found.registrations)
+  }
+
+  fn read_port(self, name: Str) -> Olt.read_port {
+    :found(@read<Port>("/ports?name={name}") catch e { return :failed(e) })
+  }
+
+  fn deactivate(self, operation: Str, serial: Str, place: Place) -> Olt.deactivate {
+    :ok(@perform(operation, :deactivate, serial, place))
+  }
+
+  fn activate(self, operation: Str, serial: Str, place: Place) -> Olt.activate {
+    :ok(@perform(operation, :activate, serial, place))
+  }
+}
