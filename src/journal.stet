@@ -1,4 +1,7 @@
 // The log of moves. An attempt is recorded before it changes anything, and its outcome afterward.
+import io
+import json { Json }
+import server/mailbox
 import ./moves { Move }
 import ./slots { OnuId }
 
@@ -19,7 +22,122 @@ pub fn Attempt.deactivation(self) -> Text { "{@key}-deactivate" }
 pub fn Attempt.activation(self) -> Text { "{@key}-activate" }
 pub fn Attempt.rollback(self) -> Text { "{@key}-rollback" }
 
-// Each operation returns whether the record is safely on the disk.
+// `saved` means that the record is on the disk.
 pub port Journal {
-  start(attempt: Attempt) keeps -> Bool
+  start(attempt: Attempt) keeps within forever -> saved | failed
+  finish(move: Move, outcome: Outcome) keeps within forever -> saved | failed
+}
+
+// ## The file, which has one JSON object on each line
+
+type Line = started(Started) | ended(Ended)
+data Started { at: Moment, attempt: Attempt }
+data Ended { at: Moment, outcome: Ending, move: Move, detail: Text }
+
+Line is Json {
+  tag = :member("event")
+  is_saved = true
+}
+
+const line_start = `{"event":"`
+
+// What earlier runs left, by serial number. A stranded terminal's attempt is still unfinished.
+pub data History { unfinished: Map<Text, Attempt> = Map(), completed: Map<Text, Move> = Map() }
+
+pub fn History.note_ending(edit self, move: Move, ending: Ending) {
+  if ending is not :stranded { _ = @unfinished.swap_remove(move.serial) }
+  if ending is :completed { @completed[move.serial] = move }
+}
+
+fn History.note(edit self, line: Line) {
+  match line {
+    :started(Started { attempt, .. }) => {
+      _ = @completed.swap_remove(attempt.move.serial)
+      @unfinished[attempt.move.serial] = attempt
+    }
+    :ended(ended) => @note_ending(ended.move, ended.outcome)
+  }
+}
+
+pub data Damaged { line: Int }
+
+pub Damaged is Shown {
+  fn text(self) -> Text { "line {@line} isn't a record of a move" }
+}
+
+// Returns what the log says, and how many of its bytes to keep. Only the last line may be torn:
+// skipping any other could forget a terminal that's out of service.
+fn read(contents: [u8]) -> (History, Size) {
+  var history = History {}, kept = 0, number = 0
+  while kept < contents.size {
+    number += 1
+    (text, rest) = contents[kept..].cut('\n')
+    end = contents.size - (rest?.size else 0)
+    if text.utf8() is some(utf8) and json.try_decode<Line>(utf8) is some(line) {
+      history.note(line)
+    } else if end == contents.size and is_torn(contents[kept..]) {
+      break
+    } else if not text.trim().is_empty() {
+      fail Damaged { line: number }
+    }
+
+    kept = end
+  }
+
+  (history, kept)
+}
+
+// A crash can cut a line short, and a power cut can leave zeros in it. It still has to begin like
+// one of ours, so that a file that's named as the log by mistake isn't erased.
+fn is_torn(line: [u8]) -> Bool {
+  (line.has(0) or not line.has('\n'))
+    and (line.starts_with(line_start) or line_start.bytes.starts_with(line[..line.find_or_end(0)]))
+}
+
+// The file stays locked for as long as this exists, which keeps a second run out.
+pub type LogFile { file: io.Appender, pub readonly failure: Text? = none }
+
+pub fn open(path: Path) -> (LogFile, History) {
+  var file = io.open_appender(path, wait: 0s)
+  contents = file.file.read_all()
+  (history, kept) = read(contents)
+  file.cut_to(kept)
+  if kept > 0 and contents[kept - 1] != '\n' { file.add("\n") }
+  file.sync()
+  (LogFile { file }, history)
+}
+
+// Returns whether the line was saved. Nothing is added after a failure, which may have torn a line.
+fn LogFile.add(edit self, line: Str) -> Bool {
+  if @failure is not none { return false }
+  {
+    @file.add("{line}\n")
+    @file.sync()
+  } catch e {
+    @failure = "{e}"
+  }
+
+  @failure is none
+}
+
+// One task owns the file and runs `serve`. The moves send it their lines through a `Sender`.
+pub shared port Lines = mailbox.Mailbox<Text, Bool>
+
+pub fn LogFile.serve(edit self) { mailbox.serve(Lines, line => @add(line)) }
+
+pub data Sender {}
+
+fn send(line: Line) -> Bool {
+  mailbox.call(Lines, json.encode(line)) catch _ { false }
+}
+
+pub Sender is Journal {
+  fn start(self, attempt: Attempt) -> Journal.start {
+    if send(:started(Started { at: Clock.now(), attempt })) { :saved } else { :failed }
+  }
+
+  fn finish(self, move: Move, outcome: Outcome) -> Journal.finish {
+    ended = Ended { at: Clock.now(), outcome: outcome.ending, move, detail: outcome.detail }
+    if send(:ended(ended)) { :saved } else { :failed }
+  }
 }

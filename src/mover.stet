@@ -20,7 +20,7 @@ pub fn carry_out(move: Move) -> Outcome {
   new_id = assign(move.new_port, move.serial, none) else fail NoRoom {}
   key = "{uuid.v4(Random.bytes(16))}"
   attempt = Attempt { move, key, old_id: home.id, old_profile: home.profile, new_id }
-  if not Journal.start(attempt) { return call_off(move, log_failed) }
+  if Journal.start(attempt) is not :saved { return call_off(move, log_failed) }
 
   Slots.hold(move.old_port, move.serial, home.id)
   match olt.deactivate(attempt.deactivation(), move.serial, home) {
@@ -101,7 +101,7 @@ fn bring_up(edit attempt: Attempt, side: Side) -> Verdict {
       :new_port => Attempt { ..attempt, new_id: id }
     }
 
-    if not Journal.start(changed) { return :failed(log_failed) }
+    if Journal.start(changed) is not :saved { return :failed(log_failed) }
     attempt = changed
   }
 

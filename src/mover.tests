@@ -4,7 +4,8 @@ import ./slots { Ledger, Onu, Port }
 shared type GoodDisk {}
 
 GoodDisk is Journal {
-  fn start(self, _attempt: Attempt) -> Bool { true }
+  fn start(self, _attempt: Attempt) -> Journal.start { :saved }
+  fn finish(self, _move: Move, _outcome: Outcome) -> Journal.finish { :saved }
 }
 
 with Olt = network_of(["X a 2", "Y b 1"]), Slots = Ledger.new(), Journal = GoodDisk {}
@@ -40,7 +41,7 @@ test "nothing is deactivated without room, a known port and a log" {
   expect carry_out(Move { ..x_to_b, new_port: "z" }) fails olt.Problem.unreadable(_)
   Olt.read_port.answer_next(port_b([]))
   expect carry_out(Move { ..x_to_b, new_port: "B" }) fails olt.Problem.unreadable(_)
-  Journal.start.answer_next(false)
+  Journal.start.answer_next(:failed)
   expect carry_out(x_to_b) == skipped(log_failed)
   expect Olt.deactivate never called
 }

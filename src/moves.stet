@@ -1,5 +1,6 @@
 // The migration list: a CSV file with a row for each terminal.
 import csv
+import json { Json }
 import printf
 
 // A serial number, or the name of a port or a service profile.
@@ -11,6 +12,7 @@ fn is_name(text: Str) -> Bool {
 
 pub data Move { serial: Name, old_port: Name, new_port: Name, profile: Name }
 Move is csv.Csv
+pub Move is Json
 
 pub type Mistake =
   | missing_column(Text)

@@ -1,0 +1,81 @@
+import system { FakeDisk }
+import tasks
+
+with Fs, Disk, FileInfo, FileControl = FakeDisk.new()
+
+const move = Move { serial: "X", old_port: "a", new_port: "b", profile: "gold" }
+const attempt = Attempt { move, key: "k", old_id: 2, old_profile: "basic", new_id: 1 }
+
+// Lets one run open the log and add to it.
+fn add_to_log(lines: [Line]) -> List<Bool> {
+  var log = open("log").0
+  with Lines = mailbox.new() {
+    tasks.cancel_when_with(
+      edit log,
+      () => tasks.map(lines, line => send(line)),
+      lent => lent.serve(),
+    )
+  }
+}
+
+fn history() -> History { open("log").1 }
+
+fn started(new_id: OnuId) -> Line {
+  :started(Started { at: Moment.epoch(), attempt: Attempt { ..attempt, new_id } })
+}
+
+fn ended(outcome: Ending) -> Line {
+  :ended(Ended { at: Moment.epoch(), outcome, move, detail: "" })
+}
+
+test "an attempt stays unfinished until it's completed, rolled back or skipped" {
+  expect add_to_log([started(1)]) == [true]
+  expect history().unfinished.values() == [attempt]
+
+  ending = each(Ending.all)
+  expect add_to_log([ended(ending)]) == [true]
+  expect history().unfinished.has("X") == (ending is :stranded)
+  expect history().completed.has("X") == (ending is :completed)
+}
+
+test "a new attempt replaces what was known of its terminal" {
+  expect add_to_log([ended(:completed), started(1), started(3)]) == [true, true, true]
+  expect history().completed.is_empty() and history().unfinished.get("X")?.new_id == 3
+}
+
+test "a log that's cut anywhere keeps its whole lines, and can be added to" {
+  expect add_to_log([started(1)]) == [true]
+  first_size = io.read("log").size
+  expect add_to_log([ended(:completed)]) == [true]
+  whole = io.read("log")
+  padding = List.filled(each(0, 9), u8(0))
+  for size in first_size..whole.size - 1 {
+    io.save("log", concat([whole[..size], padding]))
+    expect history().unfinished.has("X")
+    expect add_to_log([ended(:completed)]) == [true]
+    expect history().completed.has("X") and io.read("log").size == whole.size
+  }
+
+  io.save("log", whole[..whole.size - 1])
+  expect add_to_log([ended(:completed)]) == [true]
+  expect history().completed.has("X") and io.read_text("log").lines().size == 3
+}
+
+test "a damaged log, or some other file, is refused and left as it is" {
+  text = each("notes", `{"a":1}`, "serial,old_port\nX,a\n", "\{\"event\":\"sta\n\n")
+  io.save("log", text)
+  expect history() fails Damaged { line: 1 }
+  expect io.read_text("log") == text
+}
+
+test "a second run can't open the log" {
+  _first = open("log")
+  expect history() fails io.Error { reason: :busy, .. }
+}
+
+test "after a write has failed, nothing more is written" {
+  var log = open("log").0
+  Disk.sync_yielding.answer_next(:failed(:full))
+  expect not log.add("first") and not log.add("second")
+  expect log.failure is not none and io.read("log").is_empty()
+}
