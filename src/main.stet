@@ -1,22 +1,98 @@
-// ponmove LIST
+// ponmove LIST --log FILE
+//
+// PON_API_URL says where the management API is, and PON_API_TOKEN is its token.
 import cli
+import client
 import io
 import system
-import ./moves
+import tasks
+import web
+import server/mailbox
+import ./api { Api, Turns }
+import ./journal { Ending, History, Journal, Lines, LogFile }
+import ./migration { Count, Summary }
+import ./moves { Move }
+import ./olt { Olt }
 
-// Moves ONUs between OLT ports.
+// Moves ONUs between OLT ports, through the management API at $PON_API_URL, with $PON_API_TOKEN.
 data Options {
   list: cli.File,  // a CSV file with the columns serial, old_port, new_port and profile
+  log: cli.File,  // the log of moves; give the same one to carry on from an earlier run
+  rate: api.CallsPerMinute = 300,  // make at most this many calls a minute
+  parallel: Count = 8,  // move this many terminals at once
+  timeout: Wait = 30s,  // wait this long for each reply
+  patience: Wait = 2m,  // keep asking this long for each step of a move
 }
 
+type Wait = Duration where it > 0s, "must be more than 0s"
+
 Options is cli.Cli { list as "LIST" }
+
+const all_completed: u8 = 0
+const some_not_moved: u8 = 1
+const could_not_start: u8 = 2
+const some_stranded: u8 = 3
+
+fn warn(message: Str) { Log.line("ponmove: {system.unquoted_line(message)}") }
+
+fn refuse(message: Str) -> u8 {
+  warn(message)
+  could_not_start
+}
+
+fn migrate(
+  list: [Move],
+  history: History,
+  edit log: LogFile,
+  service: Api,
+  options: Options,
+) -> Summary {
+  with Http = client.new_pool(quiet: true),
+      Turns = api.turns(options.rate),
+      Olt = service,
+      Lines = mailbox.new(),
+      Journal = journal.Sender {} {
+    tasks.cancel_when_with(
+      edit log,
+      () => migration.run(list, history, options.parallel),
+      lent => lent.serve(),
+    )
+  }
+}
+
+// Sums up the run on standard error, and returns its exit code.
+fn conclude(summary: Summary, log_failure: Text?) -> u8 {
+  if log_failure is some(reason) { warn("the log is incomplete: {reason}") }
+  if summary.stop_reason is some(reason) { warn("stopped, since {reason}") }
+  warn(Ending.all.map(ending => "{summary.serials(ending).size} {ending.label}").join(", "))
+
+  stranded = summary.serials(:stranded)
+  if not stranded.is_empty() {
+    warn("these may be out of service: {stranded.join(" ")}")
+    return some_stranded
+  }
+
+  is_complete = summary.endings.all((_, ending) => ending is :completed)
+  if is_complete and summary.stop_reason is none { all_completed } else { some_not_moved }
+}
 
 fn main() -> u8 {
   options = cli.read<Options>("ponmove") catch e { return cli.report(e) }
   list = moves.parse(io.read_text(options.list.path())) catch e {
-    return io.report(2, "ponmove: can't use the list: {system.unquoted_line("{e}")}")
+    return refuse("can't use the list: {e}")
   }
 
-  Console.print("{list.size.with_noun("move", "moves")} listed")
-  0
+  site = web.from_env(url: "PON_API_URL", bearer: "PON_API_TOKEN") catch e { return refuse("{e}") }
+  service = Api {
+    client: web.Client { ..site, timeout: options.timeout },
+    patience: options.patience,
+  }
+
+  var (log, history) = journal.open(options.log.path()) catch e {
+    if e is io.Error { reason: :busy, .. } { return refuse("another run is using the log") }
+    return refuse("can't use the log: {e}")
+  }
+
+  summary = migrate(list, history, edit log, service, options)
+  conclude(summary, log.failure)
 }

@@ -1,10 +1,132 @@
-// These tests run the real main on a simulated machine.
-import server/scenarios { CommandResult, run_command }
+// These tests run the real main against the fake API, on a simulated disk, network and clock.
+import server/scenarios {
+  CommandResult, Peers, peer_address, read_file, run_command, set_peer, start_command, wait,
+  write_file,
+}
+import ./fake_api { FakeApi }
+import ./fake_network { network_of }
 
-test "the list is read, or refused" with scenarios {
-  list = "serial,old_port,new_port,profile\nX,a,b,gold\n"
-  scenarios.run(main, autostart: false, files: [("list.csv", list)], () => {
-    expect run_command("list.csv") == CommandResult { stdout: "1 move listed\n" }
-    expect run_command("missing.csv").exit_code == 2
+with scenarios
+with Peers = FakeApi { network: network_of(["X a 1", "Y a 2", "Z b 1"]) }
+
+const command = "list.csv --log log"
+const untouched = "X a 1 basic, Y a 2 basic, Z b 1 basic"
+
+fn list_of(rows: [Str]) -> Text { "serial,old_port,new_port,profile\n{rows.join("\n")}\n" }
+
+fn with_list(rows: [Str], story: fn()) {
+  settings: [Str] = ["PON_API_URL={peer_address("olt")}", "PON_API_TOKEN=test-token"]
+  scenarios.run(
+    main,
+    autostart: false,
+    settings: settings,
+    files: [("list.csv", list_of(rows))],
+    story,
+  )
+}
+
+fn log_text() -> Text { read_file("log") else "" }
+
+test "moves are completed, rolled back or skipped, and each is logged" {
+  Peers.network.dark_ports = ["c"]
+  with_list(["X,a,b,gold", "Y,a,c,gold", "Z,b,nowhere,gold"], () => {
+    expect run_command("{command} --parallel 1") == CommandResult {
+      exit_code: 1,
+      stdout: """
+        X a -> b completed: id 2
+        Y a -> c rolled back: activation failed: no light; back with id 2
+        Z b -> nowhere skipped: can't read port nowhere: the API answered with status 404
+
+        """,
+      stderr: "ponmove: 1 completed, 1 rolled back, 1 skipped, 0 stranded\n",
+    }
+
+    expect Peers.network.summary() == "X b 2 gold, Y a 2 basic, Z b 1 basic"
+    for ending in ["completed", "rolled_back", "skipped"] {
+      expect log_text().count("\"outcome\":\"{ending}\"") == 1
+    }
+  })
+}
+
+test "a rerun tries only what isn't completed" {
+  Peers.network.dark_ports = ["c"]
+  with_list(["X,a,b,gold", "Y,a,c,gold"], () => {
+    expect run_command(command).exit_code == 1
+    Peers.network.dark_ports = []
+    expect run_command(command).stdout
+      == "X a -> b completed: in an earlier run\nY a -> c completed: id 1\n"
+
+    (calls, log) = (Peers.call_times.size, log_text())
+    expect run_command(command).exit_code == 0
+    expect Peers.call_times.size == calls and log_text() == log
+
+    // Even with the log lost, nobody is disturbed again.
+    operations = Peers.ended.size
+    expect run_command("list.csv --log other").exit_code == 0 and Peers.ended.size == operations
+  })
+}
+
+test "moves that run at once don't overfill a port, and keep to the rate" {
+  Peers.network.add("W c 1")
+  with_list(["X,a,b,gold", "Y,a,b,gold", "W,c,b,gold"], () => {
+    run = simulate(only: [], () => run_command("{command} --rate 60"))
+    expect run.stderr == "ponmove: 2 completed, 0 rolled back, 1 skipped, 0 stranded\n"
+    expect run.stdout.contains("skipped: no room on b")
+    for i in 1..Peers.call_times.size { expect Peers.call_times[i] - Peers.call_times[i - 1] >= 1s }
+  })
+}
+
+test "a terminal that neither port takes is reported as stranded" {
+  Peers.network.dark_ports = ["a", "b"]
+  with_list(["X,a,b,gold"], () => {
+    run = run_command(command)
+    expect run.exit_code == 3 and run.stderr.ends_with("these may be out of service: X\n")
+    expect log_text().contains(`"outcome":"stranded"`)
+  })
+}
+
+test "the run stops if the API is unavailable" {
+  with_list(["X,a,b,gold", "Y,a,b,gold"], () => {
+    set_peer("olt", each(:down, :stall, :status(401)))
+    run = run_command("{command} --parallel 1")
+    expect run.exit_code == 1
+    expect run.stdout.contains("Y a -> b skipped: not started, since the API is unavailable")
+  })
+}
+
+test "a closed output stops the run between moves" {
+  with_list(["X,a,b,gold", "Y,a,b,gold"], () => {
+    process = start_command("{command} --parallel 1")
+    process.close_output()
+    expect process.wait_for_exit(1m) == 1
+    expect Peers.network.summary() == "X b 2 gold, Y a 2 basic, Z b 1 basic"
+  })
+}
+
+test "a bad list, log or option is refused before any call" {
+  with_list(["X,a,b,gold"], () => {
+    write_file("twice.csv", list_of(["X,a,b,gold", "X,b,c,gold"]))
+    expect run_command("twice.csv --log log").stderr
+      == "ponmove: can't use the list: line 3: this terminal is already on line 2\n"
+    for arguments in [
+      "missing.csv --log log",
+      "list.csv",
+      "list.csv --log list.csv",
+      "{command} --rate 0",
+    ] {
+      expect run_command(arguments).exit_code == 2
+    }
+
+    expect Peers.call_times.is_empty() and read_file("list.csv") == list_of(["X,a,b,gold"])
+  })
+}
+
+test "a second run with the same log is refused" {
+  with_list(["X,a,b,gold"], () => {
+    first = start_command(command)
+    wait(500ms)
+    expect run_command(command)
+      == CommandResult { exit_code: 2, stderr: "ponmove: another run is using the log\n" }
+    expect first.wait_for_exit(1m) == 0
   })
 }

@@ -40,6 +40,7 @@ pub fn locate(serial: Str) -> List<Place> {
 pub fn read_port(name: Str) -> Port {
   port = match take Olt.read_port(name) {
     :found(found) => found
+    :failed(:unreadable(reason)) => fail Problem.unreadable("can't read port {name}: {reason}")
     :failed(problem) => fail problem
     :timed_out | :canceled | :malformed => fail Problem.unavailable(no_answer)
   }

@@ -1,0 +1,84 @@
+// The management API of API.md, in front of the fake network.
+import json
+import server/scenarios { FakeResponse, PeerRequest, Peers }
+import ./fake_network { Network }
+import ./olt { Place, Verdict }
+
+pub data Operation { action: Text, serial: Text, place: Place, due: Moment }
+
+// An operation takes effect `delay` after it was started, whether or not anyone still asks about
+// it.
+pub shared data FakeApi {
+  network: Network,
+  delay: Duration = 200ms,
+  pending: Map<Text, Operation> = Map(),
+  ended: Map<Text, Verdict> = Map(),
+  call_times: List<Moment> = [],
+}
+
+pub fn FakeApi.catch_up(edit self, now: Moment) {
+  for id, operation in copy @pending {
+    if operation.due > now { continue }
+    _ = @pending.swap_remove(id)
+    verdict = if operation.action == "activate" {
+      @network.switch_on(operation.serial, operation.place)
+    } else {
+      @network.switch_off(operation.serial, operation.place.port)
+    }
+
+    @ended[id] = verdict
+  }
+}
+
+fn FakeApi.state_of(self, id: Str) -> FakeResponse {
+  if @pending.has(id) {
+    return FakeResponse { status: 202, body: `{"state":"pending"}` }
+  }
+
+  verdict = @ended.get(id) else return FakeResponse { status: 404 }
+  :failed(reason) = verdict else return FakeResponse { body: `{"state":"done"}` }
+  FakeResponse { body: json.object().put("state", "failed").put("reason", reason).finish() }
+}
+
+fn FakeApi.begin(edit self, id: Str, request: PeerRequest) {
+  if @pending.has(id) or @ended.has(id) { return }
+  @pending[id] = Operation {
+    action: request.text_at("action"),
+    serial: request.text_at("serial"),
+    place: json.try_decode<Place>(request.body) else panic("an order has a place"),
+    due: request.at + @delay,
+  }
+}
+
+pub FakeApi is Peers {
+  fn respond(edit self, request: PeerRequest) -> FakeResponse {
+    if request.header("authorization") != "Bearer test-token" {
+      return FakeResponse { status: 401 }
+    }
+
+    @call_times.push(request.at)
+    @catch_up(request.at)
+    match request.route {
+      ["GET", "registrations"] => {
+        places = @network.places_of(request.query.get("serial") else "")
+        FakeResponse { body: "\{\"registrations\":{json.encode(places)}}" }
+      }
+      ["GET", "ports"] => {
+        port = @network.port(request.query.get("name") else "")
+          else return FakeResponse { status: 404 }
+        FakeResponse { body: json.encode(port) }
+      }
+      ["PUT", "operations", id] => {
+        @begin(id, request)
+        @state_of(id)
+      }
+      ["GET", "operations", id] => @state_of(id)
+      ["DELETE", "operations", id] => {
+        _ = @pending.swap_remove(id)
+        if not @ended.has(id) { @ended[id] = :failed("canceled") }
+        @state_of(id)
+      }
+      else => FakeResponse { status: 404 }
+    }
+  }
+}

@@ -1,0 +1,78 @@
+// Works through the list, several moves at a time, and reports how each one ends.
+import io
+import printf
+import tasks
+import ./journal { Ending, History, Journal, Outcome }
+import ./mover
+import ./moves { Move }
+import ./olt
+import ./slots { Ledger, Slots }
+
+pub type Count = Int where it >= 1
+
+// `endings` has the latest for each serial number.
+pub data Summary { endings: Map<Text, Ending> = Map(), stop_reason: Text? = none }
+
+type Progress { summary: Summary = Summary {} }
+
+shared port Run = Progress { note, stop, stop_reason, snapshot }
+
+fn Progress.note(edit self, serial: Str, ending: Ending) { @summary.endings[serial] = ending }
+
+// Lets the moves that are under way finish, and starts no more.
+fn Progress.stop(edit self, reason: Str) {
+  if @summary.stop_reason is none { @summary.stop_reason = reason }
+}
+
+fn Progress.stop_reason(self) -> Text? { @summary.stop_reason }
+fn Progress.snapshot(self) -> Summary { @summary }
+
+pub fn run(list: [Move], history: History, parallel: Count) -> Summary {
+  with Run = Progress {}, Slots = Ledger.new() {
+    var to_do = List<Move>()
+    for move in list {
+      if history.completed.get(move.serial) == move {
+        show(move, Outcome { ending: :completed, detail: "in an earlier run" })
+      } else if history.unfinished.has(move.serial) {
+        show(move, Outcome { ending: :stranded, detail: "in an earlier run" })
+      } else {
+        to_do.push(move)
+      }
+    }
+
+    _ = tasks.map(to_do, max_tasks: parallel, move => report(move, try_move(move)))
+    Run.snapshot()
+  }
+}
+
+fn try_move(move: Move) -> Outcome {
+  if Run.stop_reason() is some(reason) { return mover.skipped("not started, since {reason}") }
+
+  mover.carry_out(move) catch e {
+    match e {
+      mover.NoRoom(_) => mover.skipped("no room on {move.new_port}")
+      olt.Problem(problem) => {
+        if problem is :unavailable(reason) { Run.stop("the API is unavailable: {reason}") }
+        mover.skipped(problem.reason())
+      }
+    }
+  }
+}
+
+fn report(move: Move, outcome: Outcome) {
+  if Journal.finish(move, outcome) is not :saved { Run.stop("the log can't be written") }
+  show(move, outcome)
+}
+
+fn show(move: Move, outcome: Outcome) {
+  Run.note(move.serial, outcome.ending)
+  detail = printf.replace_control_chars(outcome.detail)
+  line = "{move.serial} {move.old_port} -> {move.new_port} {outcome.ending.label}: {detail}\n"
+
+  // A plain print to a closed pipe would end the program with terminals out of service.
+  io.write_stdout(line) catch _ { Run.stop("the output can't be written") }
+}
+
+pub fn Summary.serials(self, ending: Ending) -> List<Text> {
+  @endings.filter_map((serial, each) => if each == ending { serial } else { none })
+}
