@@ -122,7 +122,7 @@ fn Api.perform(self, operation: Str, action: Action, serial: Str, place: Place) 
     if not reply.shows_not_done() { may_have_arrived = true }
     if is_refusal(reply) or not patience.wait() {
       if not may_have_arrived { return :failed(reason) }
-      settled = @settle(operation)
+      settled = @cancel(operation)
       return if settled is :failed(why) {
         :failed("{why} (given up on, as {reason})")
       } else {
@@ -133,7 +133,7 @@ fn Api.perform(self, operation: Str, action: Action, serial: Str, place: Place) 
 }
 
 // Cancels an operation, and finds out how it ended.
-fn Api.settle(self, operation: Str) -> Verdict {
+fn Api.cancel(self, operation: Str) -> Verdict {
   var patience = Patience { left: @patience }
   loop {
     reply = @call("/operations/{operation}", web.Request { method: "DELETE" }, edit patience)
@@ -161,4 +161,6 @@ pub Api is Olt {
   fn activate(self, operation: Str, serial: Str, place: Place) -> Olt.activate {
     :ok(@perform(operation, :activate, serial, place))
   }
+
+  fn settle(self, operation: Str) -> Olt.settle { :ok(@cancel(operation)) }
 }

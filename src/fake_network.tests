@@ -80,4 +80,7 @@ pub Network is Olt {
   fn activate(edit self, _operation: Str, serial: Str, place: Place) -> Olt.activate {
     :ok(@switch_on(serial, place))
   }
+
+  // This fake remembers no operations.
+  fn settle(self, _operation: Str) -> Olt.settle { :ok(:failed("canceled")) }
 }

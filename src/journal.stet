@@ -15,12 +15,19 @@ pub table Ending | label: Str {
 pub data Outcome { ending: Ending, detail: Text }
 
 // All that a later run needs to finish or undo a move that has begun. The ids of its operations
-// are made from `key`.
-pub data Attempt { move: Move, key: Text, old_id: OnuId, old_profile: Text, new_id: OnuId }
+// are made from `key`. An id works only once, so each run that takes the move up adds to `round`.
+pub data Attempt {
+  move: Move,
+  key: Text,
+  round: Size = 0,
+  old_id: OnuId,
+  old_profile: Text,
+  new_id: OnuId,
+}
 
 pub fn Attempt.deactivation(self) -> Text { "{@key}-deactivate" }
-pub fn Attempt.activation(self) -> Text { "{@key}-activate" }
-pub fn Attempt.rollback(self) -> Text { "{@key}-rollback" }
+pub fn Attempt.activation(self) -> Text { "{@key}-activate-{@round}" }
+pub fn Attempt.rollback(self) -> Text { "{@key}-rollback-{@round}" }
 
 // `saved` means that the record is on the disk.
 pub port Journal {
@@ -44,18 +51,16 @@ const line_start = `{"event":"`
 // What earlier runs left, by serial number. A stranded terminal's attempt is still unfinished.
 pub data History { unfinished: Map<Text, Attempt> = Map(), completed: Map<Text, Move> = Map() }
 
-pub fn History.note_ending(edit self, move: Move, ending: Ending) {
-  if ending is not :stranded { _ = @unfinished.swap_remove(move.serial) }
-  if ending is :completed { @completed[move.serial] = move }
-}
-
 fn History.note(edit self, line: Line) {
   match line {
     :started(Started { attempt, .. }) => {
       _ = @completed.swap_remove(attempt.move.serial)
       @unfinished[attempt.move.serial] = attempt
     }
-    :ended(ended) => @note_ending(ended.move, ended.outcome)
+    :ended(Ended { move, outcome, .. }) => {
+      if outcome is not :stranded { _ = @unfinished.swap_remove(move.serial) }
+      if outcome is :completed { @completed[move.serial] = move }
+    }
   }
 }
 

@@ -76,12 +76,16 @@ test "moves that run at once don't overfill a port, and keep to the rate" {
   })
 }
 
-test "a terminal that neither port takes is reported as stranded" {
+test "a terminal that neither port takes is stranded until a rerun can bring it up" {
   Peers.network.dark_ports = ["a", "b"]
   with_list(["X,a,b,gold"], () => {
     run = run_command(command)
     expect run.exit_code == 3 and run.stderr.ends_with("these may be out of service: X\n")
     expect log_text().contains(`"outcome":"stranded"`)
+    expect run_command(command).exit_code == 3
+
+    Peers.network.dark_ports = ["a"]
+    expect run_command(command).stdout == "X a -> b completed: id 2\n"
   })
 }
 
@@ -128,5 +132,65 @@ test "a second run with the same log is refused" {
     expect run_command(command)
       == CommandResult { exit_code: 2, stderr: "ponmove: another run is using the log\n" }
     expect first.wait_for_exit(1m) == 0
+  })
+}
+
+// ## Faults. The fake network checks the first three rules of NOTES.md at every activation.
+
+test "wherever a run is killed, the next one finishes it" {
+  Peers.delay = 1s
+  with_list(["X,a,b,gold", "Y,a,b,gold"], () => {
+    first = start_command(command)
+    wait(400ms * each(0..16))
+    first.signal(:kill)
+    _ = first.wait_for_exit(1s)
+    expect run_command(command).exit_code == 0
+    expect ports() == "b b b"
+  })
+}
+
+// Returns the ports that X, Y and Z are on, once all that was under way has taken effect.
+fn ports() -> Text {
+  wait(1m)
+  Peers.catch_up(Clock.now())
+  ["X", "Y", "Z"]
+    .map(serial => Peers.network.places_of(serial).map(place => place.port).join("+"))
+    .join(" ")
+}
+
+// A run that ends by itself has to name each terminal that it leaves out of service.
+fn expect_outages_reported(run: CommandResult) {
+  _ = ports()
+  for serial in ["X", "Y"] {
+    if Peers.network.places_of(serial).is_empty() and run.exit_code <= 3 {
+      expect run.exit_code == 3
+        and run.stderr.cut_text("out of service:").1?.contains(serial) == true
+    }
+  }
+}
+
+test "whatever fails, an outage is reported and a rerun ends it" {
+  set_time_limit(120s)
+  Peers.network.dark_ports = ["c"]
+  with_list(["X,a,b,gold", "Y,a,c,gold"], () => {
+    run = simulate(() => run_command("{command} --patience 2s --timeout 2s"))
+    expect_outages_reported(run)
+    expect run_command(command).exit_code == 1
+    expect ports() == "b a b"
+  })
+}
+
+test "an API that's often wrong can't break a rule, even across reruns" {
+  set_time_limit(120s)
+  with_list(["X,a,b,gold", "Y,a,b,gold"], () => {
+    set_peer("olt", :flaky(40))
+    simulate(
+      only: [],
+      () => for _ in 0..3 { _ = run_command("{command} --patience 1s --timeout 1s") },
+    )
+
+    set_peer("olt", :ok)
+    expect run_command(command).exit_code == 0
+    expect ports() == "b b b"
   })
 }

@@ -2,7 +2,7 @@
 import io
 import printf
 import tasks
-import ./journal { Ending, History, Journal, Outcome }
+import ./journal { Attempt, Ending, History, Journal, Outcome }
 import ./mover
 import ./moves { Move }
 import ./olt
@@ -29,12 +29,14 @@ fn Progress.snapshot(self) -> Summary { @summary }
 
 pub fn run(list: [Move], history: History, parallel: Count) -> Summary {
   with Run = Progress {}, Slots = Ledger.new() {
+    resumed = resume_all(history.unfinished.values(), list, parallel)
     var to_do = List<Move>()
     for move in list {
-      if history.completed.get(move.serial) == move {
+      if resumed.get(move.serial) is some((tried, ending)) {
+        is_settled = ending is :stranded or (ending is :completed and tried == move)
+        if not is_settled { to_do.push(move) }
+      } else if history.completed.get(move.serial) == move {
         show(move, Outcome { ending: :completed, detail: "in an earlier run" })
-      } else if history.unfinished.has(move.serial) {
-        show(move, Outcome { ending: :stranded, detail: "in an earlier run" })
       } else {
         to_do.push(move)
       }
@@ -43,6 +45,18 @@ pub fn run(list: [Move], history: History, parallel: Count) -> Summary {
     _ = tasks.map(to_do, max_tasks: parallel, move => report(move, try_move(move)))
     Run.snapshot()
   }
+}
+
+// These terminals may be out of service, so they come first, and even if the run has been stopped.
+fn resume_all(attempts: [Attempt], list: [Move], parallel: Count) -> Map<Text, (Move, Ending)> {
+  for attempt in attempts { mover.hold_places(attempt) }
+
+  Map.of_pairs(tasks.map(attempts, max_tasks: parallel, attempt => {
+    listed = list.first_where(move => move.serial == attempt.move.serial)
+    (tried, outcome) = mover.resume(attempt, listed)
+    report(tried, outcome)
+    (tried.serial, (tried, outcome.ending))
+  }))
 }
 
 fn try_move(move: Move) -> Outcome {

@@ -38,6 +38,64 @@ pub fn carry_out(move: Move) -> Outcome {
   }
 }
 
+// Holds both places of a move that an earlier run left unfinished, since either may yet be filled.
+pub fn hold_places(attempt: Attempt) {
+  Slots.hold(attempt.move.old_port, attempt.move.serial, attempt.old_id)
+  Slots.hold(attempt.move.new_port, attempt.move.serial, attempt.new_id)
+}
+
+// Takes up a move that was interrupted or stranded. A terminal that's on no port goes on as the
+// list now says, or back if the list no longer moves it. Returns the move that was tried too.
+pub fn resume(attempt: Attempt, listed: Move?) -> (Move, Outcome) {
+  move = attempt.move
+  (was_deactivated, places) = settle(attempt) catch problem {
+    return (move, stranded("can't tell how an earlier run left it: {problem.reason()}"))
+  }
+
+  Slots.release(move.new_port, move.serial)
+  if not places.is_empty() {
+    Slots.release(move.old_port, move.serial)
+    for place in places { Slots.hold(place.port, move.serial, place.id) }
+    return (move, outcome_of_settled(move, places, was_deactivated))
+  }
+
+  onward = if listed?.old_port == move.old_port and was_deactivated { listed } else { none }
+  next = Attempt { ..attempt, move: onward else move, round: attempt.round + 1 }
+  if Journal.start(next) is not :saved { return (move, stranded(log_failed)) }
+  if onward is none {
+    return (move, go_back(next, "an earlier run left it on no port"))
+  }
+
+  (next.move, go_forward(next))
+}
+
+// Makes sure that none of an attempt's operations can still take effect. Returns whether the old
+// port confirmed the deactivation, and where the terminal is.
+fn settle(attempt: Attempt) -> (Bool, List<Place>) {
+  was_deactivated = was_done(attempt.deactivation())
+  _ = was_done(attempt.activation())
+  _ = was_done(attempt.rollback())
+  (was_deactivated, olt.locate(attempt.move.serial))
+}
+
+fn was_done(operation: Str) -> Bool {
+  match olt.settle(operation) {
+    :done => true
+    :failed(_) => false
+    :unknown(reason) => fail olt.Problem.unreadable(reason)
+  }
+}
+
+fn outcome_of_settled(move: Move, places: [Place], was_deactivated: Bool) -> Outcome {
+  [place] = places else return outcome_for(move, places)
+  if place.port != move.old_port { return outcome_for(move, places) }
+  if not was_deactivated {
+    return skipped("an earlier run ended before deactivating it")
+  }
+
+  Outcome { ending: :rolled_back, detail: "found back on the old port with id {place.id}" }
+}
+
 // Describes a terminal that isn't where the move starts.
 fn outcome_for(move: Move, places: [Place]) -> Outcome {
   [place] = places else return skipped(describe(places))
@@ -94,7 +152,12 @@ fn bring_up(edit attempt: Attempt, side: Side) -> Verdict {
 
   planned = place_on(attempt, side)
   assigned = assign(planned.port, serial, planned.id) catch e { return :failed(e.reason()) }
-  id = assigned else return :failed("no room on {planned.port}")
+  id = assigned else {
+    // Otherwise two terminals that want a port's last place would keep each other out.
+    Slots.release(planned.port, serial)
+    return :failed("no room on {planned.port}")
+  }
+
   if id != planned.id {
     changed = match side {
       :old_port => Attempt { ..attempt, old_id: id }

@@ -1,4 +1,5 @@
 import ./fake_network { Network, network_of }
+import ./journal { Ending }
 import ./slots { Ledger, Onu, Port }
 
 shared type GoodDisk {}
@@ -106,4 +107,53 @@ test "whatever calls are lost, confirmation comes first and no outage goes unrep
     :skipped | :rolled_back => expect Olt.summary() == untouched
     :stranded => expect Olt.deactivate called
   }
+}
+
+// ## Resuming
+
+const w_to_b = Move { ..x_to_b, serial: "W" }  // W is on no port.
+const w_attempt = Attempt { move: w_to_b, key: "k", old_id: 3, old_profile: "basic", new_id: 4 }
+
+test "a terminal on no port goes on to the port that the list now gives" {
+  Olt.settle.answer_next(:ok(:done))
+  w_to_c = Move { ..w_to_b, new_port: "c" }
+  expect resume(w_attempt, w_to_c) == (w_to_c, Outcome { ending: :completed, detail: "id 4" })
+  expect Olt.settle.calls.map(call => call.args.operation)
+    == ["k-deactivate", "k-activate-0", "k-rollback-0"]
+  expect Olt.activate.calls.map(call => call.args.operation) == ["k-activate-1"]
+}
+
+test "it goes back if it's no longer listed from there" {
+  Olt.settle.answer_next(:ok(:done))
+  expect resume(w_attempt, each(none, Move { ..w_to_b, old_port: "c" })).1.ending == :rolled_back
+  expect Olt.summary() == "W a 3 basic, {untouched}"
+}
+
+test "it goes back if its deactivation was never confirmed" {
+  expect resume(w_attempt, w_to_b).1.ending == :rolled_back
+  expect Olt.summary() == "W a 3 basic, {untouched}"
+}
+
+test "a terminal that someone has put on a port by hand is left there" {
+  Olt.settle.answer_next(:ok(:done))
+  (terminal, ending) = each(("W a 1", Ending.rolled_back), ("W c 1", Ending.skipped))
+  Olt.add(terminal)
+  expect resume(w_attempt, w_to_b).1.ending == ending
+  expect Olt.activate never called
+}
+
+test "while an operation may still take effect, the terminal is left alone and keeps its places" {
+  for _ in 0..each(0..3) { Olt.settle.answer_next(:ok(:done)) }
+  Olt.settle.answer_next(:ok(:unknown("no reply")))
+  hold_places(Attempt { ..w_attempt, new_id: 2 })
+  expect resume(w_attempt, w_to_b).1.ending == :stranded
+  expect Olt.activate never called
+  expect carry_out(x_to_b).detail == "id 3"
+}
+
+test "of two stranded terminals that want a port's last place, one gets it" {
+  Olt.add("U a 1")
+  attempts = [w_attempt, Attempt { ..w_attempt, move: Move { ..w_to_b, serial: "V" }, old_id: 4 }]
+  for attempt in attempts { hold_places(attempt) }
+  expect attempts.map(attempt => resume(attempt, none).1.ending) == [:stranded, :rolled_back]
 }

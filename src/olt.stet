@@ -25,6 +25,9 @@ pub port Olt {
   read_port(name: Str) within forever -> found(Port) | failed(Problem)
   deactivate(operation: Str, serial: Str, place: Place) within forever -> Verdict
   activate(operation: Str, serial: Str, place: Place) within forever -> Verdict
+
+  // Cancels an operation unless it has ended, even one that hasn't arrived yet.
+  settle(operation: Str) within forever -> Verdict
 }
 
 const no_answer = "the call was interrupted"
@@ -60,5 +63,10 @@ pub fn deactivate(operation: Str, serial: Str, place: Place) -> Verdict {
 
 pub fn activate(operation: Str, serial: Str, place: Place) -> Verdict {
   :ok(verdict) = Olt.activate(operation, serial, place) else return :unknown(no_answer)
+  verdict
+}
+
+pub fn settle(operation: Str) -> Verdict {
+  :ok(verdict) = Olt.settle(operation) else return :unknown(no_answer)
   verdict
 }
