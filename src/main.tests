@@ -76,6 +76,25 @@ test "moves that run at once don't overfill a port, and keep to the rate" {
   })
 }
 
+test "two ports with one free place between them trade their terminals" {
+  Peers.network = network_of(["U a 1", "V a 2", "W a 3", "X b 1", "Y b 2"])
+  with_list(["X,b,a,gold", "Y,b,a,gold", "U,a,b,gold", "V,a,b,gold", "W,a,b,gold"], () => {
+    expect simulate(only: [], () => run_command(command)).exit_code == 0
+    expect ["U", "V", "W", "X", "Y"].map(serial => Peers.network.places_of(serial)[0].port)
+      == ["b", "b", "b", "a", "a"]
+  })
+}
+
+test "two full ports can't trade, since neither terminal would have a place to go back to" {
+  Peers.network = network_of(["X a 1", "Y b 1"])
+  Peers.network.capacity = 1
+  with_list(["X,a,b,gold", "Y,b,a,gold"], () => {
+    expect run_command(command).stdout
+      == "X a -> b skipped: no room on b\nY b -> a skipped: no room on a\n"
+    expect Peers.ended.is_empty()
+  })
+}
+
 test "a terminal that neither port takes is stranded until a rerun can bring it up" {
   Peers.network.dark_ports = ["a", "b"]
   with_list(["X,a,b,gold"], () => {

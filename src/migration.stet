@@ -42,7 +42,7 @@ pub fn run(list: [Move], history: History, parallel: Count) -> Summary {
       }
     }
 
-    _ = tasks.map(to_do, max_tasks: parallel, move => report(move, try_move(move)))
+    move_all(to_do, parallel)
     Run.snapshot()
   }
 }
@@ -59,17 +59,40 @@ fn resume_all(attempts: [Attempt], list: [Move], parallel: Count) -> Map<Text, (
   }))
 }
 
+// A move to a full port waits, since another move may make room. It's skipped once a whole pass
+// over the waiting moves has got nowhere.
+fn move_all(list: [Move], parallel: Count) {
+  var waiting = run_queues(list.map(move => [move]), parallel)
+  while not waiting.is_empty() {
+    // With one queue for each port, a port that's still full costs one try, however many wait.
+    left = run_queues(waiting.group_by(move => move.new_port).values(), parallel)
+    if left.size == waiting.size { break }
+    waiting = left
+  }
+
+  for move in waiting { report(move, mover.skipped("no room on {move.new_port}")) }
+}
+
+// Runs each queue until one of its moves finds no room, and returns the moves that are left.
+fn run_queues(queues: [List<Move>], parallel: Count) -> List<Move> {
+  tasks
+    .map(queues, max_tasks: parallel, queue => {
+      for at, move in queue {
+        outcome = try_move(move) catch mover.NoRoom(_) { return copy queue[at..] }
+        report(move, outcome)
+      }
+
+      []
+    })
+    .flat_map(left => left)
+}
+
 fn try_move(move: Move) -> Outcome {
   if Run.stop_reason() is some(reason) { return mover.skipped("not started, since {reason}") }
 
-  mover.carry_out(move) catch e {
-    match e {
-      mover.NoRoom(_) => mover.skipped("no room on {move.new_port}")
-      olt.Problem(problem) => {
-        if problem is :unavailable(reason) { Run.stop("the API is unavailable: {reason}") }
-        mover.skipped(problem.reason())
-      }
-    }
+  mover.carry_out(move) catch olt.Problem(problem) {
+    if problem is :unavailable(reason) { Run.stop("the API is unavailable: {reason}") }
+    mover.skipped(problem.reason())
   }
 }
 
