@@ -20,6 +20,7 @@ data Options {
   log: cli.File,  // the log of moves; give the same one to carry on from an earlier run
   rate: api.CallsPerMinute = 300,  // make at most this many calls a minute
   parallel: Count = 8,  // move this many terminals at once
+  max_stranded: Count = 3,  // start no more moves once this many are stranded
   timeout: Wait = 30s,  // wait this long for each reply
   patience: Wait = 2m,  // keep asking this long for each step of a move
 }
@@ -54,7 +55,7 @@ fn migrate(
       Journal = journal.Sender {} {
     tasks.cancel_when_with(
       edit log,
-      () => migration.run(list, history, options.parallel),
+      () => migration.run(list, history, options.parallel, options.max_stranded),
       lent => lent.serve(),
     )
   }

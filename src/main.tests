@@ -117,6 +117,32 @@ test "the run stops if the API is unavailable" {
   })
 }
 
+test "the run stops once too many are stranded, but those don't hold up the next run" {
+  Peers.network.dark_ports = ["a", "b"]
+  with_list(["X,a,b,gold", "Z,b,c,gold"], () => {
+    careful = "{command} --parallel 1 --max-stranded 1"
+    expect run_command(careful).stdout
+      .ends_with("Z b -> c skipped: not started, since too many terminals were stranded\n")
+    rerun = run_command(careful)
+    expect rerun.exit_code == 3 and rerun.stdout.ends_with("Z b -> c completed: id 1\n")
+  })
+}
+
+test "a signal lets the move under way finish, and starts no more" {
+  Peers.delay = 10s
+  with_list(["X,a,b,gold", "Y,a,b,gold"], () => {
+    process = start_command("{command} --parallel 1")
+    for _ in 0..2 {
+      wait(2s)
+      process.signal(each(:int, :term, :hup))
+    }
+
+    expect process.wait_for_exit(1m) == 1
+    expect process.stdout()
+      == "X a -> b completed: id 2\nY a -> b skipped: not started, since it was interrupted\n"
+  })
+}
+
 test "a closed output stops the run between moves" {
   with_list(["X,a,b,gold", "Y,a,b,gold"], () => {
     process = start_command("{command} --parallel 1")

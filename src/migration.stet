@@ -1,6 +1,7 @@
 // Works through the list, several moves at a time, and reports how each one ends.
 import io
 import printf
+import sockets
 import tasks
 import ./journal { Attempt, Ending, History, Journal, Outcome }
 import ./mover
@@ -13,11 +14,17 @@ pub type Count = Int where it >= 1
 // `endings` has the latest for each serial number.
 pub data Summary { endings: Map<Text, Ending> = Map(), stop_reason: Text? = none }
 
-type Progress { summary: Summary = Summary {} }
+type Progress { max_stranded: Count, newly_stranded: Size = 0, summary: Summary = Summary {} }
 
-shared port Run = Progress { note, stop, stop_reason, snapshot }
+shared port Run = Progress { note, count_stranding, stop, stop_reason, snapshot }
 
 fn Progress.note(edit self, serial: Str, ending: Ending) { @summary.endings[serial] = ending }
+
+// Without this, a fault that strands every terminal would take the whole list out of service.
+fn Progress.count_stranding(edit self) {
+  @newly_stranded += 1
+  if @newly_stranded >= @max_stranded { @stop("too many terminals were stranded") }
+}
 
 // Lets the moves that are under way finish, and starts no more.
 fn Progress.stop(edit self, reason: Str) {
@@ -27,24 +34,39 @@ fn Progress.stop(edit self, reason: Str) {
 fn Progress.stop_reason(self) -> Text? { @summary.stop_reason }
 fn Progress.snapshot(self) -> Summary { @summary }
 
-pub fn run(list: [Move], history: History, parallel: Count) -> Summary {
-  with Run = Progress {}, Slots = Ledger.new() {
-    resumed = resume_all(history.unfinished.values(), list, parallel)
-    var to_do = List<Move>()
-    for move in list {
-      if resumed.get(move.serial) is some((tried, ending)) {
-        is_settled = ending is :stranded or (ending is :completed and tried == move)
-        if not is_settled { to_do.push(move) }
-      } else if history.completed.get(move.serial) == move {
-        show(move, Outcome { ending: :completed, detail: "in an earlier run" })
-      } else {
-        to_do.push(move)
-      }
-    }
-
-    move_all(to_do, parallel)
+pub fn run(list: [Move], history: History, parallel: Count, max_stranded: Count) -> Summary {
+  with Run = Progress { max_stranded }, Slots = Ledger.new() {
+    sockets.receive_signals(
+      [:int, :term, :hup],
+      signals => tasks.cancel_when(
+        () => {
+          resumed = resume_all(history.unfinished.values(), list, parallel)
+          move_all(still_to_do(list, history, resumed), parallel)
+        },
+        () => while signals.next() is not none {
+          Run.stop("it was interrupted")
+          Log.line("ponmove: finishing the moves that are under way")
+        },
+      ),
+    )
     Run.snapshot()
   }
+}
+
+fn still_to_do(list: [Move], history: History, resumed: Map<Text, (Move, Ending)>) -> List<Move> {
+  var to_do = List<Move>()
+  for move in list {
+    if resumed.get(move.serial) is some((tried, ending)) {
+      is_settled = ending is :stranded or (ending is :completed and tried == move)
+      if not is_settled { to_do.push(move) }
+    } else if history.completed.get(move.serial) == move {
+      show(move, Outcome { ending: :completed, detail: "in an earlier run" })
+    } else {
+      to_do.push(move)
+    }
+  }
+
+  to_do
 }
 
 // These terminals may be out of service, so they come first, and even if the run has been stopped.
@@ -73,18 +95,19 @@ fn move_all(list: [Move], parallel: Count) {
   for move in waiting { report(move, mover.skipped("no room on {move.new_port}")) }
 }
 
-// Runs each queue until one of its moves finds no room, and returns the moves that are left.
 fn run_queues(queues: [List<Move>], parallel: Count) -> List<Move> {
-  tasks
-    .map(queues, max_tasks: parallel, queue => {
-      for at, move in queue {
-        outcome = try_move(move) catch mover.NoRoom(_) { return copy queue[at..] }
-        report(move, outcome)
-      }
+  tasks.map(queues, max_tasks: parallel, queue => run_queue(queue)).flat_map(left => left)
+}
 
-      []
-    })
-    .flat_map(left => left)
+// Makes the moves in order until one finds no room, and returns those that are left.
+fn run_queue(queue: [Move]) -> List<Move> {
+  for at, move in queue {
+    outcome = try_move(move) catch mover.NoRoom(_) { return copy queue[at..] }
+    if outcome.ending is :stranded { Run.count_stranding() }
+    report(move, outcome)
+  }
+
+  []
 }
 
 fn try_move(move: Move) -> Outcome {

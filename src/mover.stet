@@ -173,7 +173,13 @@ fn bring_up(edit attempt: Attempt, side: Side) -> Verdict {
 }
 
 fn assign(port_name: Str, serial: Str, preferred: OnuId?) -> OnuId? {
-  Slots.assign(olt.read_port(port_name), serial, preferred)
+  loop {
+    releases = Slots.release_count(port_name)
+    id = Slots.assign(olt.read_port(port_name), serial, preferred)
+
+    // A slow reply may list a terminal that has left since, and make the port look full.
+    if id is not none or Slots.release_count(port_name) == releases { return id }
+  }
 }
 
 // Ends a move whose terminal never left its old port.

@@ -1,3 +1,4 @@
+import tasks
 import ./fake_network { Network, network_of }
 import ./journal { Ending }
 import ./slots { Ledger, Onu, Port }
@@ -97,6 +98,31 @@ test "a port that fills up during the deactivation sends the terminal back" {
   Olt.read_port.answer_next(port_b([1, 3, 4]))
   expect carry_out(x_to_b).ending == :rolled_back
   expect Olt.summary() == untouched
+}
+
+// Each description of a port takes a second to arrive.
+type SlowReads {}
+
+SlowReads is Olt {
+  forward locate, deactivate, activate, settle
+
+  fn read_port(self, name: Str) -> Olt.read_port {
+    reply = Olt.read_port(name)
+    _ = tasks.sleep(1s)
+    reply
+  }
+}
+
+test "a port that only looks full, from a slow reply, is read again" {
+  Olt.capacity = 1
+  (id, _) = tasks.all(
+    () => with Olt = SlowReads {} { assign("b", "X", none) },
+    () => {
+      _ = tasks.sleep(500ms)
+      carry_out(Move { serial: "Y", old_port: "b", new_port: "c", profile: "gold" })
+    },
+  )
+  expect id == 1
 }
 
 test "whatever calls are lost, confirmation comes first and no outage goes unreported" {

@@ -13,9 +13,9 @@ pub data Port { name: Text, capacity: Size, first_id: OnuId, last_id: OnuId, onu
 pub Port is Json
 
 pub data Hold { port: Text, serial: Text, id: OnuId }
-pub type Ledger { holds: List<Hold> = [] }
+pub type Ledger { holds: List<Hold> = [], releases: Map<Text, Int> = Map() }
 
-pub shared port Slots = Ledger { assign, hold, release }
+pub shared port Slots = Ledger { assign, hold, release, release_count }
 
 pub fn Ledger.new() -> Ledger { Ledger {} }
 
@@ -83,10 +83,18 @@ fn is_free(port: Port, held: [Hold], id: OnuId) -> Bool {
 
 // Keeps a place that a terminal already has, so that it can go back there.
 pub fn Ledger.hold(edit self, port: Str, serial: Str, id: OnuId) {
-  @release(port, serial)
+  @forget(port, serial)
   @holds.push(Hold { port, serial, id })
 }
 
 pub fn Ledger.release(edit self, port: Str, serial: Str) {
+  @forget(port, serial)
+  @releases.increment(port)
+}
+
+// Changes whenever a terminal leaves the port, and so tells if a description of it is out of date.
+pub fn Ledger.release_count(self, port: Str) -> Int { @releases.get(port) else 0 }
+
+fn Ledger.forget(edit self, port: Str, serial: Str) {
   @holds.retain(hold => hold.port != port or hold.serial != serial)
 }
