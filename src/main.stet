@@ -11,8 +11,13 @@ import server/mailbox
 import ./api { Api, Turns }
 import ./journal { Ending, History, Journal, Lines, LogFile }
 import ./migration { Count, Summary }
+import ./mover
 import ./moves { Move }
 import ./olt { Olt }
+
+// The rules that mover.stet proves can't be bypassed.
+claim never uses Olt.activate except [mover.carry_out, mover.resume]
+claim never uses Olt.deactivate except [mover.carry_out]
 
 // Moves ONUs between OLT ports, through the management API at $PON_API_URL, with $PON_API_TOKEN.
 data Options {

@@ -10,8 +10,59 @@ pub data NoRoom {}
 
 const log_failed = "the log can't be written"
 
-// This only fails before it has changed anything.
+// The API's latest word is that the terminal is on no port, and every activation so far has failed.
+spec fn is_on_no_port(serial: Str) -> Bool {
+  (last Olt.locate(asked) returned :found(places) and asked == serial and places.is_empty())
+    and every Olt.activate(_, _, _) returned verdict { verdict is :ok(:failed(_)) }
+}
+
+// The ledger has just given the terminal this place, from the latest description of that port.
+spec fn was_assigned(serial: Str, place: Place) -> Bool {
+  last Slots.assign(port, holder, _) returned some(id)
+    and id == place.id
+    and holder == serial
+    and port.name == place.port
+    and last Olt.read_port returned :found(described)
+    and described == port
+}
+
+spec fn was_settled(operation: Str) -> Bool {
+  Olt.settle(operation) returned :ok(:done | :failed(_))
+}
+
+spec fn was_activated_on(port: Str) -> Bool {
+  last Olt.activate(_, _, place) returned :ok(:done) and place.port == port
+}
+
 pub fn carry_out(move: Move) -> Outcome {
+  // Only a confirmed deactivation on the old port lets the terminal be activated.
+  claim before Olt.activate(_, serial, _) {
+    serial == move.serial
+      and any Olt.deactivate(_, terminal, place) returned :ok(:done) {
+        terminal == serial and place.port == move.old_port
+      }
+  }
+
+  claim before Olt.activate(_, serial, place) {
+    is_on_no_port(serial) and was_assigned(serial, place)
+  }
+
+  // Nobody loses service before the move is in the log.
+  claim before Olt.deactivate(_, _, _) {
+    any Journal.start(logged) returned :saved { logged.move == move }
+  }
+
+  // Once the terminal may be out of service, it's brought up again or reported as stranded.
+  claim if fails { Olt.deactivate never called }
+  claim if succeeds {
+    Olt.deactivate never called or match result.ending {
+      :completed => was_activated_on(move.new_port)
+      :rolled_back => was_activated_on(move.old_port)
+      :skipped => last Olt.deactivate returned :ok(:failed(_))
+      :stranded => true
+    }
+  }
+
   places = olt.locate(move.serial)
   [home] = places else return outcome_for(move, places)
   if home.port != move.old_port { return outcome_for(move, places) }
@@ -47,6 +98,29 @@ pub fn hold_places(attempt: Attempt) {
 // Takes up a move that was interrupted or stranded. A terminal that's on no port goes on as the
 // list now says, or back if the list no longer moves it. Returns the move that was tried too.
 pub fn resume(attempt: Attempt, listed: Move?) -> (Move, Outcome) {
+  // It only goes anywhere but back if the old port confirms the earlier run's deactivation.
+  claim before Olt.activate(_, serial, place) {
+    serial == attempt.move.serial
+      and (place.port == attempt.move.old_port
+        or Olt.settle(attempt.deactivation()) returned :ok(:done))
+  }
+
+  claim before Olt.activate(_, serial, place) {
+    is_on_no_port(serial) and was_assigned(serial, place)
+  }
+
+  claim before Olt.activate(_, _, _) {
+    was_settled(attempt.deactivation())
+      and was_settled(attempt.activation())
+      and was_settled(attempt.rollback())
+  }
+
+  // A terminal that's on no port is brought up again or reported as stranded.
+  claim result.1.ending is :stranded
+    or (last Olt.locate returned :found(places) and not places.is_empty())
+    or (result.1.ending is :completed and was_activated_on(result.0.new_port))
+    or (result.1.ending is :rolled_back and was_activated_on(attempt.move.old_port))
+
   move = attempt.move
   (was_deactivated, places) = settle(attempt) catch problem {
     return (move, stranded("can't tell how an earlier run left it: {problem.reason()}"))
@@ -59,7 +133,9 @@ pub fn resume(attempt: Attempt, listed: Move?) -> (Move, Outcome) {
     return (move, outcome_of_settled(move, places, was_deactivated))
   }
 
-  onward = if listed?.old_port == move.old_port and was_deactivated { listed } else { none }
+  is_listed =
+    listed is some(wanted) and wanted.serial == move.serial and wanted.old_port == move.old_port
+  onward = if is_listed and was_deactivated { listed } else { none }
   next = Attempt { ..attempt, move: onward else move, round: attempt.round + 1 }
   if Journal.start(next) is not :saved { return (move, stranded(log_failed)) }
   if onward is none {

@@ -83,11 +83,20 @@ fn is_free(port: Port, held: [Hold], id: OnuId) -> Bool {
 
 // Keeps a place that a terminal already has, so that it can go back there.
 pub fn Ledger.hold(edit self, port: Str, serial: Str, id: OnuId) {
+  claim @holds.has(Hold { port, serial, id })
+  claim every hold in old @holds {
+    (hold.port == port and hold.serial == serial) or @holds.has(hold)
+  }
+
   @forget(port, serial)
   @holds.push(Hold { port, serial, id })
 }
 
 pub fn Ledger.release(edit self, port: Str, serial: Str) {
+  claim every hold in old @holds {
+    (hold.port == port and hold.serial == serial) or @holds.has(hold)
+  }
+
   @forget(port, serial)
   @releases.increment(port)
 }
