@@ -57,7 +57,7 @@ fn requested_pause(response: web.Response) -> Duration? {
 fn decode<T: Json + Owned>(reply: web.SendResult) -> T {
   :response(response) = reply else fail Problem.unavailable(reply.describe())
   reason = "the API answered with status {response.status}"
-  if response.status is 401 | 403 { fail Problem.unavailable(reason) }
+  if response.status is 401 | 403 | 429 | 502 | 503 { fail Problem.unavailable(reason) }
   if not response.ok() { fail Problem.unreadable(reason) }
   json.decode<T>(response.body) catch e { fail Problem.unreadable("the API's reply is wrong: {e}") }
 }

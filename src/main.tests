@@ -110,7 +110,7 @@ test "a terminal that neither port takes is stranded until a rerun can bring it 
 
 test "the run stops if the API is unavailable" {
   with_list(["X,a,b,gold", "Y,a,b,gold"], () => {
-    set_peer("olt", each(:down, :stall, :status(401)))
+    set_peer("olt", each(:down, :stall, :status(401), :status(429), :status(503)))
     run = run_command("{command} --parallel 1")
     expect run.exit_code == 1
     expect run.stdout.contains("Y a -> b skipped: not started, since the API is unavailable")
