@@ -17,3 +17,28 @@
 5. Running the same command again is safe, even after a crash: a finished move isn't repeated, and
    an interrupted one isn't forgotten.
 6. We stay under the API's rate limit, and wait when it asks us to.
+
+## Other rules that a user would notice
+- One bad row refuses the whole list. So does a serial number that's listed twice, ignoring case.
+  Other columns are ignored, and the moves may end in any order.
+- Serial numbers and ports are sent as they're written. A move to a port that the API spells
+  differently is skipped.
+- A terminal gets the lowest free identifier on its new port. A rollback keeps the old identifier
+  if that's still free.
+- A move to a full port waits for other moves to make room. Two full ports can't trade terminals,
+  since neither would have a place to go back to.
+- A terminal that's already on its new port with the listed profile counts as completed. One with
+  another profile, or on some other port, or on none or several, is skipped.
+- An operation that outlasts `--patience` is canceled. If the API won't say how it ended, the
+  terminal is stranded and not rolled back, since that could put it on two ports.
+- No more moves start once `--max-stranded` terminals are newly stranded, the API is unreachable,
+  stays overloaded or rejects the token, or the log or the output can't be written. The rest are
+  skipped. A second Ctrl-C doesn't end the run any sooner.
+- A rerun takes up every unfinished or stranded move in the log, even one that's no longer listed.
+  A terminal on no port goes to the port that the list now gives, or else back. So to retire a
+  stranded terminal for good, delete its lines from the log. One that was put on a port by hand is
+  accepted there.
+- A resumed move that ends up rolled back or skipped is tried afresh in the same run, if it's listed.
+- A move that the log has as completed isn't checked again. If its row has changed, it's a new move.
+- Only one run can use a log at a time. A torn last line is dropped, and any other damage refuses
+  the log.
