@@ -35,6 +35,11 @@ spec fn occupants(holds: [Hold], port: Port, serial: Str) -> Int {
   )
 }
 
+// Every hold but the one that this terminal has on this port.
+spec fn without(holds: [Hold], port: Str, serial: Str) -> [Hold] {
+  holds.filter(hold => hold.port != port or hold.serial != serial)
+}
+
 // Gives a terminal an identifier and holds it, or returns none if the port has no room. The
 // identifier is `preferred` if that's free, and otherwise the lowest that is.
 pub fn Ledger.assign(edit self, port: Port, serial: Str, preferred: OnuId?) -> OnuId? {
@@ -53,9 +58,16 @@ pub fn Ledger.assign(edit self, port: Port, serial: Str, preferred: OnuId?) -> O
     }
   }
 
-  // Later calls will see this place, and everyone else's.
-  claim if result is some(id) { @holds.has(Hold { port: port.name, serial, id }) }
-  claim every hold in old @holds { hold.serial == serial or @holds.has(hold) }
+  // A rollback keeps its old identifier if it can.
+  claim if result is not none and preferred is some(id) and port.first_id <= id <= port.last_id {
+    result == id or is_taken(old @holds, port, serial, id)
+  }
+
+  // Later calls will see this place, everyone else's, and the terminal's own on its other port.
+  claim @holds == match result {
+    some(id) => without(old @holds, port.name, serial) + [Hold { port: port.name, serial, id }]
+    none => old @holds
+  }
 
   id = try @choose(port, serial, preferred)
   @hold(port.name, serial, id)
@@ -83,19 +95,14 @@ fn is_free(port: Port, held: [Hold], id: OnuId) -> Bool {
 
 // Keeps a place that a terminal already has, so that it can go back there.
 pub fn Ledger.hold(edit self, port: Str, serial: Str, id: OnuId) {
-  claim @holds.has(Hold { port, serial, id })
-  claim every hold in old @holds {
-    (hold.port == port and hold.serial == serial) or @holds.has(hold)
-  }
+  claim @holds == without(old @holds, port, serial) + [Hold { port, serial, id }]
 
   @forget(port, serial)
   @holds.push(Hold { port, serial, id })
 }
 
 pub fn Ledger.release(edit self, port: Str, serial: Str) {
-  claim every hold in old @holds {
-    (hold.port == port and hold.serial == serial) or @holds.has(hold)
-  }
+  claim @holds == without(old @holds, port, serial)
 
   @forget(port, serial)
   @releases.increment(port)

@@ -22,6 +22,13 @@ test "a held place counts against the capacity until it's released" {
   expect ledger.assign(port_with(2, [1]), "B", none) == 2
 }
 
+test "a terminal keeps its place on one port when it's given a place on another" {
+  var ledger = Ledger.new()
+  ledger.hold("p", "A", 2)
+  expect ledger.assign(Port { ..port_with(2, []), name: "q" }, "A", none) == 1
+  expect ledger.assign(port_with(2, [1]), "B", none) is none
+}
+
 test "a terminal that's both listed and held counts once" {
   var ledger = Ledger.new()
   ledger.hold("p", "other 1", 1)
