@@ -31,6 +31,17 @@ pub Mistake is Shown {
 
 // One mistake refuses the whole list, so that it's found before any subscriber is disturbed.
 pub fn parse(text: Str) -> List<Move> {
+  // A place is held by its port and its terminal, so these keep one hold from replacing another.
+  claim if succeeds {
+    every move in result { move.old_port != move.new_port }
+  }
+
+  claim if succeeds {
+    every i in 0..result.size {
+      every j in 0..i { result[i].serial != result[j].serial }
+    }
+  }
+
   var rows = csv.named_reader(text, ','), moves = List<Move>(), lines = Map<Text, Int>()
   rows.rename_columns(name => name.trim().lower_ascii())
   for column in csv.column_names<Move>() {
@@ -38,6 +49,8 @@ pub fn parse(text: Str) -> List<Move> {
   }
 
   while rows.next() {
+    invariant every move in moves { lines.has(move.serial.upper_ascii()) }
+
     if rows.row.all(cell => cell.is_blank()) { continue }
     move = rows.decode<Move>(csv.RecordOptions { trim_cells: true })
     if move.old_port == move.new_port { fail Mistake.same_port(rows.line) }
