@@ -14,10 +14,12 @@ import ./migration { Count, Summary }
 import ./mover
 import ./moves { Move }
 import ./olt { Olt }
+import ./slots
 
 // The rules that mover.stet proves can't be bypassed.
 claim never uses Olt.activate except [mover.carry_out, mover.resume]
 claim never uses Olt.deactivate except [mover.carry_out]
+claim never uses slots.Slots except [mover.carry_out, mover.resume, mover.hold_places]
 
 // Moves ONUs between OLT ports, through the management API at $PON_API_URL, with $PON_API_TOKEN.
 data Options {

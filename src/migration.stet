@@ -35,6 +35,8 @@ fn Progress.stop_reason(self) -> Text? { @summary.stop_reason }
 fn Progress.snapshot(self) -> Summary { @summary }
 
 pub fn run(list: [Move], history: History, parallel: Count, max_stranded: Count) -> Summary {
+  claim before mover.carry_out(_) { resume_all(history.unfinished.values()) returned _ }
+
   with Run = Progress { max_stranded }, Slots = Ledger.new() {
     sockets.receive_signals(
       [:int, :term, :hup],
@@ -71,6 +73,13 @@ fn still_to_do(list: [Move], history: History, resumed: Map<Text, (Move, Ending)
 
 // These terminals may be out of service, so they come first, and even if the run has been stopped.
 fn resume_all(attempts: [Attempt], list: [Move], parallel: Count) -> Map<Text, (Move, Ending)> {
+  // Every interrupted move's places are held before any of those moves goes on, and none after.
+  claim before mover.resume(_, _) {
+    every attempt in attempts { mover.hold_places(attempt) called }
+  }
+
+  claim before mover.hold_places(_) { mover.resume never called }
+
   for attempt in attempts { mover.hold_places(attempt) }
 
   Map.of_pairs(tasks.map(attempts, max_tasks: parallel, attempt => {

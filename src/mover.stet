@@ -10,10 +10,14 @@ pub data NoRoom {}
 
 const log_failed = "the log can't be written"
 
+spec fn has_every_activation_failed() -> Bool {
+  every Olt.activate(_, _, _) returned verdict { verdict is :ok(:failed(_)) }
+}
+
 // The API's latest word is that the terminal is on no port, and every activation so far has failed.
 spec fn is_on_no_port(serial: Str) -> Bool {
   (last Olt.locate(asked) returned :found(places) and asked == serial and places.is_empty())
-    and every Olt.activate(_, _, _) returned verdict { verdict is :ok(:failed(_)) }
+    and has_every_activation_failed()
 }
 
 // The ledger has just given the terminal this place, from the latest description of that port.
@@ -26,8 +30,38 @@ spec fn was_assigned(serial: Str, place: Place) -> Bool {
     and described == port
 }
 
+// Nothing has been released since the latest place was assigned.
+spec fn is_still_held() -> Bool {
+  after Slots.release(_, _) returned _ { Slots.assign called }
+}
+
+// The terminal can't appear on this port through our doing, and won't have to go back to it.
+spec fn can_release(port: Str, old_port: Str) -> Bool {
+  (every Olt.activate(_, _, place) returned verdict {
+    place.port != port or verdict is :ok(:failed(_))
+  })
+    and (port != old_port
+      or last Olt.activate returned :ok(:done)
+      or (last Slots.assign(described, _, _) returned none and described.name == port))
+}
+
 spec fn was_settled(operation: Str) -> Bool {
   Olt.settle(operation) returned :ok(:done | :failed(_))
+}
+
+// None of the attempt's operations can still take effect.
+spec fn is_over(attempt: Attempt) -> Bool {
+  was_settled(attempt.deactivation())
+    and was_settled(attempt.activation())
+    and was_settled(attempt.rollback())
+}
+
+spec fn is_within_one_port(move: Move, listed: Move?) -> Bool {
+  move.new_port == move.old_port or listed?.new_port == move.old_port
+}
+
+spec fn is_undisturbed() -> Bool {
+  every Olt.deactivate(_, _, _) returned verdict { verdict is :ok(:failed(_)) }
 }
 
 spec fn was_activated_on(port: Str) -> Bool {
@@ -44,12 +78,29 @@ pub fn carry_out(move: Move) -> Outcome {
   }
 
   claim before Olt.activate(_, serial, place) {
-    is_on_no_port(serial) and was_assigned(serial, place)
+    is_on_no_port(serial) and was_assigned(serial, place) and is_still_held()
   }
 
   // Nobody loses service before the move is in the log.
   claim before Olt.deactivate(_, _, _) {
     any Journal.start(logged) returned :saved { logged.move == move }
+  }
+
+  // Both places are held before the terminal loses service, and for as long as it may need them.
+  claim before Olt.deactivate(_, serial, place) {
+    Slots.hold(place.port, serial, place.id) called
+      and Slots.release never called
+      and (last Slots.assign(port, _, _) returned some(_) and port.name == move.new_port)
+  }
+
+  claim before Slots.hold(_, serial, _) { serial == move.serial and Olt.deactivate never called }
+  claim before Slots.assign(_, serial, _) {
+    serial == move.serial and has_every_activation_failed()
+  }
+
+  claim before Slots.release(port, serial) {
+    serial == move.serial
+      and (move.old_port == move.new_port or is_undisturbed() or can_release(port, move.old_port))
   }
 
   // Once the terminal may be out of service, it's brought up again or reported as stranded.
@@ -91,6 +142,10 @@ pub fn carry_out(move: Move) -> Outcome {
 
 // Holds both places of a move that an earlier run left unfinished, since either may yet be filled.
 pub fn hold_places(attempt: Attempt) {
+  claim Slots.hold(attempt.move.old_port, attempt.move.serial, attempt.old_id) called
+  claim Slots.hold(attempt.move.new_port, attempt.move.serial, attempt.new_id) called
+  claim never uses Slots except [Slots.hold]
+
   Slots.hold(attempt.move.old_port, attempt.move.serial, attempt.old_id)
   Slots.hold(attempt.move.new_port, attempt.move.serial, attempt.new_id)
 }
@@ -106,14 +161,37 @@ pub fn resume(attempt: Attempt, listed: Move?) -> (Move, Outcome) {
   }
 
   claim before Olt.activate(_, serial, place) {
-    is_on_no_port(serial) and was_assigned(serial, place)
+    is_on_no_port(serial) and was_assigned(serial, place) and is_still_held()
   }
 
-  claim before Olt.activate(_, _, _) {
-    was_settled(attempt.deactivation())
-      and was_settled(attempt.activation())
-      and was_settled(attempt.rollback())
+  claim before Olt.activate(_, _, _) { is_over(attempt) }
+
+  // The earlier run's places stay held until its operations are over, and then for as long as the
+  // terminal may need them.
+  claim before Slots.hold(_, serial, _) {
+    serial == attempt.move.serial and is_over(attempt) and Olt.activate never called
   }
+
+  claim before Slots.assign(_, serial, _) {
+    serial == attempt.move.serial and is_over(attempt) and has_every_activation_failed()
+  }
+
+  claim before Slots.release(port, serial) {
+    serial == attempt.move.serial
+      and is_over(attempt)
+      and (is_within_one_port(attempt.move, listed)
+        or (Slots.hold never called
+          and Slots.assign never called
+          and last Olt.locate returned :found(places)
+          and not places.is_empty())
+        or can_release(port, attempt.move.old_port))
+  }
+
+  // A port's description may be too old to show a terminal that's found there, so that's held too.
+  claim Olt.locate.calls.size > 1
+    or after Olt.locate(serial) returned :found(places) {
+      every place in places { Slots.hold(place.port, serial, place.id) called }
+    }
 
   // A terminal that's on no port is brought up again or reported as stranded.
   claim result.1.ending is :stranded

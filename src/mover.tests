@@ -100,6 +100,27 @@ test "a port that fills up during the deactivation sends the terminal back" {
   expect Olt.summary() == untouched
 }
 
+// Returns the identifier that another move would get on the port now, if any.
+fn offered_on(port: Str) -> OnuId? { assign(port, "V", none) }
+
+test "a terminal that's in doubt keeps both of its places" {
+  Olt.capacity = 2
+  Olt.add("U a 1")
+  Olt.activate.answer_next(each(:ok(:unknown("no reply")), :timed_out))
+  expect carry_out(x_to_b).ending == :stranded
+  expect Olt.summary() == "U a 1 basic, Y b 1 basic"
+  expect offered_on("a") is none and offered_on("b") is none
+}
+
+test "a move that has ended gives up the place that it doesn't need" {
+  Olt.capacity = 2
+  Olt.add("U a 1")
+  (ending, freed) = each((Ending.completed, "a"), (Ending.rolled_back, "b"), (Ending.skipped, "b"))
+  if ending is :rolled_back { Olt.dark_ports = ["b"] }
+  if ending is :skipped { Olt.deactivate.answer_next(:ok(:failed("locked"))) }
+  expect carry_out(x_to_b).ending == ending and offered_on(freed) == 2
+}
+
 // Each description of a port takes a second to arrive.
 type SlowReads {}
 

@@ -70,7 +70,7 @@ pub fn Ledger.assign(edit self, port: Port, serial: Str, preferred: OnuId?) -> O
   }
 
   id = try @choose(port, serial, preferred)
-  @hold(port.name, serial, id)
+  @put(Hold { port: port.name, serial, id })
   id
 }
 
@@ -97,8 +97,7 @@ fn is_free(port: Port, held: [Hold], id: OnuId) -> Bool {
 pub fn Ledger.hold(edit self, port: Str, serial: Str, id: OnuId) {
   claim @holds == without(old @holds, port, serial) + [Hold { port, serial, id }]
 
-  @forget(port, serial)
-  @holds.push(Hold { port, serial, id })
+  @put(Hold { port, serial, id })
 }
 
 pub fn Ledger.release(edit self, port: Str, serial: Str) {
@@ -110,6 +109,11 @@ pub fn Ledger.release(edit self, port: Str, serial: Str) {
 
 // Changes whenever a terminal leaves the port, and so tells if a description of it is out of date.
 pub fn Ledger.release_count(self, port: Str) -> Int { @releases.get(port) else 0 }
+
+fn Ledger.put(edit self, take hold: Hold) {
+  @forget(hold.port, hold.serial)
+  @holds.push(hold)
+}
 
 fn Ledger.forget(edit self, port: Str, serial: Str) {
   @holds.retain(hold => hold.port != port or hold.serial != serial)
