@@ -45,6 +45,29 @@ spec fn can_release(port: Str, old_port: Str) -> Bool {
       or (last Slots.assign(described, _, _) returned none and described.name == port))
 }
 
+// A rerun that reads this record will cancel the operation, and hold the place meanwhile.
+spec fn names_activation(logged: Attempt, operation: Str, serial: Str, place: Place) -> Bool {
+  logged.move.serial == serial
+    and ((operation == logged.activation()
+        and place
+          == Place { port: logged.move.new_port, id: logged.new_id, profile: logged.move.profile })
+      or (operation == logged.rollback()
+        and place
+          == Place { port: logged.move.old_port, id: logged.old_id, profile: logged.old_profile }))
+}
+
+// The log has acknowledged a record of this activation. A later record has it too, since one that
+// wasn't acknowledged may still be on the disk.
+spec fn is_in_log(operation: Str, serial: Str, place: Place) -> Bool {
+  (any Journal.start(logged) returned :saved { names_activation(logged, operation, serial, place) })
+    and after Journal.start(logged) returned _ {
+      names_activation(logged, operation, serial, place)
+        or any Journal.start(later) returned :saved {
+          names_activation(later, operation, serial, place)
+        }
+    }
+}
+
 spec fn was_settled(operation: Str) -> Bool {
   Olt.settle(operation) returned :ok(:done | :failed(_))
 }
@@ -81,9 +104,23 @@ pub fn carry_out(move: Move) -> Outcome {
     is_on_no_port(serial) and was_assigned(serial, place) and is_still_held()
   }
 
-  // Nobody loses service before the move is in the log.
-  claim before Olt.deactivate(_, _, _) {
-    any Journal.start(logged) returned :saved { logged.move == move }
+  // Nobody loses service before the log has the move, and the place to go back to.
+  claim before Olt.deactivate(operation, serial, place) {
+    last Journal.start(logged) returned :saved
+      and logged.move == move
+      and logged.deactivation() == operation
+      and serial == move.serial
+      and place == Place { port: move.old_port, id: logged.old_id, profile: logged.old_profile }
+  }
+
+  // The log always has what a rerun needs to settle each operation that may take effect.
+  claim before Olt.activate(operation, serial, place) { is_in_log(operation, serial, place) }
+  claim before Journal.start(logged) {
+    logged.move == move
+      and has_every_activation_failed()
+      and every Olt.deactivate(operation, _, place) returned _ {
+        logged.deactivation() == operation and logged.old_profile == place.profile
+      }
   }
 
   // Both places are held before the terminal loses service, and for as long as it may need them.
@@ -165,6 +202,18 @@ pub fn resume(attempt: Attempt, listed: Move?) -> (Move, Outcome) {
   }
 
   claim before Olt.activate(_, _, _) { is_over(attempt) }
+
+  // The earlier run's record is only replaced once its operations are over. Their ids are spent.
+  claim before Olt.activate(operation, serial, place) { is_in_log(operation, serial, place) }
+  claim before Journal.start(logged) {
+    is_over(attempt)
+      and has_every_activation_failed()
+      and logged.round > attempt.round
+      and logged.key == attempt.key
+      and logged.old_profile == attempt.old_profile
+      and logged.move.serial == attempt.move.serial
+      and logged.move.old_port == attempt.move.old_port
+  }
 
   // The earlier run's places stay held until its operations are over, and then for as long as the
   // terminal may need them.

@@ -93,6 +93,14 @@ test "an identifier that's taken during the deactivation is replaced, and logged
   expect Journal.start.calls.map(call => call.args.attempt.new_id) == [1, 2]
 }
 
+test "an identifier that can't be logged isn't used" {
+  Olt.read_port.answer_next(port_b([]))
+  Journal.start.answer_next(:saved)
+  Journal.start.answer_next(:failed)
+  expect carry_out(x_to_b).detail == "activation failed: {log_failed}; back with id 2"
+  expect Olt.summary() == untouched
+}
+
 test "a port that fills up during the deactivation sends the terminal back" {
   Olt.read_port.answer_next(port_b([1]))
   Olt.read_port.answer_next(port_b([1, 3, 4]))
@@ -179,6 +187,20 @@ test "it goes back if it's no longer listed from there" {
 test "it goes back if its deactivation was never confirmed" {
   expect resume(w_attempt, w_to_b).1.ending == :rolled_back
   expect Olt.summary() == "W a 3 basic, {untouched}"
+}
+
+test "if its old identifier has been taken, it goes back with another, which is logged first" {
+  Olt.add("U a 3")
+  expect resume(w_attempt, none).1.ending == :rolled_back
+  expect Journal.start.calls.map(call => call.args.attempt.old_id) == [3, 1]
+  expect Olt.activate.calls.map(call => (call.args.operation, call.args.place.id))
+    == [("k-rollback-1", 1)]
+}
+
+test "it stays stranded while the log can't be written" {
+  Journal.start.answer_next(:failed)
+  expect resume(w_attempt, w_to_b) == (w_to_b, stranded(log_failed))
+  expect Olt.activate never called
 }
 
 test "a terminal that someone has put on a port by hand is left there" {
