@@ -37,7 +37,7 @@
 - A rerun takes up every unfinished or stranded move in the log, even one that's no longer listed.
   A terminal on no port goes to the port that the list now gives, or else back. So to retire a
   stranded terminal for good, delete its lines from the log. One that was put on a port by hand is
-  accepted there.
+  accepted there. On its old port it counts as rolled back, or as skipped if its profile has changed.
 - A resumed move that ends up rolled back or skipped is tried afresh in the same run, if it's listed.
 - A move that the log has as completed isn't checked again. If its row has changed, it's a new move.
 - Only one run can use a log at a time. A torn last line is dropped, and any other damage refuses

@@ -10,6 +10,8 @@ pub data NoRoom {}
 
 const log_failed = "the log can't be written"
 
+// ## Terms for the claims, each about the calls that one move has made so far
+
 spec fn has_every_activation_failed() -> Bool {
   every Olt.activate(_, _, _) returned verdict { verdict is :ok(:failed(_)) }
 }
@@ -79,17 +81,40 @@ spec fn is_over(attempt: Attempt) -> Bool {
     and was_settled(attempt.rollback())
 }
 
+// Such a move has one hold and not two. The list can't have one, so nor can a log that we wrote.
 spec fn is_within_one_port(move: Move, listed: Move?) -> Bool {
   move.new_port == move.old_port or listed?.new_port == move.old_port
 }
 
+// No deactivation has taken effect, or still can.
 spec fn is_undisturbed() -> Bool {
   every Olt.deactivate(_, _, _) returned verdict { verdict is :ok(:failed(_)) }
 }
 
-spec fn was_activated_on(port: Str) -> Bool {
-  last Olt.activate(_, _, place) returned :ok(:done) and place.port == port
+spec fn was_activated_on(port: Str, profile: Str) -> Bool {
+  last Olt.activate(_, _, place) returned :ok(:done)
+    and place.port == port
+    and place.profile == profile
 }
+
+// The terminal has been activated there, or the API lists it there alone and it was left as it is.
+spec fn ends_on(serial: Str, port: Str, profile: Str) -> Bool {
+  was_activated_on(port, profile)
+    or (Olt.deactivate never called
+      and Olt.activate never called
+      and (last Olt.locate(asked) returned :found([place])
+        and asked == serial
+        and place.port == port
+        and place.profile == profile))
+}
+
+// Going back was tried, or could have put the terminal on two ports.
+spec fn did_all_it_could() -> Bool {
+  bring_up(side: :old_port) called
+    or any Olt.activate(_, _, _) returned verdict { verdict is not :ok(:done | :failed(_)) }
+}
+
+// ## Moving
 
 pub fn carry_out(move: Move) -> Outcome {
   // Only a confirmed deactivation on the old port lets the terminal be activated.
@@ -102,6 +127,11 @@ pub fn carry_out(move: Move) -> Outcome {
 
   claim before Olt.activate(_, serial, place) {
     is_on_no_port(serial) and was_assigned(serial, place) and is_still_held()
+  }
+
+  // What's deactivated is the terminal's only registration, as the API gave it.
+  claim before Olt.deactivate(_, serial, place) {
+    last Olt.locate(asked) returned :found([home]) and asked == serial and home == place
   }
 
   // Nobody loses service before the log has the move, and the place to go back to.
@@ -140,14 +170,18 @@ pub fn carry_out(move: Move) -> Outcome {
       and (move.old_port == move.new_port or is_undisturbed() or can_release(port, move.old_port))
   }
 
-  // Once the terminal may be out of service, it's brought up again or reported as stranded.
+  // Once the terminal may be out of service, it's brought up again or reported as stranded. Each
+  // outcome means what README.md says.
   claim if fails { Olt.deactivate never called }
   claim if succeeds {
-    Olt.deactivate never called or match result.ending {
-      :completed => was_activated_on(move.new_port)
-      :rolled_back => was_activated_on(move.old_port)
-      :skipped => last Olt.deactivate returned :ok(:failed(_))
-      :stranded => true
+    match result.ending {
+      :completed => ends_on(move.serial, move.new_port, move.profile)
+      :rolled_back => any Olt.deactivate(_, _, home) returned :ok(:done) {
+        was_activated_on(move.old_port, home.profile)
+      }
+      :skipped => is_undisturbed()
+      :stranded =>
+        Olt.deactivate called and (Olt.deactivate never returned :ok(:done) or did_all_it_could())
     }
   }
 
@@ -237,16 +271,23 @@ pub fn resume(attempt: Attempt, listed: Move?) -> (Move, Outcome) {
   }
 
   // A port's description may be too old to show a terminal that's found there, so that's held too.
+  // It's only located a second time if it was on no port.
   claim Olt.locate.calls.size > 1
     or after Olt.locate(serial) returned :found(places) {
       every place in places { Slots.hold(place.port, serial, place.id) called }
     }
 
   // A terminal that's on no port is brought up again or reported as stranded.
-  claim result.1.ending is :stranded
-    or (last Olt.locate returned :found(places) and not places.is_empty())
-    or (result.1.ending is :completed and was_activated_on(result.0.new_port))
-    or (result.1.ending is :rolled_back and was_activated_on(attempt.move.old_port))
+  claim match result.1.ending {
+    :completed => ends_on(attempt.move.serial, result.0.new_port, result.0.profile)
+    :rolled_back => ends_on(attempt.move.serial, attempt.move.old_port, attempt.old_profile)
+    :skipped => last Olt.locate returned :found(places) and not places.is_empty()
+    :stranded => Journal.start never returned :saved or did_all_it_could()
+  }
+
+  // The log forgets an attempt that isn't stranded, so none of its operations may be left open.
+  claim result.1.ending is :stranded or is_over(attempt)
+  claim result.0.serial == attempt.move.serial and (result.0 == attempt.move or result.0 == listed)
 
   move = attempt.move
   (was_deactivated, places) = settle(attempt) catch problem {
@@ -257,7 +298,7 @@ pub fn resume(attempt: Attempt, listed: Move?) -> (Move, Outcome) {
   if not places.is_empty() {
     Slots.release(move.old_port, move.serial)
     for place in places { Slots.hold(place.port, move.serial, place.id) }
-    return (move, outcome_of_settled(move, places, was_deactivated))
+    return (move, outcome_of_settled(attempt, places, was_deactivated))
   }
 
   is_listed =
@@ -289,11 +330,16 @@ fn was_done(operation: Str) -> Bool {
   }
 }
 
-fn outcome_of_settled(move: Move, places: [Place], was_deactivated: Bool) -> Outcome {
+fn outcome_of_settled(attempt: Attempt, places: [Place], was_deactivated: Bool) -> Outcome {
+  move = attempt.move
   [place] = places else return outcome_for(move, places)
   if place.port != move.old_port { return outcome_for(move, places) }
   if not was_deactivated {
     return skipped("an earlier run ended before deactivating it")
+  }
+
+  if place.profile != attempt.old_profile {
+    return skipped("back on the old port, but with the profile {place.profile}")
   }
 
   Outcome { ending: :rolled_back, detail: "found back on the old port with id {place.id}" }
@@ -349,6 +395,15 @@ fn place_on(attempt: Attempt, side: Side) -> Place {
 // Activates the terminal on one side of its move. The network is read again first, since others
 // may have changed it while the deactivation went on.
 fn bring_up(edit attempt: Attempt, side: Side) -> Verdict {
+  // It only gives up without asking if a read fails, the terminal is on a port, there's no room, or
+  // the log fails.
+  claim Olt.activate called
+    or olt.locate failed _
+    or olt.read_port failed _
+    or (last Olt.locate returned :found(places) and not places.is_empty())
+    or last Slots.assign returned none
+    or (last Journal.start returned answer and answer is not :saved)
+
   serial = attempt.move.serial
   places = olt.locate(serial) catch e { return :failed(e.reason()) }
   if not places.is_empty() { return :failed("the terminal is {describe(places)}") }

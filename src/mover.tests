@@ -211,6 +211,14 @@ test "a terminal that someone has put on a port by hand is left there" {
   expect Olt.activate never called
 }
 
+test "one that was put back with another profile doesn't count as rolled back" {
+  Olt.settle.answer_next(:ok(:done))
+  Olt.add("W a 1")
+  expect resume(Attempt { ..w_attempt, old_profile: "silver" }, w_to_b).1
+    == skipped("back on the old port, but with the profile basic")
+  expect Olt.activate never called
+}
+
 test "while an operation may still take effect, the terminal is left alone and keeps its places" {
   for _ in 0..each(0..3) { Olt.settle.answer_next(:ok(:done)) }
   Olt.settle.answer_next(:ok(:unknown("no reply")))
