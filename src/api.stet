@@ -36,8 +36,9 @@ fn Api.call(self, path: Url, request: web.Request, edit patience: Patience) -> w
   rate_limit.wait_for_turn(Turns) catch e { return :not_sent(:no_turn(e)) }
   sent_at = Clock.monotonic()
 
-  // `truncate_body` keeps the Retry-After of a reply whose body breaks off.
-  reply = @client.send(path, web.Request { ..request, truncate_body: true })
+  // `truncate_body` keeps the Retry-After of a reply whose body breaks off. Without `:once`, the
+  // client would send a GET again, with no turn, if its pooled connection was dropped.
+  reply = @client.send(path, web.Request { ..request, truncate_body: true, effect: :once })
   patience.left -= Clock.monotonic() - sent_at
   if reply is :response(response) and requested_pause(response) is some(pause) {
     Turns.pause(pause)

@@ -5,7 +5,16 @@ import test_peers { Step, with_peers }
 
 with fake_net, Http = client.new_pool(quiet: true), Turns = turns(600)
 
-data Reply { status: Int = 200, body: Text = "", headers: Text = "", after_ms: Int = 20 }
+// `whole` closes the connection after the reply, and `dropped` closes it with no reply.
+type Delivery = whole | kept_open | dropped
+
+data Reply {
+  status: Int = 200,
+  body: Text = "",
+  headers: Text = "",
+  after_ms: Int = 20,
+  delivery: Delivery = :whole,
+}
 
 const pending = Reply { status: 202, body: `{"state":"pending"}` }
 const done = Reply { body: `{"state":"done"}` }
@@ -14,8 +23,13 @@ const nowhere = Reply { body: `{"registrations":[]}` }
 const too_slow = Reply { ..done, after_ms: 6_000 }
 
 fn Reply.steps(self) -> List<Step> {
-  head = "HTTP/1.1 {@status} X\r\n{@headers}connection: close\r\ncontent-length: {@body.size}"
-  [test_peers.send(@after_ms, "{head}\r\n\r\n{@body}"), Step { action: :close }]
+  head = "HTTP/1.1 {@status} X\r\n{@headers}content-length: {@body.size}\r\n"
+  close = Step { action: :close }
+  match @delivery {
+    :whole => [test_peers.send(@after_ms, "{head}connection: close\r\n\r\n{@body}"), close]
+    :kept_open => [test_peers.send(@after_ms, "{head}\r\n{@body}")]
+    :dropped => [close]
+  }
 }
 
 data Heard { at_ms: Int, request: Text }
@@ -100,6 +114,13 @@ test "callers share the rate limit, and a 429 holds them all back" {
   times = exchange.heard.map(each => each.at_ms)
   expect times.size == 7 and times[2] - times[1] >= 1_000
   for i in 1..times.size { expect times[i] - times[i - 1] >= 100 }
+}
+
+test "a call whose pooled connection is dropped waits for a turn before it's sent again" {
+  exchange =
+    deactivating([Reply { ..pending, delivery: :kept_open }, Reply { delivery: :dropped }, done])
+  expect exchange.result == :done and exchange.methods() == "PUT GET GET"
+  expect exchange.heard[2].at_ms - exchange.heard[1].at_ms >= 100
 }
 
 test "a read is tried again, unless it's refused" {
