@@ -33,6 +33,28 @@ fn Patience.wait(edit self) -> Bool {
 
 // Makes one call when its turn comes.
 fn Api.call(self, path: Url, request: web.Request, edit patience: Patience) -> web.SendResult {
+  // Each request has a turn of its own, and a wait that its reply asks for is passed on in full.
+  claim before web.Client.send(_, address, sent) {
+    rate_limit.wait_for_turn returned _
+      and web.Client.send never called
+      and identical(address, path)
+      and identical(sent, web.Request { ..request, truncate_body: true, effect: :once })
+  }
+
+  claim after web.Client.send(_, _, _) returned :response(response) {
+    response.status is not 429 | 503
+      or any Clock.now() returned now {
+        match response.retry_after(now) {
+          some(asked) => Turns.pause(asked) called
+          none => response.status == 503 or Turns.pause(1s) called
+        }
+      }
+  }
+
+  // What it returns is the API's reply, or else says that nothing was sent.
+  claim (last web.Client.send returned reply and identical(result, reply))
+    or (web.Client.send never called and result is :not_sent(_))
+
   rate_limit.wait_for_turn(Turns) catch e { return :not_sent(:no_turn(e)) }
   sent_at = Clock.monotonic()
 
@@ -92,8 +114,26 @@ data Order is Json { action: Action, serial: Text, port: Text, id: slots.OnuId, 
 type State = pending | done | failed
 data Progress is Json { state: State, reason: Text? }
 
+fn address_of(operation: Str) -> Url { "/operations/{operation}" }
+
+// The reply is a 2xx whose body gives the operation this state.
+spec fn says(reply: web.SendResult, state: State) -> Bool {
+  :response(response) = reply else return false
+  progress = json.decode<Progress>(response.body) catch _ { return false }
+  200 <= response.status <= 299 and progress.state == state
+}
+
+spec fn was_last_said(state: State) -> Bool { last Api.call returned reply and says(reply, state) }
+
+spec fn was_nothing_carried_out() -> Bool {
+  every Api.call(_, _, _, _) returned reply { reply.shows_not_done() }
+}
+
 // A reply only settles an operation if it says so. Any other leaves it unknown.
 fn verdict_of(reply: web.SendResult) -> Verdict {
+  claim (result is :done) == says(reply, :done)
+  claim (result is :failed(_)) == says(reply, :failed)
+
   progress = decode<Progress>(reply) catch problem { return :unknown(problem.reason()) }
   match progress.state {
     :pending => :unknown("it's still pending")
@@ -105,17 +145,30 @@ fn verdict_of(reply: web.SendResult) -> Verdict {
 // Starts an operation and waits for it to end. One that takes too long is canceled, so that it
 // can't take effect after the move has gone on without it.
 fn Api.perform(self, operation: Str, action: Action, serial: Str, place: Place) -> Verdict {
+  // Every try names this operation and gives this order, so a repeat can't start another.
+  claim before Api.call(_, path, request, _) {
+    order = Order { action, serial, port: place.port, id: place.id, profile: place.profile }
+    identical(path, address_of(operation))
+      and (request.method != "PUT" or (request.body is :json(sent) and sent == json.encode(order)))
+  }
+
+  // Only the API's own word confirms it. It has only failed by that word, or if it never arrived.
+  claim (result is :done) == was_last_said(:done)
+  claim if result is :failed(_) { was_last_said(:failed) or was_nothing_carried_out() }
+
   body =
     json.encode(Order { action, serial, port: place.port, id: place.id, profile: place.profile })
   var patience = Patience { left: @patience }, is_accepted = false, may_have_arrived = false
   loop {
+    invariant may_have_arrived or was_nothing_carried_out()
+
     request = if is_accepted {
       web.Request {}
     } else {
       web.Request { method: "PUT", body: :json(body) }
     }
 
-    reply = @call("/operations/{operation}", request, edit patience)
+    reply = @call(address_of(operation), request, edit patience)
     verdict = verdict_of(reply)
     :unknown(reason) = verdict else return verdict
 
@@ -135,9 +188,16 @@ fn Api.perform(self, operation: Str, action: Action, serial: Str, place: Place) 
 
 // Cancels an operation, and finds out how it ended.
 fn Api.cancel(self, operation: Str) -> Verdict {
+  claim before Api.call(_, path, request, _) {
+    identical(path, address_of(operation)) and request.method == "DELETE"
+  }
+
+  claim (result is :done) == was_last_said(:done)
+  claim (result is :failed(_)) == was_last_said(:failed)
+
   var patience = Patience { left: @patience }
   loop {
-    reply = @call("/operations/{operation}", web.Request { method: "DELETE" }, edit patience)
+    reply = @call(address_of(operation), web.Request { method: "DELETE" }, edit patience)
     verdict = verdict_of(reply)
     if verdict is not :unknown(_) or is_refusal(reply) or not patience.wait() { return verdict }
   }
@@ -156,12 +216,28 @@ pub Api is Olt {
   }
 
   fn deactivate(self, operation: Str, serial: Str, place: Place) -> Olt.deactivate {
+    claim before Api.perform(_, id, action, terminal, at) {
+      (id, action, terminal, at) == (operation, Action.deactivate, serial, place)
+    }
+
+    claim last Api.perform returned verdict and result == :ok(verdict)
+
     :ok(@perform(operation, :deactivate, serial, place))
   }
 
   fn activate(self, operation: Str, serial: Str, place: Place) -> Olt.activate {
+    claim before Api.perform(_, id, action, terminal, at) {
+      (id, action, terminal, at) == (operation, Action.activate, serial, place)
+    }
+
+    claim last Api.perform returned verdict and result == :ok(verdict)
+
     :ok(@perform(operation, :activate, serial, place))
   }
 
-  fn settle(self, operation: Str) -> Olt.settle { :ok(@cancel(operation)) }
+  fn settle(self, operation: Str) -> Olt.settle {
+    claim last Api.cancel(_, id) returned verdict and id == operation and result == :ok(verdict)
+
+    :ok(@cancel(operation))
+  }
 }

@@ -42,7 +42,7 @@ fn against<R: Owned>(replies: [Reply], work: concurrent fn(Api) -> R) -> Exchang
   api = Api { client: web.Client { site: web.site("http://olt:80"), timeout: 5s }, patience: 10s }
   var heard = List<Heard>()
   run = with_peers(
-    2h,
+    48h,
     [test_peers.Server { port: 80 }],
     [],
     (event, received) => {
@@ -79,6 +79,16 @@ test "a 2xx that doesn't say done is no confirmation" {
   expect exchange.result is some(:unknown(_))
 }
 
+test "nor is `done` under any other status" {
+  exchange = deactivating([Reply { ..done, status: each(303, 500, 503) }])
+  expect exchange.result is some(:unknown(_))
+}
+
+test "an operation can fail without a reason" {
+  expect deactivating([Reply { body: `{"state":"failed"}` }]).result
+    == :failed("no reason was given")
+}
+
 test "an operation that stays pending is canceled, unless it ends just then" {
   stuck = List.filled(7, pending)
   exchange = deactivating(stuck + [canceled])
@@ -102,6 +112,12 @@ test "a wait that the API asks for is honored, and doesn't use up the patience" 
   exchange = deactivating([throttled, pending, done])
   expect exchange.result == :done and exchange.methods() == "PUT PUT GET"
   expect exchange.heard[1].at_ms >= 600_000
+}
+
+test "a wait can be given as a date, and lasts a day at most" {
+  throttled = Reply { status: 429, headers: "retry-after: Fri, 01 Jan 2100 00:00:00 GMT\r\n" }
+  exchange = deactivating([throttled, done])
+  expect exchange.result == :done and 86_400_000 <= exchange.heard[1].at_ms < 86_410_000
 }
 
 test "callers share the rate limit, and a 429 holds them all back" {

@@ -21,6 +21,10 @@ claim never uses Olt.activate except [mover.carry_out, mover.resume]
 claim never uses Olt.deactivate except [mover.carry_out]
 claim never uses slots.Slots except [mover.carry_out, mover.resume, mover.hold_places]
 
+// Nor can those in api.stet.
+claim never uses api.Api.perform except [Olt.activate, Olt.deactivate]
+claim never uses network except [api.Api.call]
+
 // Moves ONUs between OLT ports, through the management API at $PON_API_URL, with $PON_API_TOKEN.
 data Options {
   list: cli.File,  // a CSV file with the columns serial, old_port, new_port and profile
