@@ -74,6 +74,18 @@ fn migrate(
 
 // Sums up the run on standard error, and returns its exit code.
 fn conclude(summary: Summary, log_failure: Text?) -> u8 {
+  // These are the codes that README.md gives.
+  claim result
+    == if summary.endings.values().has(:stranded) {
+      3
+    } else if (every _, ending in summary.endings { ending is :completed })
+        and summary.stop_reason is none
+        and log_failure is none {
+          0
+        } else {
+          1
+        }
+
   if log_failure is some(reason) { warn("the log is incomplete: {reason}") }
   if summary.stop_reason is some(reason) { warn("stopped, since {reason}") }
   warn(Ending.all.map(ending => "{summary.serials(ending).size} {ending.label}").join(", "))
@@ -85,10 +97,19 @@ fn conclude(summary: Summary, log_failure: Text?) -> u8 {
   }
 
   is_complete = summary.endings.all((_, ending) => ending is :completed)
-  if is_complete and summary.stop_reason is none { all_completed } else { some_not_moved }
+  is_clean = summary.stop_reason is none and log_failure is none
+  if is_complete and is_clean { all_completed } else { some_not_moved }
 }
 
 fn main() -> u8 {
+  // Once the run has begun, its summary decides the exit code.
+  claim after migration.run(_, _, _, _) returned summary { conclude(summary) called }
+  claim if last conclude returned code {
+    result == code
+  } else {
+    result != 0 or migration.run never called
+  }
+
   options = cli.read<Options>("ponmove") catch e { return cli.report(e) }
   list = moves.parse(io.read_text(options.list.path())) catch e {
     return refuse("can't use the list: {e}")

@@ -1,7 +1,7 @@
 // These tests run the real main against the fake API, on a simulated disk, network and clock.
 import server/scenarios {
-  CommandResult, Peers, peer_address, read_file, run_command, set_peer, start_command, wait,
-  write_file,
+  CommandResult, Peers, peer_address, read_file, run_command, set_disk_fault, set_peer,
+  start_command, wait, write_file,
 }
 import ./fake_api { FakeApi }
 import ./fake_network { network_of }
@@ -149,6 +149,58 @@ test "a closed output stops the run between moves" {
     process.close_output()
     expect process.wait_for_exit(1m) == 1
     expect Peers.network.summary() == "X b 2 gold, Y a 2 basic, Z b 1 basic"
+  })
+}
+
+// Runs the command, and fills the disk while the first move's deactivation is under way.
+fn run_out_of_disk() -> CommandResult {
+  Peers.delay = 10s
+  process = start_command("{command} --parallel 1")
+  wait(5s)
+  set_disk_fault(:full)
+  exit_code = process.wait_for_exit(5m) else panic("the run ends")
+  set_disk_fault(:ok)
+  CommandResult { exit_code, stdout: process.stdout(), stderr: process.stderr() }
+}
+
+test "a log that lacks an outcome gives exit code 1, even if every move is completed" {
+  with_list(["X,a,b,gold"], () => {
+    run = run_out_of_disk()
+    expect run.exit_code == 1 and run.stdout == "X a -> b completed: id 2\n"
+    expect run.stderr.starts_with("ponmove: the log is incomplete: ")
+
+    rerun = run_command(command)
+    expect rerun.exit_code == 0
+    expect rerun.stdout == "X a -> b completed: found on the new port with id 2\n"
+  })
+}
+
+test "no more moves start once an outcome can't be logged" {
+  with_list(["X,a,b,gold", "Y,a,b,gold"], () => {
+    expect run_out_of_disk().stdout
+      .ends_with("Y a -> b skipped: not started, since the log can't be written\n")
+  })
+}
+
+test "a stranded terminal gives exit code 3, even if the log is incomplete" {
+  Peers.network.dark_ports = ["a", "b"]
+  with_list(["X,a,b,gold"], () => {
+    run = run_out_of_disk()
+    expect run.exit_code == 3 and run.stderr.ends_with("these may be out of service: X\n")
+  })
+}
+
+test "a stranded terminal is still reported and brought back once it's no longer listed" {
+  Peers.network.dark_ports = ["a", "b"]
+  with_list(["X,a,b,gold"], () => {
+    expect run_command(command).exit_code == 3
+    write_file("list.csv", list_of([]))
+    expect run_command(command).exit_code == 3
+
+    Peers.network.dark_ports = []
+    expect run_command(command).exit_code == 1
+    expect Peers.network.summary() == untouched
+    expect run_command(command).exit_code == 0
   })
 }
 

@@ -18,7 +18,14 @@ type Progress { max_stranded: Count, newly_stranded: Size = 0, summary: Summary 
 
 shared port Run = Progress { note, count_stranding, stop, stop_reason, snapshot }
 
-fn Progress.note(edit self, serial: Str, ending: Ending) { @summary.endings[serial] = ending }
+fn Progress.note(edit self, serial: Str, ending: Ending) {
+  claim every other: Text {
+    @summary.endings.get(other)
+      == if other == serial { ending } else { (old @summary).endings.get(other) }
+  }
+
+  @summary.endings[serial] = ending
+}
 
 // Without this, a fault that strands every terminal would take the whole list out of service.
 fn Progress.count_stranding(edit self) {
@@ -28,6 +35,8 @@ fn Progress.count_stranding(edit self) {
 
 // Lets the moves that are under way finish, and starts no more.
 fn Progress.stop(edit self, reason: Str) {
+  claim @summary.stop_reason is not none
+
   if @summary.stop_reason is none { @summary.stop_reason = reason }
 }
 
@@ -35,6 +44,7 @@ fn Progress.stop_reason(self) -> Text? { @summary.stop_reason }
 fn Progress.snapshot(self) -> Summary { @summary }
 
 pub fn run(list: [Move], history: History, parallel: Count, max_stranded: Count) -> Summary {
+  // A new move could otherwise take a place that an interrupted one has.
   claim before mover.carry_out(_) { resume_all(history.unfinished.values()) returned _ }
 
   with Run = Progress { max_stranded }, Slots = Ledger.new() {
@@ -56,6 +66,17 @@ pub fn run(list: [Move], history: History, parallel: Count, max_stranded: Count)
 }
 
 fn still_to_do(list: [Move], history: History, resumed: Map<Text, (Move, Ending)>) -> List<Move> {
+  // A stranded terminal isn't tried again, since a new outcome would take its place in the log and
+  // in the summary. Nor is a completed move. Every other move is.
+  claim result == list.filter(move => match resumed.get(move.serial) {
+    some((_, :stranded)) => false
+    some((tried, :completed)) => tried != move
+    some(_) => true
+    none => history.completed.get(move.serial) != move
+  })
+
+  claim before Run.note(serial, _) { not resumed.has(serial) }
+
   var to_do = List<Move>()
   for move in list {
     if resumed.get(move.serial) is some((tried, ending)) {
@@ -83,6 +104,10 @@ fn resume_all(attempts: [Attempt], list: [Move], parallel: Count) -> Map<Text, (
   for attempt in attempts { mover.hold_places(attempt) }
 
   Map.of_pairs(tasks.map(attempts, max_tasks: parallel, attempt => {
+    claim last mover.resume(attempt) returned (moved, how)
+      and report(moved, how) called
+      and result == (attempt.move.serial, (moved, how.ending))
+
     listed = list.first_where(move => move.serial == attempt.move.serial)
     (tried, outcome) = mover.resume(attempt, listed)
     report(tried, outcome)
@@ -110,6 +135,8 @@ fn run_queues(queues: [List<Move>], parallel: Count) -> List<Move> {
 
 // Makes the moves in order until one finds no room, and returns those that are left.
 fn run_queue(queue: [Move]) -> List<Move> {
+  claim after mover.carry_out(move) returned outcome { report(move, outcome) called }
+
   for at, move in queue {
     outcome = try_move(move) catch mover.NoRoom(_) { return copy queue[at..] }
     if outcome.ending is :stranded { Run.count_stranding() }
@@ -120,6 +147,8 @@ fn run_queue(queue: [Move]) -> List<Move> {
 }
 
 fn try_move(move: Move) -> Outcome {
+  claim before mover.carry_out(_) { last Run.stop_reason returned none }
+
   if Run.stop_reason() is some(reason) { return mover.skipped("not started, since {reason}") }
 
   mover.carry_out(move) catch olt.Problem(problem) {
@@ -129,6 +158,10 @@ fn try_move(move: Move) -> Outcome {
 }
 
 fn report(move: Move, outcome: Outcome) {
+  // The summary gets every outcome, and the run stops if the log doesn't.
+  claim Run.note(move.serial, outcome.ending) called
+  claim Journal.finish(move, outcome) returned :saved or Run.stop called
+
   if Journal.finish(move, outcome) is not :saved { Run.stop("the log can't be written") }
   show(move, outcome)
 }
