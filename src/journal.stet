@@ -29,6 +29,18 @@ pub fn Attempt.deactivation(self) -> Text { "{@key}-deactivate" }
 pub fn Attempt.activation(self) -> Text { "{@key}-activate-{@round}" }
 pub fn Attempt.rollback(self) -> Text { "{@key}-rollback-{@round}" }
 
+// The API answers a repeated id with the first operation's result, so one that was shared could
+// confirm an activation that never happened.
+pub proof fn operation_ids_differ(a: Attempt, b: Attempt) {
+  require a.key == b.key
+
+  claim a.deactivation() == b.deactivation()
+  claim a.deactivation() != b.activation() and a.deactivation() != b.rollback()
+  claim a.activation() != b.rollback()
+  claim (a.activation() == b.activation()) == (a.round == b.round)
+  claim (a.rollback() == b.rollback()) == (a.round == b.round)
+}
+
 // `saved` means that the record is on the disk.
 pub port Journal {
   start(attempt: Attempt) keeps within forever -> saved | failed
@@ -52,6 +64,25 @@ const line_start = `{"event":"`
 pub data History { unfinished: Map<Text, Attempt> = Map(), completed: Map<Text, Move> = Map() }
 
 fn History.note(edit self, line: Line) {
+  // A terminal's latest attempt is remembered until it has an outcome other than stranded.
+  claim every serial: Text {
+    @unfinished.get(serial) == match line {
+      :started(Started { attempt, .. }) if attempt.move.serial == serial => attempt
+      :ended(Ended { move, outcome, .. }) if move.serial == serial and outcome is not :stranded =>
+        none
+      else => (old @unfinished).get(serial)
+    }
+  }
+
+  // A move counts as completed from when a line says so until the terminal is next disturbed.
+  claim every serial: Text {
+    @completed.get(serial) == match line {
+      :started(Started { attempt, .. }) if attempt.move.serial == serial => none
+      :ended(Ended { move, outcome: :completed, .. }) if move.serial == serial => move
+      else => (old @completed).get(serial)
+    }
+  }
+
   match line {
     :started(Started { attempt, .. }) => {
       _ = @completed.swap_remove(attempt.move.serial)
@@ -73,6 +104,8 @@ pub Damaged is Shown {
 // Returns what the log says, and how many of its bytes to keep. Only the last line may be torn:
 // skipping any other could forget a terminal that's out of service.
 fn read(contents: [u8]) -> (History, Size) {
+  claim if succeeds { result.1 <= contents.size }
+
   var history = History {}, kept = 0, number = 0
   while kept < contents.size {
     number += 1
@@ -114,6 +147,13 @@ pub fn open(path: Path) -> (LogFile, History) {
 
 // Returns whether the line was saved. Nothing is added after a failure, which may have torn a line.
 fn LogFile.add(edit self, line: Str) -> Bool {
+  claim result == (@failure is none)
+  claim if result {
+    @file.added == old @file.added + line.bytes + ['\n'] and @file.synced_size == @file.size
+  }
+
+  claim if old @failure is not none { not result and @file.added == old @file.added }
+
   if @failure is not none { return false }
   {
     @file.add("{line}\n")
@@ -133,15 +173,29 @@ pub fn LogFile.serve(edit self) { mailbox.serve(Lines, line => @add(line)) }
 pub data Sender {}
 
 fn send(line: Line) -> Bool {
+  claim if result {
+    any mailbox.call<Text, Bool>(_, sent, _) returned true { sent == json.encode(line) }
+  }
+
   mailbox.call(Lines, json.encode(line)) catch _ { false }
 }
 
 pub Sender is Journal {
   fn start(self, attempt: Attempt) -> Journal.start {
+    claim if result is :saved {
+      any send(line) returned true { line is :started(started) and started.attempt == attempt }
+    }
+
     if send(:started(Started { at: Clock.now(), attempt })) { :saved } else { :failed }
   }
 
   fn finish(self, move: Move, outcome: Outcome) -> Journal.finish {
+    claim if result is :saved {
+      any send(line) returned true {
+        line is :ended(logged) and logged.move == move and logged.outcome == outcome.ending
+      }
+    }
+
     ended = Ended { at: Clock.now(), outcome: outcome.ending, move, detail: outcome.detail }
     if send(:ended(ended)) { :saved } else { :failed }
   }

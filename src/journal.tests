@@ -43,6 +43,38 @@ test "a new attempt replaces what was known of its terminal" {
   expect history().completed.is_empty() and history().unfinished.get("X")?.new_id == 3
 }
 
+test "an attempt is read back as it was saved, whatever text the API gave" (
+  saved: Attempt,
+  detail: Text,
+) {
+  awkward = Attempt { ..saved, old_profile: "{saved.old_profile}\n\0\"" }
+  stranding = Ended {
+    at: Moment.epoch(),
+    outcome: :stranded,
+    move: saved.move,
+    detail: "{detail}\n",
+  }
+
+  lines = [Line.started(Started { at: Moment.epoch(), attempt: awkward }), Line.ended(stranding)]
+  expect add_to_log(lines) == [true, true]
+  expect history().unfinished.values() == [awkward]
+}
+
+test "a line that was acknowledged survives a power cut" {
+  expect add_to_log([started(1)]) == [true]
+  Disk.restart(each(0..10))
+  expect history().unfinished.values() == [attempt]
+}
+
+test "damage before the last line isn't taken for a torn end" {
+  expect add_to_log([started(1), ended(:stranded)]) == [true, true]
+  var damaged = io.read("log")
+  damaged[each(0, 20)] = 0
+  io.save("log", damaged)
+  expect history() fails Damaged { line: 1 }
+  expect io.read("log") == damaged
+}
+
 test "a log that's cut anywhere keeps its whole lines, and can be added to" {
   expect add_to_log([started(1)]) == [true]
   first_size = io.read("log").size
