@@ -1,6 +1,10 @@
 // ponmove LIST --log FILE
 //
 // PON_API_URL says where the management API is, and PON_API_TOKEN is its token.
+
+// A panic would leave the moves under way out of service, with no word of it.
+must only panic explicitly
+
 import cli
 import client
 import io

@@ -304,7 +304,8 @@ pub fn resume(attempt: Attempt, listed: Move?) -> (Move, Outcome) {
   is_listed =
     listed is some(wanted) and wanted.serial == move.serial and wanted.old_port == move.old_port
   onward = if is_listed and was_deactivated { listed } else { none }
-  next = Attempt { ..attempt, move: onward else move, round: attempt.round + 1 }
+  round = Size.of(attempt.round + 1) else return (move, stranded("its round in the log is wrong"))
+  next = Attempt { ..attempt, move: onward else move, round }
   if Journal.start(next) is not :saved { return (move, stranded(log_failed)) }
   if onward is none {
     return (move, go_back(next, "an earlier run left it on no port"))

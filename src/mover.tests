@@ -203,6 +203,11 @@ test "it stays stranded while the log can't be written" {
   expect Olt.activate never called
 }
 
+test "a round that can't be added to strands just that terminal" {
+  expect resume(Attempt { ..w_attempt, round: 1 << 56 }, w_to_b).1.ending == :stranded
+  expect Olt.activate never called
+}
+
 test "a terminal that someone has put on a port by hand is left there" {
   Olt.settle.answer_next(:ok(:done))
   (terminal, ending) = each(("W a 1", Ending.rolled_back), ("W c 1", Ending.skipped))
