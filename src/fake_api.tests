@@ -40,9 +40,17 @@ fn FakeApi.state_of(self, id: Str) -> FakeResponse {
   FakeResponse { body: json.object().put("state", "failed").put("reason", reason).finish() }
 }
 
-fn FakeApi.begin(edit self, id: Str, request: PeerRequest) {
-  if @pending.has(id) or @ended.has(id) { return }
-  @pending[id] = Operation {
+pub fn FakeApi.begin(edit self, id: Str, operation: Operation) {
+  if not @pending.has(id) and not @ended.has(id) { @pending[id] = operation }
+}
+
+pub fn FakeApi.cancel(edit self, id: Str) -> Verdict {
+  _ = @pending.swap_remove(id)
+  @ended.get_or_insert(id, :failed("canceled"))
+}
+
+fn FakeApi.operation_in(self, request: PeerRequest) -> Operation {
+  Operation {
     action: request.text_at("action"),
     serial: request.text_at("serial"),
     place: json.try_decode<Place>(request.body) else panic("an order has a place"),
@@ -69,13 +77,12 @@ pub FakeApi is Peers {
         FakeResponse { body: json.encode(port) }
       }
       ["PUT", "operations", id] => {
-        @begin(id, request)
+        @begin(id, @operation_in(request))
         @state_of(id)
       }
       ["GET", "operations", id] => @state_of(id)
       ["DELETE", "operations", id] => {
-        _ = @pending.swap_remove(id)
-        if not @ended.has(id) { @ended[id] = :failed("canceled") }
+        _ = @cancel(id)
         @state_of(id)
       }
       else => FakeResponse { status: 404 }

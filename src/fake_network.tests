@@ -9,7 +9,8 @@ pub data Registration { serial: Text, place: Place }
 pub shared data Network {
   capacity: Size = 3,
   registrations: List<Registration> = [],
-  dark_ports: List<Text> = [],  // Activations fail on these.
+  dark_ports: List<Text> = [],         // Activations fail on these.
+  unpatched: List<(Text, Text)> = [],  // They fail for just this terminal on this port.
 }
 
 // Each terminal is written as its serial, its port and its identifier, as in "X a 1".
@@ -55,7 +56,9 @@ pub fn Network.switch_on(edit self, serial: Str, place: Place) -> Verdict {
   expect @places_of(serial).is_empty()
   expect 1 <= place.id <= 4 and neighbors.all(each => each.place.id != place.id)
   expect neighbors.size < @capacity
-  if @dark_ports.has(place.port) { return :failed("no light") }
+  if @dark_ports.has(place.port) or @unpatched.has((serial, place.port)) {
+    return :failed("no light")
+  }
 
   @registrations.push(Registration { serial, place })
   :done

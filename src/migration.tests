@@ -1,0 +1,210 @@
+// These tests run whole lists on small, crowded networks, where the moves compete for places. The
+// fake network checks the first three rules of NOTES.md at every activation.
+import sim
+import sockets { FakeSignals, Signals }
+import system { FakeLog, FakeStdout }
+import ./fake_api { FakeApi, Operation }
+import ./fake_network { Network }
+import ./olt { Olt, Place, Verdict }
+
+type PortName = a | b | c
+
+// A terminal that's `unpatched` gets no light on its new port. For the last two, the first run
+// gives up on an operation that then takes effect after all.
+type Fate = works | unpatched | late_deactivation | late_activation
+
+data Terminal { home: PortName, goes_left: Bool, fate: Fate }
+type Terminals = List<Terminal> where it.size <= 7
+
+// ## The API and the log, in memory
+
+shared data World {
+  api: FakeApi = FakeApi { network: Network {} },
+  late: List<(Text, Text)> = [],  // These are serial numbers, each with an action.
+  history: History = History {},
+}
+
+shared port Outside = World {
+  add_terminals,
+  network,
+  begin,
+  end,
+  end_lateness,
+  start,
+  finish,
+  read_log,
+}
+
+fn World.add_terminals(edit self, capacity: Size, terminals: [Terminal]) -> List<(Move, Fate)> {
+  @api.network.capacity = capacity
+  var list = List<(Move, Fate)>()
+  for number, terminal in terminals {
+    (serial, home) = ("T{number}", terminal.home.name)
+    neighbors = list.count(((move, _)) => move.old_port == home)
+    if neighbors == capacity { continue }
+
+    target = PortName.all[(Int(terminal.home) + if terminal.goes_left { 2 } else { 1 }) % 3].name
+    @api.network.add("{serial} {home} {neighbors + 1}")
+    list.push((Move { serial, old_port: home, new_port: target, profile: "gold" }, terminal.fate))
+    match terminal.fate {
+      :works => {}
+      :unpatched => @api.network.unpatched.push((serial, target))
+      :late_deactivation => @late.push((serial, "deactivate"))
+      :late_activation => @late.push((serial, "activate"))
+    }
+  }
+
+  list
+}
+
+fn World.network(edit self, now: Moment) -> Network {
+  @api.catch_up(now)
+  copy @api.network
+}
+
+// Returns whether the caller will hear how the operation ends.
+fn World.begin(edit self, id: Str, operation: Operation) -> Bool {
+  is_late = @late.has((operation.serial, operation.action))
+  @api.begin(
+    id,
+    if is_late { Operation { ..operation, due: operation.due + 20s } } else { operation },
+  )
+  not is_late
+}
+
+fn World.end(edit self, id: Str, now: Moment) -> Verdict {
+  @api.catch_up(now)
+  @api.cancel(id)
+}
+
+fn World.end_lateness(edit self) { @late.clear() }
+
+fn World.start(edit self, attempt: Attempt) { @history.unfinished[attempt.move.serial] = attempt }
+
+fn World.finish(edit self, move: Move, ending: Ending) {
+  if ending is not :stranded { _ = @history.unfinished.swap_remove(move.serial) }
+  if ending is :completed { @history.completed[move.serial] = move }
+}
+
+fn World.read_log(self) -> History { @history }
+
+fn lag() -> Duration { 700ms * Sim.below(5) }
+
+// The network may have changed by the time that this arrives.
+fn slow_look() -> Network {
+  network = Outside.network(Clock.now())
+  _ = tasks.sleep(lag())
+  network
+}
+
+fn operate(id: Str, action: Str, serial: Str, place: Place) -> Verdict {
+  takes = lag()
+  if not Outside.begin(id, Operation { action, serial, place, due: Clock.now() + takes }) {
+    return :unknown("no reply")
+  }
+
+  _ = tasks.sleep(takes + lag())
+  Outside.end(id, Clock.now() + 1ms)
+}
+
+data Slow {}
+
+Slow is Olt {
+  fn locate(self, serial: Str) -> Olt.locate { :found(slow_look().places_of(serial)) }
+
+  fn read_port(self, name: Str) -> Olt.read_port {
+    :found(slow_look().port(name) else panic("the list only names a, b and c"))
+  }
+
+  fn deactivate(self, operation: Str, serial: Str, place: Place) -> Olt.deactivate {
+    :ok(operate(operation, "deactivate", serial, place))
+  }
+
+  fn activate(self, operation: Str, serial: Str, place: Place) -> Olt.activate {
+    :ok(operate(operation, "activate", serial, place))
+  }
+
+  fn settle(self, operation: Str) -> Olt.settle {
+    _ = tasks.sleep(lag())
+    :ok(Outside.end(operation, Clock.now()))
+  }
+}
+
+Slow is Journal {
+  fn start(self, attempt: Attempt) -> Journal.start {
+    Outside.start(attempt)
+    :saved
+  }
+
+  fn finish(self, move: Move, outcome: Outcome) -> Journal.finish {
+    Outside.finish(move, outcome.ending)
+    :saved
+  }
+}
+
+with Outside = World {},
+  Signals = FakeSignals.new(),
+  Stdout, Console = FakeStdout {},
+  Log = FakeLog {}
+
+// ## The tests
+
+type Split = Size where 1 <= it <= 3
+
+fn migrate(list: [(Move, Fate)]) -> Summary {
+  with Olt, Journal = Slow {} { run(list.map(each => each.0), Outside.read_log(), 8, 99) }
+}
+
+fn expect_placed_as_reported(move: Move, ending: Ending, network: Network) {
+  places = network.places_of(move.serial).map(place => "{place.port} {place.profile}")
+  match ending {
+    :completed => expect places == ["{move.new_port} gold"]
+    :rolled_back | :skipped => expect places == ["{move.old_port} basic"]
+    :stranded => expect places.size <= 1
+  }
+}
+
+// With nothing left in doubt, a move is only held back by a full port or by having no light.
+fn expect_finished(list: [(Move, Fate)], summary: Summary) {
+  network = Outside.network(Clock.now() + 1h)
+  for (move, fate) in list {
+    ending = summary.endings[move.serial]
+    expect_placed_as_reported(move, ending, network)
+    if ending is :skipped {
+      expect network.port(move.new_port)?.onus.size == network.capacity
+    } else {
+      expect ending == if fate is :unpatched { :rolled_back } else { :completed }
+    }
+  }
+}
+
+test "a failed move can always go back, and one that's in doubt keeps both ways open" (
+  split: Split,
+  terminals: Terminals,
+  rerun_waits: Bool,
+) {
+  list = Outside.add_terminals(split, terminals)
+  first = migrate(list)
+  if rerun_waits { _ = tasks.sleep(1m) }
+
+  network = Outside.network(Clock.now())
+  for (move, fate) in list {
+    ending = first.endings[move.serial]
+    expect_placed_as_reported(move, ending, network)
+    expect ending is :skipped
+      or ending == match fate {
+        :works => :completed
+        :unpatched => :rolled_back
+        :late_deactivation | :late_activation => :stranded
+      }
+  }
+
+  Outside.end_lateness()
+  expect_finished(list, migrate(list))
+}
+
+test "wherever a run crashes, the next one finishes the list" (split: Split, terminals: Terminals) {
+  list = Outside.add_terminals(split, terminals)
+  Outside.end_lateness()
+  expect_finished(list, simulate(only: [:crash], () => sim.with_crashes(() => migrate(list))))
+}
