@@ -207,11 +207,24 @@ data Registrations is Json { registrations: List<Place> }
 
 pub Api is Olt {
   fn locate(self, serial: Str) -> Olt.locate {
+    // An empty list lets the terminal be activated, so an error must never be taken for one.
+    claim if result is :found(places) {
+      last Api.call returned :response(response)
+        and 200 <= response.status <= 299
+        and json.decode<Registrations>(response.body).registrations == places
+    }
+
     found = @read<Registrations>("/registrations?serial={serial}") catch e { return :failed(e) }
     :found(found.registrations)
   }
 
   fn read_port(self, name: Str) -> Olt.read_port {
+    claim if result is :found(port) {
+      last Api.call returned :response(response)
+        and 200 <= response.status <= 299
+        and json.decode<Port>(response.body) == port
+    }
+
     :found(@read<Port>("/ports?name={name}") catch e { return :failed(e) })
   }
 

@@ -149,6 +149,23 @@ test "a read is tried again, unless it's refused" {
   expect missing.heard[0].request.starts_with("GET /ports?name=1%2F1%26x ")
 }
 
+test "an error never means that a terminal is on no port" {
+  reply = each(
+    Reply { ..nowhere, status: 404 },
+    Reply { ..nowhere, status: 500 },
+    Reply { body: "\{}" },
+    Reply { body: `{"registrations":null}` },
+    Reply { body: `{"registrations":[{"port":"1/1","id":65536,"profile":"basic"}]}` },
+  )
+  expect against([reply], api => api.locate("X")).result is some(:failed(:unreadable(_)))
+}
+
+test "a port that doesn't list its terminals isn't taken for an empty one" {
+  onus = each("", `,"onus":null`, `,"onus":[{"serial":"X"}]`)
+  reply = Reply { body: `{"name":"a","capacity":8,"first_id":0,"last_id":9` + onus + "}" }
+  expect against([reply], api => api.read_port("a")).result is some(:failed(:unreadable(_)))
+}
+
 test "an API that's silent, or rejects the token, is unavailable" {
   exchange = against([each(too_slow, Reply { status: 401 })], api => api.locate("X"))
   expect exchange.result is some(:failed(:unavailable(_)))
