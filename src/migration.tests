@@ -9,8 +9,8 @@ import ./olt { Olt, Place, Verdict }
 
 type PortName = a | b | c
 
-// A terminal that's `unpatched` gets no light on its new port. For the last two, the first run
-// gives up on an operation that then takes effect after all.
+// A terminal that's `unpatched` gets no light on its new port. For the last two, the API is
+// silent about an operation for ten minutes, and won't cancel it, and then it takes effect.
 type Fate = works | unpatched | late_deactivation | late_activation
 
 data Terminal { home: PortName, goes_left: Bool, fate: Fate }
@@ -67,13 +67,17 @@ fn World.begin(edit self, id: Str, operation: Operation) -> Bool {
   is_late = @late.has((operation.serial, operation.action))
   @api.begin(
     id,
-    if is_late { Operation { ..operation, due: operation.due + 20s } } else { operation },
+    if is_late { Operation { ..operation, due: operation.due + 10m } } else { operation },
   )
   not is_late
 }
 
 fn World.end(edit self, id: Str, now: Moment) -> Verdict {
   @api.catch_up(now)
+  if @api.pending.get(id) is some(operation) and @late.has((operation.serial, operation.action)) {
+    return :unknown("no reply")
+  }
+
   @api.cancel(id)
 }
 
@@ -185,8 +189,6 @@ test "a failed move can always go back, and one that's in doubt keeps both ways 
 ) {
   list = Outside.add_terminals(split, terminals)
   first = migrate(list)
-  if rerun_waits { _ = tasks.sleep(1m) }
-
   network = Outside.network(Clock.now())
   for (move, fate) in list {
     ending = first.endings[move.serial]
@@ -199,6 +201,15 @@ test "a failed move can always go back, and one that's in doubt keeps both ways 
       }
   }
 
+  // This rerun can't settle anything either, so it mustn't give those places to other moves.
+  for serial, ending in migrate(list).endings {
+    before = first.endings[serial]
+
+    // After a rollback, another move may have filled the new port.
+    expect ending == before or (before is :rolled_back and ending is :skipped)
+  }
+
+  if rerun_waits { _ = tasks.sleep(1h) }
   Outside.end_lateness()
   expect_finished(list, migrate(list))
 }
