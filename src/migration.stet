@@ -15,6 +15,10 @@ pub type Count = Int where it >= 1
 pub data Summary { endings: Map<Text, Ending> = Map(), stop_reason: Text? = none }
 
 type Progress { max_stranded: Count, newly_stranded: Size = 0, summary: Summary = Summary {} }
+  // A run that has been stopped stays stopped.
+  claim every method {
+    (old @summary).stop_reason is none or @summary.stop_reason is not none
+  }
 
 shared port Run = Progress { note, count_stranding, stop, stop_reason, snapshot }
 
@@ -29,23 +33,38 @@ fn Progress.note(edit self, serial: Str, ending: Ending) {
 
 // Without this, a fault that strands every terminal would take the whole list out of service.
 fn Progress.count_stranding(edit self) {
+  claim identical(@summary.endings, (old @summary).endings)
+
   @newly_stranded += 1
   if @newly_stranded >= @max_stranded { @stop("too many terminals were stranded") }
 }
 
 // Lets the moves that are under way finish, and starts no more.
 fn Progress.stop(edit self, reason: Str) {
-  claim @summary.stop_reason is not none
+  claim @summary.stop_reason is not none and identical(@summary.endings, (old @summary).endings)
 
   if @summary.stop_reason is none { @summary.stop_reason = reason }
 }
 
-fn Progress.stop_reason(self) -> Text? { @summary.stop_reason }
-fn Progress.snapshot(self) -> Summary { @summary }
+fn Progress.stop_reason(self) -> Text? {
+  claim result == @summary.stop_reason
+
+  @summary.stop_reason
+}
+
+fn Progress.snapshot(self) -> Summary {
+  claim identical(result, @summary)
+
+  @summary
+}
 
 pub fn run(list: [Move], history: History, parallel: Count, max_stranded: Count) -> Summary {
   // A new move could otherwise take a place that an interrupted one has.
   claim before mover.carry_out(_) { resume_all(history.unfinished.values()) returned _ }
+
+  // The summary is taken last, so that no outcome is missing from it.
+  claim before Progress.note(_, _, _) { Progress.snapshot never called }
+  claim last Progress.snapshot returned summary and identical(result, summary)
 
   with Run = Progress { max_stranded }, Slots = Ledger.new() {
     sockets.receive_signals(
