@@ -31,13 +31,16 @@
   another profile, or on some other port, or on none or several, is skipped.
 - An operation that outlasts `--patience` is canceled. If the API won't say how it ended, the
   terminal is stranded and not rolled back, since that could put it on two ports.
+- A move whose deactivation failed is skipped, unless the API then lists the terminal on no port,
+  which strands it. If that can't be read, the failure is believed.
 - No more moves start once `--max-stranded` terminals are newly stranded, the API is unreachable,
   stays overloaded or rejects the token, or the log or the output can't be written. The rest are
   skipped. A second Ctrl-C doesn't end the run any sooner.
 - A rerun takes up every unfinished or stranded move in the log, even one that's no longer listed.
   A terminal on no port goes to the port that the list now gives, or else back. So to retire a
   stranded terminal for good, delete its lines from the log. One that was put on a port by hand is
-  accepted there. On its old port it counts as rolled back, or as skipped if its profile has changed.
+  accepted there. On its old port it counts as rolled back, unless its profile has changed, and then
+  it's skipped.
 - A resumed move that ends up rolled back or skipped is tried afresh in the same run, if it's listed.
 - A move that the log has as completed isn't checked again. If its row has changed, it's a new move.
 - Only one run can use a log at a time. A torn last line is dropped, and any other damage refuses

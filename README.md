@@ -36,7 +36,9 @@ the moves under way finish, and starts no more.
 `--rate` sets the calls a minute (300), and `--parallel` the moves at once (8). `--help` has the rest.
 
 ## What's proved
-These take the API at its word. They're about each move, whether it's new or resumed.
+The proofs take the API and the disk at their word, and rely on the claims of Stet's libraries.
+
+**Of each move, whether it's new or resumed**
 - A terminal is activated on its new port only after its deactivation was confirmed. It's activated
   on either port only if the API last listed it on none, and no earlier activation of that move can
   still take effect.
@@ -44,16 +46,52 @@ These take the API at its word. They're about each move, whether it's new or res
   identifier is in the port's range, isn't listed there and isn't held for another move, and the
   terminal fits the capacity beside all that's listed or held. It's refused a place only if there's
   none.
+- Both of its places are held before it's deactivated, and an interrupted move's are held before any
+  move goes on. No move gives up another terminal's place, or one where its own activation has
+  happened or still may. Once the terminal may be off its old port, that place is kept until it's on
+  a port again, or the old port turns out to have no room. This supposes that the move's two ports
+  differ, which is proved of every list that's accepted, as is that no serial number is repeated.
 - A terminal whose deactivation was confirmed, or is in doubt, ends up activated on one of its two
-  ports, or with the outcome stranded. A resumed one may also be found on a port already.
-- No terminal is deactivated before the log has acknowledged its move.
+  ports, or with the outcome stranded. A resumed one may also be found on a port already. After a
+  confirmed deactivation, a new move is only stranded if going back was tried, or an activation is
+  in doubt.
+- Completed means that it was activated or found on the move's new port, with the move's profile.
+  Rolled back means the same of its old port and its old profile.
+- No deactivation or activation is sent before the log has acknowledged its operation id, port,
+  identifier and profile. A rerun settles all three of a record's operations before it replaces that
+  record or gives any outcome but stranded. The ids of a move's steps and rounds all differ.
+
+**Of the API's replies**
+- An operation is confirmed only by a 2xx reply that says `done`. It has failed only if a 2xx reply
+  says so, or every try showed that it wasn't carried out. Every try has the same id and order.
+- Registrations and ports come only from the body of a 2xx reply, so an error is never taken for
+  "on no port".
+- Every call first waits for its own turn from the rate limiter, and the limiter is told of each
+  wait that a 429 or a 503 asks for.
+
+**Of the log and the exit code**
+- Adding a line to the log succeeds only if it was written and synced. As lines are read, an attempt
+  is remembered until a newer one replaces it, or it has an outcome other than stranded.
+- Given what the log and the resumed moves say, just the moves that are completed or still stranded
+  are left off the list of those to do.
+- The outcome of each move that was tried is noted in the summary. If the log doesn't take it, the
+  run is stopped, and a stopped run starts no new move.
+- The exit code of a run is 3 just when the summary has a stranded terminal. It's 0 just when all
+  in it are completed, the run wasn't stopped and the log didn't fail.
+
+No index, conversion or arithmetic in this program's own code can panic, short of a counter
+overflowing.
 
 ## What's only tested
-- That each move holds its places for long enough, so that moves that run at once, or an
-  interrupted one, can't share an identifier or overfill a port.
-- Reading the API's replies, retrying, the rate limit and `Retry-After`.
-- Reading the list, writing and reading the log, printing the outcomes, and rerunning after a kill,
-  a power cut or a full disk.
+- That the rules for each move add up, so that moves that run at once, from slow replies and across
+  crashes, never share an identifier or overfill a port, and a failed one finds room to go back.
+- That every listed move gets an outcome, that a move with nothing in its way is completed, and that
+  a resumed one goes where the list now says.
+- The names in the API's addresses and JSON, retrying, reading `Retry-After`, and the spacing of
+  calls that `--rate` gives. Moves get different operation ids by a random key.
+- Reading the list, handing lines to the task that writes the log, parsing the log and its torn
+  end, passing what it says on to the run, printing the outcomes, and rerunning after a kill, a
+  power cut or a full disk.
 
 The tests use fakes of the API, and one moves 600 terminals. It hasn't been tried on a real OLT.
 Another client that changes a port between our last read and our activation can only be stopped by
