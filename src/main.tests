@@ -1,4 +1,5 @@
 // These tests run the real main against the fake API, on a simulated disk, network and clock.
+import sim
 import server/scenarios {
   CommandResult, Peers, peer_address, read_file, run_command, set_disk_fault, set_peer,
   start_command, wait, write_file,
@@ -69,6 +70,8 @@ test "a rerun tries only what isn't completed" {
 test "moves that run at once don't overfill a port, and keep to the rate" {
   Peers.network.add("W c 1")
   with_list(["X,a,b,gold", "Y,a,b,gold", "W,c,b,gold"], () => {
+    // The API times calls as they arrive, and the limiter allows 100 ms for one that's held up.
+    sim.set_max_delay(10ms)
     run = simulate(only: [], () => run_command("{command} --rate 60"))
     expect run.stderr == "ponmove: 2 completed, 0 rolled back, 1 skipped, 0 stranded\n"
     expect run.stdout.contains("skipped: no room on b")
