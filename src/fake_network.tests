@@ -5,7 +5,8 @@ import ./slots { Onu, Port }
 
 pub data Registration { serial: Text, place: Place }
 
-// The ports are a, b and c, and each has the identifiers 1 to 4.
+// The ports are a, b and c, and each has the identifiers 1 to 4. It takes a serial number in either
+// case, and lists it in capitals.
 pub shared data Network {
   capacity: Size = 3,
   registrations: List<Registration> = [],
@@ -34,7 +35,7 @@ pub fn Network.summary(self) -> Text {
 }
 
 pub fn Network.places_of(self, serial: Str) -> List<Place> {
-  @registrations.filter(each => each.serial == serial).map(each => each.place)
+  @registrations.filter(each => each.serial == serial.upper_ascii()).map(each => each.place)
 }
 
 pub fn Network.port(self, name: Str) -> Port? {
@@ -47,7 +48,7 @@ pub fn Network.port(self, name: Str) -> Port? {
 
 pub fn Network.switch_off(edit self, serial: Str, port: Str) -> Verdict {
   if not @places_of(serial).any(place => place.port == port) { return :failed("not registered") }
-  @registrations.retain(each => each.serial != serial or each.place.port != port)
+  @registrations.retain(each => each.serial != serial.upper_ascii() or each.place.port != port)
   :done
 }
 
@@ -56,11 +57,11 @@ pub fn Network.switch_on(edit self, serial: Str, place: Place) -> Verdict {
   expect @places_of(serial).is_empty()
   expect 1 <= place.id <= 4 and neighbors.all(each => each.place.id != place.id)
   expect neighbors.size < @capacity
-  if @dark_ports.has(place.port) or @unpatched.has((serial, place.port)) {
+  if @dark_ports.has(place.port) or @unpatched.has((serial.upper_ascii(), place.port)) {
     return :failed("no light")
   }
 
-  @registrations.push(Registration { serial, place })
+  @registrations.push(Registration { serial: serial.upper_ascii(), place })
   :done
 }
 

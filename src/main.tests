@@ -98,6 +98,37 @@ test "two full ports can't trade, since neither terminal would have a place to g
   })
 }
 
+test "terminals that are listed in lower case can go back to a full port" {
+  Peers.network.capacity = 2
+  Peers.network.dark_ports = ["c"]
+  with_list(["x,a,c,gold", "y,a,c,gold"], () => {
+    expect run_command("{command} --parallel 1").exit_code == 1
+    expect Peers.network.summary() == untouched
+  })
+}
+
+test "a terminal that's listed in another case is still the one in the log" {
+  with_list(["x,a,b,gold"], () => {
+    expect run_command(command).exit_code == 0
+    for (row, port) in [("X,b,a,gold", "a"), ("x,a,b,gold", "b")] {
+      write_file("list.csv", list_of([row]))
+      expect run_command(command).exit_code == 0
+      expect Peers.network.places_of("X").map(place => place.port) == [port]
+    }
+  })
+}
+
+test "a stranded terminal goes on to its new port, though it's now listed in another case" {
+  Peers.network.dark_ports = ["a", "b"]
+  with_list(["x,a,b,gold"], () => {
+    expect run_command(command).exit_code == 3
+    Peers.network.dark_ports = ["a"]
+    write_file("list.csv", list_of(["X,a,b,gold"]))
+    expect run_command(command).exit_code == 0
+    expect Peers.network.summary() == "X b 2 gold, Y a 2 basic, Z b 1 basic"
+  })
+}
+
 test "a terminal that neither port takes is stranded until a rerun can bring it up" {
   Peers.network.dark_ports = ["a", "b"]
   with_list(["X,a,b,gold"], () => {
