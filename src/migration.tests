@@ -103,9 +103,8 @@ fn slow_look() -> Network {
 
 fn operate(id: Str, action: Str, serial: Str, place: Place) -> Verdict {
   takes = lag()
-  if not Outside.begin(id, Operation { action, serial, place, due: Clock.now() + takes }) {
-    return :unknown("no reply")
-  }
+  operation = Operation { action, serial: serial.upper_ascii(), place, due: Clock.now() + takes }
+  if not Outside.begin(id, operation) { return :unknown("no reply") }
 
   _ = tasks.sleep(takes + lag())
   Outside.end(id, Clock.now() + 1ms)
@@ -155,8 +154,16 @@ with Outside = World {},
 
 type Split = Size where 1 <= it <= 3
 
+// Each run's list has each serial number in either case, which must make no difference.
 fn migrate(list: [(Move, Fate)]) -> Summary {
-  with Olt, Journal = Slow {} { run(list.map(each => each.0), Outside.read_log(), 8, 99) }
+  rows = list.map(((move, _)) => {
+    if Sim.below(2) == 0 { move } else { Move { ..move, serial: move.serial.lower_ascii() } }
+  })
+
+  summary = with Olt, Journal = Slow {} { run(rows, Outside.read_log(), 8, 99) }
+  expect summary.endings.size == list.size
+  endings = Map.of_pairs(summary.endings.map((serial, ending) => (serial.upper_ascii(), ending)))
+  Summary { ..summary, endings }
 }
 
 fn expect_placed_as_reported(move: Move, ending: Ending, network: Network) {

@@ -27,11 +27,12 @@ spec fn is_taken(holds: [Hold], port: Port, serial: Str, id: OnuId) -> Bool {
 }
 
 // Counts the terminals that the port lists, and those besides `serial` that may yet appear on it.
+// The API may list a serial number in another case than ours, and that's still one terminal.
 spec fn occupants(holds: [Hold], port: Port, serial: Str) -> Int {
   port.onus.size + holds.count(
     hold => hold.port == port.name
       and hold.serial != serial
-      and every onu in port.onus { onu.serial != hold.serial }
+      and every onu in port.onus { not onu.serial.equals_no_case_ascii(hold.serial) }
   )
 }
 
