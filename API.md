@@ -14,7 +14,8 @@ identifiers run from `first_id` to `last_id`, within 0 to 65535.
     {"name": "1/1/2", "capacity": 64, "first_id": 0, "last_id": 127,
      "onus": [{"serial": "ALCL0002", "id": 0}]}
 
-Both must reflect every operation that has been reported as done.
+Both must reflect every operation that has been reported as done. A port must list each serial
+number as it was sent, though the case may differ.
 
 ## Changing
 A change is an *operation*, whose id the client chooses.

@@ -21,8 +21,9 @@
 ## Other rules that a user would notice
 - One bad row refuses the whole list. So does a serial number that's listed twice, ignoring case.
   Other columns are ignored, and the moves may end in any order.
-- Serial numbers and ports are sent as they're written. A move to a port that the API spells
-  differently is skipped.
+- Serial numbers that differ only in case are one terminal. It's sent and printed as the log has it,
+  if its move there is unfinished or completed, and otherwise as it's listed.
+- Ports are sent as they're written. A move to a port that the API spells differently is skipped.
 - A terminal gets the lowest free identifier on its new port. A rollback keeps the old identifier
   if that's still free.
 - A move to a full port waits for other moves to make room. Two full ports can't trade terminals,

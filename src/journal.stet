@@ -95,6 +95,17 @@ fn History.note(edit self, line: Line) {
   }
 }
 
+// Gives each row the serial number that the log has for its terminal, if just the case differs.
+// The API has taken that spelling, and with one for each terminal, a run can compare them exactly.
+pub fn History.respell(self, list: [Move]) -> List<Move> {
+  claim result.size == list.size
+  claim every i in 0..list.size { result[i] == Move { ..list[i], serial: result[i].serial } }
+
+  logged = @completed.values() + @unfinished.values().map(attempt => attempt.move)
+  known = Map.of(logged, move => (move.serial.upper_ascii(), move))
+  list.map(row => Move { ..row, serial: (known.get(row.serial.upper_ascii()) else row).serial })
+}
+
 pub data Damaged { line: Int }
 
 pub Damaged is Shown {

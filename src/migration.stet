@@ -58,7 +58,7 @@ fn Progress.snapshot(self) -> Summary {
   @summary
 }
 
-pub fn run(list: [Move], history: History, parallel: Count, max_stranded: Count) -> Summary {
+pub fn run(rows: [Move], history: History, parallel: Count, max_stranded: Count) -> Summary {
   // A new move could otherwise take a place that an interrupted one has.
   claim before mover.carry_out(_) { resume_all(history.unfinished.values()) returned _ }
 
@@ -66,6 +66,7 @@ pub fn run(list: [Move], history: History, parallel: Count, max_stranded: Count)
   claim before Progress.note(_, _, _) { Progress.snapshot never called }
   claim last Progress.snapshot returned summary and identical(result, summary)
 
+  list = history.respell(rows)
   with Run = Progress { max_stranded }, Slots = Ledger.new() {
     sockets.receive_signals(
       [:int, :term, :hup],

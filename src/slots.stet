@@ -77,7 +77,8 @@ pub fn Ledger.assign(edit self, port: Port, serial: Str, preferred: OnuId?) -> O
 
 fn Ledger.choose(self, port: Port, serial: Str, preferred: OnuId?) -> OnuId? {
   held = @holds.filter(hold => hold.port == port.name and hold.serial != serial)
-  unlisted = held.count(hold => not port.onus.any(onu => onu.serial == hold.serial))
+  unlisted =
+    held.count(hold => not port.onus.any(onu => onu.serial.equals_no_case_ascii(hold.serial)))
   if port.onus.size + unlisted >= port.capacity { return none }
   if preferred is some(id) and is_free(port, held, id) { return id }
 
