@@ -239,3 +239,23 @@ test "of two stranded terminals that want a port's last place, one gets it" {
   for attempt in attempts { hold_places(attempt) }
   expect attempts.map(attempt => resume(attempt, none).1.ending) == [:stranded, :rolled_back]
 }
+
+test "a place that a stranded terminal gave up doesn't keep another from going back in a rerun" {
+  Olt.capacity = 2
+  Olt.activate.answer_next(:ok(:failed("no light")))
+  Olt.activate.answer_next(:ok(:unknown("no reply")))
+  expect carry_out(x_to_b).ending == :stranded
+  logged = Journal.start.calls[Journal.start.calls.size - 1].args.attempt
+
+  Olt.add("W c 1")
+  expect carry_out(Move { ..w_to_b, old_port: "c" }).ending == :completed
+
+  Olt.dark_ports = ["c"]
+  with Slots = Ledger.new() {
+    hold_places(logged)
+    Olt.settle.answer_next(:ok(:unknown("no reply")))
+    expect resume(logged, x_to_b).1.ending == :stranded
+    expect carry_out(Move { ..x_to_b, serial: "Y", old_port: "b", new_port: "c" }).ending
+      == :rolled_back
+  }
+}
