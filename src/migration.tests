@@ -4,14 +4,17 @@ import sim
 import sockets { FakeSignals, Signals }
 import system { FakeLog, FakeStdout }
 import ./fake_api { FakeApi, Operation }
-import ./fake_network { Network }
+import ./fake_network { Network, Registration }
 import ./olt { Olt, Place, Verdict }
 
 type PortName = a | b | c
 
-// A terminal that's `unpatched` gets no light on its new port. For the last two, the API is
-// silent about an operation for ten minutes, and won't cancel it, and then it takes effect.
-type Fate = works | unpatched | late_deactivation | late_activation
+// A terminal that's `unpatched` gets no light on its new port. For the last three, the API is
+// silent about an operation for ten minutes, and won't cancel it, and then it takes effect. One
+// with a `late_rollback` is unpatched too.
+type Fate = works | unpatched | late_deactivation | late_activation | late_rollback
+
+fn Fate.has_no_light(self) -> Bool { self is :unpatched | :late_rollback }
 
 data Terminal { home: PortName, goes_left: Bool, fate: Fate }
 type Terminals = List<Terminal> where it.size <= 7
@@ -20,7 +23,7 @@ type Terminals = List<Terminal> where it.size <= 7
 
 shared data World {
   api: FakeApi = FakeApi { network: Network {} },
-  late: List<(Text, Text)> = [],  // These are serial numbers, each with an action.
+  late: List<(Text, Text, Text)> = [],  // These are serial numbers, each with an action and a port.
   history: History = History {},
 }
 
@@ -46,11 +49,12 @@ fn World.add_terminals(edit self, capacity: Size, terminals: [Terminal]) -> List
     target = PortName.all[(Int(terminal.home) + if terminal.goes_left { 2 } else { 1 }) % 3].name
     @api.network.add("{serial} {home} {neighbors + 1}")
     list.push((Move { serial, old_port: home, new_port: target, profile: "gold" }, terminal.fate))
+    if terminal.fate.has_no_light() { @api.network.unpatched.push((serial, target)) }
     match terminal.fate {
-      :works => {}
-      :unpatched => @api.network.unpatched.push((serial, target))
-      :late_deactivation => @late.push((serial, "deactivate"))
-      :late_activation => @late.push((serial, "activate"))
+      :works | :unpatched => {}
+      :late_deactivation => @late.push((serial, "deactivate", home))
+      :late_activation => @late.push((serial, "activate", target))
+      :late_rollback => @late.push((serial, "activate", home))
     }
   }
 
@@ -62,9 +66,13 @@ fn World.network(edit self, now: Moment) -> Network {
   copy @api.network
 }
 
+fn World.is_late(self, operation: Operation) -> Bool {
+  @late.has((operation.serial, operation.action, operation.place.port))
+}
+
 // Returns whether the caller will hear how the operation ends.
 fn World.begin(edit self, id: Str, operation: Operation) -> Bool {
-  is_late = @late.has((operation.serial, operation.action))
+  is_late = @is_late(operation)
   @api.begin(
     id,
     if is_late { Operation { ..operation, due: operation.due + 10m } } else { operation },
@@ -74,9 +82,7 @@ fn World.begin(edit self, id: Str, operation: Operation) -> Bool {
 
 fn World.end(edit self, id: Str, now: Moment) -> Verdict {
   @api.catch_up(now)
-  if @api.pending.get(id) is some(operation) and @late.has((operation.serial, operation.action)) {
-    return :unknown("no reply")
-  }
+  if @api.pending.get(id) is some(operation) and @is_late(operation) { return :unknown("no reply") }
 
   @api.cancel(id)
 }
@@ -175,6 +181,21 @@ fn expect_placed_as_reported(move: Move, ending: Ending, network: Network) {
   }
 }
 
+// With all that a rerun would hold, each terminal could still leave its port and go back there.
+fn expect_ways_back(network: Network) {
+  for Registration { serial, place } in network.registrations {
+    port = network.port(place.port) else panic("the list only names a, b and c")
+    vacated = slots.Port { ..port, onus: port.onus.filter(onu => onu.serial != serial) }
+    with Slots = Ledger.new() {
+      for _, attempt in Outside.read_log().unfinished {
+        if attempt.move.serial.upper_ascii() != serial { mover.hold_places(attempt) }
+      }
+
+      expect Slots.assign(vacated, serial, place.id) == place.id
+    }
+  }
+}
+
 // With nothing left in doubt, a move is only held back by a full port or by having no light.
 fn expect_finished(list: [(Move, Fate)], summary: Summary) {
   network = Outside.network(Clock.now() + 1h)
@@ -184,7 +205,7 @@ fn expect_finished(list: [(Move, Fate)], summary: Summary) {
     if ending is :skipped {
       expect network.port(move.new_port)?.onus.size == network.capacity
     } else {
-      expect ending == if fate is :unpatched { :rolled_back } else { :completed }
+      expect ending == if fate.has_no_light() { :rolled_back } else { :completed }
     }
   }
 }
@@ -204,9 +225,11 @@ test "a failed move can always go back, and one that's in doubt keeps both ways 
       or ending == match fate {
         :works => :completed
         :unpatched => :rolled_back
-        :late_deactivation | :late_activation => :stranded
+        :late_deactivation | :late_activation | :late_rollback => :stranded
       }
   }
+
+  expect_ways_back(network)
 
   // This rerun can't settle anything either, so it mustn't give those places to other moves.
   for serial, ending in migrate(list).endings {
