@@ -22,7 +22,7 @@ pub data Attempt {
   round: Size = 0,
   old_id: OnuId,
   old_profile: Text,
-  new_id: OnuId,
+  new_id: OnuId?,  // This is none while the move has no place on its new port.
 }
 
 pub fn Attempt.deactivation(self) -> Text { "{@key}-deactivate" }

@@ -111,3 +111,16 @@ test "after a write has failed, nothing more is written" {
   expect not log.add("first") and not log.add("second")
   expect log.failure is not none and io.read("log").is_empty()
 }
+
+test "an attempt is read with or without a place on its new port" {
+  (field, new_id) = each((`1`, OnuId.of(1)), (`null`, none))
+  io.save(
+    "log",
+    `{"event":"started","at":"2027-01-07T11:00:00Z","attempt":{"move":{"serial":"X",`
+      + `"old_port":"a","new_port":"b","profile":"gold"},"key":"k","round":0,"old_id":2,`
+      + `"old_profile":"basic","new_id":`
+      + field
+      + "}}\n",
+  )
+  expect history().unfinished.values() == [Attempt { ..attempt, new_id }]
+}

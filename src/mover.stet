@@ -51,8 +51,9 @@ spec fn can_release(port: Str, old_port: Str) -> Bool {
 spec fn names_activation(logged: Attempt, operation: Str, serial: Str, place: Place) -> Bool {
   logged.move.serial == serial
     and ((operation == logged.activation()
-        and place
-          == Place { port: logged.move.new_port, id: logged.new_id, profile: logged.move.profile })
+        and logged.new_id == place.id
+        and place.port == logged.move.new_port
+        and place.profile == logged.move.profile)
       or (operation == logged.rollback()
         and place
           == Place { port: logged.move.old_port, id: logged.old_id, profile: logged.old_profile }))
@@ -170,6 +171,13 @@ pub fn carry_out(move: Move) -> Outcome {
       and (move.old_port == move.new_port or is_undisturbed() or can_release(port, move.old_port))
   }
 
+  // A rerun holds what the log has, so it's told if a stranded terminal gave up its new place.
+  claim if succeeds {
+    result.ending is not :stranded
+      or Slots.release(port: move.new_port) never called
+      or any Journal.start(logged) returned _ { logged.new_id is none }
+  }
+
   // Once the terminal may be out of service, it's brought up again or reported as stranded. Each
   // outcome means what README.md says.
   claim if fails { Olt.deactivate never called }
@@ -211,14 +219,22 @@ pub fn carry_out(move: Move) -> Outcome {
   }
 }
 
-// Holds both places of a move that an earlier run left unfinished, since either may yet be filled.
+// Holds the places of a move that an earlier run left unfinished, since either may yet be filled.
 pub fn hold_places(attempt: Attempt) {
   claim Slots.hold(attempt.move.old_port, attempt.move.serial, attempt.old_id) called
-  claim Slots.hold(attempt.move.new_port, attempt.move.serial, attempt.new_id) called
+  claim if attempt.new_id is some(id) {
+    Slots.hold(attempt.move.new_port, attempt.move.serial, id) called
+  }
+
+  // A place that the move gave up may be another terminal's by now.
+  claim before Slots.hold(port, _, _) {
+    port == attempt.move.old_port or attempt.new_id is not none
+  }
+
   claim never uses Slots except [Slots.hold]
 
   Slots.hold(attempt.move.old_port, attempt.move.serial, attempt.old_id)
-  Slots.hold(attempt.move.new_port, attempt.move.serial, attempt.new_id)
+  if attempt.new_id is some(id) { Slots.hold(attempt.move.new_port, attempt.move.serial, id) }
 }
 
 // Takes up a move that was interrupted or stranded. A terminal that's on no port goes on as the
@@ -294,8 +310,8 @@ pub fn resume(attempt: Attempt, listed: Move?) -> (Move, Outcome) {
     return (move, stranded("can't tell how an earlier run left it: {problem.reason()}"))
   }
 
-  Slots.release(move.new_port, move.serial)
   if not places.is_empty() {
+    Slots.release(move.new_port, move.serial)
     Slots.release(move.old_port, move.serial)
     for place in places { Slots.hold(place.port, move.serial, place.id) }
     return (move, outcome_of_settled(attempt, places, was_deactivated))
@@ -305,8 +321,10 @@ pub fn resume(attempt: Attempt, listed: Move?) -> (Move, Outcome) {
     listed is some(wanted) and wanted.serial == move.serial and wanted.old_port == move.old_port
   onward = if is_listed and was_deactivated { listed } else { none }
   round = Size.of(attempt.round + 1) else return (move, stranded("its round in the log is wrong"))
-  next = Attempt { ..attempt, move: onward else move, round }
+  next = Attempt { ..attempt, move: onward else move, round, new_id: none }
   if Journal.start(next) is not :saved { return (move, stranded(log_failed)) }
+
+  Slots.release(move.new_port, move.serial)
   if onward is none {
     return (move, go_back(next, "an earlier run left it on no port"))
   }
@@ -366,16 +384,23 @@ fn go_forward(take attempt: Attempt) -> Outcome {
   match bring_up(edit attempt, :new_port) {
     :done => {
       Slots.release(attempt.move.old_port, attempt.move.serial)
-      Outcome { ending: :completed, detail: "id {attempt.new_id}" }
+      id = attempt.new_id else panic("an activation's identifier is logged before it's sent")
+      Outcome { ending: :completed, detail: "id {id}" }
     }
-    :failed(reason) => go_back(attempt, "activation failed: {reason}")
+    :failed(reason) => {
+      // A rerun mustn't hold the place once another move may have it. If the log fails, no more
+      // moves start, and the terminal goes back all the same.
+      attempt.new_id = none
+      _ = Journal.start(attempt)
+      Slots.release(attempt.move.new_port, attempt.move.serial)
+      go_back(attempt, "activation failed: {reason}")
+    }
     // The activation may still happen, so a rollback could put the terminal on both ports.
     :unknown(reason) => stranded("activation wasn't confirmed: {reason}")
   }
 }
 
 fn go_back(take attempt: Attempt, cause: Str) -> Outcome {
-  Slots.release(attempt.move.new_port, attempt.move.serial)
   match bring_up(edit attempt, :old_port) {
     :done => Outcome { ending: :rolled_back, detail: "{cause}; back with id {attempt.old_id}" }
     :failed(reason) => stranded("{cause}; rollback failed: {reason}")
@@ -385,11 +410,13 @@ fn go_back(take attempt: Attempt, cause: Str) -> Outcome {
 
 type Side = old_port | new_port
 
-fn place_on(attempt: Attempt, side: Side) -> Place {
+data Plan { port: Text, id: OnuId?, profile: Text }
+
+fn plan_for(attempt: Attempt, side: Side) -> Plan {
   move = attempt.move
   match side {
-    :old_port => Place { port: move.old_port, id: attempt.old_id, profile: attempt.old_profile }
-    :new_port => Place { port: move.new_port, id: attempt.new_id, profile: move.profile }
+    :old_port => Plan { port: move.old_port, id: attempt.old_id, profile: attempt.old_profile }
+    :new_port => Plan { port: move.new_port, id: attempt.new_id, profile: move.profile }
   }
 }
 
@@ -405,11 +432,13 @@ fn bring_up(edit attempt: Attempt, side: Side) -> Verdict {
     or last Slots.assign returned none
     or (last Journal.start returned answer and answer is not :saved)
 
+  claim if result is :done and side is :new_port { attempt.new_id is not none }
+
   serial = attempt.move.serial
   places = olt.locate(serial) catch e { return :failed(e.reason()) }
   if not places.is_empty() { return :failed("the terminal is {describe(places)}") }
 
-  planned = place_on(attempt, side)
+  planned = plan_for(attempt, side)
   assigned = assign(planned.port, serial, planned.id) catch e { return :failed(e.reason()) }
   id = assigned else {
     // Otherwise two terminals that want a port's last place would keep each other out.
@@ -428,7 +457,7 @@ fn bring_up(edit attempt: Attempt, side: Side) -> Verdict {
   }
 
   operation = if side is :old_port { attempt.rollback() } else { attempt.activation() }
-  olt.activate(operation, serial, Place { ..planned, id })
+  olt.activate(operation, serial, Place { port: planned.port, id, profile: planned.profile })
 }
 
 fn assign(port_name: Str, serial: Str, preferred: OnuId?) -> OnuId? {

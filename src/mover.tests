@@ -172,7 +172,7 @@ const w_attempt = Attempt { move: w_to_b, key: "k", old_id: 3, old_profile: "bas
 test "a terminal on no port goes on to the port that the list now gives" {
   Olt.settle.answer_next(:ok(:done))
   w_to_c = Move { ..w_to_b, new_port: "c" }
-  expect resume(w_attempt, w_to_c) == (w_to_c, Outcome { ending: :completed, detail: "id 4" })
+  expect resume(w_attempt, w_to_c) == (w_to_c, Outcome { ending: :completed, detail: "id 1" })
   expect Olt.settle.calls.map(call => call.args.operation)
     == ["k-deactivate", "k-activate-0", "k-rollback-0"]
   expect Olt.activate.calls.map(call => call.args.operation) == ["k-activate-1"]
