@@ -6,6 +6,9 @@ import ./olt { Place, Verdict }
 
 pub data Operation { action: Text, serial: Text, place: Place, due: Moment }
 
+// Each call whose method, route and body contain all of `words` gets this status, and does nothing.
+pub data Refusal { words: List<Text>, status: Int }
+
 // An operation takes effect `delay` after it was started, whether or not anyone still asks about
 // it.
 pub shared data FakeApi {
@@ -14,6 +17,7 @@ pub shared data FakeApi {
   pending: Map<Text, Operation> = Map(),
   ended: Map<Text, Verdict> = Map(),
   call_times: List<Moment> = [],
+  refusal: Refusal? = none,
 }
 
 pub fn FakeApi.catch_up(edit self, now: Moment) {
@@ -66,6 +70,11 @@ pub FakeApi is Peers {
 
     @call_times.push(request.at)
     @catch_up(request.at)
+    call = "{request.route.join(" ")} {request.body}"
+    if @refusal is some(refusal) and refusal.words.all(word => call.contains(word)) {
+      return FakeResponse { status: refusal.status, headers: [("retry-after", "1")] }
+    }
+
     match request.route {
       ["GET", "registrations"] => {
         places = @network.places_of(request.query.get("serial") else "")

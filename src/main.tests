@@ -4,7 +4,7 @@ import server/scenarios {
   CommandResult, Peers, peer_address, read_file, run_command, set_disk_fault, set_peer,
   start_command, wait, write_file,
 }
-import ./fake_api { FakeApi }
+import ./fake_api { FakeApi, Refusal }
 import ./fake_network { network_of }
 
 with scenarios
@@ -144,10 +144,27 @@ test "a terminal that neither port takes is stranded until a rerun can bring it 
 
 test "the run stops if the API is unavailable" {
   with_list(["X,a,b,gold", "Y,a,b,gold"], () => {
-    set_peer("olt", each(:down, :stall, :status(401), :status(429), :status(503)))
+    set_peer("olt", each(:down, :stall, :status(401), :status(429), :status(503), :status(504)))
     run = run_command("{command} --parallel 1")
     expect run.exit_code == 1
     expect run.stdout.contains("Y a -> b skipped: not started, since the API is unavailable")
+  })
+}
+
+test "the run stops if the token can read but not change" {
+  Peers.refusal = Refusal { words: ["PUT"], status: 403 }
+  with_list(["X,a,b,gold", "Y,a,b,gold"], () => {
+    expect run_command("{command} --parallel 1").stdout.ends_with(
+      "Y a -> b skipped: not started, since the API is unavailable: the API answered with status 403\n"
+    )
+  })
+}
+
+test "nobody else loses service once the API has stayed too busy for an activation" {
+  Peers.refusal = Refusal { words: ["PUT", "gold"], status: 429 }
+  with_list(["X,a,b,gold", "Y,a,b,gold"], () => {
+    expect run_command("{command} --parallel 1").stderr
+      .ends_with("0 completed, 1 rolled back, 1 skipped, 0 stranded\n")
   })
 }
 
