@@ -168,6 +168,25 @@ test "nobody else loses service once the API has stayed too busy for an activati
   })
 }
 
+test "whichever call the API keeps turning away, and however it does, no other move starts" {
+  words: List<Text> = each(["registrations"], ["ports"], ["PUT", "basic"], ["PUT", "gold"])
+  Peers.refusal = Refusal { words, status: each(401, 403, 429, 502, 503, 504) }
+  with_list(["X,a,b,gold", "Y,a,b,gold"], () => {
+    run = run_command("{command} --parallel 1 --patience 5s")
+    expect run.stdout.contains("Y a -> b skipped: not started, since the API is unavailable")
+    expect Peers.network.summary() == untouched
+  })
+}
+
+test "trouble with one terminal doesn't stop the run" {
+  words: List<Text> = each(["PUT", `"X"`, "basic"], ["PUT", `"X"`, "gold"])
+  Peers.refusal = Refusal { words, status: each(404, 409, 422, 500) }
+  with_list(["X,a,b,gold", "Y,a,b,gold"], () => {
+    expect run_command("{command} --parallel 1 --patience 5s").exit_code == 1
+    expect Peers.network.summary() == "X a 1 basic, Y b 2 gold, Z b 1 basic"
+  })
+}
+
 test "the run stops once too many are stranded, but those don't hold up the next run" {
   Peers.network.dark_ports = ["a", "b"]
   with_list(["X,a,b,gold", "Z,b,c,gold"], () => {
