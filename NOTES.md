@@ -37,6 +37,8 @@
 - No more moves start once `--max-stranded` terminals are newly stranded, the API is unreachable,
   stays overloaded or rejects the token, or the log or the output can't be written. The rest are
   skipped. A second Ctrl-C doesn't end the run any sooner.
+- The API counts as unavailable if a new move's first reads, or the start of any operation, are given
+  up on after no reply, a 401, 403, 429, 502, 503 or 504. Any other error only affects its own move.
 - A rerun takes up every unfinished or stranded move in the log, even one that's no longer listed.
   A terminal on no port goes to the port that the list now gives, or else back. So to retire a
   stranded terminal for good, delete its lines from the log. One that was put on a port by hand is

@@ -4,7 +4,7 @@ import json { Json }
 import rate_limit
 import tasks
 import web
-import ./olt { Olt, Place, Problem, Verdict }
+import ./olt { Olt, Outage, Place, Problem, Verdict }
 import ./slots { Port }
 
 pub shared port Turns = rate_limit.Limiter
@@ -77,10 +77,16 @@ fn requested_pause(response: web.Response) -> Duration? {
   }
 }
 
+// Whether the trouble is with the API or the token, and not with what was asked.
+fn is_unavailable(reply: web.SendResult) -> Bool {
+  :response(response) = reply else return true
+  response.status is 401 | 403 | 429 | 502 | 503 | 504
+}
+
 fn decode<T: Json + Owned>(reply: web.SendResult) -> T {
   :response(response) = reply else fail Problem.unavailable(reply.describe())
   reason = "the API answered with status {response.status}"
-  if response.status is 401 | 403 | 429 | 502 | 503 { fail Problem.unavailable(reason) }
+  if is_unavailable(reply) { fail Problem.unavailable(reason) }
   if not response.ok() { fail Problem.unreadable(reason) }
   json.decode<T>(response.body) catch e { fail Problem.unreadable("the API's reply is wrong: {e}") }
 }
@@ -175,6 +181,7 @@ fn Api.perform(self, operation: Str, action: Action, serial: Str, place: Place) 
     if reply is :response(response) and response.ok() { is_accepted = true }
     if not reply.shows_not_done() { may_have_arrived = true }
     if is_refusal(reply) or not patience.wait() {
+      if not is_accepted and is_unavailable(reply) { Outage.note(reason) }
       if not may_have_arrived { return :failed(reason) }
       settled = @cancel(operation)
       return if settled is :failed(why) {

@@ -6,7 +6,7 @@ import tasks
 import ./journal { Attempt, Ending, History, Journal, Outcome }
 import ./mover
 import ./moves { Move }
-import ./olt
+import ./olt { Outage }
 import ./slots { Ledger, Slots }
 
 pub type Count = Int where it >= 1
@@ -169,13 +169,16 @@ fn run_queue(queue: [Move]) -> List<Move> {
 fn try_move(move: Move) -> Outcome {
   claim before mover.carry_out(_) { last Run.stop_reason returned none }
 
+  if Outage.reason() is some(reason) { stop_for_outage(reason) }
   if Run.stop_reason() is some(reason) { return mover.skipped("not started, since {reason}") }
 
   mover.carry_out(move) catch olt.Problem(problem) {
-    if problem is :unavailable(reason) { Run.stop("the API is unavailable: {reason}") }
+    if problem is :unavailable(reason) { stop_for_outage(reason) }
     mover.skipped(problem.reason())
   }
 }
+
+fn stop_for_outage(reason: Str) { Run.stop("the API is unavailable: {reason}") }
 
 fn report(move: Move, outcome: Outcome) {
   // The summary gets every outcome, and the run stops if the log doesn't.

@@ -30,6 +30,16 @@ pub port Olt {
   settle(operation: Str) within forever -> Verdict
 }
 
+// An operation that the API turned away has simply failed, as far as its own move is concerned. So
+// if that was because the API is unavailable, Olt's provider says so here, for the sake of the
+// rest.
+pub type OutageReport { cause: Text? = none }
+pub shared port Outage = OutageReport { note, reason }
+default Outage = OutageReport {}
+
+pub fn OutageReport.note(edit self, reason: Str) { @cause = reason }
+pub fn OutageReport.reason(self) -> Text? { @cause }
+
 const no_answer = "the call was interrupted"
 
 pub fn locate(serial: Str) -> List<Place> {
