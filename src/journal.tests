@@ -124,3 +124,9 @@ test "an attempt is read with or without a place on its new port" {
   )
   expect history().unfinished.values() == [Attempt { ..attempt, new_id }]
 }
+
+test "some other file isn't erased because it begins with a zero" {
+  io.save("log", "\0\0\0\u{1}Bud1")
+  expect history() fails Damaged { line: 1 }
+  expect io.read_text("log") == "\0\0\0\u{1}Bud1"
+}
