@@ -130,3 +130,23 @@ test "some other file isn't erased because it begins with a zero" {
   expect history() fails Damaged { line: 1 }
   expect io.read_text("log") == "\0\0\0\u{1}Bud1"
 }
+
+type Opening = Size where it < line_start.size
+
+test "a last line is only dropped if what's left of its opening is ours" (
+  zeros: List<Opening>,
+  at: Opening,
+  foreign: u8,
+) {
+  var line = copy json.encode(started(1)).bytes
+  for position in zeros { line[position] = 0 }
+  _ = line.pop()
+  io.save("log", line)
+  expect history().unfinished.is_empty() and io.read("log").is_empty()
+
+  if foreign == 0 or foreign == line_start[at] { return }
+  line[at] = foreign
+  io.save("log", line)
+  expect history() fails Damaged { .. }
+  expect io.read("log") == line
+}
