@@ -139,8 +139,9 @@ fn read(contents: [u8]) -> (History, Size) {
 // A crash can cut a line short, and a power cut can leave zeros in it. It still has to begin like
 // one of ours, so that a file that's named as the log by mistake isn't erased.
 fn is_torn(line: [u8]) -> Bool {
-  (line.has(0) or not line.has('\n'))
-    and (line.starts_with(line_start) or line_start.bytes.starts_with(line[..line.find_or_end(0)]))
+  (line.has(0) or not line.has('\n')) and every at in 0..min(line.size, line_start.size) {
+    line[at] == 0 or line[at] == line_start[at]
+  }
 }
 
 // The file stays locked for as long as this exists, which keeps a second run out.
