@@ -170,3 +170,8 @@ test "an API that's silent, or rejects the token, is unavailable" {
   exchange = against([each(too_slow, Reply { status: 401 })], api => api.locate("X"))
   expect exchange.result is some(:failed(:unavailable(_)))
 }
+
+test "an operation that got a 507 may have arrived, even if the reply asks for a wait" {
+  full = Reply { status: 507, headers: "retry-after: 1\r\n" }
+  expect deactivating([full]).result is some(:unknown(_))
+}
