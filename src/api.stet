@@ -131,8 +131,11 @@ spec fn says(reply: web.SendResult, state: State) -> Bool {
 
 spec fn was_last_said(state: State) -> Bool { last Api.call returned reply and says(reply, state) }
 
+// Of the statuses that the library would believe, only API.md's count.
 spec fn was_nothing_carried_out() -> Bool {
-  every Api.call(_, _, _, _) returned reply { reply.shows_not_done() }
+  every Api.call(_, _, _, _) returned reply {
+    reply.shows_not_done() and reply.status() is none | some(400..=499 | 503)
+  }
 }
 
 // A reply only settles an operation if it says so. Any other leaves it unknown.

@@ -175,3 +175,11 @@ test "an operation that got a 507 may have arrived, even if the reply asks for a
   full = Reply { status: 507, headers: "retry-after: 1\r\n" }
   expect deactivating([full]).result is some(:unknown(_))
 }
+
+// A 408 or a 499 says that a call was cut short. It stays in doubt, which is on the safe side.
+test "an error fails an operation just when API.md says that it wasn't carried out" {
+  (status, asks_to_wait) = (each(300..600), each(false, true))
+  reply = Reply { status, headers: if asks_to_wait { "retry-after: 1\r\n" } else { "" } }
+  expect (deactivating([reply]).result is some(:failed(_)))
+    == ((400 <= status <= 499 and status is not 408 | 499) or (status == 503 and asks_to_wait))
+}
