@@ -151,6 +151,11 @@ fn verdict_of(reply: web.SendResult) -> Verdict {
   }
 }
 
+// The library rules out more than API.md does, such as a 507 with Retry-After.
+fn may_take_effect(reply: web.SendResult) -> Bool {
+  not reply.shows_not_done() or (reply.status() is some(status) and status is not 400..=499 | 503)
+}
+
 // Starts an operation and waits for it to end. One that takes too long is canceled, so that it
 // can't take effect after the move has gone on without it.
 fn Api.perform(self, operation: Str, action: Action, serial: Str, place: Place) -> Verdict {
@@ -182,7 +187,7 @@ fn Api.perform(self, operation: Str, action: Action, serial: Str, place: Place) 
     :unknown(reason) = verdict else return verdict
 
     if reply is :response(response) and response.ok() { is_accepted = true }
-    if not reply.shows_not_done() { may_have_arrived = true }
+    if may_take_effect(reply) { may_have_arrived = true }
     if is_refusal(reply) or not patience.wait() {
       if not is_accepted and is_unavailable(reply) { Outage.note(reason) }
       if not may_have_arrived { return :failed(reason) }
