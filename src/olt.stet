@@ -30,9 +30,8 @@ pub port Olt {
   settle(operation: Str) within forever -> Verdict
 }
 
-// An operation that the API turned away has simply failed, as far as its own move is concerned. So
-// if that was because the API is unavailable, Olt's provider says so here, for the sake of the
-// rest.
+// A Verdict is only about one move. If an operation couldn't be started because the whole API is
+// unavailable, Olt's provider also says so here, so that no more moves start.
 pub type OutageReport { cause: Text? = none }
 pub shared port Outage = OutageReport { note, reason }
 default Outage = OutageReport {}
