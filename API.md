@@ -43,7 +43,8 @@ both just before it asks, but can't keep another client out of that gap.
 
 ## Errors and throttling
 A 4xx, or a 503 with `Retry-After`, means that the call wasn't carried out. After any other error,
-or no reply, ponmove assumes that it may have been, or may yet be.
+or no reply, ponmove assumes that it may have been, or may yet be. It assumes so of a 408 and a 499
+too.
 
 A 429 holds back all calls for as long as its `Retry-After` says, up to a day, or else for a second.
 So does a 503 that has the header.

@@ -3,9 +3,21 @@
 ## Open questions
 - **Which management API?** SPEC.md names none, so this program defines a small one. A vendor's
   system needs a gateway that offers it, or a new src/api.stet.
-- **May a rollback overfill a port?** If the old port is already over its capacity, a failed move
-  can't both go back and keep to the capacity. The capacity wins, and the terminal is reported as
-  stranded.
+- **Should a move start if it has no way back?** The old port isn't read until a rollback needs it.
+  If it's over its capacity, or the API won't describe it, a failed move is stranded. Checking first
+  would prevent that, but such a port could then never be emptied. Or a rollback could overfill it.
+- **Should a failed deactivation be believed if it can't be checked?** It is, as API.md allows. But
+  if the API is wrong, and the read that follows fails, a terminal that's out of service is called
+  skipped, and the log forgets it. Calling it stranded would be safer, with some false alarms.
+- **Should a stop call off moves that have only read so far?** They count as under way. So after a
+  Ctrl-C during a long `Retry-After`, up to `--parallel` terminals are still moved once it's over.
+- **Should a rerun check completed moves?** It doesn't, which saves a call for each. So a terminal
+  that someone has since moved back is still reported as completed, with exit code 0.
+- **Should the moves be put in the best order?** They're tried as listed. One may take the last free
+  place that two full ports needed to trade, and those moves are then skipped.
+- **Does the API list a serial number in another form than it takes,** such as hex? API.md rules
+  that out. If it did, each terminal that a run places would count twice, so moves would be skipped
+  and rollbacks refused on ports that have room.
 
 ## Rules that must always hold
 1. A terminal is never activated on its new port before the old port has confirmed its deactivation,
@@ -20,7 +32,7 @@
 
 ## Other rules that a user would notice
 - One bad row refuses the whole list. So does a serial number that's listed twice, ignoring case.
-  Other columns are ignored, and the moves may end in any order.
+  Other columns are ignored, but no two may have one name. The moves may end in any order.
 - Serial numbers that differ only in case are one terminal. It's sent and printed as the log has it,
   if its move there is unfinished or completed, and otherwise as it's listed.
 - Ports are sent as they're written. A move to a port that the API spells differently is skipped.
@@ -34,11 +46,13 @@
   terminal is stranded and not rolled back, since that could put it on two ports.
 - A move whose deactivation failed is skipped, unless the API then lists the terminal on no port,
   which strands it. If that can't be read, the failure is believed.
-- No more moves start once `--max-stranded` terminals are newly stranded, the API is unreachable,
-  stays overloaded or rejects the token, or the log or the output can't be written. The rest are
-  skipped. A second Ctrl-C doesn't end the run any sooner.
-- The API counts as unavailable if a new move's first reads, or the start of any operation, are given
-  up on after no reply, a 401, 403, 429, 502, 503 or 504. Any other error only affects its own move.
+- A move whose activation failed gives up its place on the new port, even if it's then stranded.
+- No more moves start once `--max-stranded` terminals are newly stranded, the API is unavailable, or
+  the log or the output can't be written. The rest are skipped. A second Ctrl-C doesn't end the run
+  any sooner.
+- The API is unavailable if it's unreachable, stays overloaded or rejects the token. That is, we gave
+  up on a new move's first reads, or on starting an operation, after no reply or a 401, 403, 429,
+  502, 503 or 504. Any other error, even a 500 for every call, only affects its own move.
 - A rerun takes up every unfinished or stranded move in the log, even one that's no longer listed.
   A terminal on no port goes to the port that the list now gives, or else back. So to retire a
   stranded terminal for good, delete its lines from the log. One that was put on a port by hand is

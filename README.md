@@ -31,7 +31,7 @@ It exits with 1 too if it was stopped early or its log is incomplete, and with 2
 
 **To carry on, run the same command with the same log,** even after a crash. It first sees to any
 terminal that was interrupted or stranded, then tries the moves that aren't completed. Ctrl-C lets
-the moves under way finish, and starts no more.
+the moves under way finish, and starts no more. A move is under way from its first read.
 
 `--rate` sets the calls a minute (300), and `--parallel` the moves at once (8). `--help` has the rest.
 
@@ -44,13 +44,16 @@ The proofs take the API and the disk at their word, and rely on the claims of St
   still take effect.
 - It's only activated with an identifier that was assigned from a description of that port. That
   identifier is in the port's range, isn't listed there and isn't held for another move, and the
-  terminal fits the capacity beside all that's listed or held. It's refused a place only if there's
-  none.
-- Both of its places are held before it's deactivated, and an interrupted move's are held before any
-  move goes on. No move gives up another terminal's place, or one where its own activation has
-  happened or still may. Once the terminal may be off its old port, that place is kept until it's on
-  a port again, or the old port turns out to have no room. This supposes that the move's two ports
-  differ, which is proved of every list that's accepted, as is that no serial number is repeated.
+  terminal fits the capacity beside all that's listed or held. It's refused a place only if those
+  leave none.
+- Both of its places are held before it's deactivated. An interrupted move's are held before any
+  move goes on, except a new place that the log says it gave up.
+- No move gives up another terminal's place, or one where its own activation has happened or still
+  may. Once the terminal may be off its old port, that place is kept until it's on a port again, or
+  the old port turns out to have no room. This supposes that the move's two ports differ, which is
+  proved of every list that's accepted, as is that no serial number is repeated exactly.
+- A held place doesn't guarantee a way back. If the old port is over its capacity, or can't be read,
+  a failed move is stranded.
 - A terminal whose deactivation was confirmed, or is in doubt, ends up activated on one of its two
   ports, or with the outcome stranded. A resumed one may also be found on a port already. After a
   confirmed deactivation, a new move is only stranded if going back was tried, or an activation is
@@ -74,8 +77,8 @@ The proofs take the API and the disk at their word, and rely on the claims of St
   is remembered until a newer one replaces it, or it has an outcome other than stranded.
 - Given what the log and the resumed moves say, just the moves that are completed or still stranded
   are left off the list of those to do.
-- The outcome of each move that was tried is noted in the summary. If the log doesn't take it, the
-  run is stopped, and a stopped run starts no new move.
+- The outcome of each move that may have disturbed a terminal is noted in the summary. If the log
+  doesn't take it, the run is stopped, and a stopped run starts no new move.
 - The exit code of a run is 3 just when the summary has a stranded terminal. It's 0 just when all
   in it are completed, the run wasn't stopped and the log didn't fail.
 
@@ -87,6 +90,8 @@ overflowing.
   crashes, never share an identifier or overfill a port, and a failed one finds room to go back.
 - That every listed move gets an outcome, that a move with nothing in its way is completed, and that
   a resumed one goes where the list now says.
+- That Ctrl-C, `--max-stranded`, an unavailable API or a closed output stops the run.
+- That the list and the log take serial numbers that differ only in case for one terminal.
 - The names in the API's addresses and JSON, retrying, reading `Retry-After`, and the spacing of
   calls that `--rate` gives. Moves get different operation ids by a random key.
 - Reading the list, handing lines to the task that writes the log, parsing the log and its torn
