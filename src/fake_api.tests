@@ -6,7 +6,8 @@ import ./olt { Place, Verdict }
 
 pub data Operation { action: Text, serial: Text, place: Place, due: Moment }
 
-// Each call whose method, route and body contain all of `words` gets this status, and does nothing.
+// Each call whose method, route, query and body contain all of `words` gets this status, and does
+// nothing.
 pub data Refusal { words: List<Text>, status: Int }
 
 // An operation takes effect `delay` after it was started, whether or not anyone still asks about
@@ -70,7 +71,8 @@ pub FakeApi is Peers {
 
     @call_times.push(request.at)
     @catch_up(request.at)
-    call = "{request.route.join(" ")} {request.body}"
+    query = request.query.map((name, value) => "{name}={value}")
+    call = "{request.route.join(" ")} {query.join("&")} {request.body}"
     if @refusal is some(refusal) and refusal.words.all(word => call.contains(word)) {
       return FakeResponse { status: refusal.status, headers: [("retry-after", "1")] }
     }

@@ -1,14 +1,16 @@
 // An access network for tests. It fails the test if it's ever asked to break a rule.
 import sim
 import ./olt { Olt, Place, Verdict }
-import ./slots { Onu, Port }
+import ./slots { Onu, OnuId, Port }
 
 pub data Registration { serial: Text, place: Place }
 
-// The ports are a, b and c, and each has the identifiers 1 to 4. It takes a serial number in either
-// case, and lists it in capitals.
+// The ports are a, b and c, and each has the identifiers 1 to `last_id`. It takes a serial number
+// in either case, and lists it in capitals.
 pub shared data Network {
   capacity: Size = 3,
+  capacities: Map<Text, Size> = Map(),  // These ports have a capacity of their own.
+  last_id: OnuId = 4,
   registrations: List<Registration> = [],
   dark_ports: List<Text> = [],         // Activations fail on these.
   unpatched: List<(Text, Text)> = [],  // They fail for just this terminal on this port.
@@ -38,12 +40,14 @@ pub fn Network.places_of(self, serial: Str) -> List<Place> {
   @registrations.filter(each => each.serial == serial.upper_ascii()).map(each => each.place)
 }
 
+fn Network.capacity_of(self, port: Str) -> Size { @capacities.get(port) else @capacity }
+
 pub fn Network.port(self, name: Str) -> Port? {
   if name is not "a" | "b" | "c" { return none }
   onus = @registrations
     .filter(each => each.place.port == name)
     .map(each => Onu { serial: each.serial, id: each.place.id })
-  Port { name, capacity: @capacity, first_id: 1, last_id: 4, onus }
+  Port { name, capacity: @capacity_of(name), first_id: 1, last_id: @last_id, onus }
 }
 
 pub fn Network.switch_off(edit self, serial: Str, port: Str) -> Verdict {
@@ -55,8 +59,8 @@ pub fn Network.switch_off(edit self, serial: Str, port: Str) -> Verdict {
 pub fn Network.switch_on(edit self, serial: Str, place: Place) -> Verdict {
   neighbors = @registrations.filter(each => each.place.port == place.port)
   expect @places_of(serial).is_empty()
-  expect 1 <= place.id <= 4 and neighbors.all(each => each.place.id != place.id)
-  expect neighbors.size < @capacity
+  expect 1 <= place.id <= @last_id and neighbors.all(each => each.place.id != place.id)
+  expect neighbors.size < @capacity_of(place.port)
   if @dark_ports.has(place.port) or @unpatched.has((serial.upper_ascii(), place.port)) {
     return :failed("no light")
   }

@@ -5,7 +5,7 @@ import server/scenarios {
   start_command, wait, write_file,
 }
 import ./fake_api { FakeApi, Refusal }
-import ./fake_network { network_of }
+import ./fake_network { Network, network_of }
 
 with scenarios
 with Peers = FakeApi { network: network_of(["X a 1", "Y a 2", "Z b 1"]) }
@@ -299,6 +299,61 @@ test "a second run with the same log is refused" {
     expect run_command(command)
       == CommandResult { exit_code: 2, stderr: "ponmove: another run is using the log\n" }
     expect first.wait_for_exit(1m) == 0
+  })
+}
+
+// ## The way back
+
+// Starts again with ports that are empty, and have the identifiers 1 to 128 and a capacity of 64.
+fn use_large_ports() { Peers.network = Network { capacity: 64, last_id: 128 } }
+
+// Puts terminals on a port, and returns the rows that move them all to another.
+fn populate(port: Str, count: Size, new_port: Str) -> List<Text> {
+  var rows = List<Text>()
+  for id in 1..=count {
+    serial = "{port.upper_ascii()}{id}"
+    Peers.network.add("{serial} {port} {id}")
+    rows.push("{serial},{port},{new_port},gold")
+  }
+
+  rows
+}
+
+test "nobody is cut off from a port that's overfull or can't be read" {
+  use_large_ports()
+  Peers.network.capacities["a"] = 32
+  Peers.network.dark_ports = ["b"]
+  (count, why) = each(
+    (36, "port a is over its capacity of 32"),
+    (32, "can't read port a: the API answered with status 404"),
+  )
+  if count == 32 { Peers.refusal = Refusal { words: ["name=a"], status: 404 } }
+  with_list(populate("a", count, "b"), () => {
+    run = run_command(command)
+    expect run.exit_code == 1 and Peers.ended.is_empty() and Peers.pending.is_empty()
+    expect run.stdout.count("skipped: no way back: {why}; --one-way moves it anyway\n") == count
+  })
+}
+
+test "a port that's exactly full is a way back" {
+  use_large_ports()
+  Peers.network.capacities["a"] = 32
+  Peers.network.dark_ports = ["b"]
+  with_list(populate("a", 32, "b"), () => {
+    before = Peers.network.summary()
+    expect run_command(command).stderr
+      == "ponmove: 0 completed, 32 rolled back, 0 skipped, 0 stranded\n"
+    expect Peers.network.summary() == before
+  })
+}
+
+test "a port that's exactly full is a way back while other moves come and go" {
+  use_large_ports()
+  Peers.network.capacity = 32
+  rows = populate("a", 32, "b").first_items(30) + populate("b", 31, "a").first_items(30)
+  with_list(rows, () => {
+    expect run_command(command).stderr
+      == "ponmove: 60 completed, 0 rolled back, 0 skipped, 0 stranded\n"
   })
 }
 
