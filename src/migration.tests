@@ -29,6 +29,7 @@ shared data World {
 
 shared port Outside = World {
   add_terminals,
+  set_network,
   network,
   begin,
   end,
@@ -36,6 +37,10 @@ shared port Outside = World {
   start,
   finish,
   read_log,
+}
+
+fn Terminal.target(self) -> Str {
+  PortName.all[(Int(@home) + if @goes_left { 2 } else { 1 }) % 3].name
 }
 
 fn World.add_terminals(edit self, capacity: Size, terminals: [Terminal]) -> List<(Move, Fate)> {
@@ -46,7 +51,7 @@ fn World.add_terminals(edit self, capacity: Size, terminals: [Terminal]) -> List
     neighbors = list.count(((move, _)) => move.old_port == home)
     if neighbors == capacity { continue }
 
-    target = PortName.all[(Int(terminal.home) + if terminal.goes_left { 2 } else { 1 }) % 3].name
+    target = terminal.target()
     @api.network.add("{serial} {home} {neighbors + 1}")
     list.push((Move { serial, old_port: home, new_port: target, profile: "gold" }, terminal.fate))
     if terminal.fate.has_no_light() { @api.network.unpatched.push((serial, target)) }
@@ -60,6 +65,8 @@ fn World.add_terminals(edit self, capacity: Size, terminals: [Terminal]) -> List
 
   list
 }
+
+fn World.set_network(edit self, take network: Network) { @api.network = network }
 
 fn World.network(edit self, now: Moment) -> Network {
   @api.catch_up(now)
@@ -122,7 +129,7 @@ Slow is Olt {
   fn locate(self, serial: Str) -> Olt.locate { :found(slow_look().places_of(serial)) }
 
   fn read_port(self, name: Str) -> Olt.read_port {
-    :found(slow_look().port(name) else panic("the list only names a, b and c"))
+    :found(slow_look().port(name) else return :failed(:unreadable("no such port")))
   }
 
   fn deactivate(self, operation: Str, serial: Str, place: Place) -> Olt.deactivate {
@@ -248,4 +255,53 @@ test "wherever a run crashes, the next one finishes the list" (split: Split, ter
   list = Outside.add_terminals(split, terminals)
   Outside.end_lateness()
   expect_finished(list, simulate(only: [:crash], () => sim.with_crashes(() => migrate(list))))
+}
+
+// ## Ports that were in a bad state before the run
+
+type SmallId = u16 where it <= 4
+
+// Its port may be overfull, or one that the API won't describe. Its identifier may be out of range,
+// or a neighbor's too.
+data Resident { terminal: Terminal, id: SmallId, is_on_unknown_port: Bool }
+type Residents = List<Resident> where it.size <= 7
+
+fn fits_where_it_is(serial: Str, network: Network) -> Bool {
+  place = network.places_of(serial)[0]
+  port = network.port(place.port) else return false
+  port.onus.size <= port.capacity
+    and port.first_id <= place.id <= port.last_id
+    and port.onus.count(onu => onu.id == place.id) == 1
+}
+
+fn has_room(port: slots.Port) -> Bool {
+  port.onus.size < port.capacity
+    and any id in port.first_id..=port.last_id { port.onus.all(onu => onu.id != id) }
+}
+
+test "whatever state the ports are in, a failed move strands nobody, and a safe one is tried" (
+  split: Split,
+  last_id: Split,
+  residents: Residents,
+) {
+  var before = Network { capacity: split, last_id: u16(last_id) }, list = List<(Move, Fate)>()
+  for number, Resident { terminal, id, is_on_unknown_port } in residents {
+    (serial, home) = ("T{number}", if is_on_unknown_port { "d" } else { terminal.home.name })
+    before.add("{serial} {home} {id}")
+    if terminal.fate.has_no_light() { before.unpatched.push((serial, terminal.target())) }
+    move = Move { serial, old_port: home, new_port: terminal.target(), profile: "gold" }
+    list.push((move, terminal.fate))
+  }
+
+  Outside.set_network(copy before)
+  summary = migrate(list)
+  after = Outside.network(Clock.now())
+  for (move, _) in list {
+    ending = summary.endings[move.serial]
+    expect ending != :stranded
+    expect_placed_as_reported(move, ending, after)
+    if ending is :skipped and fits_where_it_is(move.serial, before) {
+      expect after.port(move.new_port) is some(port) and not has_room(port)
+    }
+  }
 }

@@ -32,6 +32,18 @@ spec fn was_assigned(serial: Str, place: Place) -> Bool {
     and described == port
 }
 
+// The ledger has given the terminal this identifier on its old port, as it would for a rollback:
+// from the API's latest description of that port, less the terminal itself.
+spec fn has_way_back(move: Move, id: OnuId) -> Bool {
+  last Slots.assign(port, holder, _) returned some(given)
+    and given == id
+    and holder == move.serial
+    and port.name == move.old_port
+    and last Olt.read_port returned :found(described)
+    and port == slots.Port { ..described, onus: port.onus }
+    and port.onus == described.onus.filter(onu => not onu.serial.equals_no_case_ascii(holder))
+}
+
 // Nothing has been released since the latest place was assigned.
 spec fn is_still_held() -> Bool {
   after Slots.release(_, _) returned _ { Slots.assign called }
@@ -142,6 +154,11 @@ pub fn carry_out(move: Move) -> Outcome {
       and logged.deactivation() == operation
       and serial == move.serial
       and place == Place { port: move.old_port, id: logged.old_id, profile: logged.old_profile }
+  }
+
+  // Nobody loses service unless the old port would take the terminal back, at the logged place.
+  claim before Olt.deactivate(_, _, _) {
+    last Journal.start(logged) returned :saved and has_way_back(move, logged.old_id)
   }
 
   // The log always has what a rerun needs to settle each operation that may take effect.
