@@ -3,9 +3,6 @@
 ## Open questions
 - **Which management API?** SPEC.md names none, so this program defines a small one. A vendor's
   system needs a gateway that offers it, or a new src/api.stet.
-- **Should a move start if it has no way back?** The old port isn't read until a rollback needs it.
-  If it's over its capacity, or the API won't describe it, a failed move is stranded. Checking first
-  would prevent that, but such a port could then never be emptied. Or a rollback could overfill it.
 - **Should a failed deactivation be believed if it can't be checked?** It is, as API.md allows. But
   if the API is wrong, and the read that follows fails, a terminal that's out of service is called
   skipped, and the log forgets it. Calling it stranded would be safer, with some false alarms.
@@ -23,12 +20,13 @@
 1. A terminal is never activated on its new port before the old port has confirmed its deactivation,
    and is never active on two ports.
 2. An identifier that we assign is unique within its port, and lies in the port's range.
-3. We never fill a port beyond its split capacity.
+3. We never fill a port beyond its split capacity, even for a rollback with `--one-way`.
 4. A move that fails after deactivation ends with the terminal back on its old port, or reported as
    stranded. No subscriber is left without service in silence.
 5. Running the same command again is safe, even after a crash: a finished move isn't repeated, and
    an interrupted one isn't forgotten.
 6. We stay under the API's rate limit, and wait when it asks us to.
+7. Nobody is cut off for a move that has no way back, unless `--one-way` was given.
 
 ## Other rules that a user would notice
 - One bad row refuses the whole list. So does a serial number that's listed twice, ignoring case.
@@ -38,6 +36,10 @@
 - Ports are sent as they're written. A move to a port that the API spells differently is skipped.
 - A terminal gets the lowest free identifier on its new port. A rollback keeps the old identifier
   if that's still free.
+- Places that are held for other moves count against a way back, as they would against the rollback.
+  A terminal whose identifier is out of range, or shared, needs a free one, which is kept for it.
+- The new port is looked at first, so a move with neither room nor a way back is skipped for having
+  no room. With `--one-way`, the old port isn't read until a rollback needs it.
 - A move to a full port waits for other moves to make room. Two full ports can't trade terminals,
   since neither would have a place to go back to.
 - A terminal that's already on its new port with the listed profile counts as completed. One with

@@ -1,7 +1,8 @@
 # ponmove
 Moves ONUs between OLT ports through a slow, rate-limited management API ([API.md](API.md)). For
-each terminal it secures a place on the new port, deactivates the old registration, waits for the
-confirmation, and activates the terminal on the new port. If that fails, it puts the terminal back.
+each terminal it secures a place on the new port and a way back to the old one, deactivates the old
+registration, waits for the confirmation, and activates the terminal on the new port. If that fails,
+it puts the terminal back.
 
 ## Running it
 `stet build` makes `tmp/main`. List the moves in a CSV file, here moves.csv:
@@ -29,6 +30,10 @@ It prints a line as each move ends, and adds the same to the log, as a line of J
 
 It exits with 1 too if it was stopped early or its log is incomplete, and with 2 if it can't start.
 
+**A move with no way back is skipped,** with a detail that begins `no way back:`. That's when its old
+port can't be read, is over its capacity, or has no identifier in range for the terminal. To empty
+such a port, give `--one-way`. The move is then made anyway, and may be stranded if it fails.
+
 **To carry on, run the same command with the same log,** even after a crash. It first sees to any
 terminal that was interrupted or stranded, then tries the moves that aren't completed. Ctrl-C lets
 the moves under way finish, and starts no more. A move is under way from its first read.
@@ -52,8 +57,9 @@ The proofs take the API and the disk at their word, and rely on the claims of St
   may. Once the terminal may be off its old port, that place is kept until it's on a port again, or
   the old port turns out to have no room. This supposes that the move's two ports differ, which is
   proved of every list that's accepted, as is that no serial number is repeated exactly.
-- A held place doesn't guarantee a way back. If the old port is over its capacity, or can't be read,
-  a failed move is stranded.
+- Unless the command line has `--one-way`, a terminal is only deactivated once its old port has been
+  read, and a place there has been assigned to it as for a rollback. That doesn't guarantee the
+  rollback: the port may yet fail, or be filled by another client.
 - A terminal whose deactivation was confirmed, or is in doubt, ends up activated on one of its two
   ports, or with the outcome stranded. A resumed one may also be found on a port already. After a
   confirmed deactivation, a new move is only stranded if going back was tried, or an activation is

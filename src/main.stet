@@ -36,6 +36,7 @@ data Options {
   rate: api.CallsPerMinute = 300,  // make at most this many calls a minute
   parallel: Count = 8,  // move this many terminals at once
   max_stranded: Count = 3,  // start no more moves once this many are stranded
+  one_way: Bool,  // move a terminal even if its old port wouldn't take it back
   timeout: Wait = 30s,  // wait this long for each reply
   patience: Wait = 2m,  // keep asking this long for each step of a move
 }
@@ -70,7 +71,7 @@ fn migrate(
       Journal = journal.Sender {} {
     tasks.cancel_when_with(
       edit log,
-      () => migration.run(list, history, options.parallel, options.max_stranded),
+      () => migration.run(list, history, options.parallel, options.max_stranded, options.one_way),
       lent => lent.serve(),
     )
   }
@@ -106,8 +107,13 @@ fn conclude(summary: Summary, log_failure: Text?) -> u8 {
 }
 
 fn main() -> u8 {
+  // The way back is only waived if the command line says so.
+  claim before mover.carry_out(_, one_way) {
+    any cli.read<Options>(_, _, _, _, _) returned given { one_way == given.one_way }
+  }
+
   // Once the run has begun, its summary decides the exit code.
-  claim after migration.run(_, _, _, _) returned summary { conclude(summary) called }
+  claim after migration.run(_, _, _, _, _) returned summary { conclude(summary) called }
   claim if last conclude returned code {
     result == code
   } else {

@@ -169,7 +169,8 @@ test "nobody else loses service once the API has stayed too busy for an activati
 }
 
 test "whichever call the API keeps turning away, and however it does, no other move starts" {
-  words: List<Text> = each(["registrations"], ["ports"], ["PUT", "basic"], ["PUT", "gold"])
+  words: List<Text> =
+    each(["registrations"], ["ports"], ["name=a"], ["PUT", "basic"], ["PUT", "gold"])
   Peers.refusal = Refusal { words, status: each(401, 403, 429, 502, 503, 504) }
   with_list(["X,a,b,gold", "Y,a,b,gold"], () => {
     run = run_command("{command} --parallel 1 --patience 5s")
@@ -354,6 +355,44 @@ test "a port that's exactly full is a way back while other moves come and go" {
   with_list(rows, () => {
     expect run_command(command).stderr
       == "ponmove: 60 completed, 0 rolled back, 0 skipped, 0 stranded\n"
+  })
+}
+
+test "--one-way empties an overfull port, until the rest have a way back" {
+  use_large_ports()
+  Peers.network.capacities["a"] = 32
+  rows = populate("a", 36, "b")
+  with_list(rows.first_items(4), () => {
+    expect run_command("{command} --one-way").stderr
+      == "ponmove: 4 completed, 0 rolled back, 0 skipped, 0 stranded\n"
+    write_file("list.csv", list_of(rows))
+    run = run_command(command)
+    expect run.exit_code == 0 and run.stdout.count(" completed: ") == 36
+  })
+}
+
+test "with --one-way a failed move is stranded, and a rerun sees to it without the option" {
+  Peers.network.capacities["a"] = 1
+  Peers.network.dark_ports = ["b"]
+  with_list(["X,a,b,gold"], () => {
+    expect run_command("{command} --one-way").stdout
+      == "X a -> b stranded: activation failed: no light; rollback failed: no room on a\n"
+    Peers.network.dark_ports = []
+    expect run_command("{command} {each("", "--one-way")}".trim()).stdout
+      == "X a -> b completed: id 2\n"
+  })
+}
+
+test "--one-way takes no value, wherever it stands" {
+  (arguments, rows, complaint): (Str, List<Text>, Str) = each(
+    ("--one-way list.csv --log log", ["ALCL1,A,A,gold"], "same"),
+    ("list.csv --log log --one-way", ["ALCL1,A,B,gold", "alcl1,A,C,gold"], "already"),
+    ("list.csv --one-way", ["ALCL1,A,B,gold"], "--log"),
+    ("list.csv --one-way --log log", ["ALCL1,A,B,gold"], "PON_API_URL"),
+  )
+  scenarios.run(main, autostart: false, files: [("list.csv", list_of(rows))], () => {
+    run = run_command(arguments)
+    expect run.exit_code == 2 and run.stdout == "" and run.stderr.contains(complaint)
   })
 }
 

@@ -58,9 +58,15 @@ fn Progress.snapshot(self) -> Summary {
   @summary
 }
 
-pub fn run(rows: [Move], history: History, parallel: Count, max_stranded: Count) -> Summary {
+pub fn run(
+  rows: [Move],
+  history: History,
+  parallel: Count,
+  max_stranded: Count,
+  one_way: Bool,
+) -> Summary {
   // A new move could otherwise take a place that an interrupted one has.
-  claim before mover.carry_out(_) { resume_all(history.unfinished.values()) returned _ }
+  claim before mover.carry_out(_, _) { resume_all(history.unfinished.values()) returned _ }
 
   // The summary is taken last, so that no outcome is missing from it.
   claim before Progress.note(_, _, _) { Progress.snapshot never called }
@@ -73,7 +79,7 @@ pub fn run(rows: [Move], history: History, parallel: Count, max_stranded: Count)
       signals => tasks.cancel_when(
         () => {
           resumed = resume_all(history.unfinished.values(), list, parallel)
-          move_all(still_to_do(list, history, resumed), parallel)
+          move_all(still_to_do(list, history, resumed), parallel, one_way)
         },
         () => while signals.next() is not none {
           Run.stop("it was interrupted")
@@ -137,11 +143,11 @@ fn resume_all(attempts: [Attempt], list: [Move], parallel: Count) -> Map<Text, (
 
 // A move to a full port waits, since another move may make room. It's skipped once a whole pass
 // over the waiting moves has got nowhere.
-fn move_all(list: [Move], parallel: Count) {
-  var waiting = run_queues(list.map(move => [move]), parallel)
+fn move_all(list: [Move], parallel: Count, one_way: Bool) {
+  var waiting = run_queues(list.map(move => [move]), parallel, one_way)
   while not waiting.is_empty() {
     // With one queue for each port, a port that's still full costs one try, however many wait.
-    left = run_queues(waiting.group_by(move => move.new_port).values(), parallel)
+    left = run_queues(waiting.group_by(move => move.new_port).values(), parallel, one_way)
     if left.size == waiting.size { break }
     waiting = left
   }
@@ -149,16 +155,16 @@ fn move_all(list: [Move], parallel: Count) {
   for move in waiting { report(move, mover.skipped("no room on {move.new_port}")) }
 }
 
-fn run_queues(queues: [List<Move>], parallel: Count) -> List<Move> {
-  tasks.map(queues, max_tasks: parallel, queue => run_queue(queue)).flat_map(left => left)
+fn run_queues(queues: [List<Move>], parallel: Count, one_way: Bool) -> List<Move> {
+  tasks.map(queues, max_tasks: parallel, queue => run_queue(queue, one_way)).flat_map(left => left)
 }
 
 // Makes the moves in order until one finds no room, and returns those that are left.
-fn run_queue(queue: [Move]) -> List<Move> {
-  claim after mover.carry_out(move) returned outcome { report(move, outcome) called }
+fn run_queue(queue: [Move], one_way: Bool) -> List<Move> {
+  claim after mover.carry_out(move, _) returned outcome { report(move, outcome) called }
 
   for at, move in queue {
-    outcome = try_move(move) catch mover.NoRoom(_) { return copy queue[at..] }
+    outcome = try_move(move, one_way) catch mover.NoRoom(_) { return copy queue[at..] }
     if outcome.ending is :stranded { Run.count_stranding() }
     report(move, outcome)
   }
@@ -166,13 +172,13 @@ fn run_queue(queue: [Move]) -> List<Move> {
   []
 }
 
-fn try_move(move: Move) -> Outcome {
-  claim before mover.carry_out(_) { last Run.stop_reason returned none }
+fn try_move(move: Move, one_way: Bool) -> Outcome {
+  claim before mover.carry_out(_, _) { last Run.stop_reason returned none }
 
   if Outage.reason() is some(reason) { stop_for_outage(reason) }
   if Run.stop_reason() is some(reason) { return mover.skipped("not started, since {reason}") }
 
-  mover.carry_out(move) catch olt.Problem(problem) {
+  mover.carry_out(move, one_way) catch olt.Problem(problem) {
     if problem is :unavailable(reason) { stop_for_outage(reason) }
     mover.skipped(problem.reason())
   }

@@ -173,7 +173,7 @@ fn migrate(list: [(Move, Fate)]) -> Summary {
     if Sim.below(2) == 0 { move } else { Move { ..move, serial: move.serial.lower_ascii() } }
   })
 
-  summary = with Olt, Journal = Slow {} { run(rows, Outside.read_log(), 8, 99) }
+  summary = with Olt, Journal = Slow {} { run(rows, Outside.read_log(), 8, 99, one_way: false) }
   expect summary.endings.size == list.size
   endings = Map.of_pairs(summary.endings.map((serial, ending) => (serial.upper_ascii(), ending)))
   Summary { ..summary, endings }

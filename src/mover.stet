@@ -2,7 +2,7 @@
 import uuid
 import ./journal { Attempt, Journal, Outcome }
 import ./moves { Move }
-import ./olt { Olt, Place, Verdict }
+import ./olt { Olt, Outage, Place, Verdict }
 import ./slots { OnuId, Slots }
 
 // The new port can't take the terminal now. Nothing has been changed.
@@ -129,7 +129,8 @@ spec fn did_all_it_could() -> Bool {
 
 // ## Moving
 
-pub fn carry_out(move: Move) -> Outcome {
+// With `one_way`, the move is made even if the terminal couldn't go back.
+pub fn carry_out(move: Move, one_way: Bool = false) -> Outcome {
   // Only a confirmed deactivation on the old port lets the terminal be activated.
   claim before Olt.activate(_, serial, _) {
     serial == move.serial
@@ -153,12 +154,14 @@ pub fn carry_out(move: Move) -> Outcome {
       and logged.move == move
       and logged.deactivation() == operation
       and serial == move.serial
-      and place == Place { port: move.old_port, id: logged.old_id, profile: logged.old_profile }
+      and place.port == move.old_port
+      and place.profile == logged.old_profile
+      and (place.id == logged.old_id or not one_way)
   }
 
   // Nobody loses service unless the old port would take the terminal back, at the logged place.
   claim before Olt.deactivate(_, _, _) {
-    last Journal.start(logged) returned :saved and has_way_back(move, logged.old_id)
+    one_way or (last Journal.start(logged) returned :saved and has_way_back(move, logged.old_id))
   }
 
   // The log always has what a rerun needs to settle each operation that may take effect.
@@ -173,9 +176,9 @@ pub fn carry_out(move: Move) -> Outcome {
 
   // Both places are held before the terminal loses service, and for as long as it may need them.
   claim before Olt.deactivate(_, serial, place) {
-    Slots.hold(place.port, serial, place.id) called
+    (last Journal.start(logged) returned _ and Slots.hold(place.port, serial, logged.old_id) called)
       and Slots.release never called
-      and (last Slots.assign(port, _, _) returned some(_) and port.name == move.new_port)
+      and any Slots.assign(port, _, _) returned some(_) { port.name == move.new_port }
   }
 
   claim before Slots.hold(_, serial, _) { serial == move.serial and Olt.deactivate never called }
@@ -216,11 +219,26 @@ pub fn carry_out(move: Move) -> Outcome {
 
   // The new place is secured first, so that nobody loses service for a move that can't fit.
   new_id = assign(move.new_port, move.serial, none) else fail NoRoom {}
+  old_id = if one_way {
+    home.id
+  } else {
+    secure_way_back(move, home.id) catch e {
+      Slots.release(move.new_port, move.serial)
+      return match e {
+        NoPlace(lack) => skipped(no_way_back(lack.reason))
+        olt.Problem(problem) => {
+          if problem is :unavailable(reason) { Outage.note(reason) }
+          skipped(no_way_back(problem.reason()))
+        }
+      }
+    }
+  }
+
   key = "{uuid.v4(Random.bytes(16))}"
-  attempt = Attempt { move, key, old_id: home.id, old_profile: home.profile, new_id }
+  attempt = Attempt { move, key, old_id, old_profile: home.profile, new_id }
   if Journal.start(attempt) is not :saved { return call_off(move, log_failed) }
 
-  Slots.hold(move.old_port, move.serial, home.id)
+  Slots.hold(move.old_port, move.serial, old_id)
   match olt.deactivate(attempt.deactivation(), move.serial, home) {
     :done => go_forward(attempt)
     :failed(reason) => {
@@ -235,6 +253,28 @@ pub fn carry_out(move: Move) -> Outcome {
     :unknown(reason) => stranded("deactivation wasn't confirmed: {reason}")
   }
 }
+
+data NoPlace { reason: Text }
+
+// Holds the place that a rollback would get on the old port, and returns its identifier. That's the
+// terminal's present one, unless it's out of range or another terminal's too.
+fn secure_way_back(move: Move, present_id: OnuId) -> OnuId {
+  loop {
+    releases = Slots.release_count(move.old_port)
+    port = olt.read_port(move.old_port).vacated_by(move.serial)
+    if Slots.assign(port, move.serial, present_id) is some(id) { return id }
+
+    // A slow reply may list a terminal whose place has since been given to another.
+    if Slots.release_count(move.old_port) != releases { continue }
+    if Slots.is_full(port, move.serial) {
+      fail NoPlace { reason: "port {port.name} is over its capacity of {port.capacity}" }
+    }
+
+    fail NoPlace { reason: "port {port.name} has no identifier in range for it" }
+  }
+}
+
+fn no_way_back(reason: Str) -> Text { "no way back: {reason}; --one-way moves it anyway" }
 
 // Holds the places of a move that an earlier run left unfinished, since either may yet be filled.
 pub fn hold_places(attempt: Attempt) {

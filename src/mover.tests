@@ -48,6 +48,33 @@ test "nothing is deactivated without room, a known port and a log" {
   expect Olt.deactivate never called
 }
 
+test "a move with no way back gives up its new place, and says why" {
+  Olt.capacities["b"] = 2
+  Olt.last_id = 2
+  Olt.add("U a 1")
+  Olt.add("W a 7")
+  expect carry_out(Move { ..x_to_b, serial: "W" })
+    == skipped(no_way_back("port a has no identifier in range for it"))
+
+  // A place that's held counts against the capacity too.
+  Slots.hold("a", "in doubt", 3)
+  expect carry_out(x_to_b) == skipped(no_way_back("port a is over its capacity of 3"))
+  expect Olt.deactivate never called and Journal.start never called and offered_on("b") == 2
+}
+
+test "a terminal whose identifier is out of range has another kept for it, and logged" {
+  Olt.capacity = 4
+  Olt.last_id = 2
+  Olt.add("V a 7")
+  Olt.add("W a 8")
+  Olt.activate.answer_next(:ok(:unknown("no reply")))
+  expect carry_out(Move { ..x_to_b, serial: "W" }).ending == :stranded
+  expect Olt.deactivate.calls[0].args.place.id == 8
+  expect Journal.start.calls[0].args.attempt.old_id == 1
+  expect carry_out(Move { ..x_to_b, serial: "V", new_port: "c" })
+    == skipped(no_way_back("port a has no identifier in range for it"))
+}
+
 test "a refused deactivation skips the move" {
   Olt.deactivate.answer_next(:ok(:failed("locked")))
   expect carry_out(x_to_b) == skipped("deactivation failed: locked")
@@ -103,6 +130,7 @@ test "an identifier that can't be logged isn't used" {
 
 test "a port that fills up during the deactivation sends the terminal back" {
   Olt.read_port.answer_next(port_b([1]))
+  Olt.read_port.answer_next(:found(Olt.port("a") else panic("the fake has a port a")))
   Olt.read_port.answer_next(port_b([1, 3, 4]))
   expect carry_out(x_to_b).ending == :rolled_back
   expect Olt.summary() == untouched
@@ -152,6 +180,22 @@ test "a port that only looks full, from a slow reply, is read again" {
     },
   )
   expect id == 1
+}
+
+test "an old port that only looks overfull, from a slow reply, is read again" {
+  Olt.capacity = 2
+  Olt.add("U a 1")
+  (id, _) = tasks.all(
+    () => with Olt = SlowReads {} {
+      secure_way_back(x_to_b, 2) catch _ { 0 }
+    },
+    () => {
+      _ = tasks.sleep(500ms)
+      expect carry_out(Move { ..x_to_b, serial: "U", new_port: "c" }).ending == :completed
+      carry_out(Move { ..x_to_b, serial: "Y", old_port: "b", new_port: "a" })
+    },
+  )
+  expect id == 2 and Olt.places_of("Y")[0].port == "a"
 }
 
 test "whatever calls are lost, confirmation comes first and no outage goes unreported" {

@@ -12,10 +12,15 @@ pub data Onu { serial: Text, id: OnuId }
 pub data Port { name: Text, capacity: Size, first_id: OnuId, last_id: OnuId, onus: List<Onu> }
 pub Port is Json
 
+// The port as it will be once the terminal has left.
+pub fn Port.vacated_by(self, serial: Str) -> Port {
+  Port { ..self, onus: @onus.filter(onu => not onu.serial.equals_no_case_ascii(serial)) }
+}
+
 pub data Hold { port: Text, serial: Text, id: OnuId }
 pub type Ledger { holds: List<Hold> = [], releases: Map<Text, Int> = Map() }
 
-pub shared port Slots = Ledger { assign, hold, release, release_count }
+pub shared port Slots = Ledger { assign, is_full, hold, release, release_count }
 
 pub fn Ledger.new() -> Ledger { Ledger {} }
 
@@ -76,10 +81,8 @@ pub fn Ledger.assign(edit self, port: Port, serial: Str, preferred: OnuId?) -> O
 }
 
 fn Ledger.choose(self, port: Port, serial: Str, preferred: OnuId?) -> OnuId? {
-  held = @holds.filter(hold => hold.port == port.name and hold.serial != serial)
-  unlisted =
-    held.count(hold => not port.onus.any(onu => onu.serial.equals_no_case_ascii(hold.serial)))
-  if port.onus.size + unlisted >= port.capacity { return none }
+  if @is_full(port, serial) { return none }
+  held = @held_by_others(port, serial)
   if preferred is some(id) and is_free(port, held, id) { return id }
 
   for id in port.first_id..=port.last_id {
@@ -87,6 +90,17 @@ fn Ledger.choose(self, port: Port, serial: Str, preferred: OnuId?) -> OnuId? {
   }
 
   none
+}
+
+// Whether the port's capacity keeps the terminal out, whatever identifiers are free.
+pub fn Ledger.is_full(self, port: Port, serial: Str) -> Bool {
+  unlisted = @held_by_others(port, serial)
+    .count(hold => not port.onus.any(onu => onu.serial.equals_no_case_ascii(hold.serial)))
+  port.onus.size + unlisted >= port.capacity
+}
+
+fn Ledger.held_by_others(self, port: Port, serial: Str) -> List<Hold> {
+  @holds.filter(hold => hold.port == port.name and hold.serial != serial)
 }
 
 fn is_free(port: Port, held: [Hold], id: OnuId) -> Bool {
