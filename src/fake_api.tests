@@ -7,8 +7,8 @@ import ./olt { Place, Verdict }
 pub data Operation { action: Text, serial: Text, place: Place, due: Moment }
 
 // Each call whose method, route, query and body contain all of `words` gets this status, and does
-// nothing.
-pub data Refusal { words: List<Text>, status: Int }
+// nothing. The first `spared` such calls are answered as usual.
+pub data Refusal { words: List<Text>, status: Int, spared: Int = 0 }
 
 // An operation takes effect `delay` after it was started, whether or not anyone still asks about
 // it.
@@ -19,6 +19,7 @@ pub shared data FakeApi {
   ended: Map<Text, Verdict> = Map(),
   call_times: List<Moment> = [],
   refusal: Refusal? = none,
+  denies_deactivations: Bool = false,  // It carries them out, and says that they failed.
 }
 
 pub fn FakeApi.catch_up(edit self, now: Moment) {
@@ -31,7 +32,8 @@ pub fn FakeApi.catch_up(edit self, now: Moment) {
       @network.switch_off(operation.serial, operation.place.port)
     }
 
-    @ended[id] = verdict
+    is_denied = @denies_deactivations and operation.action == "deactivate"
+    @ended[id] = if is_denied { :failed("internal error") } else { verdict }
   }
 }
 
@@ -73,8 +75,12 @@ pub FakeApi is Peers {
     @catch_up(request.at)
     query = request.query.map((name, value) => "{name}={value}")
     call = "{request.route.join(" ")} {query.join("&")} {request.body}"
-    if @refusal is some(refusal) and refusal.words.all(word => call.contains(word)) {
-      return FakeResponse { status: refusal.status, headers: [("retry-after", "1")] }
+    if edit @refusal is some(refusal) and refusal.words.all(word => call.contains(word)) {
+      if refusal.spared == 0 {
+        return FakeResponse { status: refusal.status, headers: [("retry-after", "1")] }
+      }
+
+      refusal.spared -= 1
     }
 
     match request.route {

@@ -396,6 +396,29 @@ test "--one-way takes no value, wherever it stands" {
   })
 }
 
+// ## A deactivation that's reported as failed
+
+test "a failed deactivation that can't be checked is stranded, until a rerun sees to it" {
+  use_large_ports()
+  Peers.denies_deactivations = true
+  Peers.refusal = Refusal { words: ["registrations"], status: 502, spared: 1 }
+  with_list(populate("a", 1, "b"), () => {
+    run = run_command("{command} --patience 1s")
+    expect run.exit_code == 3 and run.stderr.ends_with("these may be out of service: A1\n")
+    expect run.stdout.starts_with("A1 a -> b stranded: ")
+    expect run.stdout.contains("couldn't be checked")
+
+    Peers.denies_deactivations = false
+    Peers.refusal = none
+    rerun = run_command("{command} --patience 1s")
+    expect rerun.exit_code == 0 and rerun.stdout == """
+      A1 a -> b rolled back: an earlier run left it on no port; back with id 1
+      A1 a -> b completed: id 1
+
+      """
+  })
+}
+
 // ## Faults. The fake network checks the first three rules of NOTES.md at every activation.
 
 test "wherever a run is killed, the next one finishes it" {
