@@ -10,6 +10,9 @@ pub data Operation { action: Text, serial: Text, place: Place, due: Moment }
 // nothing. The first `spared` such calls are answered as usual.
 pub data Refusal { words: List<Text>, status: Int, spared: Int = 0 }
 
+// What becomes of one call. It's only carried out if it's `answered`, or its reply is lost.
+pub type Mishap = answered | throttled | refused | not_passed_on | reply_lost
+
 // An operation takes effect `delay` after it was started, whether or not anyone still asks about
 // it.
 pub shared data FakeApi {
@@ -19,6 +22,8 @@ pub shared data FakeApi {
   ended: Map<Text, Verdict> = Map(),
   call_times: List<Moment> = [],
   refusal: Refusal? = none,
+  mishaps: List<Mishap> = [],  // These befall the first PUT and the calls after it, in order.
+  is_in_trouble: Bool = false,
   denies_deactivations: Bool = false,  // It carries them out, and says that they failed.
 }
 
@@ -83,26 +88,38 @@ pub FakeApi is Peers {
       refusal.spared -= 1
     }
 
-    match request.route {
-      ["GET", "registrations"] => {
-        places = @network.places_of(request.query.get("serial") else "")
-        FakeResponse { body: "\{\"registrations\":{json.encode(places)}}" }
-      }
-      ["GET", "ports"] => {
-        port = @network.port(request.query.get("name") else "")
-          else return FakeResponse { status: 404 }
-        FakeResponse { body: json.encode(port) }
-      }
-      ["PUT", "operations", id] => {
-        @begin(id, @operation_in(request))
-        @state_of(id)
-      }
-      ["GET", "operations", id] => @state_of(id)
-      ["DELETE", "operations", id] => {
-        _ = @cancel(id)
-        @state_of(id)
-      }
-      else => FakeResponse { status: 404 }
+    if request.route is ["PUT", ..] { @is_in_trouble = true }
+    if not @is_in_trouble or @mishaps.is_empty() { return @answer(request) }
+    match @mishaps.remove(0) {
+      :answered => @answer(request)
+      :throttled => FakeResponse { status: 429, headers: [("retry-after", "8")] }
+      :refused => FakeResponse { status: 422 }
+      :not_passed_on => FakeResponse { status: 502 }
+      :reply_lost => FakeResponse { ..@answer(request), status: 502 }
     }
+  }
+}
+
+fn FakeApi.answer(edit self, request: PeerRequest) -> FakeResponse {
+  match request.route {
+    ["GET", "registrations"] => {
+      places = @network.places_of(request.query.get("serial") else "")
+      FakeResponse { body: "\{\"registrations\":{json.encode(places)}}" }
+    }
+    ["GET", "ports"] => {
+      port = @network.port(request.query.get("name") else "")
+        else return FakeResponse { status: 404 }
+      FakeResponse { body: json.encode(port) }
+    }
+    ["PUT", "operations", id] => {
+      @begin(id, @operation_in(request))
+      @state_of(id)
+    }
+    ["GET", "operations", id] => @state_of(id)
+    ["DELETE", "operations", id] => {
+      _ = @cancel(id)
+      @state_of(id)
+    }
+    else => FakeResponse { status: 404 }
   }
 }

@@ -4,7 +4,7 @@ import server/scenarios {
   CommandResult, Peers, peer_address, read_file, run_command, set_disk_fault, set_peer,
   start_command, wait, write_file,
 }
-import ./fake_api { FakeApi, Refusal }
+import ./fake_api { FakeApi, Mishap, Refusal }
 import ./fake_network { Network, network_of }
 
 with scenarios
@@ -460,6 +460,22 @@ test "whatever fails, an outage is reported and a rerun ends it" {
     run = simulate(() => run_command("{command} --patience 2s --timeout 2s"))
     expect_outages_reported(run)
     expect run_command(command).exit_code == 1
+    expect ports() == "b a b"
+  })
+}
+
+test "whatever the API says of a deactivation, an outage is reported and a rerun ends it" (
+  mishaps: List<Mishap>,
+  is_denied: Bool,
+) {
+  Peers.delay = 0s
+  Peers.mishaps = mishaps
+  Peers.denies_deactivations = is_denied
+  with_list(["X,a,b,gold"], () => {
+    expect_outages_reported(run_command("{command} --patience 200ms"))
+    Peers.mishaps = []
+    Peers.denies_deactivations = false
+    expect run_command(command).exit_code == 0
     expect ports() == "b a b"
   })
 }

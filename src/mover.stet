@@ -213,6 +213,16 @@ pub fn carry_out(move: Move, one_way: Bool = false) -> Outcome {
     }
   }
 
+  // The API's word that a deactivation failed isn't enough to call the move skipped.
+  claim if succeeds {
+    result.ending is not :skipped
+      or after Olt.deactivate(_, _, _) returned _ {
+        last Olt.locate(asked) returned :found(places)
+          and asked == move.serial
+          and not places.is_empty()
+      }
+  }
+
   places = olt.locate(move.serial)
   [home] = places else return outcome_for(move, places)
   if home.port != move.old_port { return outcome_for(move, places) }
