@@ -3,9 +3,6 @@
 ## Open questions
 - **Which management API?** SPEC.md names none, so this program defines a small one. A vendor's
   system needs a gateway that offers it, or a new src/api.stet.
-- **Should a failed deactivation be believed if it can't be checked?** It is, as API.md allows. But
-  if the API is wrong, and the read that follows fails, a terminal that's out of service is called
-  skipped, and the log forgets it. Calling it stranded would be safer, with some false alarms.
 - **Should a stop call off moves that have only read so far?** They count as under way. So after a
   Ctrl-C during a long `Retry-After`, up to `--parallel` terminals are still moved once it's over.
 - **Should a rerun check completed moves?** It doesn't, which saves a call for each. So a terminal
@@ -27,6 +24,7 @@
    an interrupted one isn't forgotten.
 6. We stay under the API's rate limit, and wait when it asks us to.
 7. Nobody is cut off for a move that has no way back, unless `--one-way` was given.
+8. A terminal that this program may have left out of service is never reported as skipped.
 
 ## Other rules that a user would notice
 - One bad row refuses the whole list. So does a serial number that's listed twice, ignoring case.
@@ -47,7 +45,7 @@
 - An operation that outlasts `--patience` is canceled. If the API won't say how it ended, the
   terminal is stranded and not rolled back, since that could put it on two ports.
 - A move whose deactivation failed is skipped, unless the API then lists the terminal on no port,
-  which strands it. If that can't be read, the failure is believed.
+  which strands it. If that can't be read, it's stranded too, unless every try was turned away.
 - A move whose activation failed gives up its place on the new port, even if it's then stranded.
 - No more moves start once `--max-stranded` terminals are newly stranded, the API is unavailable, or
   the log or the output can't be written. The rest are skipped. A second Ctrl-C doesn't end the run

@@ -66,13 +66,16 @@ The proofs take the API and the disk at their word, and rely on the claims of St
   in doubt.
 - Completed means that it was activated or found on the move's new port, with the move's profile.
   Rolled back means the same of its old port and its old profile.
+- Skipped means that no try of its deactivation got through, or that the API has since listed the
+  terminal on a port. A deactivation that the API calls failed isn't believed without that.
 - No deactivation or activation is sent before the log has acknowledged its operation id, port,
   identifier and profile. A rerun settles all three of a record's operations before it replaces that
   record or gives any outcome but stranded. The ids of a move's steps and rounds all differ.
 
 **Of the API's replies**
 - An operation is confirmed only by a 2xx reply that says `done`. It has failed only if a 2xx reply
-  says so, or every try showed that it wasn't carried out. Every try has the same id and order.
+  says so, and counts as turned away only if every try showed that it wasn't carried out. Every try
+  has the same id and order.
 - Registrations and ports come only from the body of a 2xx reply, so an error is never taken for
   "on no port".
 - Every call first waits for its own turn from the rate limiter, and the limiter is told of each

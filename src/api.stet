@@ -142,6 +142,7 @@ spec fn was_nothing_carried_out() -> Bool {
 fn verdict_of(reply: web.SendResult) -> Verdict {
   claim (result is :done) == says(reply, :done)
   claim (result is :failed(_)) == says(reply, :failed)
+  claim result is not :not_started(_)
 
   progress = decode<Progress>(reply) catch problem { return :unknown(problem.reason()) }
   match progress.state {
@@ -166,9 +167,10 @@ fn Api.perform(self, operation: Str, action: Action, serial: Str, place: Place) 
       and (request.method != "PUT" or (request.body is :json(sent) and sent == json.encode(order)))
   }
 
-  // Only the API's own word confirms it. It has only failed by that word, or if it never arrived.
+  // Only the API's own word confirms it or fails it. It's only not started if it never arrived.
   claim (result is :done) == was_last_said(:done)
-  claim if result is :failed(_) { was_last_said(:failed) or was_nothing_carried_out() }
+  claim if result is :failed(_) { was_last_said(:failed) }
+  claim if result is :not_started(_) { was_nothing_carried_out() }
 
   body =
     json.encode(Order { action, serial, port: place.port, id: place.id, profile: place.profile })
@@ -190,7 +192,7 @@ fn Api.perform(self, operation: Str, action: Action, serial: Str, place: Place) 
     if may_take_effect(reply) { may_have_arrived = true }
     if is_refusal(reply) or not patience.wait() {
       if not is_accepted and is_unavailable(reply) { Outage.note(reason) }
-      if not may_have_arrived { return :failed(reason) }
+      if not may_have_arrived { return :not_started(reason) }
       settled = @cancel(operation)
       return if settled is :failed(why) {
         :failed("{why} (given up on, as {reason})")
@@ -209,6 +211,7 @@ fn Api.cancel(self, operation: Str) -> Verdict {
 
   claim (result is :done) == was_last_said(:done)
   claim (result is :failed(_)) == was_last_said(:failed)
+  claim result is not :not_started(_)
 
   var patience = Patience { left: @patience }
   loop {

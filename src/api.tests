@@ -98,10 +98,10 @@ test "an operation that stays pending is canceled, unless it ends just then" {
   expect deactivating(stuck).result == :unknown("it's still pending")
 }
 
-test "a refusal fails an operation only if no earlier try may have arrived" {
+test "a refusal shows that an operation wasn't started only if no earlier try may have arrived" {
   refusal = Reply { status: each(403, 422) }
   exchange = deactivating([refusal])
-  expect exchange.result is some(:failed(_)) and exchange.methods() == "PUT"
+  expect exchange.result is some(:not_started(_)) and exchange.methods() == "PUT"
 
   doubtful = deactivating([too_slow, refusal])
   expect doubtful.result is some(:unknown(_)) and doubtful.methods() == "PUT PUT DELETE"
@@ -177,9 +177,9 @@ test "an operation that got a 507 may have arrived, even if the reply asks for a
 }
 
 // A 408 or a 499 says that a call was cut short. It stays in doubt, which is on the safe side.
-test "an error fails an operation just when API.md says that it wasn't carried out" {
+test "an error rules an operation out just when API.md says that it wasn't carried out" {
   (status, asks_to_wait) = (each(300..600), each(false, true))
   reply = Reply { status, headers: if asks_to_wait { "retry-after: 1\r\n" } else { "" } }
-  expect (deactivating([reply]).result is some(:failed(_)))
+  expect (deactivating([reply]).result is some(:not_started(_)))
     == ((400 <= status <= 499 and status is not 408 | 499) or (status == 503 and asks_to_wait))
 }

@@ -13,7 +13,7 @@ const log_failed = "the log can't be written"
 // ## Terms for the claims, each about the calls that one move has made so far
 
 spec fn has_every_activation_failed() -> Bool {
-  every Olt.activate(_, _, _) returned verdict { verdict is :ok(:failed(_)) }
+  every Olt.activate(_, _, _) returned verdict { verdict is :ok(:failed(_) | :not_started(_)) }
 }
 
 // The API's latest word is that the terminal is on no port, and every activation so far has failed.
@@ -52,7 +52,7 @@ spec fn is_still_held() -> Bool {
 // The terminal can't appear on this port through our doing, and won't have to go back to it.
 spec fn can_release(port: Str, old_port: Str) -> Bool {
   (every Olt.activate(_, _, place) returned verdict {
-    place.port != port or verdict is :ok(:failed(_))
+    place.port != port or verdict is :ok(:failed(_) | :not_started(_))
   })
     and (port != old_port
       or last Olt.activate returned :ok(:done)
@@ -101,7 +101,7 @@ spec fn is_within_one_port(move: Move, listed: Move?) -> Bool {
 
 // No deactivation has taken effect, or still can.
 spec fn is_undisturbed() -> Bool {
-  every Olt.deactivate(_, _, _) returned verdict { verdict is :ok(:failed(_)) }
+  every Olt.deactivate(_, _, _) returned verdict { verdict is :ok(:failed(_) | :not_started(_)) }
 }
 
 spec fn was_activated_on(port: Str, profile: Str) -> Bool {
@@ -124,7 +124,9 @@ spec fn ends_on(serial: Str, port: Str, profile: Str) -> Bool {
 // Going back was tried, or could have put the terminal on two ports.
 spec fn did_all_it_could() -> Bool {
   bring_up(side: :old_port) called
-    or any Olt.activate(_, _, _) returned verdict { verdict is not :ok(:done | :failed(_)) }
+    or any Olt.activate(_, _, _) returned verdict {
+      verdict is not :ok(:done | :failed(_) | :not_started(_))
+    }
 }
 
 // ## Moving
@@ -216,6 +218,7 @@ pub fn carry_out(move: Move, one_way: Bool = false) -> Outcome {
   // The API's word that a deactivation failed isn't enough to call the move skipped.
   claim if succeeds {
     result.ending is not :skipped
+      or (last Olt.deactivate returned :ok(:not_started(_)))
       or after Olt.deactivate(_, _, _) returned _ {
         last Olt.locate(asked) returned :found(places)
           and asked == move.serial
@@ -253,15 +256,26 @@ pub fn carry_out(move: Move, one_way: Bool = false) -> Outcome {
     :done => go_forward(attempt)
     :failed(reason) => {
       // An API that has restarted may call an operation failed because it had already been done.
-      is_gone = olt.locate(move.serial).is_empty() catch _ { false }
-      if is_gone {
-        return stranded("deactivation failed, yet the terminal is gone: {reason}")
+      is_gone = olt.locate(move.serial).is_empty() catch e {
+        return stranded("deactivation failed: {reason}; that couldn't be checked: {e.reason()}")
       }
 
-      call_off(move, "deactivation failed: {reason}")
+      end_without_deactivation(move, reason, is_gone)
+    }
+    :not_started(reason) => {
+      is_gone = olt.locate(move.serial).is_empty() catch _ { false }
+      end_without_deactivation(move, reason, is_gone)
     }
     :unknown(reason) => stranded("deactivation wasn't confirmed: {reason}")
   }
+}
+
+fn end_without_deactivation(move: Move, reason: Str, is_gone: Bool) -> Outcome {
+  if is_gone {
+    return stranded("deactivation failed, yet the terminal is gone: {reason}")
+  }
+
+  call_off(move, "deactivation failed: {reason}")
 }
 
 data NoPlace { reason: Text }
@@ -412,7 +426,7 @@ fn was_done(operation: Str) -> Bool {
   match olt.settle(operation) {
     :done => true
     :failed(_) => false
-    :unknown(reason) => fail olt.Problem.unreadable(reason)
+    :not_started(reason) | :unknown(reason) => fail olt.Problem.unreadable(reason)
   }
 }
 
@@ -454,7 +468,7 @@ fn go_forward(take attempt: Attempt) -> Outcome {
       id = attempt.new_id else panic("an activation's identifier is logged before it's sent")
       Outcome { ending: :completed, detail: "id {id}" }
     }
-    :failed(reason) => {
+    :failed(reason) | :not_started(reason) => {
       // A rerun mustn't hold the place once another move may have it. If the log fails, no more
       // moves start, and the terminal goes back all the same.
       attempt.new_id = none
@@ -470,7 +484,7 @@ fn go_forward(take attempt: Attempt) -> Outcome {
 fn go_back(take attempt: Attempt, cause: Str) -> Outcome {
   match bring_up(edit attempt, :old_port) {
     :done => Outcome { ending: :rolled_back, detail: "{cause}; back with id {attempt.old_id}" }
-    :failed(reason) => stranded("{cause}; rollback failed: {reason}")
+    :failed(reason) | :not_started(reason) => stranded("{cause}; rollback failed: {reason}")
     :unknown(reason) => stranded("{cause}; rollback wasn't confirmed: {reason}")
   }
 }

@@ -76,7 +76,7 @@ test "a terminal whose identifier is out of range has another kept for it, and l
 }
 
 test "a refused deactivation skips the move" {
-  Olt.deactivate.answer_next(:ok(:failed("locked")))
+  Olt.deactivate.answer_next(:ok(each(:failed("locked"), :not_started("locked"))))
   expect carry_out(x_to_b) == skipped("deactivation failed: locked")
   expect Olt.summary() == untouched
 }
@@ -84,9 +84,20 @@ test "a refused deactivation skips the move" {
 test "a terminal that's gone after a refused deactivation is stranded" {
   Olt.locate.answer_next(:found(Olt.places_of("X")))
   Olt.locate.answer_next(:found([]))
-  Olt.deactivate.answer_next(:ok(:failed("not registered")))
+  Olt.deactivate.answer_next(:ok(each(:failed("not registered"), :not_started("status 404"))))
   expect carry_out(x_to_b).ending == :stranded
   expect Olt.activate never called
+}
+
+test "one that can't be found then is stranded, unless no try of the deactivation got through" {
+  (verdict, ending) = each(
+    (Verdict.failed("locked"), Ending.stranded),
+    (Verdict.not_started("status 409"), Ending.skipped),
+  )
+  Olt.locate.answer_next(:found(Olt.places_of("X")))
+  Olt.locate.answer_next(each(:failed(:unavailable("502")), :failed(:unreadable("500")), :canceled))
+  Olt.deactivate.answer_next(:ok(verdict))
+  expect carry_out(x_to_b).ending == ending
 }
 
 test "a deactivation that's in doubt, or confirmed falsely, activates nothing" {
@@ -96,7 +107,7 @@ test "a deactivation that's in doubt, or confirmed falsely, activates nothing" {
 }
 
 test "a failed activation restores the old identifier and profile" {
-  Olt.activate.answer_next(:ok(:failed("no light")))
+  Olt.activate.answer_next(:ok(each(:failed("no light"), :not_started("no light"))))
   expect carry_out(x_to_b)
     == Outcome { ending: :rolled_back, detail: "activation failed: no light; back with id 2" }
   expect Olt.summary() == untouched

@@ -6,9 +6,10 @@ import ./slots { OnuId, Port }
 pub data Place { port: Text, id: OnuId, profile: Text }
 pub Place is Json
 
-// How an operation ended. One that `failed` changed nothing and never will. One that's `unknown`
+// How an operation ended. One that `failed` changed nothing and never will, by the API's word. One
+// that's `not_started` needs no such trust, since no try of it got through. One that's `unknown`
 // may have taken effect, or may yet.
-pub type Verdict = done | failed(Text) | unknown(Text)
+pub type Verdict = done | failed(Text) | not_started(Text) | unknown(Text)
 
 // `unavailable` is about the whole API, and `unreadable` only about what was asked for.
 pub type Problem = unavailable(Text) | unreadable(Text)
