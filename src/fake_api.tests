@@ -7,8 +7,14 @@ import ./olt { Place, Verdict }
 pub data Operation { action: Text, serial: Text, place: Place, due: Moment }
 
 // Each call whose method, route, query and body contain all of `words` gets this status, and does
-// nothing. The first `spared` such calls are answered as usual.
-pub data Refusal { words: List<Text>, status: Int, spared: Int = 0 }
+// nothing. The first `spared` such calls are answered as usual, as are any after `times` more.
+pub data Refusal {
+  words: List<Text>,
+  status: Int,
+  retry_after: Int = 1,
+  spared: Int = 0,
+  times: Int = Int.max_value(),
+}
 
 // What becomes of one call. It's only carried out if it's `answered`, or its reply is lost.
 pub type Mishap = answered | throttled | refused | not_passed_on | reply_lost
@@ -21,7 +27,7 @@ pub shared data FakeApi {
   pending: Map<Text, Operation> = Map(),
   ended: Map<Text, Verdict> = Map(),
   call_times: List<Moment> = [],
-  refusal: Refusal? = none,
+  refusals: List<Refusal> = [],
   mishaps: List<Mishap> = [],  // These befall the first PUT and the calls after it, in order.
   is_in_trouble: Bool = false,
   denies_deactivations: Bool = false,  // It carries them out, and says that they failed.
@@ -80,12 +86,15 @@ pub FakeApi is Peers {
     @catch_up(request.at)
     query = request.query.map((name, value) => "{name}={value}")
     call = "{request.route.join(" ")} {query.join("&")} {request.body}"
-    if edit @refusal is some(refusal) and refusal.words.all(word => call.contains(word)) {
-      if refusal.spared == 0 {
-        return FakeResponse { status: refusal.status, headers: [("retry-after", "1")] }
+    for edit refusal in @refusals {
+      if not refusal.words.all(word => call.contains(word)) { continue }
+      if refusal.spared > 0 {
+        refusal.spared -= 1
+      } else if refusal.times > 0 {
+        refusal.times -= 1
+        headers: List<(Text, Text)> = [("retry-after", "{refusal.retry_after}")]
+        return FakeResponse { status: refusal.status, headers }
       }
-
-      refusal.spared -= 1
     }
 
     if request.route is ["PUT", ..] { @is_in_trouble = true }

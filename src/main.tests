@@ -2,7 +2,7 @@
 import sim
 import server/scenarios {
   CommandResult, Peers, peer_address, read_file, run_command, set_disk_fault, set_peer,
-  start_command, wait, write_file,
+  start_command, wait, wait_for, write_file,
 }
 import ./fake_api { FakeApi, Mishap, Refusal }
 import ./fake_network { Network, network_of }
@@ -152,7 +152,7 @@ test "the run stops if the API is unavailable" {
 }
 
 test "the run stops if the token can read but not change" {
-  Peers.refusal = Refusal { words: ["PUT"], status: 403 }
+  Peers.refusals = [Refusal { words: ["PUT"], status: 403 }]
   with_list(["X,a,b,gold", "Y,a,b,gold"], () => {
     expect run_command("{command} --parallel 1").stdout.ends_with(
       "Y a -> b skipped: not started, since the API is unavailable: the API answered with status 403\n"
@@ -161,7 +161,7 @@ test "the run stops if the token can read but not change" {
 }
 
 test "nobody else loses service once the API has stayed too busy for an activation" {
-  Peers.refusal = Refusal { words: ["PUT", "gold"], status: 429 }
+  Peers.refusals = [Refusal { words: ["PUT", "gold"], status: 429 }]
   with_list(["X,a,b,gold", "Y,a,b,gold"], () => {
     expect run_command("{command} --parallel 1").stderr
       .ends_with("0 completed, 1 rolled back, 1 skipped, 0 stranded\n")
@@ -171,7 +171,7 @@ test "nobody else loses service once the API has stayed too busy for an activati
 test "whichever call the API keeps turning away, and however it does, no other move starts" {
   words: List<Text> =
     each(["registrations"], ["ports"], ["name=a"], ["PUT", "basic"], ["PUT", "gold"])
-  Peers.refusal = Refusal { words, status: each(401, 403, 429, 502, 503, 504) }
+  Peers.refusals = [Refusal { words, status: each(401, 403, 429, 502, 503, 504) }]
   with_list(["X,a,b,gold", "Y,a,b,gold"], () => {
     run = run_command("{command} --parallel 1 --patience 5s")
     expect run.stdout.contains("Y a -> b skipped: not started, since the API is unavailable")
@@ -181,7 +181,7 @@ test "whichever call the API keeps turning away, and however it does, no other m
 
 test "trouble with one terminal doesn't stop the run" {
   words: List<Text> = each(["PUT", `"X"`, "basic"], ["PUT", `"X"`, "gold"])
-  Peers.refusal = Refusal { words, status: each(404, 409, 422, 500) }
+  Peers.refusals = [Refusal { words, status: each(404, 409, 422, 500) }]
   with_list(["X,a,b,gold", "Y,a,b,gold"], () => {
     expect run_command("{command} --parallel 1 --patience 5s").exit_code == 1
     expect Peers.network.summary() == "X a 1 basic, Y b 2 gold, Z b 1 basic"
@@ -328,7 +328,10 @@ test "nobody is cut off from a port that's overfull or can't be read" {
     (36, "port a is over its capacity of 32"),
     (32, "can't read port a: the API answered with status 404"),
   )
-  if count == 32 { Peers.refusal = Refusal { words: ["name=a"], status: 404 } }
+  if count == 32 {
+    Peers.refusals = [Refusal { words: ["name=a"], status: 404 }]
+  }
+
   with_list(populate("a", count, "b"), () => {
     run = run_command(command)
     expect run.exit_code == 1 and Peers.ended.is_empty() and Peers.pending.is_empty()
@@ -396,12 +399,46 @@ test "--one-way takes no value, wherever it stands" {
   })
 }
 
+// ## Stopping
+
+// Starts 20 moves, has the first call with these words wait 8 s, and presses Ctrl-C a second later.
+// `check` gets the result, and how long after the Ctrl-C the run ended.
+fn interrupt_wait_at(words: List<Text>, check: fn(CommandResult, Duration)) {
+  use_large_ports()
+  Peers.refusals = [Refusal { words, status: 429, retry_after: 8, times: 1 }]
+  with_list(populate("a", 20, "b"), () => {
+    process = start_command("{command} --parallel 1")
+    wait_for(1m, () => Peers.refusals[0].times == 0)
+    wait(1s)
+    process.signal(:int)
+    pressed_at = Clock.now()
+    exit_code = process.wait_for_exit(1m) else panic("the run ends")
+    check(CommandResult { exit_code, stdout: process.stdout() }, Clock.now() - pressed_at)
+  })
+}
+
+const interrupted = "skipped: not started, since it was interrupted\n"
+
+test "Ctrl-C during a wait calls off a move that has changed nothing" {
+  interrupt_wait_at(each(["GET"], ["name=b"], ["name=a"], ["PUT"]), (run, took) => {
+    expect run.exit_code == 1 and run.stdout.count(interrupted) == 20 and took < 2s
+    expect Peers.ended.is_empty() and Peers.pending.is_empty()
+  })
+}
+
+test "Ctrl-C during a wait doesn't abandon a terminal that's cut off, or cut the wait short" {
+  interrupt_wait_at(["PUT", "gold"], (run, took) => {
+    expect run.exit_code == 1 and run.stdout.count(interrupted) == 19 and took >= 7s
+    expect run.stdout.starts_with("A1 a -> b completed: id 1\n")
+  })
+}
+
 // ## A deactivation that's reported as failed
 
 test "a failed deactivation that can't be checked is stranded, until a rerun sees to it" {
   use_large_ports()
   Peers.denies_deactivations = true
-  Peers.refusal = Refusal { words: ["registrations"], status: 502, spared: 1 }
+  Peers.refusals = [Refusal { words: ["registrations"], status: 502, spared: 1 }]
   with_list(populate("a", 1, "b"), () => {
     run = run_command("{command} --patience 1s")
     expect run.exit_code == 3 and run.stderr.ends_with("these may be out of service: A1\n")
@@ -409,7 +446,7 @@ test "a failed deactivation that can't be checked is stranded, until a rerun see
     expect run.stdout.contains("couldn't be checked")
 
     Peers.denies_deactivations = false
-    Peers.refusal = none
+    Peers.refusals = []
     rerun = run_command("{command} --patience 1s")
     expect rerun.exit_code == 0 and rerun.stdout == """
       A1 a -> b rolled back: an earlier run left it on no port; back with id 1
