@@ -30,6 +30,7 @@ pub shared data FakeApi {
   refusals: List<Refusal> = [],
   mishaps: List<Mishap> = [],  // These befall the first PUT and the calls after it, in order.
   is_in_trouble: Bool = false,
+  at_risk: Set<Text> = Set(),          // A PUT for each of these terminals wasn't turned away.
   denies_deactivations: Bool = false,  // It carries them out, and says that they failed.
 }
 
@@ -98,8 +99,12 @@ pub FakeApi is Peers {
     }
 
     if request.route is ["PUT", ..] { @is_in_trouble = true }
-    if not @is_in_trouble or @mishaps.is_empty() { return @answer(request) }
-    match @mishaps.remove(0) {
+    mishap = if @is_in_trouble and not @mishaps.is_empty() { @mishaps.remove(0) } else { :answered }
+    if request.route is ["PUT", ..] and mishap is not :throttled | :refused {
+      @at_risk.add(request.text_at("serial"))
+    }
+
+    match mishap {
       :answered => @answer(request)
       :throttled => FakeResponse { status: 429, headers: [("retry-after", "8")] }
       :refused => FakeResponse { status: 422 }

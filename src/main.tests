@@ -433,6 +433,69 @@ test "Ctrl-C during a wait doesn't abandon a terminal that's cut off, or cut the
   })
 }
 
+type Few = Int where 0 <= it <= 30
+
+test "whenever a run is stopped, just those who may be cut off already are seen to" (
+  calls_before_wait: Few,
+  half_seconds: Few,
+  mishaps: List<Mishap>,
+) {
+  Peers.mishaps = mishaps
+  Peers.refusals = [
+    Refusal { words: [], status: 429, retry_after: 600, spared: calls_before_wait, times: 1 },
+  ]
+  with_list(["X,a,b,gold", "Y,a,c,gold", "Z,b,c,gold"], () => {
+    process = start_command("{command} --parallel 2")
+    wait_for(1m, () => not Peers.call_times.is_empty())
+    wait(500ms * half_seconds)
+    process.signal(:int)
+    wait(50ms)  // A call that has been sent arrives by now.
+    (at_risk, calls) = (copy Peers.at_risk, Peers.call_times.size)
+    if at_risk.is_empty() {
+      expect process.wait_for_exit(1s) == 1 and Peers.call_times.size == calls
+    }
+
+    exit_code = process.wait_for_exit(1h) else panic("the run ends")
+    expect Peers.at_risk == at_risk
+    expect_outages_reported(CommandResult { exit_code, stderr: process.stderr() })
+    expect process.stdout().lines().size == 3
+    for line in process.stdout().lines() {
+      is_called_off = line.ends_with(interrupted.trim())
+      if at_risk.has(line.cut(' ').0) {
+        expect not is_called_off
+      } else {
+        expect is_called_off or line.contains("skipped: deactivation failed")
+      }
+    }
+  })
+}
+
+test "whatever stops the run, a deactivation that's being turned away isn't tried again" {
+  cause = each(
+    "too many terminals were stranded",
+    "the API is unavailable: the API answered with status 403",
+    "the log can't be written",
+    "the output can't be written",
+  )
+  Peers.delay = 10s
+  Peers.refusals = [Refusal { words: ["PUT", `"Y"`], status: 429, times: 15 }]
+  if cause.contains("stranded") { Peers.network.dark_ports = ["a", "b"] }
+  if cause.contains("API") {
+    Peers.refusals.push(Refusal { words: ["PUT", "gold"], status: 403 })
+  }
+
+  with_list(["X,a,b,gold", "Y,a,c,gold"], () => {
+    process = start_command("{command} --max-stranded 1")
+    wait(5s)
+    if cause.contains("log") { set_disk_fault(:full) }
+    if cause.contains("output") { process.close_output() }
+    _ = process.wait_for_exit(5m)
+    set_disk_fault(:ok, optional: true)
+    expect not Peers.at_risk.has("Y") and process.stderr().contains("stopped, since {cause}")
+    expect (process.stdout() + log_text()).contains("not started, since {cause}")
+  })
+}
+
 // ## A deactivation that's reported as failed
 
 test "a failed deactivation that can't be checked is stranded, until a rerun sees to it" {
