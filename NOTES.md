@@ -3,8 +3,6 @@
 ## Open questions
 - **Which management API?** SPEC.md names none, so this program defines a small one. A vendor's
   system needs a gateway that offers it, or a new src/api.stet.
-- **Should a stop call off moves that have only read so far?** They count as under way. So after a
-  Ctrl-C during a long `Retry-After`, up to `--parallel` terminals are still moved once it's over.
 - **Should a rerun check completed moves?** It doesn't, which saves a call for each. So a terminal
   that someone has since moved back is still reported as completed, with exit code 0.
 - **Should the moves be put in the best order?** They're tried as listed. One may take the last free
@@ -25,6 +23,8 @@
 6. We stay under the API's rate limit, and wait when it asks us to.
 7. Nobody is cut off for a move that has no way back, unless `--one-way` was given.
 8. A terminal that this program may have left out of service is never reported as skipped.
+9. Once a run is stopped, no new deactivation begins, and everyone who may be cut off already is
+   still seen to.
 
 ## Other rules that a user would notice
 - One bad row refuses the whole list. So does a serial number that's listed twice, ignoring case.
@@ -47,9 +47,12 @@
 - A move whose deactivation failed is skipped, unless the API then lists the terminal on no port,
   which strands it. If that can't be read, it's stranded too, unless every try was turned away.
 - A move whose activation failed gives up its place on the new port, even if it's then stranded.
-- No more moves start once `--max-stranded` terminals are newly stranded, the API is unavailable, or
-  the log or the output can't be written. The rest are skipped. A second Ctrl-C doesn't end the run
-  any sooner.
+- A run stops at a signal, once `--max-stranded` terminals are newly stranded, if the API is
+  unavailable, or if the log or the output can't be written. A second Ctrl-C doesn't end it sooner.
+- A stop abandons a called-off move's read without hearing the reply. A deactivation counts as sent
+  once we begin to connect for it, and its reply is awaited. If that turns it away, it's called off.
+- A move whose own read finds the API unavailable is skipped with that error, after `no way back:`
+  if it was reading the old port. The others are `not started`.
 - The API is unavailable if it's unreachable, stays overloaded or rejects the token. That is, we gave
   up on a new move's first reads, or on starting an operation, after no reply or a 401, 403, 429,
   502, 503 or 504. Any other error, even a 500 for every call, only affects its own move.

@@ -35,8 +35,12 @@ port can't be read, is over its capacity, or has no identifier in range for the 
 such a port, give `--one-way`. The move is then made anyway, and may be stranded if it fails.
 
 **To carry on, run the same command with the same log,** even after a crash. It first sees to any
-terminal that was interrupted or stranded, then tries the moves that aren't completed. Ctrl-C lets
-the moves under way finish, and starts no more. A move is under way from its first read.
+terminal that was interrupted or stranded, then tries the moves that aren't completed.
+
+**Ctrl-C cuts nobody else off,** and nor does any other stop. A move whose deactivation hasn't been
+sent, or has only been turned away, is skipped at once, with `not started, since` and the reason.
+One whose deactivation may have been carried out is seen through, and so is a resumed one, however
+long the API asks them to wait.
 
 `--rate` sets the calls a minute (300), and `--parallel` the moves at once (8). `--help` has the rest.
 
@@ -79,7 +83,13 @@ The proofs take the API and the disk at their word, and rely on the claims of St
 - Registrations and ports come only from the body of a 2xx reply, so an error is never taken for
   "on no port".
 - Every call first waits for its own turn from the rate limiter, and the limiter is told of each
-  wait that a 429 or a 503 asks for.
+  wait that it hears a 429 or a 503 ask for.
+
+**Of a stop**
+- A run that's stopped stays stopped. After that, a deactivation is only sent if an earlier try of
+  it may have been carried out.
+- A stop doesn't cut short such a deactivation, an activation or a resumed move. The only calls that
+  it abandons are reads, for a move that has changed nothing.
 
 **Of the log and the exit code**
 - Adding a line to the log succeeds only if it was written and synced. As lines are read, an attempt
@@ -87,7 +97,7 @@ The proofs take the API and the disk at their word, and rely on the claims of St
 - Given what the log and the resumed moves say, just the moves that are completed or still stranded
   are left off the list of those to do.
 - The outcome of each move that may have disturbed a terminal is noted in the summary. If the log
-  doesn't take it, the run is stopped, and a stopped run starts no new move.
+  doesn't take it, the run is stopped.
 - The exit code of a run is 3 just when the summary has a stranded terminal. It's 0 just when all
   in it are completed, the run wasn't stopped and the log didn't fail.
 
@@ -99,7 +109,8 @@ overflowing.
   crashes, never share an identifier or overfill a port, and a failed one finds room to go back.
 - That every listed move gets an outcome, that a move with nothing in its way is completed, and that
   a resumed one goes where the list now says.
-- That Ctrl-C, `--max-stranded`, an unavailable API or a closed output stops the run.
+- That Ctrl-C, `--max-stranded`, an unavailable API or a closed output stops the run, and that the
+  moves which it calls off end at once, with that reason.
 - That the list and the log take serial numbers that differ only in case for one terminal.
 - The names in the API's addresses and JSON, retrying, reading `Retry-After`, and the spacing of
   calls that `--rate` gives. Moves get different operation ids by a random key.

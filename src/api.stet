@@ -4,8 +4,9 @@ import json { Json }
 import rate_limit
 import tasks
 import web
-import ./olt { Olt, Outage, Place, Problem, Verdict }
+import ./olt { Olt, Place, Problem, Verdict }
 import ./slots { Port }
+import ./stop { Stop }
 
 pub shared port Turns = rate_limit.Limiter
 
@@ -20,7 +21,12 @@ pub fn turns(rate: CallsPerMinute) -> rate_limit.Limiter {
 // so a long pause that the API asks for doesn't by itself fail a move.
 pub data Api { client: web.Client, patience: Duration }
 
-type Patience { left: Duration, tries: Int = 0 }
+// With `ends_on_stop`, no wait is sat out and no call is made once the run is stopped.
+type Patience { left: Duration, tries: Int = 0, ends_on_stop: Bool = false }
+
+fn Patience.sit_out<R: Owned, E>(self, wait: fn() -> R fails E) -> R fails E {
+  if @ends_on_stop { stop.interruptible(wait) } else { wait() }
+}
 
 // Sleeps before another try, or returns false if it's time to give up.
 fn Patience.wait(edit self) -> Bool {
@@ -28,7 +34,7 @@ fn Patience.wait(edit self) -> Bool {
   @tries += 1
   delay = backoff.delay_after(@tries, 250ms, 5s)
   @left -= delay
-  tasks.sleep(delay) is :woke
+  @sit_out(() => tasks.sleep(delay)) is :woke
 }
 
 // Makes one call when its turn comes.
@@ -55,7 +61,10 @@ fn Api.call(self, path: Url, request: web.Request, edit patience: Patience) -> w
   claim (last web.Client.send returned reply and identical(result, reply))
     or (web.Client.send never called and result is :not_sent(_))
 
-  rate_limit.wait_for_turn(Turns) catch e { return :not_sent(:no_turn(e)) }
+  patience.sit_out(() => rate_limit.wait_for_turn(Turns)) catch e { return :not_sent(:no_turn(e)) }
+
+  // The stop may have come together with the turn. The call itself is left to finish.
+  if patience.ends_on_stop and Stop.check() is not none { return :not_sent(:no_turn(:by_sibling)) }
   sent_at = Clock.monotonic()
 
   // `truncate_body` keeps the Retry-After of a reply whose body breaks off. Without `:once`, the
@@ -102,6 +111,9 @@ fn is_refusal(reply: web.SendResult) -> Bool {
 }
 
 fn Api.read<T: Json + Owned>(self, path: Url) -> T {
+  // Only the move knows whether a stop should interrupt its reads.
+  claim Stop.check never called
+
   var patience = Patience { left: @patience }
   loop {
     reply = @call(path, web.Request {}, edit patience)
@@ -172,11 +184,21 @@ fn Api.perform(self, operation: Str, action: Action, serial: Str, place: Place) 
   claim if result is :failed(_) { was_last_said(:failed) }
   claim if result is :not_started(_) { was_nothing_carried_out() }
 
+  // Once the run is stopped, a deactivation is only sent if an earlier try may have arrived.
+  claim before web.Client.send(_, _, _) {
+    action is :activate or not was_nothing_carried_out() or last Stop.check returned none
+  }
+
+  // A stop makes no difference to any other operation.
+  claim before Stop.check() { action is :deactivate and was_nothing_carried_out() }
+
   body =
     json.encode(Order { action, serial, port: place.port, id: place.id, profile: place.profile })
-  var patience = Patience { left: @patience }, is_accepted = false, may_have_arrived = false
+  var patience = Patience { left: @patience, ends_on_stop: action is :deactivate }
+  var is_accepted = false, may_have_arrived = false
   loop {
-    invariant may_have_arrived or was_nothing_carried_out()
+    invariant may_have_arrived == not was_nothing_carried_out()
+    invariant patience.ends_on_stop == (action is :deactivate and not may_have_arrived)
 
     request = if is_accepted {
       web.Request {}
@@ -189,9 +211,13 @@ fn Api.perform(self, operation: Str, action: Action, serial: Str, place: Place) 
     :unknown(reason) = verdict else return verdict
 
     if reply is :response(response) and response.ok() { is_accepted = true }
-    if may_take_effect(reply) { may_have_arrived = true }
+    if may_take_effect(reply) {
+      may_have_arrived = true
+      patience.ends_on_stop = false
+    }
+
     if is_refusal(reply) or not patience.wait() {
-      if not is_accepted and is_unavailable(reply) { Outage.note(reason) }
+      if not is_accepted and is_unavailable(reply) { Stop.note_outage(reason) }
       if not may_have_arrived { return :not_started(reason) }
       settled = @cancel(operation)
       return if settled is :failed(why) {
@@ -212,6 +238,7 @@ fn Api.cancel(self, operation: Str) -> Verdict {
   claim (result is :done) == was_last_said(:done)
   claim (result is :failed(_)) == was_last_said(:failed)
   claim result is not :not_started(_)
+  claim Stop.check never called
 
   var patience = Patience { left: @patience }
   loop {

@@ -55,9 +55,12 @@ fn against<R: Owned>(replies: [Reply], work: concurrent fn(Api) -> R) -> Exchang
   Exchange { result: run.result, heard }
 }
 
+// Each is a run of its own, so an outage in one doesn't stop the next.
 fn deactivating(replies: [Reply]) -> Exchange<Verdict> {
   place = Place { port: "1/1", id: 7, profile: "basic" }
-  against(replies, api => api.perform("op", :deactivate, "X", place))
+  with Stop = stop.Switch.new() {
+    against(replies, api => api.perform("op", :deactivate, "X", place))
+  }
 }
 
 test "an operation is polled until the port confirms it" {

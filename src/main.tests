@@ -464,7 +464,7 @@ test "whenever a run is stopped, just those who may be cut off already are seen 
       if at_risk.has(line.cut(' ').0) {
         expect not is_called_off
       } else {
-        expect is_called_off or line.contains("skipped: deactivation failed")
+        expect is_called_off or (line.contains("skipped: ") and line.contains("status 422"))
       }
     }
   })
@@ -493,6 +493,28 @@ test "whatever stops the run, a deactivation that's being turned away isn't trie
     set_disk_fault(:ok, optional: true)
     expect not Peers.at_risk.has("Y") and process.stderr().contains("stopped, since {cause}")
     expect (process.stdout() + log_text()).contains("not started, since {cause}")
+  })
+}
+
+test "a resumed terminal is seen to after a stop, however long the API asks it to wait" {
+  Peers.network.dark_ports = ["a", "b"]
+  with_list(["X,a,b,gold"], () => {
+    expect run_command(command).exit_code == 3
+    Peers.network.dark_ports = []
+    Peers.refusals = [Refusal { words: [], status: 429, retry_after: 600, times: 1 }]
+    process = start_command(command)
+    wait(1s)
+    process.signal(:int)
+    expect process.wait_for_exit(9m) is none and process.wait_for_exit(2m) == 1
+    expect process.stdout() == "X a -> b completed: id 2\n"
+  })
+}
+
+test "an outage that leaves no move to call off doesn't count as a stop" {
+  Peers.mishaps = [:reply_lost, :reply_lost]
+  Peers.delay = 0s
+  with_list(["X,a,b,gold"], () => {
+    expect run_command("{command} --patience 200ms").exit_code == 0
   })
 }
 

@@ -6,56 +6,40 @@ import tasks
 import ./journal { Attempt, Ending, History, Journal, Outcome }
 import ./mover
 import ./moves { Move }
-import ./olt { Outage }
+import ./olt
 import ./slots { Ledger, Slots }
+import ./stop { Stop }
 
 pub type Count = Int where it >= 1
 
 // `endings` has the latest for each serial number.
 pub data Summary { endings: Map<Text, Ending> = Map(), stop_reason: Text? = none }
 
-type Progress { max_stranded: Count, newly_stranded: Size = 0, summary: Summary = Summary {} }
-  // A run that has been stopped stays stopped.
-  claim every method {
-    (old @summary).stop_reason is none or @summary.stop_reason is not none
-  }
+type Progress { max_stranded: Count, newly_stranded: Size = 0, endings: Map<Text, Ending> = Map() }
 
-shared port Run = Progress { note, count_stranding, stop, stop_reason, snapshot }
+shared port Run = Progress { note, count_stranding, snapshot }
 
 fn Progress.note(edit self, serial: Str, ending: Ending) {
   claim every other: Text {
-    @summary.endings.get(other)
-      == if other == serial { ending } else { (old @summary).endings.get(other) }
+    @endings.get(other) == if other == serial { ending } else { (old @endings).get(other) }
   }
 
-  @summary.endings[serial] = ending
+  @endings[serial] = ending
 }
 
 // Without this, a fault that strands every terminal would take the whole list out of service.
 fn Progress.count_stranding(edit self) {
-  claim identical(@summary.endings, (old @summary).endings)
+  claim identical(@endings, old @endings)
 
   @newly_stranded += 1
-  if @newly_stranded >= @max_stranded { @stop("too many terminals were stranded") }
-}
-
-// Lets the moves that are under way finish, and starts no more.
-fn Progress.stop(edit self, reason: Str) {
-  claim @summary.stop_reason is not none and identical(@summary.endings, (old @summary).endings)
-
-  if @summary.stop_reason is none { @summary.stop_reason = reason }
-}
-
-fn Progress.stop_reason(self) -> Text? {
-  claim result == @summary.stop_reason
-
-  @summary.stop_reason
+  if @newly_stranded >= @max_stranded { Stop.now("too many terminals were stranded") }
 }
 
 fn Progress.snapshot(self) -> Summary {
-  claim identical(result, @summary)
+  claim identical(result.endings, @endings)
+  claim last Stop.reason returned reason and result.stop_reason == reason
 
-  @summary
+  Summary { endings: @endings, stop_reason: Stop.reason() }
 }
 
 pub fn run(
@@ -82,7 +66,7 @@ pub fn run(
           move_all(still_to_do(list, history, resumed), parallel, one_way)
         },
         () => while signals.next() is not none {
-          Run.stop("it was interrupted")
+          Stop.now("it was interrupted")
           Log.line("ponmove: finishing the moves that are under way")
         },
       ),
@@ -173,25 +157,21 @@ fn run_queue(queue: [Move], one_way: Bool) -> List<Move> {
 }
 
 fn try_move(move: Move, one_way: Bool) -> Outcome {
-  claim before mover.carry_out(_, _) { last Run.stop_reason returned none }
+  claim before mover.carry_out(_, _) { last Stop.check returned none } except [olt.Olt]
 
-  if Outage.reason() is some(reason) { stop_for_outage(reason) }
-  if Run.stop_reason() is some(reason) { return mover.skipped("not started, since {reason}") }
+  if Stop.check() is some(cause) { return mover.skipped(mover.not_started(cause)) }
 
   mover.carry_out(move, one_way) catch olt.Problem(problem) {
-    if problem is :unavailable(reason) { stop_for_outage(reason) }
-    mover.skipped(problem.reason())
+    mover.give_up(problem, problem.reason())
   }
 }
-
-fn stop_for_outage(reason: Str) { Run.stop("the API is unavailable: {reason}") }
 
 fn report(move: Move, outcome: Outcome) {
   // The summary gets every outcome, and the run stops if the log doesn't.
   claim Run.note(move.serial, outcome.ending) called
-  claim Journal.finish(move, outcome) returned :saved or Run.stop called
+  claim Journal.finish(move, outcome) returned :saved or Stop.now called
 
-  if Journal.finish(move, outcome) is not :saved { Run.stop("the log can't be written") }
+  if Journal.finish(move, outcome) is not :saved { Stop.now("the log can't be written") }
   show(move, outcome)
 }
 
@@ -201,7 +181,7 @@ fn show(move: Move, outcome: Outcome) {
   line = "{move.serial} {move.old_port} -> {move.new_port} {outcome.ending.label}: {detail}\n"
 
   // A plain print to a closed pipe would end the program with terminals out of service.
-  io.write_stdout(line) catch _ { Run.stop("the output can't be written") }
+  io.write_stdout(line) catch _ { Stop.now("the output can't be written") }
 }
 
 pub fn Summary.serials(self, ending: Ending) -> List<Text> {

@@ -2,8 +2,9 @@
 import uuid
 import ./journal { Attempt, Journal, Outcome }
 import ./moves { Move }
-import ./olt { Olt, Outage, Place, Verdict }
+import ./olt { Olt, Place, Verdict }
 import ./slots { OnuId, Slots }
+import ./stop { Stop }
 
 // The new port can't take the terminal now. Nothing has been changed.
 pub data NoRoom {}
@@ -226,30 +227,32 @@ pub fn carry_out(move: Move, one_way: Bool = false) -> Outcome {
       }
   }
 
-  places = olt.locate(move.serial)
+  // A stop never interrupts a move whose terminal may be cut off. api.stet claims the same of Olt.
+  claim before stop.interruptible(_) {
+    every Olt.deactivate(_, _, _) returned verdict { verdict is :ok(:not_started(_)) }
+  } except [Olt]
+
+  places = stop.interruptible(() => olt.locate(move.serial))
   [home] = places else return outcome_for(move, places)
   if home.port != move.old_port { return outcome_for(move, places) }
 
   // The new place is secured first, so that nobody loses service for a move that can't fit.
-  new_id = assign(move.new_port, move.serial, none) else fail NoRoom {}
+  new_id = stop.interruptible(() => assign(move.new_port, move.serial, none)) else fail NoRoom {}
   old_id = if one_way {
     home.id
   } else {
-    secure_way_back(move, home.id) catch e {
+    stop.interruptible(() => secure_way_back(move, home.id)) catch e {
       Slots.release(move.new_port, move.serial)
       return match e {
         NoPlace(lack) => skipped(no_way_back(lack.reason))
-        olt.Problem(problem) => {
-          if problem is :unavailable(reason) { Outage.note(reason) }
-          skipped(no_way_back(problem.reason()))
-        }
+        olt.Problem(problem) => give_up(problem, no_way_back(problem.reason()))
       }
     }
   }
 
   key = "{uuid.v4(Random.bytes(16))}"
   attempt = Attempt { move, key, old_id, old_profile: home.profile, new_id }
-  if Journal.start(attempt) is not :saved { return call_off(move, log_failed) }
+  if not record(attempt) { return call_off(move, log_failed) }
 
   Slots.hold(move.old_port, move.serial, old_id)
   match olt.deactivate(attempt.deactivation(), move.serial, home) {
@@ -263,11 +266,28 @@ pub fn carry_out(move: Move, one_way: Bool = false) -> Outcome {
       end_without_deactivation(move, reason, is_gone)
     }
     :not_started(reason) => {
-      is_gone = olt.locate(move.serial).is_empty() catch _ { false }
+      is_gone = stop.interruptible(() => olt.locate(move.serial)).is_empty() catch _ { false }
+      if not is_gone and Stop.check() is some(cause) { return call_off(move, not_started(cause)) }
       end_without_deactivation(move, reason, is_gone)
     }
     :unknown(reason) => stranded("deactivation wasn't confirmed: {reason}")
   }
+}
+
+// Ends a move because one of its first reads failed, or was interrupted by a stop.
+pub fn give_up(problem: olt.Problem, detail: Str) -> Outcome {
+  if Stop.check() is some(cause) { return skipped(not_started(cause)) }
+  if problem is :unavailable(reason) { Stop.for_outage(reason) }
+  skipped(detail)
+}
+
+pub fn not_started(cause: Str) -> Text { "not started, since {cause}" }
+
+// Returns whether the log took the attempt. If it didn't, the run stops.
+fn record(attempt: Attempt) -> Bool {
+  if Journal.start(attempt) is :saved { return true }
+  Stop.now(log_failed)
+  false
 }
 
 fn end_without_deactivation(move: Move, reason: Str, is_gone: Bool) -> Outcome {
@@ -382,6 +402,9 @@ pub fn resume(attempt: Attempt, listed: Move?) -> (Move, Outcome) {
     :stranded => Journal.start never returned :saved or did_all_it_could()
   }
 
+  // The terminal may be out of service, so a stop makes no difference.
+  claim never uses Stop.check except [Olt]
+
   // The log forgets an attempt that isn't stranded, so none of its operations may be left open.
   claim result.1.ending is :stranded or is_over(attempt)
   claim result.0.serial == attempt.move.serial and (result.0 == attempt.move or result.0 == listed)
@@ -403,7 +426,7 @@ pub fn resume(attempt: Attempt, listed: Move?) -> (Move, Outcome) {
   onward = if is_listed and was_deactivated { listed } else { none }
   round = Size.of(attempt.round + 1) else return (move, stranded("its round in the log is wrong"))
   next = Attempt { ..attempt, move: onward else move, round, new_id: none }
-  if Journal.start(next) is not :saved { return (move, stranded(log_failed)) }
+  if not record(next) { return (move, stranded(log_failed)) }
 
   Slots.release(move.new_port, move.serial)
   if onward is none {
@@ -472,7 +495,7 @@ fn go_forward(take attempt: Attempt) -> Outcome {
       // A rerun mustn't hold the place once another move may have it. If the log fails, no more
       // moves start, and the terminal goes back all the same.
       attempt.new_id = none
-      _ = Journal.start(attempt)
+      _ = record(attempt)
       Slots.release(attempt.move.new_port, attempt.move.serial)
       go_back(attempt, "activation failed: {reason}")
     }
@@ -533,7 +556,7 @@ fn bring_up(edit attempt: Attempt, side: Side) -> Verdict {
       :new_port => Attempt { ..attempt, new_id: id }
     }
 
-    if Journal.start(changed) is not :saved { return :failed(log_failed) }
+    if not record(changed) { return :failed(log_failed) }
     attempt = changed
   }
 

@@ -136,7 +136,7 @@ test "an identifier that can't be logged isn't used" {
   Journal.start.answer_next(:saved)
   Journal.start.answer_next(:failed)
   expect carry_out(x_to_b).detail == "activation failed: {log_failed}; back with id 2"
-  expect Olt.summary() == untouched
+  expect Olt.summary() == untouched and Stop.reason() == log_failed
 }
 
 test "a port that fills up during the deactivation sends the terminal back" {
@@ -168,7 +168,7 @@ test "a move that has ended gives up the place that it doesn't need" {
   expect carry_out(x_to_b).ending == ending and offered_on(freed) == 2
 }
 
-// Each description of a port takes a second to arrive.
+// Each description of a port takes a second to arrive, unless its caller is canceled first.
 type SlowReads {}
 
 SlowReads is Olt {
@@ -176,8 +176,7 @@ SlowReads is Olt {
 
   fn read_port(self, name: Str) -> Olt.read_port {
     reply = Olt.read_port(name)
-    _ = tasks.sleep(1s)
-    reply
+    if tasks.sleep(1s) is :woke { reply } else { :failed(:unavailable("no reply")) }
   }
 }
 
@@ -207,6 +206,19 @@ test "an old port that only looks overfull, from a slow reply, is read again" {
     },
   )
   expect id == 2 and Olt.places_of("Y")[0].port == "a"
+}
+
+test "a stop doesn't wait for a slow read, and leaves no place held" {
+  Olt.capacities["b"] = 2
+  (outcome, _) = tasks.all(
+    () => with Olt = SlowReads {} { carry_out(x_to_b) },
+    () => {
+      _ = tasks.sleep(1500ms)
+      Stop.now("it was interrupted")
+    },
+  )
+  expect outcome == skipped("not started, since it was interrupted")
+  expect Journal.start never called and offered_on("b") == 2
 }
 
 test "whatever calls are lost, confirmation comes first and no outage goes unreported" {

@@ -20,7 +20,8 @@ pub fn Problem.reason(self) -> Text {
   }
 }
 
-// The provider does the waiting and retrying, and decides when to give up.
+// The provider does the waiting and retrying, and decides when to give up. Once the run is stopped,
+// it gives up at once on a deactivation of which no try has got through.
 pub port Olt {
   locate(serial: Str) within forever -> found(List<Place>) | failed(Problem)
   read_port(name: Str) within forever -> found(Port) | failed(Problem)
@@ -30,15 +31,6 @@ pub port Olt {
   // Cancels an operation unless it has ended, even one that hasn't arrived yet.
   settle(operation: Str) within forever -> Verdict
 }
-
-// A Verdict is only about one move. If an operation couldn't be started because the whole API is
-// unavailable, Olt's provider also says so here, so that no more moves start.
-pub type OutageReport { cause: Text? = none }
-pub shared port Outage = OutageReport { note, reason }
-default Outage = OutageReport {}
-
-pub fn OutageReport.note(edit self, reason: Str) { @cause = reason }
-pub fn OutageReport.reason(self) -> Text? { @cause }
 
 const no_answer = "the call was interrupted"
 
