@@ -1,15 +1,7 @@
 # Notes
 
 ## Open questions
-- **Which management API?** SPEC.md names none, so this program defines a small one. A vendor's
-  system needs a gateway that offers it, or a new src/api.stet.
-- **Should a rerun check completed moves?** It doesn't, which saves a call for each. So a terminal
-  that someone has since moved back is still reported as completed, with exit code 0.
-- **Should the moves be put in the best order?** They're tried as listed. One may take the last free
-  place that two full ports needed to trade, and those moves are then skipped.
-- **Does the API list a serial number in another form than it takes,** such as hex? API.md rules
-  that out. If it did, each terminal that a run places would count twice, so moves would be skipped
-  and rollbacks refused on ports that have room.
+None.
 
 ## Rules that must always hold
 1. A terminal is never activated on its new port before the old port has confirmed its deactivation,
@@ -28,7 +20,9 @@
 
 ## Other rules that a user would notice
 - One bad row refuses the whole list. So does a serial number that's listed twice, ignoring case.
-  Other columns are ignored, but no two may have one name. The moves may end in any order.
+  Other columns are ignored, but no two may have one name.
+- Moves are tried in the order of the list, and may end in any order. So one may take the last free
+  place that two full ports needed to trade.
 - Serial numbers that differ only in case are one terminal. It's sent and printed as the log has it,
   if its move there is unfinished or completed, and otherwise as it's listed.
 - Ports are sent as they're written. A move to a port that the API spells differently is skipped.
