@@ -184,9 +184,13 @@ fn Api.perform(self, operation: Str, action: Action, serial: Str, place: Place) 
   claim if result is :failed(_) { was_last_said(:failed) }
   claim if result is :not_started(_) { was_nothing_carried_out() }
 
-  // Once the run is stopped, a deactivation is only sent if an earlier try may have arrived.
+  // Once the run is stopped, a deactivation is only sent if an earlier try may have arrived. A
+  // check from before the wait for its turn won't do.
   claim before web.Client.send(_, _, _) {
-    action is :activate or not was_nothing_carried_out() or last Stop.check returned none
+    action is :activate
+      or not was_nothing_carried_out()
+      or ((last Stop.check returned none)
+        and after Patience.sit_out(_, _) returned _ { Stop.check called })
   }
 
   // A stop makes no difference to any other operation.
