@@ -1,7 +1,9 @@
 # Notes
 
 ## Open questions
-None.
+- An unfinished move whose terminal turns out to be on its new port is undone, as the ticket says.
+  That's so even if someone else put it there, with the move's profile, after a run was killed
+  before deactivating it. Today's logs can't tell the two apart. Should new logs?
 
 ## Rules that must always hold
 1. A terminal is never activated on its new port before the old port has confirmed its deactivation,
@@ -17,6 +19,13 @@ None.
 8. A terminal that this program may have left out of service is never reported as skipped.
 9. Once a run is stopped, no new deactivation begins, and everyone who may be cut off already is
    still seen to.
+10. If nobody else has changed the network and every operation works, undoing a whole list gives each
+    terminal the port, identifier and profile that it had, wherever the port's limits allow.
+11. An undo cuts off only a terminal that this program moved, and that still has the port and profile
+    which the move gave it.
+12. A run with `--undo` activates a terminal on its new port only to roll back an undo.
+
+An undo is a move from the new port to the old one, so the rules for a move hold of it too.
 
 ## Other rules that a user would notice
 - One bad row refuses the whole list. So does a serial number that's listed twice, ignoring case.
@@ -59,3 +68,26 @@ None.
 - A move that the log has as completed isn't checked again. If its row has changed, it's a new move.
 - Only one run can use a log at a time. A torn last line is dropped, and any other damage refuses
   the log.
+
+### With `--undo`
+- A row stands for the latest move with its serial number and ports that this program made and
+  completed. One that was only found on its new port wasn't made. The row's profile is ignored.
+- A terminal that's on its old port already is completed, unless there was such a move and its
+  profile isn't the old one. A skip begins `nothing to undo:` if there's no move left to undo, even
+  if the terminal couldn't be looked up.
+- The move that was completed last is tried first. Rows with nothing to undo come last, as listed.
+- An undo leaves room on its port for the undos of later moves, and waits if it can't. So full ports
+  get back what they traded, and if a port can't take everyone, the latest moves are undone.
+- A row waits for its identifier while a terminal that's still to be undone has it. When nothing
+  else can go on, the latest such row takes another identifier.
+- In place of an identifier that's taken or out of range, a terminal gets the lowest free one that
+  no other listed terminal is going back to, or else the lowest free one. One that was skipped isn't
+  going back, but one that was rolled back or stranded still is. A rollback chooses in the same way.
+- A log from before `--undo` existed lacks an identifier that was out of range or shared, unless the
+  move was `--one-way`. Its undo asks for the one that was kept as the way back.
+- An unfinished move whose terminal is on no port goes back, never onward. One that has reached its
+  new port is completed, and then undone if it's listed.
+- An unfinished undo whose terminal is on no port carries on only if it's listed with `--undo`.
+  Otherwise it goes back to the port that it left, and can still be undone later.
+- A completed undo isn't checked again, until a run without `--undo` begins that move again or finds
+  it done. An undo is never itself undone.
