@@ -20,10 +20,14 @@ pub data Attempt {
   move: Move,
   key: Text,
   round: Size = 0,
-  old_id: OnuId,
+  old_id: OnuId,  // This is the way back, which is nearly always the identifier that it had.
   old_profile: Text,
-  new_id: OnuId?,  // This is none while the move has no place on its new port.
+  new_id: OnuId?,              // This is none while the move has no place on its new port.
+  unusable_id: OnuId? = none,  // The identifier that it had, if that couldn't be the way back.
 }
+
+// The identifier that the terminal had, if this is the first record with its key.
+pub fn Attempt.original_id(self) -> OnuId { @unusable_id else @old_id }
 
 pub fn Attempt.deactivation(self) -> Text { "{@key}-deactivate" }
 pub fn Attempt.activation(self) -> Text { "{@key}-activate-{@round}" }

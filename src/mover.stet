@@ -34,10 +34,12 @@ spec fn was_assigned(serial: Str, place: Place) -> Bool {
 }
 
 // The ledger has given the terminal this identifier on its old port, as it would for a rollback:
-// from the API's latest description of that port, less the terminal itself.
-spec fn has_way_back(move: Move, id: OnuId) -> Bool {
-  last Slots.assign(port, holder, _) returned some(given)
+// from the API's latest description of that port, less the terminal itself. It was asked for the
+// present one, which it gives unless that's out of range or another terminal's.
+spec fn has_way_back(move: Move, present_id: OnuId, id: OnuId) -> Bool {
+  last Slots.assign(port, holder, preferred) returned some(given)
     and given == id
+    and preferred == present_id
     and holder == move.serial
     and port.name == move.old_port
     and last Olt.read_port returned :found(described)
@@ -151,7 +153,7 @@ pub fn carry_out(move: Move, one_way: Bool = false) -> Outcome {
     last Olt.locate(asked) returned :found([home]) and asked == serial and home == place
   }
 
-  // Nobody loses service before the log has the move, and the place to go back to.
+  // Nobody loses service before the log has the move, and the place that the terminal had.
   claim before Olt.deactivate(operation, serial, place) {
     last Journal.start(logged) returned :saved
       and logged.move == move
@@ -159,12 +161,15 @@ pub fn carry_out(move: Move, one_way: Bool = false) -> Outcome {
       and serial == move.serial
       and place.port == move.old_port
       and place.profile == logged.old_profile
+      and place.id == logged.original_id()
       and (place.id == logged.old_id or not one_way)
   }
 
   // Nobody loses service unless the old port would take the terminal back, at the logged place.
-  claim before Olt.deactivate(_, _, _) {
-    one_way or (last Journal.start(logged) returned :saved and has_way_back(move, logged.old_id))
+  claim before Olt.deactivate(_, _, place) {
+    one_way
+      or (last Journal.start(logged) returned :saved
+        and has_way_back(move, place.id, logged.old_id))
   }
 
   // The log always has what a rerun needs to settle each operation that may take effect.
@@ -251,7 +256,8 @@ pub fn carry_out(move: Move, one_way: Bool = false) -> Outcome {
   }
 
   key = "{uuid.v4(Random.bytes(16))}"
-  attempt = Attempt { move, key, old_id, old_profile: home.profile, new_id }
+  unusable_id = if old_id == home.id { none } else { home.id }
+  attempt = Attempt { move, key, old_id, old_profile: home.profile, new_id, unusable_id }
   if not record(attempt) { return call_off(move, log_failed) }
 
   Slots.hold(move.old_port, move.serial, old_id)
