@@ -153,6 +153,12 @@ pub fn carry_out(move: Move, one_way: Bool = false) -> Outcome {
     last Olt.locate(asked) returned :found([home]) and asked == serial and home == place
   }
 
+  // An undo only cuts off a terminal that still has the profile which its move gave it.
+  claim before Olt.deactivate(_, _, place) {
+    move.undo is none
+      or (move.undo is some(:restore(restore)) and place.profile == restore.given_profile)
+  }
+
   // Nobody loses service before the log has the move, and the place that the terminal had.
   claim before Olt.deactivate(operation, serial, place) {
     last Journal.start(logged) returned :saved
@@ -240,9 +246,13 @@ pub fn carry_out(move: Move, one_way: Bool = false) -> Outcome {
   places = stop.interruptible(() => olt.locate(move.serial))
   [home] = places else return outcome_for(move, places)
   if home.port != move.old_port { return outcome_for(move, places) }
+  if not may_cut_off(move, home.profile) {
+    return skipped("on the new port, but with the profile {home.profile}")
+  }
 
   // The new place is secured first, so that nobody loses service for a move that can't fit.
-  new_id = stop.interruptible(() => assign(move.new_port, move.serial, none)) else fail NoRoom {}
+  new_id = stop.interruptible(() => assign(move.new_port, move.serial, move.wanted_id()))
+    else fail NoRoom {}
   old_id = if one_way {
     home.id
   } else {
@@ -278,6 +288,34 @@ pub fn carry_out(move: Move, one_way: Bool = false) -> Outcome {
     }
     :unknown(reason) => stranded("deactivation wasn't confirmed: {reason}")
   }
+}
+
+fn may_cut_off(move: Move, profile: Str) -> Bool {
+  match move.undo {
+    none => true
+    some(:restore(restore)) => profile == restore.given_profile
+    some(:nothing) => false
+  }
+}
+
+// For a row that has nothing to undo. It's completed if its terminal is on the old port already.
+pub fn look_for(undo: Move) -> Outcome {
+  claim result.ending is :skipped
+    or (result.ending is :completed
+      and last Olt.locate(asked) returned :found([place])
+      and asked == undo.serial
+      and place.port == undo.new_port)
+
+  places = stop.interruptible(() => olt.locate(undo.serial)) catch problem {
+    return give_up(problem, nothing_to_undo(problem.reason()))
+  }
+
+  if places is [place] and place.port == undo.new_port { return found(undo, place) }
+  skipped(nothing_to_undo(describe(places)))
+}
+
+fn nothing_to_undo(reason: Str) -> Text {
+  "nothing to undo: the log has no such move to take back; {reason}"
 }
 
 // Ends a move because one of its first reads failed, or was interrupted by a stop.
@@ -360,6 +398,14 @@ pub fn resume(attempt: Attempt, listed: Move?) -> (Move, Outcome) {
 
   claim before Olt.activate(_, _, _) { is_over(attempt) }
 
+  // A move never goes onward for a listed undo. An undo only does if it's the one that's listed.
+  claim before Olt.activate(_, _, place) {
+    place.port == attempt.move.old_port
+      or (listed is some(wanted)
+        and place.port == wanted.new_port
+        and (wanted == attempt.move or (wanted.undo is none and attempt.move.undo is none)))
+  }
+
   // The earlier run's record is only replaced once its operations are over. Their ids are spent.
   claim before Olt.activate(operation, serial, place) { is_in_log(operation, serial, place) }
   claim before Journal.start(logged) {
@@ -427,8 +473,7 @@ pub fn resume(attempt: Attempt, listed: Move?) -> (Move, Outcome) {
     return (move, outcome_of_settled(attempt, places, was_deactivated))
   }
 
-  is_listed =
-    listed is some(wanted) and wanted.serial == move.serial and wanted.old_port == move.old_port
+  is_listed = listed is some(wanted) and carries_on(wanted, move)
   onward = if is_listed and was_deactivated { listed } else { none }
   round = Size.of(attempt.round + 1) else return (move, stranded("its round in the log is wrong"))
   next = Attempt { ..attempt, move: onward else move, round, new_id: none }
@@ -440,6 +485,12 @@ pub fn resume(attempt: Attempt, listed: Move?) -> (Move, Outcome) {
   }
 
   (next.move, go_forward(next))
+}
+
+// The list may give a move another port or profile, but an undo has only one place to go.
+fn carries_on(listed: Move, begun: Move) -> Bool {
+  if listed.undo is not none or begun.undo is not none { return listed == begun }
+  listed.serial == begun.serial and listed.old_port == begun.old_port
 }
 
 // Makes sure that none of an attempt's operations can still take effect. Returns whether the old
@@ -468,10 +519,15 @@ fn outcome_of_settled(attempt: Attempt, places: [Place], was_deactivated: Bool) 
   }
 
   if place.profile != attempt.old_profile {
-    return skipped("back on the old port, but with the profile {place.profile}")
+    return skipped(
+      "back on the {name_of(:old_port, move)} port, but with the profile {place.profile}"
+    )
   }
 
-  Outcome { ending: :rolled_back, detail: "found back on the old port with id {place.id}" }
+  Outcome {
+    ending: :rolled_back,
+    detail: "found back on the {name_of(:old_port, move)} port with id {place.id}",
+  }
 }
 
 // Describes a terminal that isn't where the move starts.
@@ -479,10 +535,24 @@ fn outcome_for(move: Move, places: [Place]) -> Outcome {
   [place] = places else return skipped(describe(places))
   if place.port != move.new_port { return skipped(describe(places)) }
   if place.profile != move.profile {
-    return skipped("already on the new port, but with the profile {place.profile}")
+    return skipped(
+      "already on the {name_of(:new_port, move)} port, but with the profile {place.profile}"
+    )
   }
 
-  Outcome { ending: :completed, detail: "found on the new port with id {place.id}" }
+  found(move, place)
+}
+
+fn found(move: Move, place: Place) -> Outcome {
+  Outcome {
+    ending: :completed,
+    detail: "found on the {name_of(:new_port, move)} port with id {place.id}",
+  }
+}
+
+// A port is called old or new as the list has it, which for an undo is the other way round.
+fn name_of(side: Side, move: Move) -> Str {
+  if (side is :old_port) == (move.undo is none) { "old" } else { "new" }
 }
 
 fn describe(places: [Place]) -> Text {
@@ -495,7 +565,11 @@ fn go_forward(take attempt: Attempt) -> Outcome {
     :done => {
       Slots.release(attempt.move.old_port, attempt.move.serial)
       id = attempt.new_id else panic("an activation's identifier is logged before it's sent")
-      Outcome { ending: :completed, detail: "id {id}" }
+      wanted = attempt.move.wanted_id() else id
+      Outcome {
+        ending: :completed,
+        detail: if id == wanted { "id {id}" } else { "id {id}, was {wanted}" },
+      }
     }
     :failed(reason) | :not_started(reason) => {
       // A rerun mustn't hold the place once another move may have it. If the log fails, no more
@@ -549,7 +623,8 @@ fn bring_up(edit attempt: Attempt, side: Side) -> Verdict {
   if not places.is_empty() { return :failed("the terminal is {describe(places)}") }
 
   planned = plan_for(attempt, side)
-  assigned = assign(planned.port, serial, planned.id) catch e { return :failed(e.reason()) }
+  preferred = planned.id else attempt.move.wanted_id()
+  assigned = assign(planned.port, serial, preferred) catch e { return :failed(e.reason()) }
   id = assigned else {
     // Otherwise two terminals that want a port's last place would keep each other out.
     Slots.release(planned.port, serial)

@@ -338,3 +338,57 @@ test "a place that a stranded terminal gave up doesn't keep another from going b
       == :rolled_back
   }
 }
+
+// ## Undoing
+
+// This takes Y back from b, where a move gave it basic, to id 3 on a.
+const y_back = Move {
+  serial: "Y",
+  old_port: "b",
+  new_port: "a",
+  profile: "business",
+  undo: :restore(moves.Restore { id: 3, given_profile: "basic" }),
+}
+
+test "an undo restores the identifier and the profile, or says which identifier it couldn't" {
+  (neighbor, detail) = each(("U a 1", "id 3"), ("U a 3", "id 1, was 3"))
+  Olt.add(neighbor)
+  expect carry_out(y_back) == Outcome { ending: :completed, detail }
+  expect Olt.places_of("Y").map(place => (place.port, place.profile)) == [("a", "business")]
+}
+
+test "an undo leaves a terminal alone unless it's as its move left it" {
+  (port, profile, outcome) = each(
+    ("b", "silver", skipped("on the new port, but with the profile silver")),
+    ("a", "basic", skipped("already on the old port, but with the profile basic")),
+    ("a", "business", Outcome { ending: :completed, detail: "found on the old port with id 1" }),
+    ("c", "basic", skipped("registered on c")),
+  )
+  Olt.locate.answer_next(:found([Place { port, id: 1, profile }]))
+  expect carry_out(y_back) == outcome and Olt.deactivate never called
+}
+
+test "with nothing to undo, a terminal is only looked for" {
+  nothing = Move { ..y_back, undo: :nothing }
+  expect look_for(nothing) == skipped(nothing_to_undo("registered on b"))
+  expect look_for(Move { ..nothing, serial: "X" }).detail == "found on the old port with id 2"
+  Olt.locate.answer_next(:failed(:unavailable("502")))
+  expect look_for(nothing) == skipped(nothing_to_undo("502")) and Stop.reason() is not none
+}
+
+const w_back = Move { ..y_back, serial: "W" }
+
+test "an unfinished undo carries on only if it's listed, and a move never does for an undo" {
+  forward = Move { ..w_back, undo: none }
+  (begun, listed, place): (Move, Move?, Str) = each(
+    (w_back, w_back, "W a 3 business"),
+    (w_back, none, "W b 2 basic"),
+    (w_back, forward, "W b 2 basic"),
+    (w_back, Move { ..w_back, new_port: "c" }, "W b 2 basic"),
+    (w_back, Move { ..w_back, undo: :nothing }, "W b 2 basic"),
+    (forward, w_back, "W b 2 basic"),
+  )
+  Olt.settle.answer_next(:ok(:done))
+  _ = resume(Attempt { ..w_attempt, move: begun, old_id: 2, new_id: none }, listed)
+  expect Olt.summary() == "{place}, {untouched}"
+}

@@ -2,6 +2,7 @@
 import csv
 import json { Json }
 import printf
+import ./slots { OnuId }
 
 // A serial number, or the name of a port or a service profile.
 pub type Name = Text where is_name(it), "can't be blank or have control characters"
@@ -10,9 +11,23 @@ fn is_name(text: Str) -> Bool {
   not text.is_empty() and printf.replace_control_chars(text) == text
 }
 
-pub data Move { serial: Name, old_port: Name, new_port: Name, profile: Name }
-Move is csv.Csv
+data Row { serial: Name, old_port: Name, new_port: Name, profile: Name }
+Row is csv.Csv
+
+// An undo is a move too, with its row's ports swapped. Its profile is the one that the API gave
+// before the migration, which needn't be a Name.
+pub data Move { serial: Name, old_port: Name, new_port: Name, profile: Text, undo: Undo? = none }
 pub Move is Json
+
+// It's `nothing` if the log has no move to undo, and then the terminal is only looked for.
+pub type Undo = restore(Restore) | nothing
+pub data Restore { id: OnuId, given_profile: Text }
+
+// The identifier that an undo takes its terminal back to.
+pub fn Move.wanted_id(self) -> OnuId? {
+  some(:restore(restore)) = @undo else return none
+  restore.id
+}
 
 pub type Mistake =
   | missing_column(Text)
@@ -44,7 +59,7 @@ pub fn parse(text: Str) -> List<Move> {
 
   var rows = csv.named_reader(text, ','), moves = List<Move>(), lines = Map<Text, Int>()
   rows.rename_columns(name => name.trim().lower_ascii())
-  for column in csv.column_names<Move>() {
+  for column in csv.column_names<Row>() {
     if not rows.names.has(column) { fail Mistake.missing_column(column) }
   }
 
@@ -52,7 +67,14 @@ pub fn parse(text: Str) -> List<Move> {
     invariant every move in moves { lines.has(move.serial.upper_ascii()) }
 
     if rows.row.all(cell => cell.is_blank()) { continue }
-    move = rows.decode<Move>(csv.RecordOptions { trim_cells: true })
+    row = rows.decode<Row>(csv.RecordOptions { trim_cells: true })
+    move = Move {
+      serial: row.serial,
+      old_port: row.old_port,
+      new_port: row.new_port,
+      profile: row.profile,
+    }
+
     if move.old_port == move.new_port { fail Mistake.same_port(rows.line) }
 
     serial = move.serial.upper_ascii()
