@@ -4,6 +4,7 @@ import json { Json }
 import server/mailbox
 import ./moves { Move }
 import ./slots { OnuId }
+import ./trail { Trail }
 
 pub table Ending | label: Str {
   completed      | "completed"
@@ -65,7 +66,11 @@ Line is Json {
 const line_start = `{"event":"`
 
 // What earlier runs left, by serial number. A stranded terminal's attempt is still unfinished.
-pub data History { unfinished: Map<Text, Attempt> = Map(), completed: Map<Text, Move> = Map() }
+pub data History {
+  unfinished: Map<Text, Attempt> = Map(),
+  completed: Map<Text, Move> = Map(),
+  trail: Trail = Trail.new(),
+}
 
 fn History.note(edit self, line: Line) {
   // A terminal's latest attempt is remembered until it has an outcome other than stranded.
@@ -91,10 +96,12 @@ fn History.note(edit self, line: Line) {
     :started(Started { attempt, .. }) => {
       _ = @completed.swap_remove(attempt.move.serial)
       @unfinished[attempt.move.serial] = attempt
+      @trail.note_start(attempt)
     }
     :ended(Ended { move, outcome, .. }) => {
       if outcome is not :stranded { _ = @unfinished.swap_remove(move.serial) }
       if outcome is :completed { @completed[move.serial] = move }
+      @trail.note_end(move, outcome)
     }
   }
 }

@@ -150,3 +150,26 @@ test "a last line is only dropped if what's left of its opening is ours" (
   expect history() fails Damaged { .. }
   expect io.read("log") == line
 }
+
+test "a log from before undos were possible can be undone, and the undo is read back" {
+  old_move = `{"serial":"X","old_port":"a","new_port":"b","profile":"gold"}`
+  expect json.encode(move) == old_move
+  io.save(
+    "log",
+    `{"event":"started","at":"2027-01-07T14:01:32.209223Z","attempt":{"move":`
+      + old_move
+      + `,"key":"k","round":0,"old_id":21,"old_profile":"","new_id":1}}`
+      + "\n"
+      + `{"event":"ended","at":"2027-01-07T14:01:32.213907Z","outcome":"completed","move":`
+      + old_move
+      + `,"detail":"id 1"}`
+      + "\n",
+  )
+  undo = history().trail.undos([move])[0]
+  expect undo.new_port == "a" and undo.wanted_id() == 21 and undo.profile == ""
+
+  expect add_to_log([
+    :ended(Ended { at: Moment.epoch(), outcome: :completed, move: undo, detail: "" }),
+  ]) == [true]
+  expect history().trail.has_completed(undo) and history().completed.get("X") != move
+}

@@ -1,0 +1,79 @@
+// Keeps what the log says of the moves that were made, and turns a list into the moves that undo
+// it.
+import ./journal { Attempt, Ending }
+import ./moves { Move, Restore }
+import ./slots { OnuId }
+
+// What a row is known by. The serial number is in capitals.
+data Route { serial: Text, old_port: Text, new_port: Text }
+
+fn route_of(move: Move) -> Route {
+  serial = move.serial.upper_ascii()
+  if move.undo is none {
+    Route { serial, old_port: move.old_port, new_port: move.new_port }
+  } else {
+    Route { serial, old_port: move.new_port, new_port: move.old_port }
+  }
+}
+
+// A move that this program began, with the identifier and the profile that the terminal had.
+data Begun { move: Move, key: Text, old_id: OnuId, old_profile: Text }
+
+// `number` counts the moves that were completed before it.
+data Made { begun: Begun, number: Size }
+
+pub type Trail {
+  begun: Map<Text, Begun> = Map(),  // This is by serial number, like the log's unfinished attempts.
+  made: Map<Route, Made> = Map(),   // This has each route's latest move, until it's undone.
+  undone: Set<Route> = Set(),
+  count: Size = 0,
+}
+
+pub fn Trail.new() -> Trail { Trail {} }
+
+pub fn Trail.note_start(edit self, attempt: Attempt) {
+  move = attempt.move
+
+  // A later record of the same attempt may have another identifier, which a rollback tried.
+  old_id = match @begun.get(move.serial) {
+    some(first) if first.key == attempt.key => first.old_id
+    else => attempt.original_id()
+  }
+
+  @begun[move.serial] = Begun { move, key: attempt.key, old_id, old_profile: attempt.old_profile }
+  if move.undo is none { _ = @undone.swap_remove(route_of(move)) }
+}
+
+pub fn Trail.note_end(edit self, move: Move, ending: Ending) {
+  if ending is :stranded { return }
+  attempt = @begun.swap_remove(move.serial)
+  if ending is not :completed { return }
+
+  route = route_of(move)
+  if move.undo is not none {
+    _ = @made.swap_remove(route)
+    _ = @undone.add(route)
+    return
+  }
+
+  // A move that wasn't begun was only found on its new port.
+  _ = @undone.swap_remove(route)
+  if attempt is some(begun) and begun.move == move {
+    @made[route] = Made { begun, number: @count }
+    @count += 1
+  }
+}
+
+pub fn Trail.has_completed(self, undo: Move) -> Bool { @undone.has(route_of(undo)) }
+
+// Returns an undo for each row. The latest move's is first, and rows with no move come last.
+pub fn Trail.undos(self, rows: [Move]) -> List<Move> {
+  rows.sorted_by(row => -(@made.get(route_of(row))?.number else -1)).map(row => @undo_of(row))
+}
+
+fn Trail.undo_of(self, row: Move) -> Move {
+  back = Move { ..row, old_port: row.new_port, new_port: row.old_port, undo: :nothing }
+  Made { begun, .. } = @made.get(route_of(row)) else return back
+  restore = Restore { id: begun.old_id, given_profile: begun.move.profile }
+  Move { ..back, serial: begun.move.serial, profile: begun.old_profile, undo: :restore(restore) }
+}
