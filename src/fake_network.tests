@@ -29,6 +29,12 @@ pub fn Network.add(edit self, terminal: Str) {
   @registrations.push(Registration { serial, place })
 }
 
+pub fn Network.set_profile(edit self, serial: Str, profile: Str) {
+  for edit each in @registrations {
+    if each.serial == serial { each.place.profile = profile }
+  }
+}
+
 pub fn Network.summary(self) -> Text {
   @registrations
     .map(each => "{each.serial} {each.place.port} {each.place.id} {each.place.profile}")

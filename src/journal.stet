@@ -106,6 +106,10 @@ fn History.note(edit self, line: Line) {
   }
 }
 
+pub fn History.has_completed(self, move: Move) -> Bool {
+  if move.undo is none { @completed.get(move.serial) == move } else { @trail.has_completed(move) }
+}
+
 // Gives each row the serial number that the log has for its terminal, if just the case differs.
 // The API has taken that spelling, and with one for each terminal, a run can compare them exactly.
 pub fn History.respell(self, list: [Move]) -> List<Move> {

@@ -36,6 +36,7 @@ data Options {
   rate: api.CallsPerMinute = 300,  // make at most this many calls a minute
   parallel: Count = 8,  // move this many terminals at once
   max_stranded: Count = 3,  // start no more moves once this many are stranded
+  undo: Bool,  // take each listed terminal back to where the log says it was
   one_way: Bool,  // move a terminal even if its old port wouldn't take it back
   timeout: Wait = 30s,  // wait this long for each reply
   patience: Wait = 2m,  // keep asking this long for each step of a move
@@ -71,7 +72,9 @@ fn migrate(
       Journal = journal.Sender {} {
     tasks.cancel_when_with(
       edit log,
-      () => migration.run(list, history, options.parallel, options.max_stranded, options.one_way),
+      () => migration.run(
+        list, history, options.parallel, options.max_stranded, options.one_way, options.undo,
+      ),
       lent => lent.serve(),
     )
   }
@@ -113,7 +116,7 @@ fn main() -> u8 {
   }
 
   // Once the run has begun, its summary decides the exit code.
-  claim after migration.run(_, _, _, _, _) returned summary { conclude(summary) called }
+  claim after migration.run(_, _, _, _, _, _) returned summary { conclude(summary) called }
   claim if last conclude returned code {
     result == code
   } else {
@@ -123,6 +126,11 @@ fn main() -> u8 {
   options = cli.read<Options>("ponmove") catch e { return cli.report(e) }
   list = moves.parse(io.read_text(options.list.path())) catch e {
     return refuse("can't use the list: {e}")
+  }
+
+  if options.undo {
+    existing = io.stat(options.log.path()) catch e { return refuse("can't use the log: {e}") }
+    if existing is none { return refuse("no log to undo") }
   }
 
   site = web.from_env(url: "PON_API_URL", bearer: "PON_API_TOKEN") catch e { return refuse("{e}") }

@@ -541,6 +541,163 @@ test "a failed deactivation that can't be checked is stranded, until a rerun see
   })
 }
 
+// ## Undoing
+
+const undo = "list.csv --log log --undo"
+
+test "an undo needs a log, which is checked after the list and before the API's address" {
+  (arguments, row, complaint) = each(
+    (undo, "T1,A,B,gold", "no log to undo"),
+    ("--undo {command} --one-way", "T1,A,B,gold", "no log to undo"),
+    ("list.csv --undo --log log", "T1,A,A,gold", "same"),
+    ("list.csv --log earlier --undo", "T1,A,B,gold", "PON_API_URL"),
+  )
+  move = `"move":{"serial":"T1","old_port":"A","new_port":"B","profile":"gold"}`
+  earlier = `{"event":"started","at":"2027-01-07T14:01:32.209223Z","attempt":{`
+    + move
+    + `,"key":"d25acd0a","round":0,"old_id":21,"old_profile":"basic","new_id":1}}`
+    + "\n"
+    + `{"event":"ended","at":"2027-01-07T14:01:32.213907Z","outcome":"completed",`
+    + move
+    + `,"detail":"id 1"}`
+    + "\n"
+  scenarios.run(
+    main,
+    autostart: false,
+    files: [("list.csv", list_of([row])), ("earlier", earlier)],
+    () => {
+      run = run_command(arguments)
+      expect run.exit_code == 2 and run.stdout == "" and run.stderr.contains(complaint)
+      expect read_file("log") is none
+    },
+  )
+}
+
+fn use_large_ports_with(terminals: [Str]) {
+  use_large_ports()
+  for terminal in terminals { Peers.network.add(terminal) }
+}
+
+test "an undo restores each terminal, latest first, and the moves can be made and undone again" {
+  use_large_ports_with(["T1 a 21", "T2 a 22", "T3 a 23"])
+  Peers.network.set_profile("T2", "business")
+  with_list(["T1,a,b,gold", "T2,a,b,gold", "T3,a,b,gold"], () => {
+    expect run_command("{command} --parallel 1").exit_code == 0
+    run = run_command("{undo} --parallel 1")
+    expect run.exit_code == 0 and run.stdout == """
+      T3 b -> a completed: id 23
+      T2 b -> a completed: id 22
+      T1 b -> a completed: id 21
+
+      """
+    expect Peers.network.summary() == "T1 a 21 basic, T2 a 22 business, T3 a 23 basic"
+
+    calls = Peers.call_times.size
+    again = run_command("{undo} --parallel 1")
+    expect again.exit_code == 0 and again.stdout.count("b -> a completed: in an earlier run\n") == 3
+    expect Peers.call_times.size == calls
+
+    expect run_command("{command} --parallel 1").exit_code == 0
+    expect Peers.network.summary() == "T1 b 1 gold, T2 b 2 gold, T3 b 3 gold"
+    write_file("list.csv", list_of(["{each("T2", "t2")},a,b,silver"]))
+    expect run_command("{undo} --parallel 1").stdout == "T2 b -> a completed: id 22\n"
+    expect Peers.network.summary() == "T1 b 1 gold, T2 a 22 business, T3 b 3 gold"
+  })
+}
+
+test "lists that share a log are undone one by one, and an undo is never itself undone" {
+  with_list(["X,a,b,gold"], () => {
+    write_file("onward.csv", list_of(["X,b,c,silver"]))
+    write_file("swapped.csv", list_of(["X,b,a,basic"]))
+    expect run_command(command).exit_code == 0
+      and run_command("onward.csv --log log").exit_code == 0
+    expect run_command(undo).stdout == "X b -> a skipped: registered on c\n"
+    expect run_command("onward.csv --log log --undo").stdout == "X c -> b completed: id 2\n"
+    expect run_command(undo).stdout == "X b -> a completed: id 1\n"
+    expect run_command("onward.csv --log log --undo").stdout
+      == "X c -> b completed: in an earlier run\n"
+    expect run_command("swapped.csv --log log --undo").stdout
+      .starts_with("X a -> b skipped: nothing to undo: ")
+    expect Peers.network.summary() == untouched
+  })
+}
+
+test "an undo that fails is rolled back, and can be tried again" {
+  use_large_ports_with(["T1 a 21"])
+  with_list(["T1,a,b,gold"], () => {
+    expect run_command(command).exit_code == 0
+    Peers.network.dark_ports = ["a"]
+    run = run_command(undo)
+    expect run.exit_code == 1 and run.stdout.starts_with("T1 b -> a rolled back: ")
+    expect Peers.network.summary() == "T1 b 1 gold"
+
+    Peers.network.dark_ports = []
+    expect run_command(undo).exit_code == 0 and Peers.network.summary() == "T1 a 21 basic"
+  })
+}
+
+test "an undo needs a way back, unless it's --one-way" {
+  with_list(["X,a,b,gold"], () => {
+    expect run_command(command).exit_code == 0
+    Peers.network.capacities["b"] = 1
+    expect run_command(undo).stdout.starts_with("X b -> a skipped: no way back: port b is over")
+    expect run_command("{undo} --one-way").exit_code == 0 and Peers.network.summary() == untouched
+  })
+}
+
+// Kills a run once this many more of its operations have been carried out, before it starts
+// another.
+fn kill_after(operations: Int, arguments: Str) {
+  count = Peers.ended.size + operations
+  process = start_command(arguments)
+  wait_for(1m, () => Peers.ended.size + Peers.pending.size == count)
+  process.signal(:kill)
+  _ = process.wait_for_exit(1s)
+  _ = ports()
+}
+
+test "with --undo, an interrupted move goes back and never onward, or is undone if it arrived" {
+  use_large_ports_with(["T1 a 21"])
+  (operations, lines) = each(
+    (
+      1,
+      [
+        "a -> b rolled back: an earlier run left it on no port; back with id 21",
+        "b -> a completed: found on the old port with id 21",
+      ],
+    ),
+    (2, ["a -> b completed: found on the new port with id 1", "b -> a completed: id 21"]),
+  )
+  with_list(["T1,a,b,gold"], () => {
+    kill_after(operations, command)
+    Peers.refusals = [Refusal { words: ["PUT", `"activate"`, `"b"`], status: 422, times: 1 }]
+    run = run_command(undo)
+    expect run.exit_code == 0 and run.stdout == "T1 {lines[0]}\nT1 {lines[1]}\n"
+    expect Peers.network.summary() == "T1 a 21 basic" and Peers.refusals[0].times == 1
+  })
+}
+
+test "an interrupted undo carries on with --undo" {
+  use_large_ports_with(["T1 a 21"])
+  (operations, detail) = each((1, "id 21"), (2, "found on the old port with id 21"))
+  with_list(["T1,a,b,gold"], () => {
+    expect run_command(command).exit_code == 0
+    kill_after(operations, undo)
+    expect run_command(undo).stdout == "T1 b -> a completed: {detail}\n"
+    expect Peers.network.summary() == "T1 a 21 basic"
+  })
+}
+
+test "without --undo, an interrupted undo leaves the terminal moved, and it can be undone later" {
+  use_large_ports_with(["T1 a 21"])
+  with_list(["T1,a,b,gold"], () => {
+    expect run_command(command).exit_code == 0
+    kill_after(each(1, 2), undo)
+    expect run_command(command).exit_code == 0 and Peers.network.summary() == "T1 b 1 gold"
+    expect run_command(undo).exit_code == 0 and Peers.network.summary() == "T1 a 21 basic"
+  })
+}
+
 // ## Faults. The fake network checks the first three rules of NOTES.md at every activation.
 
 test "wherever a run is killed, the next one finishes it" {

@@ -48,6 +48,7 @@ pub fn run(
   parallel: Count,
   max_stranded: Count,
   one_way: Bool,
+  undo: Bool = false,
 ) -> Summary {
   // A new move could otherwise take a place that an interrupted one has.
   claim before mover.carry_out(_, _) { resume_all(history.unfinished.values()) returned _ }
@@ -56,14 +57,15 @@ pub fn run(
   claim before Progress.note(_, _, _) { Progress.snapshot never called }
   claim last Progress.snapshot returned summary and identical(result, summary)
 
-  list = history.respell(rows)
+  list = history.respell(if undo { history.trail.undos(rows) } else { copy rows })
   with Run = Progress { max_stranded }, Slots = Ledger.new() {
     sockets.receive_signals(
       [:int, :term, :hup],
       signals => tasks.cancel_when(
         () => {
           resumed = resume_all(history.unfinished.values(), list, parallel)
-          move_all(still_to_do(list, history, resumed), parallel, one_way)
+          latest = if undo { undos_after(resumed, rows, history) } else { list }
+          move_all(still_to_do(latest, history, resumed), parallel, one_way)
         },
         () => while signals.next() is not none {
           Stop.now("it was interrupted")
@@ -75,6 +77,16 @@ pub fn run(
   }
 }
 
+// A resumed move that turned out to have reached its new port can now be undone too.
+fn undos_after(resumed: Map<Text, (Move, Ending)>, rows: [Move], history: History) -> List<Move> {
+  var trail = copy history.trail
+  for _, (move, ending) in resumed {
+    if move.undo is none { trail.note_end(move, ending) }
+  }
+
+  history.respell(trail.undos(rows))
+}
+
 fn still_to_do(list: [Move], history: History, resumed: Map<Text, (Move, Ending)>) -> List<Move> {
   // A stranded terminal isn't tried again, since a new outcome would take its place in the log and
   // in the summary. Nor is a completed move. Every other move is.
@@ -82,7 +94,8 @@ fn still_to_do(list: [Move], history: History, resumed: Map<Text, (Move, Ending)
     some((_, :stranded)) => false
     some((tried, :completed)) => tried != move
     some(_) => true
-    none => history.completed.get(move.serial) != move
+    none if move.undo is none => history.completed.get(move.serial) != move
+    none => not history.trail.has_completed(move)
   })
 
   claim before Run.note(serial, _) { not resumed.has(serial) }
@@ -92,7 +105,7 @@ fn still_to_do(list: [Move], history: History, resumed: Map<Text, (Move, Ending)
     if resumed.get(move.serial) is some((tried, ending)) {
       is_settled = ending is :stranded or (ending is :completed and tried == move)
       if not is_settled { to_do.push(move) }
-    } else if history.completed.get(move.serial) == move {
+    } else if history.has_completed(move) {
       show(move, Outcome { ending: :completed, detail: "in an earlier run" })
     } else {
       to_do.push(move)
@@ -160,6 +173,7 @@ fn try_move(move: Move, one_way: Bool) -> Outcome {
   claim before mover.carry_out(_, _) { last Stop.check returned none } except [olt.Olt]
 
   if Stop.check() is some(cause) { return mover.skipped(mover.not_started(cause)) }
+  if move.undo is some(:nothing) { return mover.look_for(move) }
 
   mover.carry_out(move, one_way) catch olt.Problem(problem) {
     mover.give_up(problem, problem.reason())
