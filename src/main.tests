@@ -605,6 +605,49 @@ test "an undo restores each terminal, latest first, and the moves can be made an
   })
 }
 
+test "an undo touches only what's as the migration left it, and spares the others' identifiers" {
+  use_large_ports_with(["T1 a 1", "T2 a 22", "T3 a 23", "T4 a 24", "T5 b 9"])
+  Peers.network.set_profile("T5", "gold")
+  Peers.network.unpatched = [("T4", "b")]
+  with_list(["T1,a,b,gold", "T2,a,b,gold", "T3,a,b,gold", "T4,a,b,gold", "T5,a,b,gold"], () => {
+    expect run_command("{command} --parallel 1").stderr
+      == "ponmove: 4 completed, 1 rolled back, 0 skipped, 0 stranded\n"
+    Peers.network.add("Z a 22")
+    Peers.network.set_profile("T3", "silver")
+    Peers.at_risk = Set()
+    run = run_command("{undo} --parallel {each(1, 8)}")
+    expect run.exit_code == 1 and Peers.at_risk == Set.of(["T1", "T2"])
+    expect run.stdout.lines().sorted() == [
+      "T1 b -> a completed: id 1",
+      "T2 b -> a completed: id 2, was 22",
+      "T3 b -> a skipped: on the new port, but with the profile silver",
+      "T4 b -> a completed: found on the old port with id 24",
+      "T5 b -> a skipped: nothing to undo: the log has no such move to take back; registered on b",
+    ]
+  })
+}
+
+test "an identifier is spared for an undo that failed, but not for one that was skipped" {
+  use_large_ports_with(["T1 a 200", "T2 a 1"])
+  is_skipped = each(true, false)
+  with_list(["T1,a,b,gold", "T2,a,b,gold"], () => {
+    expect run_command("{command} --parallel 1").exit_code == 0
+    if is_skipped { Peers.network.set_profile("T2", "silver") }
+    Peers.network.unpatched = [("T2", "a")]
+    expect run_command("{undo} --parallel 1").stdout
+      .ends_with("T1 b -> a completed: id {if is_skipped { 1 } else { 2 }}, was 200\n")
+  })
+}
+
+test "a way back that stood in for an identifier out of range stays its owner's" {
+  use_large_ports_with(["T1 a 1", "T2 a 200"])
+  with_list(["T1,a,b,gold", "T2,a,b,gold"], () => {
+    expect run_command("{command} --parallel 1").exit_code == 0
+    expect run_command("{undo} --parallel 1").stdout
+      == "T2 b -> a completed: id 2, was 200\nT1 b -> a completed: id 1\n"
+  })
+}
+
 test "lists that share a log are undone one by one, and an undo is never itself undone" {
   with_list(["X,a,b,gold"], () => {
     write_file("onward.csv", list_of(["X,b,c,silver"]))

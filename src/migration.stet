@@ -4,6 +4,7 @@ import printf
 import sockets
 import tasks
 import ./journal { Attempt, Ending, History, Journal, Outcome }
+import ./lineup { Lineup }
 import ./mover
 import ./moves { Move }
 import ./olt
@@ -58,13 +59,15 @@ pub fn run(
   claim last Progress.snapshot returned summary and identical(result, summary)
 
   list = history.respell(if undo { history.trail.undos(rows) } else { copy rows })
-  with Run = Progress { max_stranded }, Slots = Ledger.new() {
+  with Run = Progress { max_stranded }, Slots = Ledger.new(), Lineup = lineup.Line.new() {
     sockets.receive_signals(
       [:int, :term, :hup],
       signals => tasks.cancel_when(
         () => {
+          Lineup.fill(list)
           resumed = resume_all(history.unfinished.values(), list, parallel)
           latest = if undo { undos_after(resumed, rows, history) } else { list }
+          Lineup.fill(latest)
           move_all(still_to_do(latest, history, resumed), parallel, one_way)
         },
         () => while signals.next() is not none {
@@ -191,6 +194,7 @@ fn report(move: Move, outcome: Outcome) {
 
 fn show(move: Move, outcome: Outcome) {
   Run.note(move.serial, outcome.ending)
+  Lineup.leave(move, outcome.ending)
   detail = printf.replace_control_chars(outcome.detail)
   line = "{move.serial} {move.old_port} -> {move.new_port} {outcome.ending.label}: {detail}\n"
 

@@ -1,6 +1,7 @@
 // Takes one terminal from its old port to its new one, or back again if that fails.
 import uuid
 import ./journal { Attempt, Journal, Outcome }
+import ./lineup { Lineup }
 import ./moves { Move }
 import ./olt { Olt, Place, Verdict }
 import ./slots { OnuId, Slots }
@@ -25,7 +26,7 @@ spec fn is_on_no_port(serial: Str) -> Bool {
 
 // The ledger has just given the terminal this place, from the latest description of that port.
 spec fn was_assigned(serial: Str, place: Place) -> Bool {
-  last Slots.assign(port, holder, _) returned some(id)
+  last Slots.assign(port, holder, _, _) returned some(id)
     and id == place.id
     and holder == serial
     and port.name == place.port
@@ -37,7 +38,7 @@ spec fn was_assigned(serial: Str, place: Place) -> Bool {
 // from the API's latest description of that port, less the terminal itself. It was asked for the
 // present one, which it gives unless that's out of range or another terminal's.
 spec fn has_way_back(move: Move, present_id: OnuId, id: OnuId) -> Bool {
-  last Slots.assign(port, holder, preferred) returned some(given)
+  last Slots.assign(port, holder, preferred, _) returned some(given)
     and given == id
     and preferred == present_id
     and holder == move.serial
@@ -59,7 +60,7 @@ spec fn can_release(port: Str, old_port: Str) -> Bool {
   })
     and (port != old_port
       or last Olt.activate returned :ok(:done)
-      or (last Slots.assign(described, _, _) returned none and described.name == port))
+      or (last Slots.assign(described, _, _, _) returned none and described.name == port))
 }
 
 // A rerun that reads this record will cancel the operation, and hold the place meanwhile.
@@ -192,11 +193,11 @@ pub fn carry_out(move: Move, one_way: Bool = false) -> Outcome {
   claim before Olt.deactivate(_, serial, place) {
     (last Journal.start(logged) returned _ and Slots.hold(place.port, serial, logged.old_id) called)
       and Slots.release never called
-      and any Slots.assign(port, _, _) returned some(_) { port.name == move.new_port }
+      and any Slots.assign(port, _, _, _) returned some(_) { port.name == move.new_port }
   }
 
   claim before Slots.hold(_, serial, _) { serial == move.serial and Olt.deactivate never called }
-  claim before Slots.assign(_, serial, _) {
+  claim before Slots.assign(_, serial, _, _) {
     serial == move.serial and has_every_activation_failed()
   }
 
@@ -350,7 +351,8 @@ fn secure_way_back(move: Move, present_id: OnuId) -> OnuId {
   loop {
     releases = Slots.release_count(move.old_port)
     port = olt.read_port(move.old_port).vacated_by(move.serial)
-    if Slots.assign(port, move.serial, present_id) is some(id) { return id }
+    spared = Lineup.wanted_by_others(move.old_port, move.serial)
+    if Slots.assign(port, move.serial, present_id, spared) is some(id) { return id }
 
     // A slow reply may list a terminal whose place has since been given to another.
     if Slots.release_count(move.old_port) != releases { continue }
@@ -424,7 +426,7 @@ pub fn resume(attempt: Attempt, listed: Move?) -> (Move, Outcome) {
     serial == attempt.move.serial and is_over(attempt) and Olt.activate never called
   }
 
-  claim before Slots.assign(_, serial, _) {
+  claim before Slots.assign(_, serial, _, _) {
     serial == attempt.move.serial and is_over(attempt) and has_every_activation_failed()
   }
 
@@ -648,7 +650,8 @@ fn bring_up(edit attempt: Attempt, side: Side) -> Verdict {
 fn assign(port_name: Str, serial: Str, preferred: OnuId?) -> OnuId? {
   loop {
     releases = Slots.release_count(port_name)
-    id = Slots.assign(olt.read_port(port_name), serial, preferred)
+    port = olt.read_port(port_name)
+    id = Slots.assign(port, serial, preferred, Lineup.wanted_by_others(port_name, serial))
 
     // A slow reply may list a terminal that has left since, and make the port look full.
     if id is not none or Slots.release_count(port_name) == releases { return id }

@@ -47,8 +47,15 @@ spec fn without(holds: [Hold], port: Str, serial: Str) -> [Hold] {
 }
 
 // Gives a terminal an identifier and holds it, or returns none if the port has no room. The
-// identifier is `preferred` if that's free, and otherwise the lowest that is.
-pub fn Ledger.assign(edit self, port: Port, serial: Str, preferred: OnuId?) -> OnuId? {
+// identifier is `preferred` if that's free, and otherwise the lowest that is. Those in `spared` are
+// only given if no other is free.
+pub fn Ledger.assign(
+  edit self,
+  port: Port,
+  serial: Str,
+  preferred: OnuId?,
+  spared: [OnuId] = [],
+) -> OnuId? {
   // The identifier is in range, and nobody else has it.
   claim if result is some(id) {
     port.first_id <= id <= port.last_id and not is_taken(old @holds, port, serial, id)
@@ -69,21 +76,38 @@ pub fn Ledger.assign(edit self, port: Port, serial: Str, preferred: OnuId?) -> O
     result == id or is_taken(old @holds, port, serial, id)
   }
 
+  // Any other is the lowest free one that isn't spared, or failing that the lowest free one.
+  claim if result is some(id) and result != preferred {
+    every other: OnuId {
+      if port.first_id <= other <= port.last_id and not is_taken(old @holds, port, serial, other) {
+        if spared.has(id) {
+          spared.has(other) and id <= other
+        } else {
+          spared.has(other) or id <= other
+        }
+      }
+    }
+  }
+
   // Later calls will see this place, everyone else's, and the terminal's own on its other port.
   claim @holds == match result {
     some(id) => without(old @holds, port.name, serial) + [Hold { port: port.name, serial, id }]
     none => old @holds
   }
 
-  id = try @choose(port, serial, preferred)
+  id = try @choose(port, serial, preferred, spared)
   @put(Hold { port: port.name, serial, id })
   id
 }
 
-fn Ledger.choose(self, port: Port, serial: Str, preferred: OnuId?) -> OnuId? {
+fn Ledger.choose(self, port: Port, serial: Str, preferred: OnuId?, spared: [OnuId]) -> OnuId? {
   if @is_full(port, serial) { return none }
   held = @held_by_others(port, serial)
   if preferred is some(id) and is_free(port, held, id) { return id }
+
+  for id in port.first_id..=port.last_id {
+    if is_free(port, held, id) and not spared.has(id) { return id }
+  }
 
   for id in port.first_id..=port.last_id {
     if is_free(port, held, id) { return id }

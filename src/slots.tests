@@ -13,6 +13,14 @@ test "the preferred identifier is given if it's free, and otherwise the lowest" 
   expect ledger.assign(port, "A", 3) == 3
 }
 
+test "an identifier that's spared is only given if it's preferred, or no other is free" {
+  var ledger = Ledger.new()
+  port = port_with(8, [])
+  expect ledger.assign(port, "A", 9, spared: [4, 1, 2]) == 3
+  expect ledger.assign(port, "B", 2, spared: [4, 1, 2]) == 2
+  expect ledger.assign(port, "C", 2, spared: [4, 1, 2]) == 1
+}
+
 test "a held place counts against the capacity until it's released" {
   var ledger = Ledger.new()
   ledger.hold("p", "A", 2)
