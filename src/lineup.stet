@@ -1,30 +1,53 @@
 // Keeps the undos of a run out of each other's way. It's empty in a run without --undo.
+//
+// Undoing one move at a time, latest first, always finds the place that each move left. Undos that
+// run at once overtake each other, so each leaves room for those ahead of it in the list, and waits
+// for a terminal that has yet to give up its identifier.
 import ./journal { Ending }
 import ./moves { Move }
-import ./slots { OnuId }
+import ./slots { Onu, OnuId }
 
-// A terminal that's going back to an identifier. Serial numbers are kept in capitals.
+// A terminal that's going back to an identifier.
 data Wish { serial: Text, id: OnuId }
 
-// Each port's are in the order of the list.
-pub type Line { wishes: Map<Text, List<Wish>> = Map() }
+// Serial numbers are kept in capitals.
+pub type Line {
+  wishes: Map<Text, List<Wish>> = Map(),  // Each port's are in the order of the list.
+  to_undo: Set<Text> = Set(),
+  holders: Map<Text, Text> = Map(),  // This says who had the identifier that a terminal wants.
+}
 
-pub shared port Lineup = Line { fill, leave, wanted_by_others }
+pub shared port Lineup = Line {
+  fill,
+  leave,
+  wanted_by_others,
+  places_owed,
+  begin_wait,
+  is_waiting,
+  end_a_wait,
+}
+
 default Lineup = Line.new()
 
 pub fn Line.new() -> Line { Line {} }
 
-pub fn Line.fill(edit self, list: [Move]) {
+pub fn Line.fill(edit self, list: [Move], to_do: [Move]) {
   @wishes = Map()
   for move in list {
     id = move.wanted_id() else continue
     @wishes.get_or_insert(move.new_port, []).push(Wish { serial: move.serial.upper_ascii(), id })
   }
+
+  undos = to_do.filter(move => move.wanted_id() is not none)
+  @to_undo = Set.of(undos.map(move => move.serial.upper_ascii()))
 }
 
-// One that failed can be tried again, so its identifier is still left for it.
 pub fn Line.leave(edit self, move: Move, ending: Ending) {
   serial = move.serial.upper_ascii()
+  _ = @to_undo.swap_remove(serial)
+  _ = @holders.swap_remove(serial)
+
+  // One that failed can be tried again, so its identifier is still left for it.
   if ending is :skipped and edit @wishes.get(move.new_port) is some(wishes) {
     wishes.retain(wish => wish.serial != serial)
   }
@@ -33,4 +56,47 @@ pub fn Line.leave(edit self, move: Move, ending: Ending) {
 pub fn Line.wanted_by_others(self, port: Str, serial: Str) -> List<OnuId> {
   wishes = @wishes.get(port) else return []
   wishes.filter(wish => not wish.serial.equals_no_case_ascii(serial)).map(wish => wish.id)
+}
+
+// Counts the undos ahead of this one that need a free place on its port, where `onus` are listed or
+// held. One that's waiting for an identifier will get its holder's place.
+pub fn Line.places_owed(self, move: Move, onus: [Onu]) -> Int {
+  wishes = @wishes.get(move.new_port) else return 0
+  ahead = wishes.find_where(wish => wish.serial.equals_no_case_ascii(move.serial)) else return 0
+  wishes[..ahead].count(
+    wish => @to_undo.has(wish.serial)
+      and not onus.any(onu => onu.serial.equals_no_case_ascii(wish.serial))
+      and @holder_of(wish.id, onus) is none
+  )
+}
+
+// Returns a terminal that has this identifier, and is still to be undone.
+fn Line.holder_of(self, id: OnuId, onus: [Onu]) -> Text? {
+  holder = try onus.first_where(onu => onu.id == id and @to_undo.has(onu.serial.upper_ascii()))
+  holder.serial.upper_ascii()
+}
+
+// Returns whether there's anyone for the terminal to wait for.
+pub fn Line.begin_wait(edit self, serial: Str, id: OnuId, onus: [Onu]) -> Bool {
+  @holders[serial.upper_ascii()] = @holder_of(id, onus) else return false
+  true
+}
+
+pub fn Line.is_waiting(self, serial: Str) -> Bool {
+  @holders.get(serial.upper_ascii()) is some(holder) and @to_undo.has(holder)
+}
+
+// For when nothing can go on. Returns an undo that should take another identifier. It's at the end
+// of a chain of waits, or in a ring of them, so that those behind it still get theirs.
+pub fn Line.end_a_wait(edit self, list: [Move]) -> Move? {
+  first = try list.first_where(move => @is_waiting(move.serial))
+  var serial = first.serial.upper_ascii(), seen = Set<Text>()
+  while seen.add(serial) {
+    holder = @holders.get(serial) else break
+    if not @is_waiting(holder) { break }
+    serial = holder
+  }
+
+  _ = @holders.swap_remove(serial)
+  list.first_where(move => move.serial.equals_no_case_ascii(serial))
 }

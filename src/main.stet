@@ -111,7 +111,7 @@ fn conclude(summary: Summary, log_failure: Text?) -> u8 {
 
 fn main() -> u8 {
   // The way back is only waived if the command line says so.
-  claim before mover.carry_out(_, one_way) {
+  claim before mover.carry_out(_, one_way, _) {
     any cli.read<Options>(_, _, _, _, _) returned given { one_way == given.one_way }
   }
 

@@ -309,9 +309,9 @@ test "a second run with the same log is refused" {
 fn use_large_ports() { Peers.network = Network { capacity: 64, last_id: 128 } }
 
 // Puts terminals on a port, and returns the rows that move them all to another.
-fn populate(port: Str, count: Size, new_port: Str) -> List<Text> {
+fn populate(port: Str, count: Size, new_port: Str, first_id: Size = 1) -> List<Text> {
   var rows = List<Text>()
-  for id in 1..=count {
+  for id in first_id..first_id + count {
     serial = "{port.upper_ascii()}{id}"
     Peers.network.add("{serial} {port} {id}")
     rows.push("{serial},{port},{new_port},gold")
@@ -645,6 +645,100 @@ test "a way back that stood in for an identifier out of range stays its owner's"
     expect run_command("{command} --parallel 1").exit_code == 0
     expect run_command("{undo} --parallel 1").stdout
       == "T2 b -> a completed: id 2, was 200\nT1 b -> a completed: id 1\n"
+  })
+}
+
+test "full ports that traded terminals get them all back, however many go at once" {
+  set_time_limit(120s)
+  use_large_ports()
+  Peers.network.capacity = 32
+  first_id = each(1, 65)
+  (from_a, from_b) = (populate("a", 32, "b", first_id), populate("b", 32, "a", first_id))
+  rows = ["B{first_id},b,c,gold"] + from_a.first_items(30) + from_b.last_items(30)
+  parallel = each(1, 8, 64)
+  with_list(rows, () => {
+    before = Peers.network.summary()
+    for arguments in [command, undo] {
+      run = run_command("{arguments} --parallel {parallel}")
+      expect run.exit_code == 0 and run.stdout.count(" completed: ") == 61
+    }
+
+    expect Peers.network.summary() == before
+  })
+}
+
+test "a port that was overfull takes back as many as it may, each with its identifier" {
+  use_large_ports()
+  Peers.network.capacities["a"] = 32
+  with_list(populate("a", 36, "b"), () => {
+    expect run_command("{command} --one-way").exit_code == 0
+    run = run_command(undo)
+    expect run.exit_code == 1 and run.stdout.count("skipped: no room on a\n") == 4
+    expect run.stdout.count(" completed: ") == 32 and Peers.network.port("b")?.onus.size == 4
+    expect Peers.network.port("a")?.onus.all(onu => onu.serial == "A{onu.id}") == true
+  })
+}
+
+test "a chain of waits for identifiers doesn't cost calls for each pass over it" {
+  use_large_ports()
+  (from_a, from_b) = (populate("a", 10, "b"), populate("b", 10, "a"))
+  var rows = List<Text>()
+  for i in 0..10 { rows.extend([copy from_a[i], copy from_b[i]]) }
+  with_list(rows, () => {
+    before = Peers.network.summary()
+    expect run_command("{command} --parallel 1").exit_code == 0
+    calls = Peers.call_times.size
+    expect run_command(undo).exit_code == 0 and Peers.network.summary() == before
+    expect Peers.call_times.size - calls <= calls + 2 * 20
+  })
+}
+
+// Another client gives these terminals new identifiers, and leaves their ports and profiles.
+fn renumber(terminals: [Str]) {
+  for terminal in terminals {
+    serial = terminal.cut(' ').0
+    Peers.network.registrations.retain(each => each.serial != serial)
+    Peers.network.add(terminal)
+    Peers.network.set_profile(serial, "gold")
+  }
+}
+
+test "of two undos that wait for each other's identifier, only one has to take another" {
+  use_large_ports_with(["T1 a 5", "T2 b 6"])
+  with_list(["T1,a,b,gold", "T2,b,a,gold"], () => {
+    expect run_command("{command} --parallel 1").exit_code == 0
+    renumber(["T1 b 6", "T2 a 5"])
+    expect run_command(undo).stdout
+      == "T2 a -> b completed: id 1, was 6\nT1 b -> a completed: id 5\n"
+  })
+}
+
+test "an undo waits for one that must take another identifier, but not for one with no room" {
+  use_large_ports_with(["T1 c 7", "T2 b 6", "T3 a 5"])
+  with_list(["T1,c,b,gold", "T2,b,a,gold", "T3,a,b,gold"], () => {
+    expect run_command("{command} --parallel 1").exit_code == 0
+    renumber(["T1 b 6", "T2 a 5"])
+    Peers.network.capacities["c"] = 0
+    expect run_command(undo).stdout == """
+      T2 a -> b completed: id 1, was 6
+      T3 b -> a completed: id 5
+      T1 b -> c skipped: no room on c
+
+      """
+  })
+}
+
+test "Ctrl-C calls off the undos that are waiting, and a rerun finishes them" {
+  use_large_ports_with(["T1 a 1", "T2 b 1", "T3 a 2"])
+  with_list(["T1,a,b,gold", "T2,b,a,gold", "T3,a,b,gold"], () => {
+    before = Peers.network.summary()
+    expect run_command("{command} --parallel 1").exit_code == 0
+    Peers.delay = 10s
+    process = start_command(undo)
+    wait(5s)
+    process.signal(:int)
+    expect process.wait_for_exit(1m) == 1 and process.stdout().count(interrupted) == 2
+    expect run_command(undo).exit_code == 0 and Peers.network.summary() == before
   })
 }
 

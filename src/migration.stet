@@ -52,7 +52,7 @@ pub fn run(
   undo: Bool = false,
 ) -> Summary {
   // A new move could otherwise take a place that an interrupted one has.
-  claim before mover.carry_out(_, _) { resume_all(history.unfinished.values()) returned _ }
+  claim before mover.carry_out(_, _, _) { resume_all(history.unfinished.values()) returned _ }
 
   // The summary is taken last, so that no outcome is missing from it.
   claim before Progress.note(_, _, _) { Progress.snapshot never called }
@@ -64,11 +64,12 @@ pub fn run(
       [:int, :term, :hup],
       signals => tasks.cancel_when(
         () => {
-          Lineup.fill(list)
+          Lineup.fill(list, [])
           resumed = resume_all(history.unfinished.values(), list, parallel)
           latest = if undo { undos_after(resumed, rows, history) } else { list }
-          Lineup.fill(latest)
-          move_all(still_to_do(latest, history, resumed), parallel, one_way)
+          to_do = still_to_do(latest, history, resumed)
+          Lineup.fill(latest, to_do)
+          move_all(to_do, parallel, one_way)
         },
         () => while signals.next() is not none {
           Stop.now("it was interrupted")
@@ -147,7 +148,15 @@ fn move_all(list: [Move], parallel: Count, one_way: Bool) {
   var waiting = run_queues(list.map(move => [move]), parallel, one_way)
   while not waiting.is_empty() {
     // With one queue for each port, a port that's still full costs one try, however many wait.
-    left = run_queues(waiting.group_by(move => move.new_port).values(), parallel, one_way)
+    var left = run_queues(waiting.group_by(move => move.new_port).values(), parallel, one_way)
+
+    // Just one undo stops waiting for its identifier, since that may let all the others go on.
+    while left.size == waiting.size and Lineup.end_a_wait(list) is some(move) {
+      if run_queue([move], one_way, waits_for_id: false).is_empty() {
+        left.retain(other => other != move)
+      }
+    }
+
     if left.size == waiting.size { break }
     waiting = left
   }
@@ -156,29 +165,39 @@ fn move_all(list: [Move], parallel: Count, one_way: Bool) {
 }
 
 fn run_queues(queues: [List<Move>], parallel: Count, one_way: Bool) -> List<Move> {
-  tasks.map(queues, max_tasks: parallel, queue => run_queue(queue, one_way)).flat_map(left => left)
+  tasks
+    .map(queues, max_tasks: parallel, queue => run_queue(queue, one_way, waits_for_id: true))
+    .flat_map(left => left)
 }
 
-// Makes the moves in order until one finds no room, and returns those that are left.
-fn run_queue(queue: [Move], one_way: Bool) -> List<Move> {
-  claim after mover.carry_out(move, _) returned outcome { report(move, outcome) called }
+// Makes the moves in order until one finds no room, and returns those that are left. An undo that
+// waits for its identifier is passed over.
+fn run_queue(queue: [Move], one_way: Bool, waits_for_id: Bool) -> List<Move> {
+  claim after mover.carry_out(move, _, _) returned outcome { report(move, outcome) called }
 
+  var passed_over = List<Move>()
   for at, move in queue {
-    outcome = try_move(move, one_way) catch mover.NoRoom(_) { return copy queue[at..] }
+    outcome = try_move(move, one_way, waits_for_id) catch e {
+      if e is mover.NoRoom(_) { return passed_over + queue[at..] }
+      passed_over.push(move)
+      continue
+    }
+
     if outcome.ending is :stranded { Run.count_stranding() }
     report(move, outcome)
   }
 
-  []
+  passed_over
 }
 
-fn try_move(move: Move, one_way: Bool) -> Outcome {
-  claim before mover.carry_out(_, _) { last Stop.check returned none } except [olt.Olt]
+fn try_move(move: Move, one_way: Bool, waits_for_id: Bool) -> Outcome {
+  claim before mover.carry_out(_, _, _) { last Stop.check returned none } except [olt.Olt]
 
   if Stop.check() is some(cause) { return mover.skipped(mover.not_started(cause)) }
   if move.undo is some(:nothing) { return mover.look_for(move) }
+  if Lineup.is_waiting(move.serial) { fail mover.IdInUse {} }
 
-  mover.carry_out(move, one_way) catch olt.Problem(problem) {
+  mover.carry_out(move, one_way, waits_for_id) catch olt.Problem(problem) {
     mover.give_up(problem, problem.reason())
   }
 }

@@ -10,6 +10,9 @@ import ./stop { Stop }
 // The new port can't take the terminal now. Nothing has been changed.
 pub data NoRoom {}
 
+// An undo's identifier may yet be given up by another undo. Nothing has been changed.
+pub data IdInUse {}
+
 const log_failed = "the log can't be written"
 
 // ## Terms for the claims, each about the calls that one move has made so far
@@ -135,8 +138,9 @@ spec fn did_all_it_could() -> Bool {
 
 // ## Moving
 
-// With `one_way`, the move is made even if the terminal couldn't go back.
-pub fn carry_out(move: Move, one_way: Bool = false) -> Outcome {
+// With `one_way`, the move is made even if the terminal couldn't go back. Without
+// `waits_for_id`, an undo takes another identifier in place of one that may yet be given up.
+pub fn carry_out(move: Move, one_way: Bool = false, waits_for_id: Bool = true) -> Outcome {
   // Only a confirmed deactivation on the old port lets the terminal be activated.
   claim before Olt.activate(_, serial, _) {
     serial == move.serial
@@ -252,8 +256,7 @@ pub fn carry_out(move: Move, one_way: Bool = false) -> Outcome {
   }
 
   // The new place is secured first, so that nobody loses service for a move that can't fit.
-  new_id = stop.interruptible(() => assign(move.new_port, move.serial, move.wanted_id()))
-    else fail NoRoom {}
+  new_id = stop.interruptible(() => secure_new_place(move, waits_for_id)) else fail NoRoom {}
   old_id = if one_way {
     home.id
   } else {
@@ -341,6 +344,29 @@ fn end_without_deactivation(move: Move, reason: Str, is_gone: Bool) -> Outcome {
   }
 
   call_off(move, "deactivation failed: {reason}")
+}
+
+// Holds a place on the new port, and returns its identifier, or none if there's no room.
+fn secure_new_place(move: Move, waits_for_id: Bool) -> OnuId? {
+  wanted = move.wanted_id() else return assign(move.new_port, move.serial, none)
+  loop {
+    releases = Slots.release_count(move.new_port)
+    port = olt.read_port(move.new_port)
+    others = Slots.others_on(port, move.serial)
+    capacity = try Size.of(port.capacity - Lineup.places_owed(move, others))
+    if Slots.is_full(slots.Port { ..port, capacity }, move.serial) { return none }
+
+    is_in_range = port.first_id <= wanted <= port.last_id
+    if waits_for_id and is_in_range and Lineup.begin_wait(move.serial, wanted, others) {
+      fail IdInUse {}
+    }
+
+    // A slow reply may list a terminal that has given the identifier up since.
+    is_taken = others.any(onu => onu.id == wanted)
+    if is_taken and Slots.release_count(move.new_port) != releases { continue }
+
+    return Slots.assign(port, move.serial, wanted, Lineup.wanted_by_others(port.name, move.serial))
+  }
 }
 
 data NoPlace { reason: Text }

@@ -20,7 +20,7 @@ pub fn Port.vacated_by(self, serial: Str) -> Port {
 pub data Hold { port: Text, serial: Text, id: OnuId }
 pub type Ledger { holds: List<Hold> = [], releases: Map<Text, Int> = Map() }
 
-pub shared port Slots = Ledger { assign, is_full, hold, release, release_count }
+pub shared port Slots = Ledger { assign, is_full, others_on, hold, release, release_count }
 
 pub fn Ledger.new() -> Ledger { Ledger {} }
 
@@ -121,6 +121,12 @@ pub fn Ledger.is_full(self, port: Port, serial: Str) -> Bool {
   unlisted = @held_by_others(port, serial)
     .count(hold => not port.onus.any(onu => onu.serial.equals_no_case_ascii(hold.serial)))
   port.onus.size + unlisted >= port.capacity
+}
+
+// Everyone who's listed on the port, or besides this terminal has a place held there. Most of those
+// that have one appear twice.
+pub fn Ledger.others_on(self, port: Port, serial: Str) -> List<Onu> {
+  port.onus + @held_by_others(port, serial).map(hold => Onu { serial: hold.serial, id: hold.id })
 }
 
 fn Ledger.held_by_others(self, port: Port, serial: Str) -> List<Hold> {
