@@ -1,9 +1,11 @@
 # Notes
 
 ## Open questions
-- An unfinished move whose terminal turns out to be on its new port is undone, as the ticket says.
-  That's so even if someone else put it there, with the move's profile, after a run was killed
-  before deactivating it. Today's logs can't tell the two apart. Should new logs?
+- An unfinished move that turns out to have reached its new port is to be undone, but rule 11 forbids
+  that if someone else moved the terminal. So it isn't undone if its rollback was confirmed, or if its
+  deactivation wasn't and its identifier isn't the one that we chose. One that we cut off, and that was
+  then put on its new port by hand, is undone. Is that the right line? A move that was logged as
+  completed before `--undo` existed always counts as ours, if we began it.
 
 ## Rules that must always hold
 1. A terminal is never activated on its new port before the old port has confirmed its deactivation,
@@ -86,7 +88,7 @@ An undo is a move from the new port to the old one, so the rules for a move hold
 - A log from before `--undo` existed lacks an identifier that was out of range or shared, unless the
   move was `--one-way`. Its undo asks for the one that was kept as the way back.
 - An unfinished move whose terminal is on no port goes back, never onward. One that has reached its
-  new port is completed, and then undone if it's listed.
+  new port is completed, and then undone if it's listed, unless someone else moved it (see above).
 - An unfinished undo whose terminal is on no port carries on only if it's listed with `--undo`.
   Otherwise it goes back to the port that it left, and can still be undone later.
 - A completed undo isn't checked again, until a run without `--undo` begins that move again or finds

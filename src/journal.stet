@@ -13,7 +13,8 @@ pub table Ending | label: Str {
   stranded       | "stranded"
 }
 
-pub data Outcome { ending: Ending, detail: Text }
+// `by_others` is for a move that this program began, and someone else then made from its start.
+pub data Outcome { ending: Ending, detail: Text, by_others: Bool = false }
 
 // All that a later run needs to finish or undo a move that has begun. The ids of its operations
 // are made from `key`. An id works only once, so each run that takes the move up adds to `round`.
@@ -56,7 +57,7 @@ pub port Journal {
 
 type Line = started(Started) | ended(Ended)
 data Started { at: Moment, attempt: Attempt }
-data Ended { at: Moment, outcome: Ending, move: Move, detail: Text }
+data Ended { at: Moment, outcome: Ending, move: Move, detail: Text, by_others: Bool? = none }
 
 Line is Json {
   tag = :member("event")
@@ -98,10 +99,10 @@ fn History.note(edit self, line: Line) {
       @unfinished[attempt.move.serial] = attempt
       @trail.note_start(attempt)
     }
-    :ended(Ended { move, outcome, .. }) => {
+    :ended(Ended { move, outcome, detail, by_others, .. }) => {
       if outcome is not :stranded { _ = @unfinished.swap_remove(move.serial) }
       if outcome is :completed { @completed[move.serial] = move }
-      @trail.note_end(move, outcome)
+      @trail.note_end(move, Outcome { ending: outcome, detail, by_others: by_others == true })
     }
   }
 }
@@ -223,7 +224,15 @@ pub Sender is Journal {
       }
     }
 
-    ended = Ended { at: Clock.now(), outcome: outcome.ending, move, detail: outcome.detail }
+    by_others = if outcome.by_others { true } else { none }
+    ended = Ended {
+      at: Clock.now(),
+      outcome: outcome.ending,
+      move,
+      detail: outcome.detail,
+      by_others,
+    }
+
     if send(:ended(ended)) { :saved } else { :failed }
   }
 }

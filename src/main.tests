@@ -814,6 +814,22 @@ test "with --undo, an interrupted move goes back and never onward, or is undone 
   })
 }
 
+test "an interrupted move isn't undone if it was someone else who then made it" {
+  Peers.refusals = [Refusal { words: ["PUT"], status: 429, retry_after: 60, times: 1 }]
+  with_list(["X,a,b,gold"], () => {
+    process = start_command(command)
+    wait(10s)
+    process.signal(:kill)
+    _ = process.wait_for_exit(1s)
+    renumber(["X b 4"])
+    for _ in 0..2 {
+      expect run_command(undo).stdout.contains("X b -> a skipped: nothing to undo: ")
+    }
+
+    expect Peers.at_risk.is_empty()
+  })
+}
+
 test "an interrupted undo carries on with --undo" {
   use_large_ports_with(["T1 a 21"])
   (operations, detail) = each((1, "id 21"), (2, "found on the old port with id 21"))

@@ -82,21 +82,21 @@ pub fn run(
 }
 
 // A resumed move that turned out to have reached its new port can now be undone too.
-fn undos_after(resumed: Map<Text, (Move, Ending)>, rows: [Move], history: History) -> List<Move> {
+fn undos_after(resumed: Map<Text, (Move, Outcome)>, rows: [Move], history: History) -> List<Move> {
   var trail = copy history.trail
-  for _, (move, ending) in resumed {
-    if move.undo is none { trail.note_end(move, ending) }
+  for _, (move, outcome) in resumed {
+    if move.undo is none { trail.note_end(move, outcome) }
   }
 
   history.respell(trail.undos(rows))
 }
 
-fn still_to_do(list: [Move], history: History, resumed: Map<Text, (Move, Ending)>) -> List<Move> {
+fn still_to_do(list: [Move], history: History, resumed: Map<Text, (Move, Outcome)>) -> List<Move> {
   // A stranded terminal isn't tried again, since a new outcome would take its place in the log and
   // in the summary. Nor is a completed move. Every other move is.
   claim result == list.filter(move => match resumed.get(move.serial) {
-    some((_, :stranded)) => false
-    some((tried, :completed)) => tried != move
+    some((_, Outcome { ending: :stranded, .. })) => false
+    some((tried, Outcome { ending: :completed, .. })) => tried != move
     some(_) => true
     none if move.undo is none => history.completed.get(move.serial) != move
     none => not history.trail.has_completed(move)
@@ -106,7 +106,7 @@ fn still_to_do(list: [Move], history: History, resumed: Map<Text, (Move, Ending)
 
   var to_do = List<Move>()
   for move in list {
-    if resumed.get(move.serial) is some((tried, ending)) {
+    if resumed.get(move.serial) is some((tried, Outcome { ending, .. })) {
       is_settled = ending is :stranded or (ending is :completed and tried == move)
       if not is_settled { to_do.push(move) }
     } else if history.has_completed(move) {
@@ -120,7 +120,7 @@ fn still_to_do(list: [Move], history: History, resumed: Map<Text, (Move, Ending)
 }
 
 // These terminals may be out of service, so they come first, and even if the run has been stopped.
-fn resume_all(attempts: [Attempt], list: [Move], parallel: Count) -> Map<Text, (Move, Ending)> {
+fn resume_all(attempts: [Attempt], list: [Move], parallel: Count) -> Map<Text, (Move, Outcome)> {
   // Every interrupted move's places are held before any of those moves goes on, and none after.
   claim before mover.resume(_, _) {
     every attempt in attempts { mover.hold_places(attempt) called }
@@ -133,12 +133,12 @@ fn resume_all(attempts: [Attempt], list: [Move], parallel: Count) -> Map<Text, (
   Map.of_pairs(tasks.map(attempts, max_tasks: parallel, attempt => {
     claim last mover.resume(attempt) returned (moved, how)
       and report(moved, how) called
-      and result == (attempt.move.serial, (moved, how.ending))
+      and result == (attempt.move.serial, (moved, how))
 
     listed = list.first_where(move => move.serial == attempt.move.serial)
     (tried, outcome) = mover.resume(attempt, listed)
     report(tried, outcome)
-    (tried.serial, (tried, outcome.ending))
+    (tried.serial, (tried, outcome))
   }))
 }
 

@@ -25,6 +25,8 @@ shared data World {
   api: FakeApi = FakeApi { network: Network {} },
   late: List<(Text, Text, Text)> = [],  // These are serial numbers, each with an action and a port.
   history: History = History {},
+  operations: List<Operation> = [],
+  runs: Int = 0,
 }
 
 shared port Outside = World {
@@ -37,6 +39,8 @@ shared port Outside = World {
   start,
   finish,
   read_log,
+  take_operations,
+  count_run,
 }
 
 fn Terminal.target(self) -> Str {
@@ -79,6 +83,7 @@ fn World.is_late(self, operation: Operation) -> Bool {
 
 // Returns whether the caller will hear how the operation ends.
 fn World.begin(edit self, id: Str, operation: Operation) -> Bool {
+  @operations.push(operation)
   is_late = @is_late(operation)
   @api.begin(
     id,
@@ -96,14 +101,27 @@ fn World.end(edit self, id: Str, now: Moment) -> Verdict {
 
 fn World.end_lateness(edit self) { @late.clear() }
 
-fn World.start(edit self, attempt: Attempt) { @history.unfinished[attempt.move.serial] = attempt }
+fn World.start(edit self, attempt: Attempt) {
+  @history.unfinished[attempt.move.serial] = attempt
+  _ = @history.completed.swap_remove(attempt.move.serial)
+  @history.trail.note_start(attempt)
+}
 
-fn World.finish(edit self, move: Move, ending: Ending) {
+fn World.finish(edit self, move: Move, outcome: Outcome) {
+  ending = outcome.ending
   if ending is not :stranded { _ = @history.unfinished.swap_remove(move.serial) }
   if ending is :completed { @history.completed[move.serial] = move }
+  @history.trail.note_end(move, outcome)
 }
 
 fn World.read_log(self) -> History { @history }
+
+fn World.take_operations(edit self) -> List<Operation> { replace(edit @operations, []) }
+
+fn World.count_run(edit self) -> Int {
+  @runs += 1
+  @runs
+}
 
 fn lag() -> Duration { 700ms * Sim.below(5) }
 
@@ -153,7 +171,7 @@ Slow is Journal {
   }
 
   fn finish(self, move: Move, outcome: Outcome) -> Journal.finish {
-    Outside.finish(move, outcome.ending)
+    Outside.finish(move, outcome)
     :saved
   }
 }
@@ -168,12 +186,15 @@ with Outside = World {},
 type Split = Size where 1 <= it <= 3
 
 // Each run's list has each serial number in either case, which must make no difference.
-fn migrate(list: [(Move, Fate)]) -> Summary {
+fn migrate(list: [(Move, Fate)], undo: Bool = false, parallel: Count = 8) -> Summary {
   rows = list.map(((move, _)) => {
     if Sim.below(2) == 0 { move } else { Move { ..move, serial: move.serial.lower_ascii() } }
   })
 
-  summary = with Olt, Journal = Slow {} { run(rows, Outside.read_log(), 8, 99, one_way: false) }
+  summary = with Olt, Journal = Slow {} {
+    run(rows, Outside.read_log(), parallel, 99, one_way: false, undo: undo)
+  }
+
   expect summary.endings.size == list.size
   endings = Map.of_pairs(summary.endings.map((serial, ending) => (serial.upper_ascii(), ending)))
   Summary { ..summary, endings }
@@ -303,5 +324,127 @@ test "whatever state the ports are in, a failed move strands nobody, and a safe 
     if ending is :skipped and fits_where_it_is(move.serial, before) {
       expect after.port(move.new_port) is some(port) and not has_room(port)
     }
+  }
+}
+
+// ## Undoing
+
+type Parallel = Count where it <= 8
+
+// Fills a and b, and leaves c empty, so that the last free places matter. The terminals have
+// profiles of their own. With `high_ids`, no move is given an identifier that another had.
+fn crowded_list(split: Split, targets: [Bool], high_ids: Bool) -> List<(Move, Fate)> {
+  var network = Network { capacity: split + 1, last_id: 9 }, list = List<(Move, Fate)>()
+  for number in 0..2 * (split + 1) {
+    (serial, home, other) = if number % 2 == 0 {
+      ("T{number}", "a", "b")
+    } else {
+      ("T{number}", "b", "a")
+    }
+
+    network.add("{serial} {home} {number / 2 + if high_ids { 6 } else { 1 }}")
+    network.set_profile(serial, "plan {number}")
+    is_leaving = number == 0 or targets.get(number) == true
+    move = Move {
+      serial,
+      old_port: home,
+      new_port: if is_leaving { "c" } else { other },
+      profile: "gold",
+    }
+
+    list.push((move, :works))
+  }
+
+  Outside.set_network(network)
+  list
+}
+
+fn expect_restored(summary: Summary, before: Text) {
+  expect summary.endings.all((_, ending) => ending is :completed)
+  expect Outside.network(Clock.now() + 1h).summary() == before
+}
+
+test "undoing a whole list leaves the network as it was, however many go at once" (
+  split: Split,
+  targets: List<Bool>,
+  high_ids: Bool,
+  parallels: List<Parallel>,
+) {
+  list = crowded_list(split, targets, high_ids)
+  before = Outside.network(Clock.now()).summary()
+  for round in 0..2 {
+    _ = migrate(list, parallel: parallels.get(2 * round) else 8)
+    expect_restored(
+      migrate(list, undo: true, parallel: parallels.get(2 * round + 1) else 8),
+      before,
+    )
+  }
+}
+
+test "so it does if the migration or the undo has crashed" (
+  split: Split,
+  targets: List<Bool>,
+  high_ids: Bool,
+) {
+  list = crowded_list(split, targets, high_ids)
+  before = Outside.network(Clock.now()).summary()
+  summary = simulate(only: [:crash], () => sim.with_crashes(() => {
+    if Outside.count_run() == 1 { _ = migrate(list) }
+    migrate(list, undo: true)
+  }))
+
+  expect_restored(summary, before)
+}
+
+// What another client does to a terminal between the migration and its undo.
+type Meddling = leaves_it | changes_profile | moves_it_on | darkens_old_port
+
+test "whatever failed or was changed, an undo only takes back what the migration did" (
+  split: Split,
+  terminals: Terminals,
+  meddlings: List<Meddling>,
+) {
+  list = Outside.add_terminals(split, terminals)
+  _ = migrate(list)
+  Outside.end_lateness()
+  _ = tasks.sleep(1h)
+  var network = Outside.network(Clock.now()), moved = List<Text>()
+  for number, (move, _) in list {
+    [place] = network.places_of(move.serial) else continue
+    is_moved = place.port == move.new_port
+    match meddlings.get(number) else :leaves_it {
+      :leaves_it => if is_moved { moved.push(move.serial) }
+      :changes_profile => network.set_profile(move.serial, "silver")
+      :moves_it_on => if not is_moved {
+        _ = network.switch_off(move.serial, place.port)
+        network.add("{move.serial} {move.new_port} {10 + number}")
+        network.set_profile(move.serial, "gold")
+      } else {
+        moved.push(move.serial)
+      }
+      :darkens_old_port => {
+        network.unpatched.push((move.serial, move.old_port))
+        if is_moved { moved.push(move.serial) }
+      }
+    }
+  }
+
+  Outside.set_network(network)
+  _ = Outside.take_operations()
+  summary = migrate(list, undo: true)
+  operations = Outside.take_operations()
+  after = Outside.network(Clock.now())
+  for (move, _) in list {
+    steps = operations
+      .filter(operation => operation.serial == move.serial)
+      .map(operation => (operation.action, operation.place.port == move.new_port))
+    expect moved.has(move.serial) or steps.all(step => step == ("activate", false))
+    if steps.has(("activate", true)) {
+      expect steps.first() == ("deactivate", true) and summary.endings[move.serial] == :rolled_back
+    }
+
+    ports = after.places_of(move.serial).map(place => place.port)
+    expect (summary.endings[move.serial] is :stranded) == ports.is_empty()
+    if summary.endings[move.serial] is :completed { expect ports == [move.old_port] }
   }
 }

@@ -490,7 +490,7 @@ pub fn resume(attempt: Attempt, listed: Move?) -> (Move, Outcome) {
   claim result.0.serial == attempt.move.serial and (result.0 == attempt.move or result.0 == listed)
 
   move = attempt.move
-  (was_deactivated, places) = settle(attempt) catch problem {
+  (was_deactivated, was_rolled_back, places) = settle(attempt) catch problem {
     return (move, stranded("can't tell how an earlier run left it: {problem.reason()}"))
   }
 
@@ -498,7 +498,12 @@ pub fn resume(attempt: Attempt, listed: Move?) -> (Move, Outcome) {
     Slots.release(move.new_port, move.serial)
     Slots.release(move.old_port, move.serial)
     for place in places { Slots.hold(place.port, move.serial, place.id) }
-    return (move, outcome_of_settled(attempt, places, was_deactivated))
+
+    // An API that has restarted may deny the deactivation, but the identifier is then the logged
+    // one.
+    is_ours = not was_rolled_back and (was_deactivated or attempt.new_id == places[0].id)
+    outcome = outcome_of_settled(attempt, places, was_deactivated)
+    return (move, Outcome { ..outcome, by_others: outcome.ending is :completed and not is_ours })
   }
 
   is_listed = listed is some(wanted) and carries_on(wanted, move)
@@ -522,12 +527,12 @@ fn carries_on(listed: Move, begun: Move) -> Bool {
 }
 
 // Makes sure that none of an attempt's operations can still take effect. Returns whether the old
-// port confirmed the deactivation, and where the terminal is.
-fn settle(attempt: Attempt) -> (Bool, List<Place>) {
+// port confirmed the deactivation, whether it confirmed a rollback, and where the terminal is.
+fn settle(attempt: Attempt) -> (Bool, Bool, List<Place>) {
   was_deactivated = was_done(attempt.deactivation())
   _ = was_done(attempt.activation())
-  _ = was_done(attempt.rollback())
-  (was_deactivated, olt.locate(attempt.move.serial))
+  was_rolled_back = was_done(attempt.rollback())
+  (was_deactivated, was_rolled_back, olt.locate(attempt.move.serial))
 }
 
 fn was_done(operation: Str) -> Bool {

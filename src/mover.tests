@@ -376,6 +376,23 @@ test "with nothing to undo, a terminal is only looked for" {
   expect look_for(nothing) == skipped(nothing_to_undo("502")) and Stop.reason() is not none
 }
 
+test "a move that's found done is someone else's if it never left, or had gone back" {
+  (was_deactivated, was_rolled_back, terminal, by_others) = each(
+    (true, false, "W b 2", false),
+    (true, true, "W b 4", true),
+    (false, false, "W b 2", true),
+    (false, false, "W b 4", false),
+  )
+  for is_done in [was_deactivated, false, was_rolled_back] {
+    Olt.settle.answer_next(:ok(if is_done { :done } else { :failed("canceled") }))
+  }
+
+  Olt.add(terminal)
+  Olt.set_profile("W", "gold")
+  outcome = resume(w_attempt, none).1
+  expect outcome.ending == :completed and outcome.by_others == by_others
+}
+
 const w_back = Move { ..y_back, serial: "W" }
 
 test "an unfinished undo carries on only if it's listed, and a move never does for an undo" {

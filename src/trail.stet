@@ -1,6 +1,6 @@
 // Keeps what the log says of the moves that were made, and turns a list into the moves that undo
 // it.
-import ./journal { Attempt, Ending }
+import ./journal { Attempt, Outcome }
 import ./moves { Move, Restore }
 import ./slots { OnuId }
 
@@ -44,10 +44,10 @@ pub fn Trail.note_start(edit self, attempt: Attempt) {
   if move.undo is none { _ = @undone.swap_remove(route_of(move)) }
 }
 
-pub fn Trail.note_end(edit self, move: Move, ending: Ending) {
-  if ending is :stranded { return }
+pub fn Trail.note_end(edit self, move: Move, outcome: Outcome) {
+  if outcome.ending is :stranded { return }
   attempt = @begun.swap_remove(move.serial)
-  if ending is not :completed { return }
+  if outcome.ending is not :completed { return }
 
   route = route_of(move)
   if move.undo is not none {
@@ -58,7 +58,7 @@ pub fn Trail.note_end(edit self, move: Move, ending: Ending) {
 
   // A move that wasn't begun was only found on its new port.
   _ = @undone.swap_remove(route)
-  if attempt is some(begun) and begun.move == move {
+  if attempt is some(begun) and begun.move == move and not outcome.by_others {
     @made[route] = Made { begun, number: @count }
     @count += 1
   }

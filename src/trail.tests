@@ -1,3 +1,5 @@
+import ./journal { Ending }
+
 const row = Move { serial: "X", old_port: "a", new_port: "b", profile: "gold" }
 const attempt = Attempt { move: row, key: "k", old_id: 21, old_profile: "basic", new_id: 1 }
 
@@ -9,16 +11,20 @@ const back = Move {
   undo: :restore(Restore { id: 21, given_profile: "gold" }),
 }
 
+fn Trail.end(edit self, move: Move, ending: Ending) {
+  @note_end(move, Outcome { ending, detail: "" })
+}
+
 fn Trail.run(edit self, begun: Attempt, ending: Ending = :completed) {
   @note_start(begun)
-  @note_end(begun.move, ending)
+  @end(begun.move, ending)
 }
 
 test "a row stands for a move that was begun and completed, whatever its profile or case" {
   var trail = Trail.new()
   ending = each(Ending.all)
   trail.run(attempt, ending)
-  trail.note_end(row, :completed)  // A later run finds it on the new port.
+  trail.end(row, :completed)  // A later run finds it on the new port.
   undo = trail.undo_of(Move { ..row, serial: "x", profile: "silver" })
   expect if ending is :completed | :stranded { undo == back } else { undo.undo == :nothing }
   expect trail.undo_of(Move { ..row, new_port: "c" }).undo == :nothing
@@ -57,7 +63,7 @@ test "an undo can be tried until it's completed, and is never itself undone" {
 test "an undo doesn't count as completed once its move is begun again, or found done" {
   var trail = Trail.new()
   trail.run(attempt)
-  trail.note_end(back, :completed)
-  if each(true, false) { trail.note_start(attempt) } else { trail.note_end(row, :completed) }
+  trail.end(back, :completed)
+  if each(true, false) { trail.note_start(attempt) } else { trail.end(row, :completed) }
   expect not trail.has_completed(back) and trail.undo_of(row).undo == :nothing
 }
