@@ -54,6 +54,10 @@ pub fn run(
   // A new move could otherwise take a place that an interrupted one has.
   claim before mover.carry_out(_, _, _) { resume_all(history.unfinished.values()) returned _ }
 
+  // With `undo`, no unfinished move is told to go onward, and nothing but undos is begun.
+  claim before mover.resume(_, listed) { not undo or listed is none or listed?.undo is not none }
+  claim before mover.carry_out(move, _, _) { not undo or move.undo is not none }
+
   // The summary is taken last, so that no outcome is missing from it.
   claim before Progress.note(_, _, _) { Progress.snapshot never called }
   claim last Progress.snapshot returned summary and identical(result, summary)
@@ -145,16 +149,21 @@ fn resume_all(attempts: [Attempt], list: [Move], parallel: Count) -> Map<Text, (
 // A move to a full port waits, since another move may make room. It's skipped once a whole pass
 // over the waiting moves has got nowhere.
 fn move_all(list: [Move], parallel: Count, one_way: Bool) {
+  claim before mover.carry_out(move, _, _) { list.has(move) }
+
   var waiting = run_queues(list.map(move => [move]), parallel, one_way)
   while not waiting.is_empty() {
+    invariant every move in waiting { list.has(move) }
+
     // With one queue for each port, a port that's still full costs one try, however many wait.
     var left = run_queues(waiting.group_by(move => move.new_port).values(), parallel, one_way)
 
     // Just one undo stops waiting for its identifier, since that may let all the others go on.
     while left.size == waiting.size and Lineup.end_a_wait(list) is some(move) {
-      if run_queue([move], one_way, waits_for_id: false).is_empty() {
-        left.retain(other => other != move)
-      }
+      invariant every other in left { list.has(other) }
+
+      at = left.find(move) else panic("an undo that was waiting hasn't ended")
+      if run_queue([move], one_way, waits_for_id: false).is_empty() { _ = left.remove(at) }
     }
 
     if left.size == waiting.size { break }
@@ -165,6 +174,14 @@ fn move_all(list: [Move], parallel: Count, one_way: Bool) {
 }
 
 fn run_queues(queues: [List<Move>], parallel: Count, one_way: Bool) -> List<Move> {
+  claim before mover.carry_out(move, _, _) {
+    any queue in queues { queue.has(move) }
+  }
+
+  claim every move in result {
+    any queue in queues { queue.has(move) }
+  }
+
   tasks
     .map(queues, max_tasks: parallel, queue => run_queue(queue, one_way, waits_for_id: true))
     .flat_map(left => left)
@@ -174,6 +191,8 @@ fn run_queues(queues: [List<Move>], parallel: Count, one_way: Bool) -> List<Move
 // waits for its identifier is passed over.
 fn run_queue(queue: [Move], one_way: Bool, waits_for_id: Bool) -> List<Move> {
   claim after mover.carry_out(move, _, _) returned outcome { report(move, outcome) called }
+  claim before mover.carry_out(move, _, _) { queue.has(move) }
+  claim every move in result { queue.has(move) }
 
   var passed_over = List<Move>()
   for at, move in queue {

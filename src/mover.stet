@@ -183,6 +183,12 @@ pub fn carry_out(move: Move, one_way: Bool = false, waits_for_id: Bool = true) -
         and has_way_back(move, place.id, logged.old_id))
   }
 
+  // It's only activated where it came from as a rollback, once going on has failed.
+  claim before Olt.activate(_, _, place) {
+    place.port == move.new_port
+      or (place.port == move.old_port and bring_up(side: :new_port) returned _)
+  }
+
   // The log always has what a rerun needs to settle each operation that may take effect.
   claim before Olt.activate(operation, serial, place) { is_in_log(operation, serial, place) }
   claim before Journal.start(logged) {

@@ -28,10 +28,28 @@ pub type Trail {
   undone: Set<Route> = Set(),
   count: Size = 0,
 }
+  // An undo is never itself undone.
+  claim every route, made in @made {
+    made.begun.move.undo is none
+      and route.serial == made.begun.move.serial.upper_ascii()
+      and route.old_port == made.begun.move.old_port
+      and route.new_port == made.begun.move.new_port
+  }
 
 pub fn Trail.new() -> Trail { Trail {} }
 
 pub fn Trail.note_start(edit self, attempt: Attempt) {
+  // What the terminal had is taken from the attempt's first record.
+  claim @begun.get(attempt.move.serial) is some(begun)
+    and begun.move == attempt.move
+    and begun.old_profile == attempt.old_profile
+    and begun.old_id == match (old @begun).get(attempt.move.serial) {
+      some(first) if first.key == attempt.key => first.old_id
+      else => attempt.original_id()
+    }
+
+  claim identical(@made, old @made)
+
   move = attempt.move
 
   // A later record of the same attempt may have another identifier, which a rollback tried.
@@ -45,6 +63,24 @@ pub fn Trail.note_start(edit self, attempt: Attempt) {
 }
 
 pub fn Trail.note_end(edit self, move: Move, outcome: Outcome) {
+  // A move can only be undone if this program began it, and it was then completed.
+  claim every route, made in @made {
+    (old @made).get(route) == made
+      or (outcome.ending is :completed
+        and not outcome.by_others
+        and made.begun.move == move
+        and (old @begun).get(move.serial) == made.begun)
+  }
+
+  // It can be undone until its undo is completed, and not after.
+  claim if move.undo is not none {
+    if outcome.ending is :completed {
+      not @made.has(route_of(move))
+    } else {
+      identical(@made, old @made)
+    }
+  }
+
   if outcome.ending is :stranded { return }
   attempt = @begun.swap_remove(move.serial)
   if outcome.ending is not :completed { return }
@@ -68,12 +104,28 @@ pub fn Trail.has_completed(self, undo: Move) -> Bool { @undone.has(route_of(undo
 
 // Returns an undo for each row. The latest move's is first, and rows with no move come last.
 pub fn Trail.undos(self, rows: [Move]) -> List<Move> {
+  claim result.size == rows.size and every undo in result { undo.undo is not none }
+
   rows.sorted_by(row => -(@made.get(route_of(row))?.number else -1)).map(row => @undo_of(row))
 }
 
 fn Trail.undo_of(self, row: Move) -> Move {
+  claim result.undo is not none
+    and result.old_port == row.new_port
+    and result.new_port == row.old_port
+
+  // It only restores what a move with the row's terminal and ports changed.
+  claim if result.undo is some(:restore(restore)) {
+    @made.get(route_of(result)) is some(Made { begun, .. })
+      and (begun.move.serial, begun.move.old_port, begun.move.new_port)
+        == (result.serial, row.old_port, row.new_port)
+      and restore.given_profile == begun.move.profile
+      and restore.id == begun.old_id
+      and result.profile == begun.old_profile
+  }
+
   back = Move { ..row, old_port: row.new_port, new_port: row.old_port, undo: :nothing }
-  Made { begun, .. } = @made.get(route_of(row)) else return back
+  Made { begun, .. } = @made.get(route_of(back)) else return back
   restore = Restore { id: begun.old_id, given_profile: begun.move.profile }
   Move { ..back, serial: begun.move.serial, profile: begun.old_profile, undo: :restore(restore) }
 }
