@@ -1,7 +1,8 @@
 #!/usr/bin/env python3
-# Retires a card of 600 terminals with the built program, over real sockets. The API throttles,
-# fails and loses replies, and the first run is killed partway through.
+# Retires a card of 600 terminals with the built program, over real sockets, and then undoes that.
+# The API throttles, fails and loses replies, and the first run each way is killed partway through.
 import collections
+import copy
 import http.server
 import json
 import os
@@ -24,6 +25,7 @@ for n, (serial, old, _) in enumerate(moves):
 for n in range(5):  # This leaves port 1/2/0 one place short.
     ports["1/2/0"][f"HWTC{n:08X}"] = (2 * n + 1, "basic")
 unpatched = {moves[n][0] for n in (1, 202, 403)}  # These get no light on the new card.
+at_first = copy.deepcopy(ports)
 
 
 def places(serial):
@@ -125,10 +127,12 @@ with open("moves.csv", "w") as file:
 settings = {**os.environ, "PON_API_URL": os.environ["URL"], "PON_API_TOKEN": "test-token"}
 command = [os.environ["PROGRAM"], "moves.csv", "--log", "moves.log", "--rate", "30000", "--parallel", "40"]
 
-with subprocess.Popen(command, env=settings, stdout=subprocess.PIPE) as first:
-    for _ in range(150):
-        assert first.stdout.readline(), "the first run ended early"
-    first.kill()
+
+def kill_partway(*options):
+    with subprocess.Popen([*command, *options], env=settings, stdout=subprocess.PIPE) as first:
+        for _ in range(150):
+            assert first.stdout.readline(), "the first run ended early"
+        first.kill()
 
 
 def rerun():
@@ -145,7 +149,14 @@ def rerun():
         assert [(place["port"], place["profile"]) for place in places(serial)] == [expected], serial
 
 
+kill_partway()
 rerun()
 calls = counts["calls"]
 rerun()
 assert counts["calls"] - calls < 100, "completed moves were looked at again"
+
+kill_partway("--undo")
+undo = subprocess.run([*command, "--undo"], env=settings, capture_output=True, text=True, timeout=300)
+assert not violations, violations
+assert undo.stderr == "ponmove: 600 completed, 0 rolled back, 0 skipped, 0 stranded\n", undo.stderr
+assert undo.returncode == 0 and ports == at_first
