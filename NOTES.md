@@ -6,6 +6,11 @@
   deactivation wasn't and its identifier isn't the one that we chose. One that we cut off, and that was
   then put on its new port by hand, is undone. Is that the right line? A move that was logged as
   completed before `--undo` existed always counts as ours, if we began it.
+- Rule 10 can fail after part of a list was undone on its own, since that may take the last free
+  place that two full ports need to trade back. Some ways of mixing short undos with reruns also
+  leave an order that works but that we don't find. Those rows are skipped for having no room, and
+  stay in service. Freeing a place on either port lets them go. Should a short list be refused a
+  place that the rest would need?
 
 ## Rules that must always hold
 1. A terminal is never activated on its new port before the old port has confirmed its deactivation,
@@ -80,8 +85,11 @@ An undo is a move from the new port to the old one, so the rules for a move hold
 - The move that was completed last is tried first. Rows with nothing to undo come last, as listed.
 - An undo leaves room on its port for the undos of later moves, and waits if it can't. So full ports
   get back what they traded, and if a port can't take everyone, the latest moves are undone.
+- If the log has moves or undos besides those that are being taken back, that order may not work. A
+  port's room then goes first to the undos that are part of a trade, and then to the latest.
 - A row waits for its identifier while a terminal that's still to be undone has it. When nothing
-  else can go on, the latest such row takes another identifier.
+  else can go on, one row takes another identifier: the one that the latest such row is waiting on,
+  if that waits too, and so on to the end of the chain.
 - In place of an identifier that's taken or out of range, a terminal gets the lowest free one that
   no other listed terminal is going back to, or else the lowest free one. One that was skipped isn't
   going back, but one that was rolled back or stranded still is. A rollback chooses in the same way.

@@ -3,16 +3,22 @@
 // Undoing one move at a time, latest first, always finds the place that each move left. Undos that
 // run at once overtake each other, so each leaves room for those ahead of it in the list, and waits
 // for a terminal that has yet to give up its identifier.
+//
+// That order can fail if the log has other moves or undos among these. Then a port's room goes
+// first to the undos that are part of a trade, since each of those leads to a place being freed
+// there again.
 import ./journal { Ending }
 import ./moves { Move }
 import ./slots { Onu, OnuId }
 
-// A terminal that's going back to an identifier.
-data Wish { serial: Text, id: OnuId }
+// A terminal that's going back to an identifier, from the port that it's on.
+data Wish { serial: Text, id: OnuId, source: Text }
+data Departure { serial: Text, target: Text }
 
 // Serial numbers are kept in capitals.
 pub type Line {
-  wishes: Map<Text, List<Wish>> = Map(),  // Each port's are in the order of the list.
+  wishes: Map<Text, List<Wish>> = Map(),           // Each port's are in the order of the list.
+  departures: Map<Text, List<Departure>> = Map(),  // This is empty unless trades go first.
   to_undo: Set<Text> = Set(),
   holders: Map<Text, Text> = Map(),  // This says who had the identifier that a terminal wants.
 }
@@ -21,6 +27,7 @@ pub shared port Lineup = Line {
   fill,
   leave,
   wanted_by_others,
+  turns_on,
   places_owed,
   begin_wait,
   is_waiting,
@@ -31,11 +38,16 @@ default Lineup = Line.new()
 
 pub fn Line.new() -> Line { Line {} }
 
-pub fn Line.fill(edit self, list: [Move], to_do: [Move]) {
+pub fn Line.fill(edit self, list: [Move], to_do: [Move], trades_first: Bool) {
   @wishes = Map()
+  @departures = Map()
   for move in list {
     id = move.wanted_id() else continue
-    @wishes.get_or_insert(move.new_port, []).push(Wish { serial: move.serial.upper_ascii(), id })
+    serial = move.serial.upper_ascii()
+    @wishes.get_or_insert(move.new_port, []).push(Wish { serial, id, source: move.old_port })
+    if trades_first {
+      @departures.get_or_insert(move.old_port, []).push(Departure { serial, target: move.new_port })
+    }
   }
 
   undos = to_do.filter(move => move.wanted_id() is not none)
@@ -58,14 +70,40 @@ pub fn Line.wanted_by_others(self, port: Str, serial: Str) -> List<OnuId> {
   wishes.filter(wish => not wish.serial.equals_no_case_ascii(serial)).map(wish => wish.id)
 }
 
+// The undos that are still to go to this port, in the order in which they get its room.
+fn Line.in_turn(self, port: Str) -> List<Wish> {
+  wishes = @wishes.get(port) else return []
+  onward = @ports_after(port)
+  wishes.filter(wish => @to_undo.has(wish.serial)).sorted_by(wish => not onward.has(wish.source))
+}
+
+// The ports that a chain of undos leads to from this one.
+fn Line.ports_after(self, start: Str) -> Set<Text> {
+  var reached = Set<Text>(), to_visit: List<Text> = [start]
+  while to_visit.pop() is some(port) {
+    departures = @departures.get(port) else continue
+    for Departure { serial, target } in departures {
+      if @to_undo.has(serial) and reached.add(target) { to_visit.push(target) }
+    }
+  }
+
+  reached
+}
+
+// Numbers those undos, by their serial numbers in capitals.
+pub fn Line.turns_on(self, port: Str) -> Map<Text, Int> {
+  var turns = Map<Text, Int>()
+  for turn, wish in @in_turn(port) { turns[wish.serial] = turn }
+  turns
+}
+
 // Counts the undos ahead of this one that need a free place on its port, where `onus` are listed or
 // held. One that's waiting for an identifier will get its holder's place.
 pub fn Line.places_owed(self, move: Move, onus: [Onu]) -> Int {
-  wishes = @wishes.get(move.new_port) else return 0
+  wishes = @in_turn(move.new_port)
   ahead = wishes.find_where(wish => wish.serial.equals_no_case_ascii(move.serial)) else return 0
   wishes[..ahead].count(
-    wish => @to_undo.has(wish.serial)
-      and not onus.any(onu => onu.serial.equals_no_case_ascii(wish.serial))
+    wish => not onus.any(onu => onu.serial.equals_no_case_ascii(wish.serial))
       and @holder_of(wish.id, onus) is none
   )
 }

@@ -667,6 +667,25 @@ test "full ports that traded terminals get them all back, however many go at onc
   })
 }
 
+test "so they do if the move that made room was undone and made again, and is now the latest" {
+  use_large_ports_with(["U a 65", "W a 66", "X b 65", "V b 66"])
+  Peers.network.capacity = 2
+  with_list(["X,b,c,gold", "U,a,b,gold", "V,b,a,gold"], () => {
+    before = Peers.network.summary()
+    write_file("one.csv", list_of(["X,b,c,gold"]))
+    for arguments in [
+      command,
+      "one.csv --log log --undo",
+      command,
+      "{undo} --parallel {each(1, 8)}",
+    ] {
+      expect run_command(arguments).exit_code == 0
+    }
+
+    expect Peers.network.summary() == before
+  })
+}
+
 test "a port that was overfull takes back as many as it may, each with its identifier" {
   use_large_ports()
   Peers.network.capacities["a"] = 32

@@ -68,11 +68,11 @@ pub fn run(
       [:int, :term, :hup],
       signals => tasks.cancel_when(
         () => {
-          Lineup.fill(list, [])
+          Lineup.fill(list, [], trades_first: false)
           resumed = resume_all(history.unfinished.values(), list, parallel)
           latest = if undo { undos_after(resumed, rows, history) } else { list }
           to_do = still_to_do(latest, history, resumed)
-          Lineup.fill(latest, to_do)
+          Lineup.fill(latest, to_do, trades_first: not history.trail.is_retraced_by(list))
           move_all(to_do, parallel, one_way)
         },
         () => while signals.next() is not none {
@@ -156,7 +156,7 @@ fn move_all(list: [Move], parallel: Count, one_way: Bool) {
     invariant every move in waiting { list.has(move) }
 
     // With one queue for each port, a port that's still full costs one try, however many wait.
-    var left = run_queues(waiting.group_by(move => move.new_port).values(), parallel, one_way)
+    var left = run_queues(queues_by_port(waiting), parallel, one_way)
 
     // Just one undo stops waiting for its identifier, since that may let all the others go on.
     while left.size == waiting.size and Lineup.end_a_wait(list) is some(move) {
@@ -171,6 +171,18 @@ fn move_all(list: [Move], parallel: Count, one_way: Bool) {
   }
 
   for move in waiting { report(move, mover.skipped("no room on {move.new_port}")) }
+}
+
+// Moves stay in their order, and undos are put in the order in which they get room.
+fn queues_by_port(waiting: [Move]) -> List<List<Move>> {
+  claim every queue in result {
+    every move in queue { waiting.has(move) }
+  }
+
+  waiting.group_by(move => move.new_port).map((port, queue) => {
+    turns = Lineup.turns_on(port)
+    queue.sorted_by(move => turns.get(move.serial.upper_ascii()) else 0)
+  })
 }
 
 fn run_queues(queues: [List<Move>], parallel: Count, one_way: Bool) -> List<Move> {

@@ -396,6 +396,25 @@ test "so it does if the migration or the undo has crashed" (
   expect_restored(summary, before)
 }
 
+test "so it does if some of the moves were undone and made again" (
+  split: Split,
+  targets: List<Bool>,
+  redone: List<Bool>,
+  parallel: Parallel,
+) {
+  list = crowded_list(split, targets, high_ids: true)
+  before = Outside.network(Clock.now()).summary()
+  _ = migrate(list)
+  var part = List<(Move, Fate)>()
+  for number, row in list {
+    if redone.get(number) == true { part.push(row) }
+  }
+
+  _ = migrate(part, undo: true)
+  _ = migrate(part)
+  expect_restored(migrate(list, undo: true, parallel: parallel), before)
+}
+
 // What another client does to a terminal between the migration and its undo.
 type Meddling = leaves_it | changes_profile | moves_it_on | darkens_old_port
 

@@ -102,6 +102,11 @@ pub fn Trail.note_end(edit self, move: Move, outcome: Outcome) {
 
 pub fn Trail.has_completed(self, undo: Move) -> Bool { @undone.has(route_of(undo)) }
 
+// Whether these undo every move that was ever made with this log, and so retrace its steps.
+pub fn Trail.is_retraced_by(self, undos: [Move]) -> Bool {
+  undos.count(undo => undo.wanted_id() is not none) == @count
+}
+
 // Returns an undo for each row. The latest move's is first, and rows with no move come last.
 pub fn Trail.undos(self, rows: [Move]) -> List<Move> {
   claim result.size == rows.size and every undo in result { undo.undo is not none }
