@@ -44,17 +44,34 @@ long the API asks them to wait.
 
 `--rate` sets the calls a minute (300), and `--parallel` the moves at once (8). `--help` has the rest.
 
+## Undoing it
+Add `--undo`, with the same list and log. A shorter list undoes only its own rows.
+
+    tmp/main moves.csv --log moves.log --undo
+
+Each terminal goes back to its old port, with the identifier and profile that the log says it had.
+The latest move is tried first. If the identifier stays taken, or is out of range, it gets another.
+
+    ALCL00000002 1/2/0 -> 1/1/0 completed: id 2, was 22
+    ALCL00000000 1/2/0 -> 1/1/0 completed: id 1
+    ALCL00000001 1/2/1 -> 1/1/0 completed: found on the old port with id 3
+
+An undo is a move from the new port to the old one, so the outcomes, options and stops above apply
+with the ports swapped. One that fails is rolled back to the new port, and can be tried again. A
+terminal that this program didn't move, or whose port or profile has changed since, is left alone.
+Without `--undo`, the same command makes the undone moves again.
+
 ## What's proved
 The proofs take the API and the disk at their word, and rely on the claims of Stet's libraries.
 
-**Of each move, whether it's new or resumed**
+**Of each move or undo, whether it's new or resumed**
 - A terminal is activated on its new port only after its deactivation was confirmed. It's activated
   on either port only if the API last listed it on none, and no earlier activation of that move can
   still take effect.
 - It's only activated with an identifier that was assigned from a description of that port. That
   identifier is in the port's range, isn't listed there and isn't held for another move, and the
   terminal fits the capacity beside all that's listed or held. It's refused a place only if those
-  leave none.
+  leave none, or if it's an undo that has to give way to another.
 - Both of its places are held before it's deactivated. An interrupted move's are held before any
   move goes on, except a new place that the log says it gave up.
 - No move gives up another terminal's place, or one where its own activation has happened or still
@@ -64,17 +81,31 @@ The proofs take the API and the disk at their word, and rely on the claims of St
 - Unless the command line has `--one-way`, a terminal is only deactivated once its old port has been
   read, and a place there has been assigned to it as for a rollback. That doesn't guarantee the
   rollback: the port may yet fail, or be filled by another client.
+- Before a terminal is deactivated, the log has the identifier and the profile that it had. That
+  identifier is its way back too, wherever it's in range and not listed or held for another.
 - A terminal whose deactivation was confirmed, or is in doubt, ends up activated on one of its two
   ports, or with the outcome stranded. A resumed one may also be found on a port already. After a
   confirmed deactivation, a new move is only stranded if going back was tried, or an activation is
   in doubt.
 - Completed means that it was activated or found on the move's new port, with the move's profile.
-  Rolled back means the same of its old port and its old profile.
+  Rolled back means the same of its old port and its old profile. A row with nothing to undo is only
+  completed if its terminal was found on the row's old port alone, with any profile.
 - Skipped means that no try of its deactivation got through, or that the API has since listed the
   terminal on a port. A deactivation that the API calls failed isn't believed without that.
 - No deactivation or activation is sent before the log has acknowledged its operation id, port,
   identifier and profile. A rerun settles all three of a record's operations before it replaces that
   record or gives any outcome but stranded. The ids of a move's steps and rounds all differ.
+
+**Of an undo**
+- A row's undo only restores what the log's reader has kept of a move with that terminal and those
+  ports. A move is only kept if it was begun and then completed, isn't an undo, and isn't marked as
+  someone else's. It's dropped once its undo is completed.
+- An undo only deactivates a terminal that the API lists on its move's new port alone, with the
+  profile that the move gave it.
+- A run with `--undo` begins nothing but undos, and takes no unfinished move onward. A new undo only
+  activates a terminal on the port that it left after the other was tried and didn't take it.
+- In place of an identifier that's taken, a terminal gets the lowest free one that isn't to be spared
+  for others, or else the lowest free one. Which ones are spared is only tested.
 
 **Of the API's replies**
 - An operation is confirmed only by a 2xx reply that says `done`. It has failed only if a 2xx reply
@@ -109,6 +140,9 @@ overflowing.
   crashes, never share an identifier or overfill a port, and a failed one finds room to go back.
 - That every listed move gets an outcome, that a move with nothing in its way is completed, and that
   a resumed one goes where the list now says.
+- That undoing a whole list gives each terminal its port, identifier and profile back, at any
+  `--parallel` and across crashes. So are the order of undos, their waits, passing `--undo` on to the
+  run, and telling that an interrupted move was made by someone else.
 - That Ctrl-C, `--max-stranded`, an unavailable API or a closed output stops the run, and that the
   moves which it calls off end at once, with that reason.
 - That the list and the log take serial numbers that differ only in case for one terminal.
@@ -118,6 +152,6 @@ overflowing.
   end, passing what it says on to the run, printing the outcomes, and rerunning after a kill, a
   power cut or a full disk.
 
-The tests use fakes of the API, and one moves 600 terminals. It hasn't been tried on a real OLT.
-Another client that changes a port between our last read and our activation can only be stopped by
-the API, so don't run two migrations with different logs on the same ports.
+The tests use fakes of the API, and one moves 600 terminals and undoes that. It hasn't been tried on
+a real OLT. Another client that changes a port between our last read and our activation can only be
+stopped by the API, so don't run two migrations with different logs on the same ports.
