@@ -72,6 +72,11 @@ pub fn run(
           resumed = resume_all(history.unfinished.values(), list, parallel)
           latest = if undo { undos_after(resumed, rows, history) } else { list }
           to_do = still_to_do(latest, history, resumed)
+          prove every move in to_do { latest.has(move) }
+          prove if undo {
+            every move in to_do { move.undo is not none }
+          }
+
           Lineup.fill(latest, to_do, trades_first: not history.trail.is_retraced_by(list))
           move_all(to_do, parallel, one_way)
         },
@@ -87,6 +92,8 @@ pub fn run(
 
 // A resumed move that turned out to have reached its new port can now be undone too.
 fn undos_after(resumed: Map<Text, (Move, Outcome)>, rows: [Move], history: History) -> List<Move> {
+  claim every move in result { move.undo is not none }
+
   var trail = copy history.trail
   for _, (move, outcome) in resumed {
     if move.undo is none { trail.note_end(move, outcome) }
