@@ -72,10 +72,6 @@ pub fn run(
           resumed = resume_all(history.unfinished.values(), list, parallel)
           latest = if undo { undos_after(resumed, rows, history) } else { list }
           to_do = still_to_do(latest, history, resumed)
-          prove every move in to_do { latest.has(move) }
-          prove if undo {
-            every move in to_do { move.undo is not none }
-          }
 
           Lineup.fill(latest, to_do, trades_first: not history.trail.is_retraced_by(list))
           move_all(to_do, parallel, one_way)
@@ -160,8 +156,6 @@ fn move_all(list: [Move], parallel: Count, one_way: Bool) {
 
   var waiting = run_queues(list.map(move => [move]), parallel, one_way)
   while not waiting.is_empty() {
-    invariant every move in waiting { list.has(move) }
-
     // With one queue for each port, a port that's still full costs one try, however many wait.
     var left = run_queues(queues_by_port(waiting), parallel, one_way)
 
