@@ -1,16 +1,7 @@
 # Notes
 
 ## Open questions
-- An unfinished move that turns out to have reached its new port is to be undone, but rule 11 forbids
-  that if someone else moved the terminal. So it isn't undone if its rollback was confirmed, or if its
-  deactivation wasn't and its identifier isn't the one that we chose. One that we cut off, and that was
-  then put on its new port by hand, is undone. Is that the right line? A move that was logged as
-  completed before `--undo` existed always counts as ours, if we began it.
-- Rule 10 can fail after part of a list was undone on its own, since that may take the last free
-  place that two full ports need to trade back. Some ways of mixing short undos with reruns also
-  leave an order that works but that we don't find. Those rows are skipped for having no room, and
-  stay in service. Freeing a place on either port lets them go. Should a short list be refused a
-  place that the rest would need?
+None.
 
 ## Rules that must always hold
 1. A terminal is never activated on its new port before the old port has confirmed its deactivation,
@@ -26,8 +17,9 @@
 8. A terminal that this program may have left out of service is never reported as skipped.
 9. Once a run is stopped, no new deactivation begins, and everyone who may be cut off already is
    still seen to.
-10. If nobody else has changed the network and every operation works, undoing a whole list gives each
-    terminal the port, identifier and profile that it had, wherever the port's limits allow.
+10. If nobody else has changed the network, every operation works and no part of the list was undone
+    on its own, undoing a whole list gives each terminal the port, identifier and profile that it
+    had, wherever the port's limits allow.
 11. An undo cuts off only a terminal that this program moved, and that still has the port and profile
     which the move gave it.
 12. A run with `--undo` activates a terminal on its new port only to roll back an undo.
@@ -96,7 +88,10 @@ An undo is a move from the new port to the old one, so the rules for a move hold
 - A log from before `--undo` existed lacks an identifier that was out of range or shared, unless the
   move was `--one-way`. Its undo asks for the one that was kept as the way back.
 - An unfinished move whose terminal is on no port goes back, never onward. One that has reached its
-  new port is completed, and then undone if it's listed, unless someone else moved it (see above).
+  new port is completed, and then undone if it's listed, unless someone else moved it. That's so if
+  its rollback was confirmed, or if its deactivation wasn't and its identifier isn't the one that we
+  chose. One that we cut off, and that was then put on its new port by hand, is undone. A move that
+  was logged as completed before `--undo` existed always counts as ours, if we began it.
 - An unfinished undo whose terminal is on no port carries on only if it's listed with `--undo`.
   Otherwise it goes back to the port that it left, and can still be undone later.
 - A completed undo isn't checked again, until a run without `--undo` begins that move again or finds

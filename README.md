@@ -61,6 +61,11 @@ with the ports swapped. One that fails is rolled back to the new port, and can b
 terminal that this program didn't move, or whose port or profile has changed since, is left alone.
 Without `--undo`, the same command makes the undone moves again.
 
+**An exact restore is only promised if no part of the list was undone on its own.** A shorter list
+isn't refused a place or an identifier that the rest would need. So a later undo may give a terminal
+another identifier, or skip rows with `no room`, and leave them in service where they are. Freeing a
+place lets the skipped rows go, when you run the undo again.
+
 ## What's proved
 The proofs take the API and the disk at their word, and rely on the claims of Stet's libraries.
 
