@@ -1,7 +1,10 @@
 # Notes
 
 ## Open questions
-None.
+- The ticket for `--keep-ids` doesn't say what to do if the new port can't give the identifier. Rule 13
+  forbids another, so the move is skipped, or rolled back if the terminal is cut off already. If the
+  old port won't take it back either, it's stranded, though another identifier might have brought it
+  up. A rerun without the option does that. Is that the right price for never changing one?
 
 ## Rules that must always hold
 1. A terminal is never activated on its new port before the old port has confirmed its deactivation,
@@ -23,6 +26,8 @@ None.
 11. An undo cuts off only a terminal that this program moved, and that still has the port and profile
     which the move gave it.
 12. A run with `--undo` activates a terminal on its new port only to roll back an undo.
+13. In a run with `--keep-ids` and without `--undo`, a move only activates a terminal on its new port
+    with the identifier that it had on its old one.
 
 An undo is a move from the new port to the old one, so the rules for a move hold of it too.
 
@@ -34,8 +39,8 @@ An undo is a move from the new port to the old one, so the rules for a move hold
 - Serial numbers that differ only in case are one terminal. It's sent and printed as the log has it,
   if its move there is unfinished or completed, and otherwise as it's listed.
 - Ports are sent as they're written. A move to a port that the API spells differently is skipped.
-- A terminal gets the lowest free identifier on its new port. A rollback keeps the old identifier
-  if that's still free.
+- Without `--keep-ids`, a terminal gets the lowest free identifier on its new port. With or without
+  it, a rollback keeps the old identifier if that's still free.
 - Places that are held for other moves count against a way back, as they would against the rollback.
   A terminal whose identifier is out of range, or shared, needs a free one, which is kept for it.
 - The new port is looked at first, so a move with neither room nor a way back is skipped for having
@@ -67,6 +72,19 @@ An undo is a move from the new port to the old one, so the rules for a move hold
 - A move that the log has as completed isn't checked again. If its row has changed, it's a new move.
 - Only one run can use a log at a time. A torn last line is dropped, and any other damage refuses
   the log.
+
+### With `--keep-ids`
+- Room is looked at first, then the identifier, and then the way back. `--one-way` waives only the last.
+- A move waits while its identifier is listed or held for a terminal whose own move hasn't ended,
+  and doesn't hold up other moves to that port. If two want the same one, the first to ask gets it.
+- The identifier that's kept is the one that the terminal had as its move began, even if that was
+  out of range or shared there, or a rollback has tried another since. Once a rollback has given it
+  another, a new move keeps that one.
+- A resumed move doesn't wait, since its terminal is out of service. If its identifier is taken, or
+  still held for another unfinished move, it goes back, and is then tried afresh.
+- An unfinished undo that goes back to the port that it left is a rollback, and chooses as one.
+- A log from before `--undo` existed lacks an identifier that was out of range or shared, unless the
+  move was `--one-way`. Such a move is resumed with the one that was kept as the way back.
 
 ### With `--undo`
 - A row stands for the latest move with its serial number and ports that this program made and
