@@ -219,7 +219,7 @@ fn expect_ways_back(network: Network) {
         if attempt.move.serial.upper_ascii() != serial { mover.hold_places(attempt) }
       }
 
-      expect Slots.assign(vacated, serial, place.id, []) == place.id
+      expect Slots.assign(vacated, serial, place.id, [], or_none: false) == place.id
     }
   }
 }

@@ -371,7 +371,8 @@ fn secure_new_place(move: Move, waits_for_id: Bool) -> OnuId? {
     is_taken = others.any(onu => onu.id == wanted)
     if is_taken and Slots.release_count(move.new_port) != releases { continue }
 
-    return Slots.assign(port, move.serial, wanted, Lineup.wanted_by_others(port.name, move.serial))
+    spared = Lineup.wanted_by_others(port.name, move.serial)
+    return Slots.assign(port, move.serial, wanted, spared, or_none: false)
   }
 }
 
@@ -384,7 +385,7 @@ fn secure_way_back(move: Move, present_id: OnuId) -> OnuId {
     releases = Slots.release_count(move.old_port)
     port = olt.read_port(move.old_port).vacated_by(move.serial)
     spared = Lineup.wanted_by_others(move.old_port, move.serial)
-    if Slots.assign(port, move.serial, present_id, spared) is some(id) { return id }
+    if Slots.assign(port, move.serial, present_id, spared, or_none: false) is some(id) { return id }
 
     // A slow reply may list a terminal whose place has since been given to another.
     if Slots.release_count(move.old_port) != releases { continue }
@@ -688,7 +689,8 @@ fn assign(port_name: Str, serial: Str, preferred: OnuId?) -> OnuId? {
   loop {
     releases = Slots.release_count(port_name)
     port = olt.read_port(port_name)
-    id = Slots.assign(port, serial, preferred, Lineup.wanted_by_others(port_name, serial))
+    spared = Lineup.wanted_by_others(port_name, serial)
+    id = Slots.assign(port, serial, preferred, spared, or_none: false)
 
     // A slow reply may list a terminal that has left since, and make the port look full.
     if id is not none or Slots.release_count(port_name) == releases { return id }

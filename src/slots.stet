@@ -48,13 +48,14 @@ spec fn without(holds: [Hold], port: Str, serial: Str) -> [Hold] {
 
 // Gives a terminal an identifier and holds it, or returns none if the port has no room. The
 // identifier is `preferred` if that's free, and otherwise the lowest that is. Those in `spared` are
-// only given if no other is free.
+// only given if no other is free. With `or_none`, no identifier but `preferred` will do.
 pub fn Ledger.assign(
   edit self,
   port: Port,
   serial: Str,
   preferred: OnuId?,
   spared: [OnuId] = [],
+  or_none: Bool = false,
 ) -> OnuId? {
   // The identifier is in range, and nobody else has it.
   claim if result is some(id) {
@@ -64,10 +65,14 @@ pub fn Ledger.assign(
   // The terminal fits beside all that's listed or held.
   claim if result is not none { occupants(old @holds, port, serial) + 1 <= port.capacity }
 
-  // It's only turned away from a port that's full or has no identifier left.
+  claim if or_none { result is none or result == preferred }
+
+  // It's only turned away from a port that's full or has no identifier left that will do.
   claim if result is none and occupants(old @holds, port, serial) < port.capacity {
     every id: OnuId {
-      if port.first_id <= id <= port.last_id { is_taken(old @holds, port, serial, id) }
+      if port.first_id <= id <= port.last_id and (id == preferred or not or_none) {
+        is_taken(old @holds, port, serial, id)
+      }
     }
   }
 
@@ -96,6 +101,8 @@ pub fn Ledger.assign(
   }
 
   id = try @choose(port, serial, preferred, spared)
+  if or_none and id != preferred { return none }
+
   @put(Hold { port: port.name, serial, id })
   id
 }

@@ -21,6 +21,15 @@ test "an identifier that's spared is only given if it's preferred, or no other i
   expect ledger.assign(port, "C", 2, spared: [4, 1, 2]) == 1
 }
 
+test "a terminal that will take no other identifier gets its own, or has nothing held" {
+  var ledger = Ledger.new()
+  port = port_with(3, [1])
+  expect ledger.assign(port, "A", 3, or_none: true) == 3
+  expect ledger.assign(port, "B", each(0, 1, 3, 5), or_none: true) is none
+  expect ledger.assign(port, "C", 2, or_none: true) == 2
+  expect ledger.assign(port, "D", 4, or_none: true) is none  // It's free, but the port is full.
+}
+
 test "a held place counts against the capacity until it's released" {
   var ledger = Ledger.new()
   ledger.hold("p", "A", 2)
