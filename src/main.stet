@@ -37,6 +37,7 @@ data Options {
   parallel: Count = 8,  // move this many terminals at once
   max_stranded: Count = 3,  // start no more moves once this many are stranded
   undo: Bool,  // take each listed terminal back to where the log says it was
+  keep_ids: Bool,  // give a moved terminal the identifier that it had, or else don't move it
   one_way: Bool,  // move a terminal even if its old port wouldn't take it back
   timeout: Wait = 30s,  // wait this long for each reply
   patience: Wait = 2m,  // keep asking this long for each step of a move
@@ -74,6 +75,7 @@ fn migrate(
       edit log,
       () => migration.run(
         list, history, options.parallel, options.max_stranded, options.one_way, options.undo,
+        options.keep_ids,
       ),
       lent => lent.serve(),
     )

@@ -870,6 +870,82 @@ test "without --undo, an interrupted undo leaves the terminal moved, and it can 
   })
 }
 
+// ## Keeping identifiers
+
+const keep = "list.csv --log log --keep-ids"
+
+test "--keep-ids takes no value, wherever it stands" {
+  (arguments, row, complaint) = each(
+    ("--keep-ids {command}", "T1,A,B,gold", "PON_API_URL"),
+    ("{keep} --one-way", "T1,A,A,gold", "same"),
+    ("{keep} --undo", "T1,A,B,gold", "no log to undo"),
+    ("{keep}=21", "T1,A,B,gold", "take a value"),
+  )
+  scenarios.run(main, autostart: false, files: [("list.csv", list_of([row]))], () => {
+    run = run_command(arguments)
+    expect run.exit_code == 2 and run.stdout == "" and run.stderr.contains(complaint)
+    expect run_command("--help").stdout.contains("--keep-ids")
+  })
+}
+
+test "terminals keep their identifiers, and the same command line backs out" {
+  use_large_ports_with(["T1 a 21", "T2 a 128", "T3 a 1", "Z b 5"])
+  with_list(["T1,a,b,gold", "T2,a,b,gold", "T3,a,b,gold"], () => {
+    before = Peers.network.summary()
+    run = run_command("{keep} --parallel 1")
+    expect run.exit_code == 0 and run.stdout == """
+      T1 a -> b completed: id 21
+      T2 a -> b completed: id 128
+      T3 a -> b completed: id 1
+
+      """
+    expect Peers.network.summary() == "T1 b 21 gold, T2 b 128 gold, T3 b 1 gold, Z b 5 basic"
+    expect run_command("{keep} --undo").exit_code == 0 and Peers.network.summary() == before
+  })
+}
+
+test "with --undo, --keep-ids changes nothing" {
+  use_large_ports_with(["T1 a 21", "T2 a 22"])
+  with_list(["T1,a,b,gold", "T2,a,b,gold"], () => {
+    expect run_command("{command} --parallel 1").exit_code == 0
+    Peers.network.add("Z a 21")
+    expect run_command("{keep} --undo --parallel 1").stdout
+      == "T2 b -> a completed: id 22\nT1 b -> a completed: id 1, was 21\n"
+  })
+}
+
+test "with --keep-ids, a failed move is rolled back, and one that's found done is left" {
+  use_large_ports_with(["T1 a 21", "T2 a 22", "T3 b 9"])
+  Peers.network.set_profile("T3", "gold")
+  Peers.network.unpatched = [("T2", "b")]
+  with_list(["T1,a,b,gold", "T2,a,b,gold", "T3,a,b,gold"], () => {
+    run = run_command(keep)
+    expect run.exit_code == 1
+      and run.stdout.lines().sorted() == [
+        "T1 a -> b completed: id 21",
+        "T2 a -> b rolled back: activation failed: no light; back with id 22",
+        "T3 a -> b completed: found on the new port with id 9",
+      ]
+    expect Peers.network.summary() == "T1 b 21 gold, T2 a 22 basic, T3 b 9 gold"
+  })
+}
+
+test "nobody is cut off whose identifier the new port can't give, even with --one-way" {
+  use_large_ports_with(["T1 a 5", "T2 a 200", "T3 a 7", "T4 c 7", "Z b 5"])
+  with_list(["T1,a,b,gold", "T2,a,b,gold", "T3,a,b,gold", "T4,c,b,gold"], () => {
+    run = run_command("{keep} {each("--parallel 1", "--parallel 8", "--one-way")}")
+    expect run.exit_code == 1
+      and run.stdout.lines().sorted() == [
+        "T1 a -> b skipped: id 5 is taken on b by Z",
+        "T2 a -> b skipped: id 200 is out of range on b",
+        "T3 a -> b completed: id 7",
+        "T4 c -> b skipped: id 7 is taken on b by T3",
+      ]
+    expect Peers.at_risk == Set.of(["T3"])
+    expect run_command(command).exit_code == 0
+  })
+}
+
 // ## Faults. The fake network checks the first three rules of NOTES.md at every activation.
 
 test "wherever a run is killed, the next one finishes it" {

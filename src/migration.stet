@@ -50,6 +50,7 @@ pub fn run(
   max_stranded: Count,
   one_way: Bool,
   undo: Bool = false,
+  keep_ids: Bool = false,
 ) -> Summary {
   // A new move could otherwise take a place that an interrupted one has.
   claim before mover.carry_out(_, _, _) { resume_all(history.unfinished.values()) returned _ }
@@ -62,6 +63,7 @@ pub fn run(
   claim before Progress.note(_, _, _) { Progress.snapshot never called }
   claim last Progress.snapshot returned summary and identical(result, summary)
 
+  keep_id = keep_ids and not undo
   list = history.respell(if undo { history.trail.undos(rows) } else { copy rows })
   with Run = Progress { max_stranded }, Slots = Ledger.new(), Lineup = lineup.Line.new() {
     sockets.receive_signals(
@@ -74,7 +76,7 @@ pub fn run(
           to_do = still_to_do(latest, history, resumed)
 
           Lineup.fill(latest, to_do, trades_first: not history.trail.is_retraced_by(list))
-          move_all(to_do, parallel, one_way)
+          move_all(to_do, parallel, one_way, keep_id)
         },
         () => while signals.next() is not none {
           Stop.now("it was interrupted")
@@ -151,20 +153,20 @@ fn resume_all(attempts: [Attempt], list: [Move], parallel: Count) -> Map<Text, (
 
 // A move to a full port waits, since another move may make room. It's skipped once a whole pass
 // over the waiting moves has got nowhere.
-fn move_all(list: [Move], parallel: Count, one_way: Bool) {
+fn move_all(list: [Move], parallel: Count, one_way: Bool, keep_id: Bool) {
   claim before mover.carry_out(move, _, _) { list.has(move) }
 
-  var waiting = run_queues(list.map(move => [move]), parallel, one_way)
+  var waiting = run_queues(list.map(move => [move]), parallel, one_way, keep_id)
   while not waiting.is_empty() {
     // With one queue for each port, a port that's still full costs one try, however many wait.
-    var left = run_queues(queues_by_port(waiting), parallel, one_way)
+    var left = run_queues(queues_by_port(waiting), parallel, one_way, keep_id)
 
     // Just one undo stops waiting for its identifier, since that may let all the others go on.
     while left.size == waiting.size and Lineup.end_a_wait(list) is some(move) {
       invariant every other in left { list.has(other) }
 
       at = left.find(move) else panic("an undo that was waiting hasn't ended")
-      if run_queue([move], one_way, waits_for_id: false).is_empty() { _ = left.remove(at) }
+      if run_queue([move], one_way, keep_id, waits_for_id: false).is_empty() { _ = left.remove(at) }
     }
 
     if left.size == waiting.size { break }
@@ -186,7 +188,7 @@ fn queues_by_port(waiting: [Move]) -> List<List<Move>> {
   })
 }
 
-fn run_queues(queues: [List<Move>], parallel: Count, one_way: Bool) -> List<Move> {
+fn run_queues(queues: [List<Move>], parallel: Count, one_way: Bool, keep_id: Bool) -> List<Move> {
   claim before mover.carry_out(move, _, _) {
     any queue in queues { queue.has(move) }
   }
@@ -196,20 +198,24 @@ fn run_queues(queues: [List<Move>], parallel: Count, one_way: Bool) -> List<Move
   }
 
   tasks
-    .map(queues, max_tasks: parallel, queue => run_queue(queue, one_way, waits_for_id: true))
+    .map(
+      queues,
+      max_tasks: parallel,
+      queue => run_queue(queue, one_way, keep_id, waits_for_id: true),
+    )
     .flat_map(left => left)
 }
 
 // Makes the moves in order until one finds no room, and returns those that are left. An undo that
 // waits for its identifier is passed over.
-fn run_queue(queue: [Move], one_way: Bool, waits_for_id: Bool) -> List<Move> {
+fn run_queue(queue: [Move], one_way: Bool, keep_id: Bool, waits_for_id: Bool) -> List<Move> {
   claim after mover.carry_out(move, _, _) returned outcome { report(move, outcome) called }
   claim before mover.carry_out(move, _, _) { queue.has(move) }
   claim every move in result { queue.has(move) }
 
   var passed_over = List<Move>()
   for at, move in queue {
-    outcome = try_move(move, one_way, waits_for_id) catch e {
+    outcome = try_move(move, one_way, keep_id, waits_for_id) catch e {
       if e is mover.NoRoom(_) { return passed_over + queue[at..] }
       passed_over.push(move)
       continue
@@ -222,14 +228,14 @@ fn run_queue(queue: [Move], one_way: Bool, waits_for_id: Bool) -> List<Move> {
   passed_over
 }
 
-fn try_move(move: Move, one_way: Bool, waits_for_id: Bool) -> Outcome {
+fn try_move(move: Move, one_way: Bool, keep_id: Bool, waits_for_id: Bool) -> Outcome {
   claim before mover.carry_out(_, _, _) { last Stop.check returned none } except [olt.Olt]
 
   if Stop.check() is some(cause) { return mover.skipped(mover.not_started(cause)) }
   if move.undo is some(:nothing) { return mover.look_for(move) }
   if Lineup.is_waiting(move.serial) { fail mover.IdInUse {} }
 
-  mover.carry_out(move, one_way, waits_for_id) catch olt.Problem(problem) {
+  mover.carry_out(move, one_way, waits_for_id, keep_id) catch olt.Problem(problem) {
     mover.give_up(problem, problem.reason())
   }
 }

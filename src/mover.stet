@@ -139,8 +139,14 @@ spec fn did_all_it_could() -> Bool {
 // ## Moving
 
 // With `one_way`, the move is made even if the terminal couldn't go back. Without
-// `waits_for_id`, an undo takes another identifier in place of one that may yet be given up.
-pub fn carry_out(move: Move, one_way: Bool = false, waits_for_id: Bool = true) -> Outcome {
+// `waits_for_id`, an undo takes another identifier in place of one that may yet be given up. With
+// `keep_id`, the new port has to give the terminal the identifier that it has now.
+pub fn carry_out(
+  move: Move,
+  one_way: Bool = false,
+  waits_for_id: Bool = true,
+  keep_id: Bool = false,
+) -> Outcome {
   // Only a confirmed deactivation on the old port lets the terminal be activated.
   claim before Olt.activate(_, serial, _) {
     serial == move.serial
@@ -262,7 +268,14 @@ pub fn carry_out(move: Move, one_way: Bool = false, waits_for_id: Bool = true) -
   }
 
   // The new place is secured first, so that nobody loses service for a move that can't fit.
-  new_id = stop.interruptible(() => secure_new_place(move, waits_for_id)) else fail NoRoom {}
+  kept_id = if keep_id { home.id } else { none }
+  secured = stop.interruptible(
+    () => secure_new_place(move, kept_id, waits_for_id)
+  ) catch NoPlace(lack) {
+    return skipped(lack.reason)
+  }
+
+  new_id = secured else fail NoRoom {}
   old_id = if one_way {
     home.id
   } else {
@@ -282,7 +295,7 @@ pub fn carry_out(move: Move, one_way: Bool = false, waits_for_id: Bool = true) -
 
   Slots.hold(move.old_port, move.serial, old_id)
   match olt.deactivate(attempt.deactivation(), move.serial, home) {
-    :done => go_forward(attempt)
+    :done => go_forward(attempt, kept_id)
     :failed(reason) => {
       // An API that has restarted may call an operation failed because it had already been done.
       is_gone = olt.locate(move.serial).is_empty() catch e {
@@ -353,8 +366,8 @@ fn end_without_deactivation(move: Move, reason: Str, is_gone: Bool) -> Outcome {
 }
 
 // Holds a place on the new port, and returns its identifier, or none if there's no room.
-fn secure_new_place(move: Move, waits_for_id: Bool) -> OnuId? {
-  wanted = move.wanted_id() else return assign(move.new_port, move.serial, none)
+fn secure_new_place(move: Move, kept_id: OnuId?, waits_for_id: Bool) -> OnuId? {
+  wanted = (kept_id else move.wanted_id()) else return assign(move.new_port, move.serial, none)
   loop {
     releases = Slots.release_count(move.new_port)
     port = olt.read_port(move.new_port)
@@ -368,11 +381,20 @@ fn secure_new_place(move: Move, waits_for_id: Bool) -> OnuId? {
     }
 
     // A slow reply may list a terminal that has given the identifier up since.
-    is_taken = others.any(onu => onu.id == wanted)
-    if is_taken and Slots.release_count(move.new_port) != releases { continue }
+    holder = others.first_where(onu => onu.id == wanted)
+    if holder is not none and Slots.release_count(move.new_port) != releases { continue }
+
+    is_kept = kept_id is not none
+    if is_kept and not is_in_range {
+      fail NoPlace { reason: "id {wanted} is out of range on {port.name}" }
+    }
+
+    if is_kept and holder is some(other) {
+      fail NoPlace { reason: "id {wanted} is taken on {port.name} by {other.serial}" }
+    }
 
     spared = Lineup.wanted_by_others(port.name, move.serial)
-    return Slots.assign(port, move.serial, wanted, spared, or_none: false)
+    return Slots.assign(port, move.serial, wanted, spared, or_none: is_kept)
   }
 }
 
@@ -524,7 +546,7 @@ pub fn resume(attempt: Attempt, listed: Move?) -> (Move, Outcome) {
     return (move, go_back(next, "an earlier run left it on no port"))
   }
 
-  (next.move, go_forward(next))
+  (next.move, go_forward(next, kept_id: none))
 }
 
 // The list may give a move another port or profile, but an undo has only one place to go.
@@ -600,8 +622,8 @@ fn describe(places: [Place]) -> Text {
   "registered on {places.map(place => place.port).join(" and ")}"
 }
 
-fn go_forward(take attempt: Attempt) -> Outcome {
-  match bring_up(edit attempt, :new_port) {
+fn go_forward(take attempt: Attempt, kept_id: OnuId?) -> Outcome {
+  match bring_up(edit attempt, :new_port, kept_id) {
     :done => {
       Slots.release(attempt.move.old_port, attempt.move.serial)
       id = attempt.new_id else panic("an activation's identifier is logged before it's sent")
@@ -645,8 +667,8 @@ fn plan_for(attempt: Attempt, side: Side) -> Plan {
 }
 
 // Activates the terminal on one side of its move. The network is read again first, since others
-// may have changed it while the deactivation went on.
-fn bring_up(edit attempt: Attempt, side: Side) -> Verdict {
+// may have changed it while the deactivation went on. If there's a `kept_id`, no other will do.
+fn bring_up(edit attempt: Attempt, side: Side, kept_id: OnuId? = none) -> Verdict {
   // It only gives up without asking if a read fails, the terminal is on a port, there's no room, or
   // the log fails.
   claim Olt.activate called
@@ -663,11 +685,15 @@ fn bring_up(edit attempt: Attempt, side: Side) -> Verdict {
   if not places.is_empty() { return :failed("the terminal is {describe(places)}") }
 
   planned = plan_for(attempt, side)
-  preferred = planned.id else attempt.move.wanted_id()
-  assigned = assign(planned.port, serial, preferred) catch e { return :failed(e.reason()) }
+  preferred = kept_id else planned.id else attempt.move.wanted_id()
+  assigned = assign(planned.port, serial, preferred, or_none: kept_id is not none) catch e {
+    return :failed(e.reason())
+  }
+
   id = assigned else {
     // Otherwise two terminals that want a port's last place would keep each other out.
     Slots.release(planned.port, serial)
+    if kept_id is some(kept) { return :failed("no room on {planned.port} for id {kept}") }
     return :failed("no room on {planned.port}")
   }
 
@@ -685,12 +711,12 @@ fn bring_up(edit attempt: Attempt, side: Side) -> Verdict {
   olt.activate(operation, serial, Place { port: planned.port, id, profile: planned.profile })
 }
 
-fn assign(port_name: Str, serial: Str, preferred: OnuId?) -> OnuId? {
+fn assign(port_name: Str, serial: Str, preferred: OnuId?, or_none: Bool = false) -> OnuId? {
   loop {
     releases = Slots.release_count(port_name)
     port = olt.read_port(port_name)
     spared = Lineup.wanted_by_others(port_name, serial)
-    id = Slots.assign(port, serial, preferred, spared, or_none: false)
+    id = Slots.assign(port, serial, preferred, spared, or_none)
 
     // A slow reply may list a terminal that has left since, and make the port look full.
     if id is not none or Slots.release_count(port_name) == releases { return id }

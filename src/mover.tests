@@ -339,6 +339,46 @@ test "a place that a stranded terminal gave up doesn't keep another from going b
   }
 }
 
+// ## Keeping identifiers
+
+test "an identifier is kept though it's out of range or shared on the old port" {
+  Olt.read_port.answer_next(port_b([1]))
+  Olt.read_port.answer_next(
+    :found(
+      each(
+        Port { name: "a", capacity: 3, first_id: 3, last_id: 4, onus: [] },
+        Port {
+          name: "a",
+          capacity: 3,
+          first_id: 1,
+          last_id: 4,
+          onus: [Onu { serial: "U", id: 2 }],
+        },
+      )
+    )
+  )
+  expect carry_out(x_to_b, keep_id: true) == Outcome { ending: :completed, detail: "id 2" }
+  expect Journal.start.calls[0].args.attempt.old_id != 2
+}
+
+test "an identifier that's taken during the deactivation sends its terminal back" {
+  Olt.add("U b 2")
+  Olt.read_port.answer_next(port_b([1]))
+  expect carry_out(x_to_b, keep_id: true) == Outcome {
+    ending: :rolled_back,
+    detail: "activation failed: no room on b for id 2; back with id 2",
+  }
+
+  expect Olt.summary() == "U b 2 basic, {untouched}" and offered_on("b") == 3
+}
+
+test "a rollback still takes another identifier if it has to" {
+  Olt.dark_ports = ["b"]
+  Olt.add("U a 2")
+  expect carry_out(x_to_b, one_way: each(false, true), keep_id: true).detail
+    == "activation failed: no light; back with id 1"
+}
+
 // ## Undoing
 
 // This takes Y back from b, where a move gave it basic, to id 3 on a.
