@@ -1,4 +1,5 @@
-// Keeps the undos of a run out of each other's way. It's empty in a run without --undo.
+// Keeps the undos of a run out of each other's way, and has a move that keeps its identifier wait
+// for it as an undo does. Other moves don't depend on it.
 //
 // Undoing one move at a time, latest first, always finds the place that each move left. Undos that
 // run at once overtake each other, so each leaves room for those ahead of it in the list, and waits
@@ -19,7 +20,7 @@ data Departure { serial: Text, target: Text }
 pub type Line {
   wishes: Map<Text, List<Wish>> = Map(),           // Each port's are in the order of the list.
   departures: Map<Text, List<Departure>> = Map(),  // This is empty unless trades go first.
-  to_undo: Set<Text> = Set(),
+  to_move: Set<Text> = Set(),
   holders: Map<Text, Text> = Map(),  // This says who had the identifier that a terminal wants.
 }
 
@@ -50,13 +51,13 @@ pub fn Line.fill(edit self, list: [Move], to_do: [Move], trades_first: Bool) {
     }
   }
 
-  undos = to_do.filter(move => move.wanted_id() is not none)
-  @to_undo = Set.of(undos.map(move => move.serial.upper_ascii()))
+  moving = to_do.filter(move => move.undo is not some(:nothing))
+  @to_move = Set.of(moving.map(move => move.serial.upper_ascii()))
 }
 
 pub fn Line.leave(edit self, move: Move, ending: Ending) {
   serial = move.serial.upper_ascii()
-  _ = @to_undo.swap_remove(serial)
+  _ = @to_move.swap_remove(serial)
   _ = @holders.swap_remove(serial)
 
   // One that failed can be tried again, so its identifier is still left for it.
@@ -74,7 +75,7 @@ pub fn Line.wanted_by_others(self, port: Str, serial: Str) -> List<OnuId> {
 fn Line.in_turn(self, port: Str) -> List<Wish> {
   wishes = @wishes.get(port) else return []
   onward = @ports_after(port)
-  wishes.filter(wish => @to_undo.has(wish.serial)).sorted_by(wish => not onward.has(wish.source))
+  wishes.filter(wish => @to_move.has(wish.serial)).sorted_by(wish => not onward.has(wish.source))
 }
 
 // The ports that a chain of undos leads to from this one.
@@ -83,7 +84,7 @@ fn Line.ports_after(self, start: Str) -> Set<Text> {
   while to_visit.pop() is some(port) {
     departures = @departures.get(port) else continue
     for Departure { serial, target } in departures {
-      if @to_undo.has(serial) and reached.add(target) { to_visit.push(target) }
+      if @to_move.has(serial) and reached.add(target) { to_visit.push(target) }
     }
   }
 
@@ -108,9 +109,9 @@ pub fn Line.places_owed(self, move: Move, onus: [Onu]) -> Int {
   )
 }
 
-// Returns a terminal that has this identifier, and is still to be undone.
+// Returns a terminal that has this identifier, and whose move or undo hasn't ended.
 fn Line.holder_of(self, id: OnuId, onus: [Onu]) -> Text? {
-  holder = try onus.first_where(onu => onu.id == id and @to_undo.has(onu.serial.upper_ascii()))
+  holder = try onus.first_where(onu => onu.id == id and @to_move.has(onu.serial.upper_ascii()))
   holder.serial.upper_ascii()
 }
 
@@ -121,11 +122,11 @@ pub fn Line.begin_wait(edit self, serial: Str, id: OnuId, onus: [Onu]) -> Bool {
 }
 
 pub fn Line.is_waiting(self, serial: Str) -> Bool {
-  @holders.get(serial.upper_ascii()) is some(holder) and @to_undo.has(holder)
+  @holders.get(serial.upper_ascii()) is some(holder) and @to_move.has(holder)
 }
 
-// For when nothing can go on. Returns an undo that should take another identifier. It's at the end
-// of a chain of waits, or in a ring of them, so that those behind it still get theirs.
+// For when nothing can go on. Returns a move that should give up on its identifier. It's at the end
+// of a chain of waits, or in a ring of them, so that if it's an undo, those behind it get theirs.
 pub fn Line.end_a_wait(edit self, list: [Move]) -> Move? {
   first = try list.first_where(move => @is_waiting(move.serial))
   var serial = first.serial.upper_ascii(), seen = Set<Text>()

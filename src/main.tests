@@ -946,6 +946,59 @@ test "nobody is cut off whose identifier the new port can't give, even with --on
   })
 }
 
+test "a move waits for an identifier that another move will give up, and holds nobody up" {
+  use_large_ports_with(["T1 a 5", "T2 a 6", "T3 b 5"])
+  Peers.network.capacities["b"] = each(2, 64)
+  with_list(["T1,a,b,gold", "T2,a,b,gold", "T3,b,c,gold"], () => {
+    before = Peers.network.summary()
+    run = run_command("{keep} --parallel {each(1, 8)}")
+    expect run.exit_code == 0 and run.stdout.ends_with("T1 a -> b completed: id 5\n")
+    expect Peers.network.summary() == "T1 b 5 gold, T2 b 6 gold, T3 c 5 gold"
+    expect run_command("{keep} --undo").exit_code == 0 and Peers.network.summary() == before
+  })
+}
+
+test "an identifier that was held for a move that failed goes to the next that wants it" {
+  use_large_ports_with(["T1 a 5", "T2 c 5"])
+  Peers.network.unpatched = [("T1", "b")]
+  with_list(["T1,a,b,gold", "T2,c,b,gold"], () => {
+    expect run_command(keep).stdout == """
+      T1 a -> b rolled back: activation failed: no light; back with id 5
+      T2 c -> b completed: id 5
+
+      """
+  })
+}
+
+test "a move stops waiting for its identifier if the holder fails, has no room or waits for it" {
+  use_large_ports_with(["T1 a 5", "T2 b 5"])
+  (target, capacity, line) = each(
+    ("c", 64, "T2 b -> c rolled back: activation failed: no light; back with id 5"),
+    ("c", 0, "T2 b -> c skipped: no room on c"),
+    ("a", 64, "T2 b -> a skipped: id 5 is taken on a by T1"),
+  )
+  Peers.network.capacities["c"] = capacity
+  Peers.network.dark_ports = ["c"]
+  with_list(["T1,a,b,gold", "T2,b,{target},gold"], () => {
+    run = run_command(keep)
+    expect run.exit_code == 1
+    expect run.stdout.lines().sorted() == ["T1 a -> b skipped: id 5 is taken on b by T2", line]
+    expect Peers.network.summary() == "T1 a 5 basic, T2 b 5 basic"
+  })
+}
+
+test "Ctrl-C calls off a move that's waiting for its identifier" {
+  use_large_ports_with(["T1 a 5", "T2 b 5"])
+  Peers.delay = 10s
+  with_list(["T1,a,b,gold", "T2,b,c,gold"], () => {
+    process = start_command(keep)
+    wait(5s)
+    process.signal(:int)
+    expect process.wait_for_exit(1m) == 1
+    expect process.stdout() == "T2 b -> c completed: id 5\nT1 a -> b {interrupted}"
+  })
+}
+
 // ## Faults. The fake network checks the first three rules of NOTES.md at every activation.
 
 test "wherever a run is killed, the next one finishes it" {

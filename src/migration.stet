@@ -161,11 +161,11 @@ fn move_all(list: [Move], parallel: Count, one_way: Bool, keep_id: Bool) {
     // With one queue for each port, a port that's still full costs one try, however many wait.
     var left = run_queues(queues_by_port(waiting), parallel, one_way, keep_id)
 
-    // Just one undo stops waiting for its identifier, since that may let all the others go on.
+    // Just one move stops waiting for its identifier, since that may let all the others go on.
     while left.size == waiting.size and Lineup.end_a_wait(list) is some(move) {
       invariant every other in left { list.has(other) }
 
-      at = left.find(move) else panic("an undo that was waiting hasn't ended")
+      at = left.find(move) else panic("a move that was waiting hasn't ended")
       if run_queue([move], one_way, keep_id, waits_for_id: false).is_empty() { _ = left.remove(at) }
     }
 
@@ -206,7 +206,7 @@ fn run_queues(queues: [List<Move>], parallel: Count, one_way: Bool, keep_id: Boo
     .flat_map(left => left)
 }
 
-// Makes the moves in order until one finds no room, and returns those that are left. An undo that
+// Makes the moves in order until one finds no room, and returns those that are left. One that
 // waits for its identifier is passed over.
 fn run_queue(queue: [Move], one_way: Bool, keep_id: Bool, waits_for_id: Bool) -> List<Move> {
   claim after mover.carry_out(move, _, _) returned outcome { report(move, outcome) called }

@@ -10,7 +10,7 @@ import ./stop { Stop }
 // The new port can't take the terminal now. Nothing has been changed.
 pub data NoRoom {}
 
-// An undo's identifier may yet be given up by another undo. Nothing has been changed.
+// The identifier that a move needs may yet be given up by another. Nothing has been changed.
 pub data IdInUse {}
 
 const log_failed = "the log can't be written"
@@ -138,9 +138,9 @@ spec fn did_all_it_could() -> Bool {
 
 // ## Moving
 
-// With `one_way`, the move is made even if the terminal couldn't go back. Without
-// `waits_for_id`, an undo takes another identifier in place of one that may yet be given up. With
-// `keep_id`, the new port has to give the terminal the identifier that it has now.
+// With `one_way`, the move is made even if the terminal couldn't go back. With `keep_id`, the new
+// port has to give it the identifier that it has now. Without `waits_for_id`, an identifier that
+// may yet be given up counts as taken, so such a move is skipped, and an undo takes another.
 pub fn carry_out(
   move: Move,
   one_way: Bool = false,
