@@ -999,6 +999,76 @@ test "Ctrl-C calls off a move that's waiting for its identifier" {
   })
 }
 
+test "--keep-ids covers an interrupted move, and leaves a completed one as it is" {
+  use_large_ports_with(["T1 a 21", "T2 a 22"])
+  Peers.delay = 5s  // The kill comes while the last operation is pending.
+  (operations, detail, id) = each((3, "id 22", 22), (4, "found on the new port with id 2", 2))
+  with_list(["T1,a,b,gold", "T2,a,b,gold"], () => {
+    kill_after(operations, "{command} --parallel 1")
+    run = run_command(keep)
+    expect run.exit_code == 0
+    expect run.stdout == "T2 a -> b completed: {detail}\nT1 a -> b completed: in an earlier run\n"
+    expect Peers.network.summary() == "T1 b 1 gold, T2 b {id} gold"
+  })
+}
+
+test "--keep-ids isn't remembered for a rerun" {
+  use_large_ports_with(["T1 a 21"])
+  with_list(["T1,a,b,gold"], () => {
+    kill_after(1, keep)
+    expect run_command(command).stdout == "T1 a -> b completed: id 1\n"
+  })
+}
+
+test "a stranded terminal keeps the identifier that it had, not one that a rollback tried" {
+  use_large_ports_with(["T1 a 21"])
+  Peers.network.dark_ports = ["a", "b"]
+  with_list(["T1,a,b,gold"], () => {
+    expect run_command(command).exit_code == 3
+    Peers.network.add("Z a 21")
+    expect run_command(each(command, keep)).exit_code == 3 and log_text().contains(`"old_id":1,`)
+    write_file("list.csv", list_of(["t1,a,c,gold"]))
+    expect run_command(keep).stdout == "T1 a -> c completed: id 21\n"
+  })
+}
+
+test "an interrupted move whose identifier is taken goes back, and is then tried afresh" {
+  use_large_ports_with(["T1 a 21", "T2 b 21"])
+  with_list(["T1,a,b,gold", "T2,b,c,gold"], () => {
+    kill_after(1, "{command} --parallel 1")
+    run = run_command(keep)
+    expect run.exit_code == 0 and run.stdout == """
+      T1 a -> b rolled back: activation failed: no room on b for id 21; back with id 21
+      T2 b -> c completed: id 21
+      T1 a -> b completed: id 21
+
+      """
+  })
+}
+
+test "interrupted moves that were given each other's identifiers end up with their own" {
+  use_large_ports_with(["T1 a 2", "T2 a 1"])
+  with_list(["T1,a,b,gold", "T2,a,b,gold"], () => {
+    kill_after(2, command)
+    expect Peers.network.summary() == ""
+    expect run_command("{keep} --parallel {each(1, 8)}").exit_code == 0
+    expect Peers.network.summary() == "T1 b 2 gold, T2 b 1 gold"
+  })
+}
+
+test "a terminal that can neither keep its identifier nor go back is stranded, and says so" {
+  use_large_ports_with(["T1 a 21", "Z b 21"])
+  Peers.network.dark_ports = ["a"]
+  with_list(["T1,a,b,gold"], () => {
+    kill_after(1, command)
+    run = run_command(keep)
+    expect run.exit_code == 3
+      and run.stdout
+        == "T1 a -> b stranded: activation failed: no room on b for id 21; rollback failed: no light\n"
+    expect run_command(command).stdout == "T1 a -> b completed: id 1\n"
+  })
+}
+
 // ## Faults. The fake network checks the first three rules of NOTES.md at every activation.
 
 test "wherever a run is killed, the next one finishes it" {

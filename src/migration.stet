@@ -10,6 +10,7 @@ import ./moves { Move }
 import ./olt
 import ./slots { Ledger, Slots }
 import ./stop { Stop }
+import ./trail { Trail }
 
 pub type Count = Int where it >= 1
 
@@ -71,7 +72,7 @@ pub fn run(
       signals => tasks.cancel_when(
         () => {
           Lineup.fill(list, [], trades_first: false)
-          resumed = resume_all(history.unfinished.values(), list, parallel)
+          resumed = resume_all(history.unfinished.values(), list, parallel, history.trail, keep_id)
           latest = if undo { undos_after(resumed, rows, history) } else { list }
           to_do = still_to_do(latest, history, resumed)
 
@@ -129,7 +130,13 @@ fn still_to_do(list: [Move], history: History, resumed: Map<Text, (Move, Outcome
 }
 
 // These terminals may be out of service, so they come first, and even if the run has been stopped.
-fn resume_all(attempts: [Attempt], list: [Move], parallel: Count) -> Map<Text, (Move, Outcome)> {
+fn resume_all(
+  attempts: [Attempt],
+  list: [Move],
+  parallel: Count,
+  trail: Trail,
+  keep_id: Bool,
+) -> Map<Text, (Move, Outcome)> {
   // Every interrupted move's places are held before any of those moves goes on, and none after.
   claim before mover.resume(_, _) {
     every attempt in attempts { mover.hold_places(attempt) called }
@@ -145,7 +152,8 @@ fn resume_all(attempts: [Attempt], list: [Move], parallel: Count) -> Map<Text, (
       and result == (attempt.move.serial, (moved, how))
 
     listed = list.first_where(move => move.serial == attempt.move.serial)
-    (tried, outcome) = mover.resume(attempt, listed)
+    kept_id = if keep_id { trail.original_id(attempt) } else { none }
+    (tried, outcome) = mover.resume(attempt, listed, kept_id)
     report(tried, outcome)
     (tried.serial, (tried, outcome))
   }))

@@ -441,7 +441,8 @@ pub fn hold_places(attempt: Attempt) {
 
 // Takes up a move that was interrupted or stranded. A terminal that's on no port goes on as the
 // list now says, or back if the list no longer moves it. Returns the move that was tried too.
-pub fn resume(attempt: Attempt, listed: Move?) -> (Move, Outcome) {
+// If there's a `kept_id`, it only goes on with that identifier.
+pub fn resume(attempt: Attempt, listed: Move?, kept_id: OnuId? = none) -> (Move, Outcome) {
   // It only goes anywhere but back if the old port confirms the earlier run's deactivation.
   claim before Olt.activate(_, serial, place) {
     serial == attempt.move.serial
@@ -546,7 +547,7 @@ pub fn resume(attempt: Attempt, listed: Move?) -> (Move, Outcome) {
     return (move, go_back(next, "an earlier run left it on no port"))
   }
 
-  (next.move, go_forward(next, kept_id: none))
+  (next.move, go_forward(next, kept_id))
 }
 
 // The list may give a move another port or profile, but an undo has only one place to go.

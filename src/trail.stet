@@ -51,15 +51,18 @@ pub fn Trail.note_start(edit self, attempt: Attempt) {
   claim identical(@made, old @made)
 
   move = attempt.move
+  old_id = @original_id(attempt)
+  @begun[move.serial] = Begun { move, key: attempt.key, old_id, old_profile: attempt.old_profile }
+  if move.undo is none { _ = @undone.swap_remove(route_of(move)) }
+}
 
-  // A later record of the same attempt may have another identifier, which a rollback tried.
-  old_id = match @begun.get(move.serial) {
+// The identifier that the terminal had as the attempt began. A later record of the same attempt may
+// have another, which a rollback tried.
+pub fn Trail.original_id(self, attempt: Attempt) -> OnuId {
+  match @begun.get(attempt.move.serial) {
     some(first) if first.key == attempt.key => first.old_id
     else => attempt.original_id()
   }
-
-  @begun[move.serial] = Begun { move, key: attempt.key, old_id, old_profile: attempt.old_profile }
-  if move.undo is none { _ = @undone.swap_remove(route_of(move)) }
 }
 
 pub fn Trail.note_end(edit self, move: Move, outcome: Outcome) {
