@@ -186,13 +186,18 @@ with Outside = World {},
 type Split = Size where 1 <= it <= 3
 
 // Each run's list has each serial number in either case, which must make no difference.
-fn migrate(list: [(Move, Fate)], undo: Bool = false, parallel: Count = 8) -> Summary {
+fn migrate(
+  list: [(Move, Fate)],
+  undo: Bool = false,
+  parallel: Count = 8,
+  keep_ids: Bool = false,
+) -> Summary {
   rows = list.map(((move, _)) => {
     if Sim.below(2) == 0 { move } else { Move { ..move, serial: move.serial.lower_ascii() } }
   })
 
   summary = with Olt, Journal = Slow {} {
-    run(rows, Outside.read_log(), parallel, 99, one_way: false, undo: undo)
+    run(rows, Outside.read_log(), parallel, 99, one_way: false, undo: undo, keep_ids: keep_ids)
   }
 
   expect summary.endings.size == list.size
@@ -466,4 +471,61 @@ test "whatever failed or was changed, an undo only takes back what the migration
     expect (summary.endings[move.serial] is :stranded) == ports.is_empty()
     if summary.endings[move.serial] is :completed { expect ports == [move.old_port] }
   }
+}
+
+// ## Keeping identifiers
+
+// Gives the terminals identifiers that differ within a port, and often clash between ports. Each
+// operation works at once, or finds no light.
+fn clashing_list(split: Split, residents: [Resident]) -> List<(Move, Fate)> {
+  var network = Network { capacity: split, last_id: 5 }, list = List<(Move, Fate)>()
+  for number, Resident { terminal, id, .. } in residents {
+    (serial, home, target) = ("T{number}", terminal.home.name, terminal.target())
+    port = network.port(home) else panic("the list only names a, b and c")
+    if port.onus.size == split or port.onus.any(onu => onu.id == id + 1) { continue }
+
+    network.add("{serial} {home} {id + 1}")
+    if terminal.fate is :unpatched { network.unpatched.push((serial, target)) }
+    list.push((Move { serial, old_port: home, new_port: target, profile: "gold" }, terminal.fate))
+  }
+
+  Outside.set_network(network)
+  list
+}
+
+// Nobody's identifier has changed, and only a full port or a taken identifier held a move back.
+fn expect_ids_kept(list: [(Move, Fate)], summary: Summary, before: Network) {
+  for operation in Outside.take_operations() {
+    expect operation.place.id == before.places_of(operation.serial)[0].id
+  }
+
+  after = Outside.network(Clock.now() + 1h)
+  for (move, fate) in list {
+    (ending, id) = (summary.endings[move.serial], before.places_of(move.serial)[0].id)
+    expect_placed_as_reported(move, ending, after)
+    if ending is :skipped {
+      expect after.port(move.new_port) is some(port)
+        and (port.onus.size == port.capacity or port.onus.any(onu => onu.id == id))
+    } else {
+      expect ending == if fate is :unpatched { :rolled_back } else { :completed }
+    }
+  }
+}
+
+test "however identifiers clash, each is kept, every move that can is made, and undone" (
+  split: Split,
+  residents: Residents,
+  parallel: Parallel,
+) {
+  list = clashing_list(split, residents)
+  before = Outside.network(Clock.now())
+  expect_ids_kept(list, migrate(list, parallel: parallel, keep_ids: true), before)
+  expect_restored(migrate(list, undo: true, parallel: parallel, keep_ids: true), before.summary())
+}
+
+test "identifiers are kept wherever a run crashes" (split: Split, residents: Residents) {
+  list = clashing_list(split, residents)
+  before = Outside.network(Clock.now())
+  summary = simulate(only: [:crash], () => sim.with_crashes(() => migrate(list, keep_ids: true)))
+  expect_ids_kept(list, summary, before)
 }
