@@ -117,6 +117,12 @@ fn main() -> u8 {
     any cli.read<Options>(_, _, _, _, _) returned given { one_way == given.one_way }
   }
 
+  claim before migration.run(_, _, _, _, _, undo, keep_ids) {
+    any cli.read<Options>(_, _, _, _, _) returned given {
+      undo == given.undo and keep_ids == given.keep_ids
+    }
+  }
+
   // Once the run has begun, its summary decides the exit code.
   claim after migration.run(_, _, _, _, _, _) returned summary { conclude(summary) called }
   claim if last conclude returned code {

@@ -60,6 +60,13 @@ pub fn run(
   claim before mover.resume(_, listed) { not undo or listed is none or listed?.undo is not none }
   claim before mover.carry_out(move, _, _) { not undo or move.undo is not none }
 
+  // Identifiers are kept just if that's asked for and it isn't an undo. A resumed move keeps the
+  // one that its attempt began with.
+  claim before mover.carry_out(_, _, _, keeps) { keeps == (keep_ids and not undo) }
+  claim before mover.resume(attempt, _, kept_id) {
+    kept_id == if keep_ids and not undo { history.trail.original_id(attempt) } else { none }
+  }
+
   // The summary is taken last, so that no outcome is missing from it.
   claim before Progress.note(_, _, _) { Progress.snapshot never called }
   claim last Progress.snapshot returned summary and identical(result, summary)
@@ -75,6 +82,12 @@ pub fn run(
           resumed = resume_all(history.unfinished.values(), list, parallel, history.trail, keep_id)
           latest = if undo { undos_after(resumed, rows, history) } else { list }
           to_do = still_to_do(latest, history, resumed)
+
+          // With `undo`, all that's left to do is undos, since it's picked from them.
+          prove every move in to_do { latest.has(move) }
+          prove if undo {
+            every move in to_do { move.undo is not none }
+          }
 
           Lineup.fill(latest, to_do, trades_first: not history.trail.is_retraced_by(list))
           move_all(to_do, parallel, one_way, keep_id)
@@ -163,9 +176,13 @@ fn resume_all(
 // over the waiting moves has got nowhere.
 fn move_all(list: [Move], parallel: Count, one_way: Bool, keep_id: Bool) {
   claim before mover.carry_out(move, _, _) { list.has(move) }
+  claim before mover.carry_out(_, _, _, keeps) { keeps == keep_id }
 
   var waiting = run_queues(list.map(move => [move]), parallel, one_way, keep_id)
   while not waiting.is_empty() {
+    // Only listed moves ever wait.
+    invariant every move in waiting { list.has(move) }
+
     // With one queue for each port, a port that's still full costs one try, however many wait.
     var left = run_queues(queues_by_port(waiting), parallel, one_way, keep_id)
 

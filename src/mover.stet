@@ -37,6 +37,15 @@ spec fn was_assigned(serial: Str, place: Place) -> Bool {
     and described == port
 }
 
+// The ledger has just given this place when it was asked for `wanted` or none. So by its own claim,
+// that's the place's identifier.
+spec fn was_assigned_only(wanted: OnuId?, place: Place) -> Bool {
+  last Slots.assign(_, _, preferred, _, or_none) returned some(id)
+    and id == place.id
+    and preferred == wanted
+    and or_none
+}
+
 // The ledger has given the terminal this identifier on its old port, as it would for a rollback:
 // from the API's latest description of that port, less the terminal itself. It was asked for the
 // present one, which it gives unless that's out of range or another terminal's.
@@ -193,6 +202,26 @@ pub fn carry_out(
   claim before Olt.activate(_, _, place) {
     place.port == move.new_port
       or (place.port == move.old_port and bring_up(side: :new_port) returned _)
+  }
+
+  // With `keep_id`, it's only activated on the new port with the identifier that it had, and isn't
+  // cut off until that one is held for it there.
+  claim before Olt.activate(_, _, place) {
+    not keep_id
+      or place.port == move.old_port
+      or every Olt.deactivate(_, _, home) returned _ { was_assigned_only(home.id, place) }
+  }
+
+  claim before Olt.deactivate(_, _, home) {
+    not keep_id
+      or any Slots.assign(port, _, preferred, _, or_none) returned some(_) {
+        port.name == move.new_port and preferred == home.id and or_none
+      }
+  }
+
+  // Nothing else is refused a place for want of one identifier, least of all a rollback.
+  claim before Slots.assign(port, _, _, _, or_none) {
+    not or_none or (keep_id and port.name == move.new_port)
   }
 
   // The log always has what a rerun needs to settle each operation that may take effect.
@@ -462,6 +491,15 @@ pub fn resume(attempt: Attempt, listed: Move?, kept_id: OnuId? = none) -> (Move,
       or (listed is some(wanted)
         and place.port == wanted.new_port
         and (wanted == attempt.move or (wanted.undo is none and attempt.move.undo is none)))
+  }
+
+  // If there's a `kept_id`, it only goes onward with that. It may still go back with any.
+  claim before Olt.activate(_, _, place) {
+    kept_id is none or place.port == attempt.move.old_port or was_assigned_only(kept_id, place)
+  }
+
+  claim before Slots.assign(port, _, _, _, or_none) {
+    not or_none or (kept_id is not none and port.name == listed?.new_port)
   }
 
   // The earlier run's record is only replaced once its operations are over. Their ids are spent.

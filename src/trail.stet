@@ -59,6 +59,10 @@ pub fn Trail.note_start(edit self, attempt: Attempt) {
 // The identifier that the terminal had as the attempt began. A later record of the same attempt may
 // have another, which a rollback tried.
 pub fn Trail.original_id(self, attempt: Attempt) -> OnuId {
+  claim if @begun.get(attempt.move.serial) is some(first) and first.key == attempt.key {
+    result == first.old_id
+  }
+
   match @begun.get(attempt.move.serial) {
     some(first) if first.key == attempt.key => first.old_id
     else => attempt.original_id()
