@@ -77,6 +77,7 @@ An undo is a move from the new port to the old one, so the rules for a move hold
 - Room is looked at first, then the identifier, and then the way back. `--one-way` waives only the last.
 - A move waits while its identifier is listed or held for a terminal whose own move hasn't ended,
   and doesn't hold up other moves to that port. If two want the same one, the first to ask gets it.
+  Moves that have waited go one at a time for each port, whatever `--parallel` says.
 - The identifier that's kept is the one that the terminal had as its move began, even if that was
   out of range or shared there, or a rollback has tried another since. Once a rollback has given it
   another, a new move keeps that one.

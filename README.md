@@ -44,6 +44,27 @@ long the API asks them to wait.
 
 `--rate` sets the calls a minute (300), and `--parallel` the moves at once (8). `--help` has the rest.
 
+## Keeping identifiers
+A terminal normally gets the lowest free identifier on its new port. With `--keep-ids`, it gets the
+one that it had on its old port, and never another.
+
+    tmp/main moves.csv --log moves.log --keep-ids
+
+    ALCL00000000 1/1/0 -> 1/2/0 completed: id 21
+    ALCL00000001 1/1/0 -> 1/2/1 skipped: id 22 is taken on 1/2/1 by HWTC00000007
+
+**If the new port can't give that identifier, the move is skipped,** and the terminal stays in
+service. If another listed move may yet free it, the move waits for that first. Two terminals with
+one identifier can't trade ports, since each needs its way back. To move the skipped ones with new
+identifiers, run the command again without the option.
+
+The option belongs to the run, so give it again to carry on. It also covers a move that an earlier
+run left interrupted or stranded, with or without it. A terminal that's cut off already and can't
+have its identifier is rolled back, or stranded if that fails too.
+
+It doesn't renumber a terminal that's on its new port already, and a rollback may still take another
+identifier. With `--undo` it changes nothing.
+
 ## Undoing it
 Add `--undo`, with the same list and log. A shorter list undoes only its own rows.
 
@@ -76,7 +97,8 @@ The proofs take the API and the disk at their word, and rely on the claims of St
 - It's only activated with an identifier that was assigned from a description of that port. That
   identifier is in the port's range, isn't listed there and isn't held for another move, and the
   terminal fits the capacity beside all that's listed or held. It's refused a place only if those
-  leave none, or if it's an undo that has to give way to another.
+  leave none, if it's an undo that has to give way to another, or if it has to keep an identifier
+  that the port can't give.
 - Both of its places are held before it's deactivated. An interrupted move's are held before any
   move goes on, except a new place that the log says it gave up.
 - No move gives up another terminal's place, or one where its own activation has happened or still
@@ -100,6 +122,14 @@ The proofs take the API and the disk at their word, and rely on the claims of St
 - No deactivation or activation is sent before the log has acknowledged its operation id, port,
   identifier and profile. A rerun settles all three of a record's operations before it replaces that
   record or gives any outcome but stranded. The ids of a move's steps and rounds all differ.
+
+**Of `--keep-ids`**
+- If the command line has it and not `--undo`, a new move only activates a terminal on its new port
+  with the identifier that it was deactivated with. It isn't deactivated until that one is held for
+  it there.
+- A resumed move then only goes onward with the identifier that the log's reader has kept for it,
+  which is from the move's first record.
+- No other run asks for a place on those terms, and nor does a rollback.
 
 **Of an undo**
 - A row's undo only restores what the log's reader has kept of a move with that terminal and those
@@ -146,8 +176,10 @@ overflowing.
 - That every listed move gets an outcome, that a move with nothing in its way is completed, and that
   a resumed one goes where the list now says.
 - That undoing a whole list gives each terminal its port, identifier and profile back, at any
-  `--parallel` and across crashes. So are the order of undos, their waits, passing `--undo` on to the
-  run, and telling that an interrupted move was made by someone else.
+  `--parallel` and across crashes. So are the order of undos, their waits, and telling that an
+  interrupted move was made by someone else.
+- That with `--keep-ids` a move waits for an identifier that another will free, and is only skipped
+  for it if it stays taken or is out of range.
 - That Ctrl-C, `--max-stranded`, an unavailable API or a closed output stops the run, and that the
   moves which it calls off end at once, with that reason.
 - That the list and the log take serial numbers that differ only in case for one terminal.
@@ -157,6 +189,6 @@ overflowing.
   end, passing what it says on to the run, printing the outcomes, and rerunning after a kill, a
   power cut or a full disk.
 
-The tests use fakes of the API, and one moves 600 terminals and undoes that. It hasn't been tried on
-a real OLT. Another client that changes a port between our last read and our activation can only be
-stopped by the API, so don't run two migrations with different logs on the same ports.
+The tests use fakes of the API, and two move 600 terminals with the built program. It hasn't been
+tried on a real OLT. Another client that changes a port between our last read and our activation can
+only be stopped by the API, so don't run two migrations with different logs on the same ports.
