@@ -83,8 +83,10 @@ pub fn run(
           latest = if undo { undos_after(resumed, rows, history) } else { list }
           to_do = still_to_do(latest, history, resumed)
 
-          // With `undo`, all that's left to do is undos, since it's picked from them.
+          // What's left to do is picked from the list.
           prove every move in to_do { latest.has(move) }
+
+          // So with `undo`, it's all undos.
           prove if undo {
             every move in to_do { move.undo is not none }
           }
