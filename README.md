@@ -96,9 +96,9 @@ The proofs take the API and the disk at their word, and rely on the claims of St
   still take effect.
 - It's only activated with an identifier that was assigned from a description of that port. That
   identifier is in the port's range, isn't listed there and isn't held for another move, and the
-  terminal fits the capacity beside all that's listed or held. It's refused a place only if those
-  leave none, if it's an undo that has to give way to another, or if it has to keep an identifier
-  that the port can't give.
+  terminal fits the capacity beside all that's listed or held.
+- A terminal that's cut off is only refused a place if the port has none left, or can't give an
+  identifier that it has to keep. That a move isn't skipped without need is only tested.
 - Both of its places are held before it's deactivated. An interrupted move's are held before any
   move goes on, except a new place that the log says it gave up.
 - No move gives up another terminal's place, or one where its own activation has happened or still
@@ -109,7 +109,8 @@ The proofs take the API and the disk at their word, and rely on the claims of St
   read, and a place there has been assigned to it as for a rollback. That doesn't guarantee the
   rollback: the port may yet fail, or be filled by another client.
 - Before a terminal is deactivated, the log has the identifier and the profile that it had. That
-  identifier is its way back too, wherever it's in range and not listed or held for another.
+  identifier is held as its way back, wherever it's in range and not listed or held for another.
+  That a rollback then asks for it is only tested.
 - A terminal whose deactivation was confirmed, or is in doubt, ends up activated on one of its two
   ports, or with the outcome stranded. A resumed one may also be found on a port already. After a
   confirmed deactivation, a new move is only stranded if going back was tried, or an activation is
@@ -127,20 +128,20 @@ The proofs take the API and the disk at their word, and rely on the claims of St
 - If the command line has it and not `--undo`, a new move only activates a terminal on its new port
   with the identifier that it was deactivated with. It isn't deactivated until that one is held for
   it there.
-- A resumed move then only goes onward with the identifier that the log's reader has kept for it,
-  which is from the move's first record.
-- No other run asks for a place on those terms, and nor does a rollback.
+- In such a run, a resumed move only activates a terminal on its new port with the identifier that
+  was read from the log for it. That this is the one it had as its move began is only tested.
+- A rollback may take any free identifier. So may an undo, and any move without the option.
 
 **Of an undo**
-- A row's undo only restores what the log's reader has kept of a move with that terminal and those
-  ports. A move is only kept if it was begun and then completed, isn't an undo, and isn't marked as
-  someone else's. It's dropped once its undo is completed.
+- A row only undoes a move in the log with that terminal and those ports. That move was begun and
+  then completed, isn't an undo, isn't marked as someone else's, and hasn't been undone already.
+  That the terminal then gets its old identifier back is only tested.
 - An undo only deactivates a terminal that the API lists on its move's new port alone, with the
   profile that the move gave it.
 - A run with `--undo` begins nothing but undos, and takes no unfinished move onward. A new undo only
   activates a terminal on the port that it left after the other was tried and didn't take it.
-- In place of an identifier that's taken, a terminal gets the lowest free one that isn't to be spared
-  for others, or else the lowest free one. Which ones are spared is only tested.
+- In place of an identifier that's taken, a terminal gets the lowest free one that isn't being saved
+  for another, or else the lowest free one. Which ones are saved is only tested.
 
 **Of the API's replies**
 - An operation is confirmed only by a 2xx reply that says `done`. It has failed only if a 2xx reply
@@ -160,8 +161,8 @@ The proofs take the API and the disk at their word, and rely on the claims of St
 **Of the log and the exit code**
 - Adding a line to the log succeeds only if it was written and synced. As lines are read, an attempt
   is remembered until a newer one replaces it, or it has an outcome other than stranded.
-- Given what the log and the resumed moves say, just the moves that are completed or still stranded
-  are left off the list of those to do.
+- A rerun leaves out just the moves that are completed or still stranded. It takes the log's word
+  for one that was completed in an earlier run.
 - The outcome of each move that may have disturbed a terminal is noted in the summary. If the log
   doesn't take it, the run is stopped.
 - The exit code of a run is 3 just when the summary has a stranded terminal. It's 0 just when all
