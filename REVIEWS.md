@@ -54,3 +54,62 @@ Each of these follows NOTES.md or README.md, and could still hurt.
    has been removed. `--keep-ids` leaves it stranded, and a rerun without the option brings it up.
 6. **Ditto marks in a column of notes hide a row.** If two rows in succession end in `,"`, the second
    is part of a quoted cell, as CSV has it. Its terminal isn't moved or named, and the exit code is 0.
+
+## 2027-01-07, at ff12dfc
+A second look, at what the review above left out. It used the built program and a new fake of API.md.
+
+- 2,170 random histories of up to five lists that share a log, on two to six nearly full ports, with
+  undos between them, latest first. Every undo was exact, no activation broke a port's limits, and a
+  rerun never made a move that had been skipped. These had no faults or kills.
+- Whole cards: regrouping 630 terminals among ten nearly full ports, shifting 640 along a row of full
+  ones, and moving 6,000 with `--parallel 6000`. Each was then undone.
+- HTTPS with and without a trusted certificate, an address with a path, and replies that are chunked,
+  ended by a close, or 45 s late. Too few file descriptors, and a limit on the log's size.
+- The list from a pipe, the list or a device as the log, the output sent into the log, and Ctrl-C
+  with both outputs closed.
+
+### Bug: once moves have had to wait, `--parallel` is ignored, and a run can take 50 times as long
+**Input.** P0 to P9 are full, with 64 terminals each, and P10 is empty. The list moves each port's
+terminals to the next port, with P0's rows first. The API answers at once, and an operation takes
+half a second. Run it with `--parallel 64 --rate 60000` and a new log, without `--keep-ids`.
+
+**Right answer.** All 640 are completed in well under a minute, as they are in 17 s if P9's rows come
+first and P0's last. README.md says that `--parallel` sets the moves at once, and as soon as a port
+is empty, all 64 that wait for it have room. NOTES.md does say that moves which have waited go one
+at a time for each port, but only under `--keep-ids`.
+
+**What it did.** The outcomes are right, but it took 879 s. After P9's 64, the other 576 were moved
+one at a time in the whole run, at under 10 calls a second of the 1,000 allowed. It happens with the
+default options too. And it happens to `--undo`, where the order isn't the user's to choose.
+
+| Ports and options | An operation takes | Last port's rows first | First port's rows first |
+|-|-|-|-|
+| Ten of 64, as above | 0.5 s | 17 s, and 782 s to undo that | 879 s |
+| Three of 16, with the default options | 10 s | 194 s, and 195 s to undo that | 954 s |
+
+The bug in the review above is still there, and has a milder form without `--keep-ids`. A full port
+and one with a single free place trade 63 terminals each in 1,620 calls. Ten unrelated rows to full
+ports make that 4,140.
+
+### For the owner to decide
+Each of these looks deliberate, and could still hurt.
+
+1. **An undo can say `completed` and exit with 0, though the log has the terminal elsewhere.** With
+   one log, run out.csv (T1 from A to B), back.csv (B to A) and out.csv again. Then undo the three,
+   latest first. The last undo makes no call and prints `T1 B -> A completed: in an earlier run`. T1
+   is still on B, where the undo before had put it. NOTES.md says that a completed undo isn't checked
+   again, but rule 10 promises the restore. Should any later move of that terminal end the exemption?
+2. **A higher `--parallel` can lengthen each outage and save no time.** At the default rate, with
+   operations of 0.1 s, 64 moves took 127 s with `--parallel 8` and with 64. Each subscriber was out
+   of service for 7 s with 8, and for 56 s with 64. README.md doesn't warn of it.
+3. **`--patience` leaves out the time spent waiting for a turn,** which neither NOTES.md nor `--help`
+   says. With `--parallel 64` and the default rate, 64 activations that stayed pending were canceled
+   after about 100 s with `--patience 10s`. With the default of 2 minutes it was nearly 7, and the
+   subscribers were out for over 8. With `--parallel 8` it was close to the 2 minutes.
+4. **One dead port can block a whole list, on every rerun.** Reads of the first rows' old port got
+   a 504, and all else worked. That counts as an unavailable API, so all 180 rows were skipped, though
+   120 didn't involve that port. A rerun did the same. `--one-way` got past it, but waives the way
+   back for every row.
+5. **A wrong address that answers 200 doesn't stop a run.** If every reply is a sign-in message, each
+   row is retried for the whole of `--patience`. 24 rows took 384 s to be skipped, so 600 would take
+   over two and a half hours.
