@@ -778,6 +778,51 @@ test "lists that share a log are undone one by one, and an undo is never itself 
   })
 }
 
+// Runs a list that has just this row.
+fn run_row(row: Str, arguments: Str) -> CommandResult {
+  write_file("list.csv", list_of([row]))
+  run_command(arguments)
+}
+
+fn expect_undone(row: Str, line: Str) {
+  run = run_row(row, undo)
+  expect run.stdout == "{line}\n" and run.exit_code == 0
+}
+
+test "a move that was made twice is undone twice" {
+  use_large_ports_with(["T1 a 21"])
+  (out, back) = ("T1,a,b,gold", "T1,b,a,silver")
+  with_list([], () => {
+    for row in [out, back, out] { expect run_row(row, command).exit_code == 0 }
+    expect_undone(out, "T1 b -> a completed: id 1")
+
+    calls = Peers.call_times.size
+    expect_undone(out, "T1 b -> a completed: in an earlier run")
+    expect Peers.call_times.size == calls
+
+    expect_undone(back, "T1 a -> b completed: id 1")
+    expect_undone(out, "T1 b -> a completed: id 21")
+    expect Peers.network.summary() == "T1 a 21 basic"
+  })
+}
+
+test "a completed undo is checked again once its terminal has been moved elsewhere" {
+  use_large_ports_with(["T1 a 21"])
+  (to_b, to_c) = ("T1,a,b,gold", "T1,a,c,gold")
+  with_list([], () => {
+    expect run_row(to_b, command).exit_code == 0
+    expect_undone(to_b, "T1 b -> a completed: id 21")
+    expect run_row(to_c, command).exit_code == 0
+
+    run = run_row(to_b, undo)
+    expect run.exit_code == 1 and run.stdout.starts_with("T1 b -> a skipped: nothing to undo: ")
+    expect Peers.network.summary() == "T1 c 1 gold"
+
+    expect_undone(to_c, "T1 c -> a completed: id 21")
+    expect_undone(to_b, "T1 b -> a completed: found on the old port with id 21")
+  })
+}
+
 test "an undo that fails is rolled back, and can be tried again" {
   use_large_ports_with(["T1 a 21"])
   with_list(["T1,a,b,gold"], () => {
