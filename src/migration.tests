@@ -420,6 +420,53 @@ test "so it does if some of the moves were undone and made again" (
   expect_restored(migrate(list, undo: true, parallel: parallel), before)
 }
 
+// Each is a run with one row, for one terminal. `undo_any` needn't name a move that was made.
+type Errand = go(left: Bool) | undo_latest | undo_any(from: PortName, left: Bool)
+type Errands = List<Errand> where it.size <= 12
+
+fn row_from(port: Str, goes_left: Bool, profile: Str) -> Move {
+  home = PortName.from_name(port) else panic("the terminal is on a, b or c")
+  new_port = Terminal { home, goes_left, fate: :works }.target()
+  Move { serial: "T", old_port: port, new_port, profile }
+}
+
+fn place_of_t() -> Place { Outside.network(Clock.now()).places_of("T")[0] }
+
+// `made` has the moves that haven't been undone, each with the place that the terminal left.
+fn expect_true_undo(row: Move, edit made: List<(Move, Place)>) {
+  before = place_of_t()
+  ending = migrate([(row, :works)], undo: true).endings["T"]
+  is_latest = made.last() is some((move, _))
+    and (move.old_port, move.new_port) == (row.old_port, row.new_port)
+  if is_latest {
+    expect ending == :completed and place_of_t() == made.pop()?.1
+  } else {
+    expect place_of_t() == before
+    expect ending is :skipped or (ending is :completed and before.port == row.old_port)
+  }
+}
+
+test "wherever a terminal has been, each undo takes it one move back, or doesn't say so" (
+  errands: Errands,
+) {
+  Outside.set_network(fake_network.network_of(["T a 4"]))
+  var made = List<(Move, Place)>()
+  for number, errand in errands {
+    match errand {
+      :go(left) => {
+        place = place_of_t()
+        row = row_from(place.port, left, "plan {number}")
+        expect migrate([(row, :works)]).endings["T"] == :completed
+        made.push((row, place))
+      }
+      :undo_latest => if made.last() is some((row, _)) { expect_true_undo(row, edit made) }
+      :undo_any(from, left) => expect_true_undo(row_from(from.name, left, "gold"), edit made)
+    }
+  }
+
+  while made.last() is some((row, _)) { expect_true_undo(row, edit made) }
+}
+
 // What another client does to a terminal between the migration and its undo.
 type Meddling = leaves_it | changes_profile | moves_it_on | darkens_old_port
 

@@ -88,6 +88,15 @@ pub fn Trail.note_end(edit self, move: Move, outcome: Outcome) {
     }
   }
 
+  // Once a terminal has been moved, no earlier undo of it counts as completed.
+  claim every undo: Move {
+    if outcome.ending is :completed
+        and undo.serial.upper_ascii() == move.serial.upper_ascii()
+        and @has_completed(undo) {
+      move.undo is not none and route_of(undo) == route_of(move)
+    }
+  }
+
   if outcome.ending is :stranded { return }
   attempt = @begun.swap_remove(move.serial)
   if outcome.ending is not :completed { return }
