@@ -28,6 +28,7 @@
 12. A run with `--undo` activates a terminal on its new port only to roll back an undo.
 13. In a run with `--keep-ids` and without `--undo`, a move only activates a terminal on its new port
     with the identifier that it had on its old one.
+14. An undo never says `in an earlier run` of a terminal that the log has moved since.
 
 An undo is a move from the new port to the old one, so the rules for a move hold of it too.
 
@@ -89,7 +90,8 @@ An undo is a move from the new port to the old one, so the rules for a move hold
 
 ### With `--undo`
 - A row stands for the latest move with its serial number and ports that this program made and
-  completed. One that was only found on its new port wasn't made. The row's profile is ignored.
+  completed, and that hasn't been undone. One that was only found on its new port wasn't made. The
+  row's profile is ignored.
 - A terminal that's on its old port already is completed, unless there was such a move and its
   profile isn't the old one. A skip begins `nothing to undo:` if there's no move left to undo, even
   if the terminal couldn't be looked up.
@@ -113,5 +115,7 @@ An undo is a move from the new port to the old one, so the rules for a move hold
   was logged as completed before `--undo` existed always counts as ours, if we began it.
 - An unfinished undo whose terminal is on no port carries on only if it's listed with `--undo`.
   Otherwise it goes back to the port that it left, and can still be undone later.
-- A completed undo isn't checked again, until a run without `--undo` begins that move again or finds
-  it done. An undo is never itself undone.
+- Until the log has a later completed move or undo of its terminal, even one that was only found
+  done, a row whose undo was completed stands for no move, and counts as `in an earlier run`. It's
+  looked up as a row with nothing to undo if its move has been begun again, or if any move or undo
+  of that terminal was begun and then skipped. An undo is never itself undone.

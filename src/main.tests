@@ -771,7 +771,7 @@ test "lists that share a log are undone one by one, and an undo is never itself 
     expect run_command("onward.csv --log log --undo").stdout == "X c -> b completed: id 2\n"
     expect run_command(undo).stdout == "X b -> a completed: id 1\n"
     expect run_command("onward.csv --log log --undo").stdout
-      == "X c -> b completed: in an earlier run\n"
+      == "X c -> b skipped: nothing to undo: the log has no such move to take back; registered on a\n"
     expect run_command("swapped.csv --log log --undo").stdout
       .starts_with("X a -> b skipped: nothing to undo: ")
     expect Peers.network.summary() == untouched
@@ -902,6 +902,19 @@ test "an interrupted undo carries on with --undo" {
     kill_after(operations, undo)
     expect run_command(undo).stdout == "T1 b -> a completed: {detail}\n"
     expect Peers.network.summary() == "T1 a 21 basic"
+  })
+}
+
+test "the move before an interrupted undo can be undone in the run that finds that undo done" {
+  use_large_ports_with(["T1 a 21"])
+  (out, back) = ("T1,a,b,gold", "T1,b,a,silver")
+  with_list([], () => {
+    for row in [out, back, out] { expect run_row(row, command).exit_code == 0 }
+    expect_undone(out, "T1 b -> a completed: id 1")
+    write_file("list.csv", list_of([back]))
+    kill_after(2, undo)
+    expect run_row(out, undo).stdout
+      == "T1 a -> b completed: found on the old port with id 1\nT1 b -> a completed: id 21\n"
   })
 }
 

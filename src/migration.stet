@@ -104,13 +104,15 @@ pub fn run(
   }
 }
 
-// A resumed move that turned out to have reached its new port can now be undone too.
+// A resumed move that turned out to have reached its new port can now be undone too. So can the
+// move before a resumed undo, unless that undo was the row's own.
 fn undos_after(resumed: Map<Text, (Move, Outcome)>, rows: [Move], history: History) -> List<Move> {
   claim every move in result { move.undo is not none }
 
+  own = Set.of(history.respell(history.trail.undos(rows)))
   var trail = copy history.trail
   for _, (move, outcome) in resumed {
-    if move.undo is none { trail.note_end(move, outcome) }
+    if not own.has(move) { trail.note_end(move, outcome) }
   }
 
   history.respell(trail.undos(rows))

@@ -22,18 +22,24 @@ data Begun { move: Move, key: Text, old_id: OnuId, old_profile: Text }
 // `number` counts the moves that were completed before it.
 data Made { begun: Begun, number: Size }
 
+// An undo after which no move or undo of its terminal has been completed. It's in doubt if one
+// that was begun may have left the terminal somewhere else.
+data Undone { route: Route, is_in_doubt: Bool = false }
+
 pub type Trail {
   begun: Map<Text, Begun> = Map(),  // This is by serial number, like the log's unfinished attempts.
-  made: Map<Route, Made> = Map(),   // This has each route's latest move, until it's undone.
-  undone: Set<Route> = Set(),
+  made: Map<Route, List<Made>> = Map(),  // These haven't been undone. The latest is last.
+  undone: Map<Text, Undone> = Map(),  // This is by serial number, in capitals.
   count: Size = 0,
 }
   // An undo is never itself undone.
-  claim every route, made in @made {
-    made.begun.move.undo is none
-      and route.serial == made.begun.move.serial.upper_ascii()
-      and route.old_port == made.begun.move.old_port
-      and route.new_port == made.begun.move.new_port
+  claim every route, moves in @made {
+    every made in moves {
+      made.begun.move.undo is none
+        and route.serial == made.begun.move.serial.upper_ascii()
+        and route.old_port == made.begun.move.old_port
+        and route.new_port == made.begun.move.new_port
+    }
   }
 
 pub fn Trail.new() -> Trail { Trail {} }
@@ -53,7 +59,12 @@ pub fn Trail.note_start(edit self, attempt: Attempt) {
   move = attempt.move
   old_id = @original_id(attempt)
   @begun[move.serial] = Begun { move, key: attempt.key, old_id, old_profile: attempt.old_profile }
-  if move.undo is none { _ = @undone.swap_remove(route_of(move)) }
+  route = route_of(move)
+  if move.undo is none
+      and edit @undone.get(route.serial) is some(undone)
+      and undone.route == route {
+    undone.is_in_doubt = true
+  }
 }
 
 // The identifier that the terminal had as the attempt began. A later record of the same attempt may
@@ -71,18 +82,21 @@ pub fn Trail.original_id(self, attempt: Attempt) -> OnuId {
 
 pub fn Trail.note_end(edit self, move: Move, outcome: Outcome) {
   // A move can only be undone if this program began it, and it was then completed.
-  claim every route, made in @made {
-    (old @made).get(route) == made
-      or (outcome.ending is :completed
-        and not outcome.by_others
-        and made.begun.move == move
-        and (old @begun).get(move.serial) == made.begun)
+  claim every route: Route {
+    every made in @made_on(route) {
+      (old self).made_on(route).has(made)
+        or (outcome.ending is :completed
+          and not outcome.by_others
+          and made.begun.move == move
+          and (old @begun).get(move.serial) == made.begun)
+    }
   }
 
-  // It can be undone until its undo is completed, and not after.
+  // It can be undone until its undo is completed, and not after. Earlier moves still can.
   claim if move.undo is not none {
-    if outcome.ending is :completed {
-      not @made.has(route_of(move))
+    if outcome.ending is :completed and move.undo is some(:restore(_)) {
+      earlier = (old self).made_on(route_of(move))
+      @made_on(route_of(move)) == earlier[..max(earlier.size - 1, 0)]
     } else {
       identical(@made, old @made)
     }
@@ -99,24 +113,43 @@ pub fn Trail.note_end(edit self, move: Move, outcome: Outcome) {
 
   if outcome.ending is :stranded { return }
   attempt = @begun.swap_remove(move.serial)
-  if outcome.ending is not :completed { return }
-
   route = route_of(move)
-  if move.undo is not none {
-    _ = @made.swap_remove(route)
-    _ = @undone.add(route)
+
+  // A resumed move is skipped wherever its terminal turns up.
+  if outcome.ending is :skipped
+      and attempt is not none
+      and edit @undone.get(route.serial) is some(undone) {
+    undone.is_in_doubt = true
+  }
+
+  if outcome.ending is not :completed { return }
+  if move.undo is some(undo) {
+    if undo is :restore(_) and edit @made.get(route) is some(moves) { _ = moves.pop() }
+    @undone[route.serial] = Undone { route }
     return
   }
 
   // A move that wasn't begun was only found on its new port.
-  _ = @undone.swap_remove(route)
+  _ = @undone.swap_remove(route.serial)
   if attempt is some(begun) and begun.move == move and not outcome.by_others {
-    @made[route] = Made { begun, number: @count }
+    @made.get_or_insert(route, []).push(Made { begun, number: @count })
     @count += 1
   }
 }
 
-pub fn Trail.has_completed(self, undo: Move) -> Bool { @undone.has(route_of(undo)) }
+spec fn Trail.made_on(self, route: Route) -> List<Made> { @made.get(route) else [] }
+
+pub fn Trail.has_completed(self, undo: Move) -> Bool {
+  route = route_of(undo)
+  @undone.get(route.serial) == Undone { route }
+}
+
+// The move that a row stands for. Right after the row's own undo there's none, or running the same
+// command again would take back an earlier move too.
+fn Trail.move_for(self, route: Route) -> Made? {
+  if @undone.get(route.serial)?.route == route { return none }
+  (try @made.get(route)).last()
+}
 
 // Whether these undo every move that was ever made with this log, and so retrace its steps.
 pub fn Trail.is_retraced_by(self, undos: [Move]) -> Bool {
@@ -127,7 +160,7 @@ pub fn Trail.is_retraced_by(self, undos: [Move]) -> Bool {
 pub fn Trail.undos(self, rows: [Move]) -> List<Move> {
   claim result.size == rows.size and every undo in result { undo.undo is not none }
 
-  rows.sorted_by(row => -(@made.get(route_of(row))?.number else -1)).map(row => @undo_of(row))
+  rows.sorted_by(row => -(@move_for(route_of(row))?.number else -1)).map(row => @undo_of(row))
 }
 
 fn Trail.undo_of(self, row: Move) -> Move {
@@ -135,9 +168,9 @@ fn Trail.undo_of(self, row: Move) -> Move {
     and result.old_port == row.new_port
     and result.new_port == row.old_port
 
-  // It only restores what a move with the row's terminal and ports changed.
+  // It only restores what the latest move with the row's terminal and ports changed.
   claim if result.undo is some(:restore(restore)) {
-    @made.get(route_of(result)) is some(Made { begun, .. })
+    @made_on(route_of(result)).last() is some(Made { begun, .. })
       and (begun.move.serial, begun.move.old_port, begun.move.new_port)
         == (result.serial, row.old_port, row.new_port)
       and restore.given_profile == begun.move.profile
@@ -146,7 +179,7 @@ fn Trail.undo_of(self, row: Move) -> Move {
   }
 
   back = Move { ..row, old_port: row.new_port, new_port: row.old_port, undo: :nothing }
-  Made { begun, .. } = @made.get(route_of(back)) else return back
+  Made { begun, .. } = @move_for(route_of(back)) else return back
   restore = Restore { id: begun.old_id, given_profile: begun.move.profile }
   Move { ..back, serial: begun.move.serial, profile: begun.old_profile, undo: :restore(restore) }
 }

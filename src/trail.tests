@@ -67,3 +67,30 @@ test "an undo doesn't count as completed once its move is begun again, or found 
   if each(true, false) { trail.note_start(attempt) } else { trail.end(row, :completed) }
   expect not trail.has_completed(back) and trail.undo_of(row).undo == :nothing
 }
+
+test "nor once another move was begun and skipped, though it does if that was rolled back" {
+  var trail = Trail.new()
+  trail.run(attempt)
+  trail.end(back, :completed)
+  elsewhere = Move { ..row, new_port: "c" }
+  trail.end(elsewhere, :skipped)  // This one wasn't begun.
+  ending = each(Ending.skipped, :rolled_back)
+  trail.run(Attempt { ..attempt, move: elsewhere, key: "later" }, ending)
+  expect trail.has_completed(back) == (ending is :rolled_back)
+}
+
+test "an earlier move with the same ports is only undone once the terminal has been moved since" {
+  var trail = Trail.new()
+  trail.run(attempt)
+  trail.run(Attempt { ..attempt, key: "later", old_id: 5 })
+  trail.end(trail.undo_of(row), :completed)
+  if each(true, false) {
+    trail.run(Attempt { ..attempt, key: "failed" }, :rolled_back)
+  }
+
+  expect trail.undo_of(row).undo == :nothing
+
+  trail.end(trail.undo_of(row), :completed)  // It's found on its old port.
+  trail.end(Move { ..row, serial: "x", old_port: "c" }, :completed)
+  expect not trail.has_completed(back) and trail.undo_of(row) == back
+}
