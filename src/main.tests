@@ -293,6 +293,37 @@ test "a bad list, log or option is refused before any call" {
   })
 }
 
+test "a list with a line break in a cell is refused, whichever column it's in" {
+  columns = "serial,old_port,new_port,profile"
+  (option, list, complaint) = each(
+    (
+      "",
+      "{columns},note\nT1,A,B,gold,Elm Street\nT2,A,B,gold,\"\nT3,A,B,gold,\"\nT4,A,B,gold,Oak Street\n",
+      "line 3: a cell has a line break",
+    ),
+    (
+      "--keep-ids",
+      "{columns},note\r\nT1,A,B,gold,\"Elm Street\r\nsecond floor\"\r\n",
+      "line 2: a cell has a line break",
+    ),
+    (
+      "--undo",
+      "{columns},\"site\nnotes\"\nT1,A,B,gold,Elm Street\n",
+      "line 1: a cell has a line break",
+    ),
+    (
+      "",
+      "{columns},note\r\nT1,A,B,gold,\"Elm Street, the \"\"old\"\" mill\"\r\n"
+        + "T2,A,B,gold,\"\"\"\"\r\n\r\nT3,A,B,gold,\"\"\"\"\r\n",
+      "PON_API_URL",
+    ),
+  )
+  scenarios.run(main, autostart: false, files: [("list.csv", list)], () => {
+    run = run_command("{command} {option}".trim())
+    expect run.exit_code == 2 and run.stdout == "" and run.stderr.contains(complaint)
+  })
+}
+
 test "a second run with the same log is refused" {
   with_list(["X,a,b,gold"], () => {
     first = start_command(command)
