@@ -31,3 +31,38 @@ test "a file without the header isn't taken for an empty list" {
   expect refusal("serial,old_port,new_port\n") == "the first line doesn't name the column profile"
   expect refusal(each("", "X,a,b,p\n")) == "the first line doesn't name the column serial"
 }
+
+// What someone may type in a column that's ignored. The first three are sound.
+table Note      | text: Str {
+  empty         | ""
+  quoted        | `"Elm Street, the ""old"" mill"`
+  escaped_ditto | `""""`
+  ditto         | `"`
+  opens         | `"Elm`
+  closes        | `Street"`
+  with_lf       | "\"Elm\nStreet\""
+  with_cr       | "\"Elm\rStreet\""
+}
+
+fn Note.is_sound(self) -> Bool { self is :empty | :quoted | :escaped_ditto }
+
+type NotedRows = List<(Note, Note)> where it.size <= 4
+
+test "a list is only accepted if each of its lines is a move, whatever its notes are" (
+  heading: Note,
+  rows: NotedRows,
+  has_crlf: Bool,
+) {
+  var lines: List<Text> = ["remark,serial,old_port,new_port,profile,{heading.text}"]
+  for number, (first, last) in rows { lines.push("{first.text},T{number},a,b,p,{last.text}") }
+  text = lines.join(if has_crlf { "\r\n" } else { "\n" })
+  is_sound =
+    heading.is_sound() and rows.all(((first, last)) => first.is_sound() and last.is_sound())
+  moves = parse(text) catch _ {
+    expect not is_sound
+    return
+  }
+
+  expect moves.size == text.replace("\r\n", "\n").replace("\r", "\n").lines().size - 1
+  for number, move in moves { expect move.serial == "T{number}" }
+}
