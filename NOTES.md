@@ -29,12 +29,13 @@
 13. In a run with `--keep-ids` and without `--undo`, a move only activates a terminal on its new port
     with the identifier that it had on its old one.
 14. An undo never says `in an earlier run` of a terminal that the log has moved since.
+15. Every row of an accepted list is on a line of its own, and gets an outcome.
 
 An undo is a move from the new port to the old one, so the rules for a move hold of it too.
 
 ## Other rules that a user would notice
 - One bad row refuses the whole list. So does a serial number that's listed twice, ignoring case.
-  Other columns are ignored, but no two may have one name.
+  Other columns are ignored, but no two may have one name. A CR alone in a cell is a line break too.
 - Moves are tried in the order of the list, and may end in any order. So one may take the last free
   place that two full ports needed to trade.
 - Serial numbers that differ only in case are one terminal. It's sent and printed as the log has it,

@@ -11,6 +11,9 @@ it puts the terminal back.
     ALCL00000000,1/1/0,1/2/0,gold
     ALCL00000001,1/1/0,1/2/1,gold
 
+Each row has to be on one line. A list with a line break inside a cell is refused, in any column,
+since ditto marks (`"`) in two rows look just the same, and would hide the second.
+
 The API's address has to be https, unless it's on this machine.
 
     export PON_API_URL=http://127.0.0.1:8080 PON_API_TOKEN=your-token

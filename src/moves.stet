@@ -30,6 +30,7 @@ pub fn Move.wanted_id(self) -> OnuId? {
 }
 
 pub type Mistake =
+  | line_break(line: Int)
   | missing_column(Text)
   | same_port(line: Int)
   | repeated_serial(line: Int, first_line: Int)
@@ -37,11 +38,25 @@ pub type Mistake =
 pub Mistake is Shown {
   fn text(self) -> Text {
     match self {
+      :line_break(line) => "line {line}: a cell has a line break in it, perhaps from a stray quote"
       :missing_column(name) => "the first line doesn't name the column {name}"
       :same_port(line) => "line {line}: the old port and the new port are the same"
       :repeated_serial(line, first) => "line {line}: this terminal is already on line {first}"
     }
   }
+}
+
+// Returns the line on which the first such cell begins. Stray quotes can make one out of several
+// rows, and that can't be told from a note of several lines.
+fn find_line_break(text: Str) -> Int? {
+  var rows = csv.reader(text, ',')
+
+  // Invalid CSV is left to `parse`, which may have an earlier mistake to report.
+  while (rows.next() catch _ { false }) {
+    if rows.row.any(cell => cell.has('\n') or cell.has('\r')) { return rows.line }
+  }
+
+  none
 }
 
 // One mistake refuses the whole list, so that it's found before any subscriber is disturbed.
@@ -56,6 +71,8 @@ pub fn parse(text: Str) -> List<Move> {
       every j in 0..i { result[i].serial != result[j].serial }
     }
   }
+
+  if find_line_break(text) is some(line) { fail Mistake.line_break(line) }
 
   var rows = csv.named_reader(text, ','), moves = List<Move>(), lines = Map<Text, Int>()
   rows.rename_columns(name => name.trim().lower_ascii())

@@ -23,13 +23,20 @@ test "a move needs two different ports" {
 
 test "a missing, blank or unprintable cell refuses the list" {
   expect refusal(header + "X,a,b,\n").contains("profile")
-  expect refusal(header + "\"X\nY\",a,b,p\n").contains("control characters")
+  expect refusal(header + "\"X\tY\",a,b,p\n").contains("control characters")
   expect refusal(header + "X,a,b\n").contains("line 2")
 }
 
 test "a file without the header isn't taken for an empty list" {
   expect refusal("serial,old_port,new_port\n") == "the first line doesn't name the column profile"
-  expect refusal(each("", "X,a,b,p\n")) == "the first line doesn't name the column serial"
+  expect refusal(each("", "X,a,b,p\n", "serial;note\n\"X\";\"\"\n"))
+    == "the first line doesn't name the column serial"
+}
+
+test "a line break is refused at the line where its cell begins, whatever else is wrong there" {
+  row = each("\"X\nY\",a,b,p", "X,a,b,\"p\r\"", ",,,\"\n\"", "X,a,\"\nY,a,b,\"")
+  expect refusal("\n{header}W,a,b,p\r\n\r\n{row}\n").starts_with("line 5: a cell has a line break")
+  expect refusal("\n\n\"serial\n\"\n").starts_with("line 3: a cell has a line break")
 }
 
 // What someone may type in a column that's ignored. The first three are sound.
