@@ -1135,6 +1135,23 @@ test "an interrupted move whose identifier is taken goes back, and is then tried
   })
 }
 
+test "one that goes back with another identifier is left there until the next run" {
+  use_large_ports_with(["T1 a 21"])
+  with_list(["T1,a,b,gold"], () => {
+    kill_after(1, keep)
+    for terminal in ["Y a 21", "Z b 21"] { Peers.network.add(terminal) }
+    operations = Peers.ended.size
+    run = run_command(keep)
+    expect run.exit_code == 1
+      and run.stdout
+        == "T1 a -> b rolled back: activation failed: no room on b for id 21; back with id 1\n"
+
+    // Two operations of the killed run were canceled, and the only new one is the rollback.
+    expect Peers.ended.size == operations + 3
+    expect run_command(keep).stdout == "T1 a -> b completed: id 1\n"
+  })
+}
+
 test "interrupted moves that were given each other's identifiers end up with their own" {
   use_large_ports_with(["T1 a 2", "T2 a 1"])
   with_list(["T1,a,b,gold", "T2,a,b,gold"], () => {
