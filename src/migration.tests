@@ -576,3 +576,57 @@ test "identifiers are kept wherever a run crashes" (split: Split, residents: Res
   summary = simulate(only: [:crash], () => sim.with_crashes(() => migrate(list, keep_ids: true)))
   expect_ids_kept(list, summary, before)
 }
+
+// `went_back_with` is for a run that was killed after its rollback, and `is_denied` for an API that
+// has forgotten the deactivation.
+data Interruption { id: SmallId, went_back_with: SmallId?, is_denied: Bool }
+
+// Leaves T's move from a to b unfinished. Other clients have since taken the identifiers in
+// `taken`.
+fn interrupt(move: Move, interruption: Interruption, taken: [(PortName, SmallId)]) {
+  Interruption { id, went_back_with, is_denied } = interruption
+  var network = Network { capacity: 9, last_id: 9 }
+  if not is_denied { network.add("T a {id}") }
+  Outside.set_network(network)
+
+  var attempt = Attempt { move, key: "k", old_id: id, old_profile: "basic", new_id: 9 }
+  Outside.start(attempt)
+  if not is_denied {
+    _ = operate(attempt.deactivation(), "deactivate", "T", Place { port: "a", id, profile: "" })
+  }
+
+  if went_back_with is some(other) and other > 0 {
+    attempt = Attempt { ..attempt, old_id: other, new_id: none }
+    Outside.start(attempt)
+    _ = operate(attempt.rollback(), "activate", "T", Place {
+      port: "a",
+      id: other,
+      profile: "basic",
+    })
+  }
+
+  network = Outside.network(Clock.now())
+  for number, (port, wanted) in taken {
+    is_free = network.port(port.name)?.onus.all(onu => onu.id != wanted) == true
+    if is_free { network.add("U{number} {port.name} {wanted}") }
+  }
+
+  Outside.set_network(network)
+}
+
+test "however a move was interrupted, it only succeeds with the identifier that it began with" (
+  interruption: Interruption,
+  taken: List<(PortName, SmallId)>,
+  goes_left: Bool,
+) {
+  interrupt(row_from("a", false, "gold"), interruption, taken)
+  row = row_from("a", goes_left, "gold")
+  ending = migrate([(row, :works)], keep_ids: true).endings["T"]
+  place = place_of_t()
+  if place.id != interruption.id {
+    expect ending == :rolled_back and place.port == "a"
+  } else if ending is not :completed {
+    port = Outside.network(Clock.now()).port(row.new_port) else panic("it's b or c")
+    expect place.id < port.first_id or port.onus.any(onu => onu.id == place.id)
+  }
+}
