@@ -1,10 +1,7 @@
 # Notes
 
 ## Open questions
-- The ticket for `--keep-ids` doesn't say what to do if the new port can't give the identifier. Rule 13
-  forbids another, so the move is skipped, or rolled back if the terminal is cut off already. If the
-  old port won't take it back either, it's stranded, though another identifier might have brought it
-  up. A rerun without the option does that. Is that the right price for never changing one?
+None.
 
 ## Rules that must always hold
 1. A terminal is never activated on its new port before the old port has confirmed its deactivation,
@@ -70,7 +67,8 @@ An undo is a move from the new port to the old one, so the rules for a move hold
   stranded terminal for good, delete its lines from the log. One that was put on a port by hand is
   accepted there. On its old port it counts as rolled back, unless its profile has changed, and then
   it's skipped.
-- A resumed move that ends up rolled back or skipped is tried afresh in the same run, if it's listed.
+- A resumed move that ends up rolled back or skipped is tried afresh in the same run, if it's listed,
+  unless `--keep-ids` is given and it's back with another identifier.
 - A move that the log has as completed isn't checked again. If its row has changed, it's a new move.
 - Only one run can use a log at a time. A torn last line is dropped, and any other damage refuses
   the log.
@@ -85,6 +83,8 @@ An undo is a move from the new port to the old one, so the rules for a move hold
   another, a new move keeps that one.
 - A resumed move doesn't wait, since its terminal is out of service. If its identifier is taken, or
   still held for another unfinished move, it goes back, and is then tried afresh.
+- A resumed terminal that's back with another identifier isn't tried afresh, whether this run's
+  rollback gave it that, or it's found so.
 - An unfinished undo that goes back to the port that it left is a rollback, and chooses as one.
 - A log from before `--undo` existed lacks an identifier that was out of range or shared, unless the
   move was `--one-way`. Such a move is resumed with the one that was kept as the way back.

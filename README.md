@@ -63,10 +63,14 @@ identifiers, run the command again without the option.
 
 The option belongs to the run, so give it again to carry on. It also covers a move that an earlier
 run left interrupted or stranded, with or without it. A terminal that's cut off already and can't
-have its identifier is rolled back, or stranded if that fails too.
+have its identifier is rolled back, or stranded if that fails too. A rerun without `--keep-ids` can
+bring such a terminal up, with another identifier.
 
-It doesn't renumber a terminal that's on its new port already, and a rollback may still take another
-identifier. With `--undo` it changes nothing.
+**A rollback may still take another identifier.** The terminal then ends rolled back, and isn't tried
+again in that run. A later run moves it with the identifier that it has then.
+
+The option doesn't renumber a terminal that's on its new port already. With `--undo` it changes
+nothing.
 
 ## Undoing it
 Add `--undo`, with the same list and log. A shorter list undoes only its own rows.

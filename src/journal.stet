@@ -14,7 +14,8 @@ pub table Ending | label: Str {
 }
 
 // `by_others` is for a move that this program began, and someone else then made from its start.
-pub data Outcome { ending: Ending, detail: Text, by_others: Bool = false }
+// `lost_id` is for a terminal that was to keep its identifier, and is back with another.
+pub data Outcome { ending: Ending, detail: Text, by_others: Bool = false, lost_id: Bool = false }
 
 // All that a later run needs to finish or undo a move that has begun. The ids of its operations
 // are made from `key`. An id works only once, so each run that takes the move up adds to `round`.

@@ -120,9 +120,11 @@ fn undos_after(resumed: Map<Text, (Move, Outcome)>, rows: [Move], history: Histo
 
 fn still_to_do(list: [Move], history: History, resumed: Map<Text, (Move, Outcome)>) -> List<Move> {
   // A stranded terminal isn't tried again, since a new outcome would take its place in the log and
-  // in the summary. Nor is a completed move. Every other move is.
+  // in the summary. Nor is one that has lost the identifier it was to keep, or a completed move.
+  // Every other move is.
   claim result == list.filter(move => match resumed.get(move.serial) {
     some((_, Outcome { ending: :stranded, .. })) => false
+    some((_, Outcome { lost_id: true, .. })) => false
     some((tried, Outcome { ending: :completed, .. })) => tried != move
     some(_) => true
     none if move.undo is none => history.completed.get(move.serial) != move
@@ -133,8 +135,8 @@ fn still_to_do(list: [Move], history: History, resumed: Map<Text, (Move, Outcome
 
   var to_do = List<Move>()
   for move in list {
-    if resumed.get(move.serial) is some((tried, Outcome { ending, .. })) {
-      is_settled = ending is :stranded or (ending is :completed and tried == move)
+    if resumed.get(move.serial) is some((tried, Outcome { ending, lost_id, .. })) {
+      is_settled = ending is :stranded or lost_id or (ending is :completed and tried == move)
       if not is_settled { to_do.push(move) }
     } else if history.has_completed(move) {
       show(move, Outcome { ending: :completed, detail: "in an earlier run" })

@@ -137,6 +137,12 @@ spec fn ends_on(serial: Str, port: Str, profile: Str) -> Bool {
         and place.profile == profile))
 }
 
+// The terminal was last activated with this identifier, or was found with it and left as it is.
+spec fn ends_with_id(id: OnuId) -> Bool {
+  (last Olt.activate(_, _, place) returned _ and place.id == id)
+    or (Olt.activate never called and (last Olt.locate returned :found([found]) and found.id == id))
+}
+
 // Going back was tried, or could have put the terminal on two ports.
 spec fn did_all_it_could() -> Bool {
   bring_up(side: :old_port) called
@@ -550,6 +556,10 @@ pub fn resume(attempt: Attempt, listed: Move?, kept_id: OnuId? = none) -> (Move,
     :stranded => Journal.start never returned :saved or did_all_it_could()
   }
 
+  // It says so just if the terminal has gone back with another identifier than `kept_id`.
+  claim result.1.lost_id
+    == (result.1.ending is :rolled_back and kept_id is some(kept) and not ends_with_id(kept))
+
   // The terminal may be out of service, so a stop makes no difference.
   claim never uses Stop.check except [Olt]
 
@@ -570,7 +580,7 @@ pub fn resume(attempt: Attempt, listed: Move?, kept_id: OnuId? = none) -> (Move,
     // An API that has restarted may deny the deactivation, but the identifier is then the logged
     // one.
     is_ours = not was_rolled_back and (was_deactivated or attempt.new_id == places[0].id)
-    outcome = outcome_of_settled(attempt, places, was_deactivated)
+    outcome = outcome_of_settled(attempt, places, was_deactivated or was_rolled_back, kept_id)
     return (move, Outcome { ..outcome, by_others: outcome.ending is :completed and not is_ours })
   }
 
@@ -582,7 +592,7 @@ pub fn resume(attempt: Attempt, listed: Move?, kept_id: OnuId? = none) -> (Move,
 
   Slots.release(move.new_port, move.serial)
   if onward is none {
-    return (move, go_back(next, "an earlier run left it on no port"))
+    return (move, go_back(next, "an earlier run left it on no port", kept_id))
   }
 
   (next.move, go_forward(next, kept_id))
@@ -611,11 +621,16 @@ fn was_done(operation: Str) -> Bool {
   }
 }
 
-fn outcome_of_settled(attempt: Attempt, places: [Place], was_deactivated: Bool) -> Outcome {
+fn outcome_of_settled(
+  attempt: Attempt,
+  places: [Place],
+  had_left: Bool,
+  kept_id: OnuId?,
+) -> Outcome {
   move = attempt.move
   [place] = places else return outcome_for(move, places)
   if place.port != move.old_port { return outcome_for(move, places) }
-  if not was_deactivated {
+  if not had_left {
     return skipped("an earlier run ended before deactivating it")
   }
 
@@ -628,6 +643,7 @@ fn outcome_of_settled(attempt: Attempt, places: [Place], was_deactivated: Bool) 
   Outcome {
     ending: :rolled_back,
     detail: "found back on the {name_of(:old_port, move)} port with id {place.id}",
+    lost_id: kept_id is some(kept) and kept != place.id,
   }
 }
 
@@ -678,16 +694,20 @@ fn go_forward(take attempt: Attempt, kept_id: OnuId?) -> Outcome {
       attempt.new_id = none
       _ = record(attempt)
       Slots.release(attempt.move.new_port, attempt.move.serial)
-      go_back(attempt, "activation failed: {reason}")
+      go_back(attempt, "activation failed: {reason}", kept_id)
     }
     // The activation may still happen, so a rollback could put the terminal on both ports.
     :unknown(reason) => stranded("activation wasn't confirmed: {reason}")
   }
 }
 
-fn go_back(take attempt: Attempt, cause: Str) -> Outcome {
+fn go_back(take attempt: Attempt, cause: Str, kept_id: OnuId?) -> Outcome {
   match bring_up(edit attempt, :old_port) {
-    :done => Outcome { ending: :rolled_back, detail: "{cause}; back with id {attempt.old_id}" }
+    :done => Outcome {
+      ending: :rolled_back,
+      detail: "{cause}; back with id {attempt.old_id}",
+      lost_id: kept_id is some(kept) and kept != attempt.old_id,
+    }
     :failed(reason) | :not_started(reason) => stranded("{cause}; rollback failed: {reason}")
     :unknown(reason) => stranded("{cause}; rollback wasn't confirmed: {reason}")
   }
