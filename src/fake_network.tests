@@ -5,8 +5,8 @@ import ./slots { Onu, OnuId, Port }
 
 pub data Registration { serial: Text, place: Place }
 
-// The ports are a, b and c, and each has the identifiers 1 to `last_id`. It takes a serial number
-// in either case, and lists it in capitals.
+// The ports are a, b, c and any in `capacities`, and each has the identifiers 1 to `last_id`. It
+// takes a serial number in either case, and lists it in capitals.
 pub shared data Network {
   capacity: Size = 3,
   capacities: Map<Text, Size> = Map(),  // These ports have a capacity of their own.
@@ -49,7 +49,7 @@ pub fn Network.places_of(self, serial: Str) -> List<Place> {
 fn Network.capacity_of(self, port: Str) -> Size { @capacities.get(port) else @capacity }
 
 pub fn Network.port(self, name: Str) -> Port? {
-  if name is not "a" | "b" | "c" { return none }
+  if name is not "a" | "b" | "c" and not @capacities.has(name) { return none }
   onus = @registrations
     .filter(each => each.place.port == name)
     .map(each => Onu { serial: each.serial, id: each.place.id })

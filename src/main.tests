@@ -1175,6 +1175,31 @@ test "a terminal that can neither keep its identifier nor go back is stranded, a
   })
 }
 
+// ## What waiting costs
+
+test "rows to full ports aren't tried again whenever something happens elsewhere" {
+  set_time_limit(120s)
+  use_large_ports()
+  Peers.delay = 0s
+  (arguments, on_a, on_b, tally, most_calls) = each(
+    (keep, 60, 60, "0 completed, 0 rolled back, 130 skipped", 650),
+    (command, 64, 63, "126 completed, 0 rolled back, 10 skipped", 2000),
+  )
+  var rows = populate("a", on_a, "b").first_items(on_b) + populate("b", on_b, "a")
+  Peers.network.capacities["x"] = 64
+  for n in 0..10 {
+    Peers.network.capacities["f{n}-"] = 64
+    _ = populate("f{n}-", 64, "x")
+    Peers.network.add("X{n} x {n + 1}")
+    rows.push("X{n},x,f{n}-,gold")
+  }
+
+  with_list(rows, () => {
+    expect run_command(arguments).stderr == "ponmove: {tally}, 0 stranded\n"
+    expect Peers.call_times.size <= most_calls
+  })
+}
+
 // ## Faults. The fake network checks the first three rules of NOTES.md at every activation.
 
 test "wherever a run is killed, the next one finishes it" {
