@@ -27,6 +27,7 @@ shared data World {
   history: History = History {},
   operations: List<Operation> = [],
   runs: Int = 0,
+  reads: Int = 0,
 }
 
 shared port Outside = World {
@@ -41,6 +42,9 @@ shared port Outside = World {
   read_log,
   take_operations,
   count_run,
+  count_read,
+  take_reads,
+  start_afresh,
 }
 
 fn Terminal.target(self) -> Str {
@@ -123,10 +127,19 @@ fn World.count_run(edit self) -> Int {
   @runs
 }
 
+fn World.count_read(edit self) { @reads += 1 }
+
+fn World.take_reads(edit self) -> Int { replace(edit @reads, 0) }
+
+fn World.start_afresh(edit self, take network: Network) {
+  self = World { api: FakeApi { network } }
+}
+
 fn lag() -> Duration { 700ms * Sim.below(5) }
 
 // The network may have changed by the time that this arrives.
 fn slow_look() -> Network {
+  Outside.count_read()
   network = Outside.network(Clock.now())
   _ = tasks.sleep(lag())
   network
@@ -629,4 +642,49 @@ test "however a move was interrupted, it only succeeds with the identifier that 
     port = Outside.network(Clock.now()).port(row.new_port) else panic("it's b or c")
     expect place.id < port.first_id or port.onus.any(onu => onu.id == place.id)
   }
+}
+
+// ## What waiting costs
+
+// Adds three ports whose names begin with `part`, and returns the moves among them.
+fn add_part(
+  edit network: Network,
+  part: Str,
+  split: Split,
+  residents: [Resident],
+) -> List<(Move, Fate)> {
+  for name in PortName.all { network.capacities["{part}{name.name}"] = split }
+  var list = List<(Move, Fate)>()
+  for number, Resident { terminal, id, .. } in residents {
+    (home, target) = ("{part}{terminal.home.name}", "{part}{terminal.target()}")
+    port = network.port(home) else panic("it has just been added")
+    if port.onus.size == split or port.onus.any(onu => onu.id == id + 1) { continue }
+
+    serial = "{part}T{number}"
+    network.add("{serial} {home} {id + 1}")
+    if terminal.fate is :unpatched { network.unpatched.push((serial, target)) }
+    list.push((Move { serial, old_port: home, new_port: target, profile: "gold" }, terminal.fate))
+  }
+
+  list
+}
+
+// Counts the reads that it takes to make the moves and undo them.
+fn cost_of(list: [(Move, Fate)], network: Network, keep_ids: Bool) -> Int {
+  Outside.start_afresh(copy network)
+  _ = migrate(list, parallel: 1, keep_ids: keep_ids)
+  _ = migrate(list, undo: true, parallel: 1)
+  Outside.take_reads()
+}
+
+test "parts of a list that share no port cost no more together than apart" (
+  first: (Split, Residents),
+  second: (Split, Residents),
+  keep_ids: Bool,
+) {
+  var network = Network { last_id: 5 }
+  one = add_part(edit network, "1", first.0, first.1)
+  other = add_part(edit network, "2", second.0, second.1)
+  expect cost_of(one + other, network, keep_ids)
+    <= cost_of(one, network, keep_ids) + cost_of(other, network, keep_ids)
 }
