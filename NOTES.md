@@ -45,7 +45,9 @@ An undo is a move from the new port to the old one, so the rules for a move hold
 - The new port is looked at first, so a move with neither room nor a way back is skipped for having
   no room. With `--one-way`, the old port isn't read until a rollback needs it.
 - A move to a full port waits for other moves to make room. Two full ports can't trade terminals,
-  since neither would have a place to go back to.
+  since neither would have a place to go back to. The port is only read again once a listed move
+  to or from it has ended, or its undos may have changed turns, so room that another client makes
+  may go unnoticed.
 - A terminal that's already on its new port with the listed profile counts as completed. One with
   another profile, or on some other port, or on none or several, is skipped.
 - An operation that outlasts `--patience` is canceled. If the API won't say how it ended, the

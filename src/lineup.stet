@@ -1,5 +1,5 @@
 // Keeps the undos of a run out of each other's way, and has a move that keeps its identifier wait
-// for it as an undo does. Other moves don't depend on it.
+// for it as an undo does. It also knows which ports are worth another try, for any move that waits.
 //
 // Undoing one move at a time, latest first, always finds the place that each move left. Undos that
 // run at once overtake each other, so each leaves room for those ahead of it in the list, and waits
@@ -21,7 +21,8 @@ pub type Line {
   wishes: Map<Text, List<Wish>> = Map(),           // Each port's are in the order of the list.
   departures: Map<Text, List<Departure>> = Map(),  // This is empty unless trades go first.
   to_move: Set<Text> = Set(),
-  holders: Map<Text, Text> = Map(),  // This says who had the identifier that a terminal wants.
+  holders: Map<Text, Text> = Map(),     // This says who had the identifier that a terminal wants.
+  tried: Map<Text, Set<Text>> = Map(),  // This has `ports_after` as it was at each port's last try.
 }
 
 pub shared port Lineup = Line {
@@ -32,6 +33,7 @@ pub shared port Lineup = Line {
   places_owed,
   begin_wait,
   is_waiting,
+  begin_try,
   end_a_wait,
 }
 
@@ -59,6 +61,8 @@ pub fn Line.leave(edit self, move: Move, ending: Ending) {
   serial = move.serial.upper_ascii()
   _ = @to_move.swap_remove(serial)
   _ = @holders.swap_remove(serial)
+  _ = @tried.swap_remove(move.old_port)
+  _ = @tried.swap_remove(move.new_port)
 
   // One that failed can be tried again, so its identifier is still left for it.
   if ending is :skipped and edit @wishes.get(move.new_port) is some(wishes) {
@@ -123,6 +127,15 @@ pub fn Line.begin_wait(edit self, serial: Str, id: OnuId, onus: [Onu]) -> Bool {
 
 pub fn Line.is_waiting(self, serial: Str) -> Bool {
   @holders.get(serial.upper_ascii()) is some(holder) and @to_move.has(holder)
+}
+
+// Returns false if the moves that wait for this port would fare as they did at their last try.
+// That's so until a move to or from it ends, or its undos may have changed turns.
+pub fn Line.begin_try(edit self, port: Str) -> Bool {
+  onward = @ports_after(port)
+  if @tried.get(port) == onward { return false }
+  @tried[port] = onward
+  true
 }
 
 // For when nothing can go on. Returns a move that should give up on its identifier. It's at the end

@@ -189,8 +189,14 @@ fn move_all(list: [Move], parallel: Count, one_way: Bool, keep_id: Bool) {
     // Only listed moves ever wait.
     invariant every move in waiting { list.has(move) }
 
-    // With one queue for each port, a port that's still full costs one try, however many wait.
-    var left = run_queues(queues_by_port(waiting), parallel, one_way, keep_id)
+    // With one queue for each port, a port that's still full costs one try, however many wait. It
+    // costs none if nothing has changed there. After a stop, each move is called off with no call.
+    var left = tasks
+      .map(queues_by_port(waiting), max_tasks: parallel, queue => {
+        is_due = Stop.check() is not none or Lineup.begin_try(queue[0].new_port)
+        if is_due { run_queue(queue, one_way, keep_id, waits_for_id: true) } else { queue }
+      })
+      .flat_map(queue => queue)
 
     // Just one move stops waiting for its identifier, since that may let all the others go on.
     while left.size == waiting.size and Lineup.end_a_wait(list) is some(move) {
