@@ -1200,6 +1200,27 @@ test "rows to full ports aren't tried again whenever something happens elsewhere
   })
 }
 
+test "full ports are shifted along and back in seconds, whichever port's rows come first" {
+  set_time_limit(120s)
+  use_large_ports()
+  Peers.delay = 500ms
+  for n in 0..4 { Peers.network.capacities["p{n}-"] = 32 }
+  var rows = List<Text>()
+  for n in each([0, 1, 2], [2, 1, 0]) { rows.append(populate("p{n}-", 32, "p{n + 1}-")) }
+  fast = "{each(command, keep)} --parallel 32 --rate 60000"
+  with_list(rows, () => {
+    before = Peers.network.summary()
+    for arguments in [fast, "{fast} --undo"] {
+      began = Clock.now()
+      expect run_command(arguments).stderr
+        == "ponmove: 96 completed, 0 rolled back, 0 skipped, 0 stranded\n"
+      expect Clock.now() - began < 20s
+    }
+
+    expect Peers.network.summary() == before
+  })
+}
+
 // ## Faults. The fake network checks the first three rules of NOTES.md at every activation.
 
 test "wherever a run is killed, the next one finishes it" {
