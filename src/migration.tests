@@ -28,6 +28,8 @@ shared data World {
   operations: List<Operation> = [],
   runs: Int = 0,
   reads: Int = 0,
+  slowness: Duration = 0s,  // Each operation takes this much longer.
+  peak: Int = 0,
 }
 
 shared port Outside = World {
@@ -45,6 +47,8 @@ shared port Outside = World {
   count_read,
   take_reads,
   start_afresh,
+  extra_time,
+  most_at_once,
 }
 
 fn Terminal.target(self) -> Str {
@@ -93,6 +97,7 @@ fn World.begin(edit self, id: Str, operation: Operation) -> Bool {
     id,
     if is_late { Operation { ..operation, due: operation.due + 10m } } else { operation },
   )
+  @peak = max(@peak, @api.pending.size)
   not is_late
 }
 
@@ -131,9 +136,13 @@ fn World.count_read(edit self) { @reads += 1 }
 
 fn World.take_reads(edit self) -> Int { replace(edit @reads, 0) }
 
-fn World.start_afresh(edit self, take network: Network) {
-  self = World { api: FakeApi { network } }
+fn World.start_afresh(edit self, take network: Network, slowness: Duration) {
+  self = World { api: FakeApi { network }, slowness }
 }
+
+fn World.extra_time(self) -> Duration { @slowness }
+
+fn World.most_at_once(self) -> Int { @peak }
 
 fn lag() -> Duration { 700ms * Sim.below(5) }
 
@@ -146,7 +155,7 @@ fn slow_look() -> Network {
 }
 
 fn operate(id: Str, action: Str, serial: Str, place: Place) -> Verdict {
-  takes = lag()
+  takes = lag() + Outside.extra_time()
   operation = Operation { action, serial: serial.upper_ascii(), place, due: Clock.now() + takes }
   if not Outside.begin(id, operation) { return :unknown("no reply") }
 
@@ -671,7 +680,7 @@ fn add_part(
 
 // Counts the reads that it takes to make the moves and undo them.
 fn cost_of(list: [(Move, Fate)], network: Network, keep_ids: Bool) -> Int {
-  Outside.start_afresh(copy network)
+  Outside.start_afresh(copy network, slowness: 0s)
   _ = migrate(list, parallel: 1, keep_ids: keep_ids)
   _ = migrate(list, undo: true, parallel: 1)
   Outside.take_reads()
@@ -687,4 +696,76 @@ test "parts of a list that share no port cost no more together than apart" (
   other = add_part(edit network, "2", second.0, second.1)
   expect cost_of(one + other, network, keep_ids)
     <= cost_of(one, network, keep_ids) + cost_of(other, network, keep_ids)
+}
+
+type CrowdId = u16 where 1 <= it <= 8
+
+// It's bound for b, and comes from a port of its own, so that any two may have one identifier.
+data Arrival { id: CrowdId, has_light: Bool }
+type Arrivals = List<Arrival> where it.size <= 10
+
+// Port b is full, with the identifiers 1 to 6, and all but `stayers` leave it. They're listed last,
+// so every arrival has to wait.
+fn crowd_at_b(arrivals: [Arrival], stayers: [CrowdId]) -> List<(Move, Fate)> {
+  var network = Network { capacity: 6, last_id: 8 }, list = List<(Move, Fate)>()
+  for number, Arrival { id, has_light } in arrivals {
+    (serial, home) = ("T{number}", "p{number}")
+    network.capacities[home] = 1
+    network.add("{serial} {home} {id}")
+    if not has_light { network.unpatched.push((serial, "b")) }
+    list.push((Move { serial, old_port: home, new_port: "b", profile: "gold" }, :works))
+  }
+
+  for id in u16(1)..=6 {
+    network.add("B{id} b {id}")
+    if stayers.has(id) { continue }
+    list.push((Move { serial: "B{id}", old_port: "b", new_port: "c", profile: "gold" }, :works))
+  }
+
+  Outside.start_afresh(network, slowness: 20m)
+  list
+}
+
+test "a place or an identifier that's freed goes to the first listed move that can use it" (
+  arrivals: Arrivals,
+  stayers: List<CrowdId>,
+  parallel: Parallel,
+  keep_ids: Bool,
+) {
+  summary = migrate(crowd_at_b(arrivals, stayers), parallel: parallel, keep_ids: keep_ids)
+  var on_b = stayers.filter(id => id <= 6).sorted()
+  on_b.dedup()
+  for number, Arrival { id, has_light } in arrivals {
+    can_go = on_b.size < 6 and not (keep_ids and on_b.has(id))
+    expected: Ending = if not can_go {
+      :skipped
+    } else if has_light {
+      :completed
+    } else {
+      :rolled_back
+    }
+
+    expect summary.endings["T{number}"] == expected
+    if expected is :completed { on_b.push(id) }
+  }
+}
+
+test "waiting moves and undos that can all go do so together, up to --parallel" (
+  ids: List<CrowdId>,
+  stayers: List<CrowdId>,
+  parallel: Parallel,
+  keep_ids: Bool,
+) {
+  list = crowd_at_b(ids.first_items(10).map(id => Arrival { id, has_light: true }), stayers)
+  before = Outside.network(Clock.now()).summary()
+  for undo in [false, true] {
+    began = Clock.now()
+    _ = migrate(list, undo, parallel, keep_ids)
+
+    // A move has two operations. Those that wait can't share a batch with the last of the others.
+    batches = Outside.take_operations().size.ceil_div(2 * parallel) + 1
+    expect Clock.now() - began < 40m * batches + 15m
+  }
+
+  expect Outside.most_at_once() <= parallel and Outside.network(Clock.now()).summary() == before
 }
