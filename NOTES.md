@@ -27,6 +27,7 @@ None.
     with the identifier that it had on its old one.
 14. An undo never says `in an earlier run` of a terminal that the log has moved since.
 15. Every row of an accepted list is on a line of its own, and gets an outcome.
+16. Moves that go together keep every rule here about room, identifiers, ways back and exact undos.
 
 An undo is a move from the new port to the old one, so the rules for a move hold of it too.
 
@@ -48,6 +49,9 @@ An undo is a move from the new port to the old one, so the rules for a move hold
   since neither would have a place to go back to. The port is only read again once a listed move
   to or from it has ended, or its undos may have changed turns, so room that another client makes
   may go unnoticed.
+- Moves that wait go on in rounds, each once all the moves before it have ended. A round has all
+  that can go, up to `--parallel` at once. A port's places and identifiers go to the first listed that
+  can use them. If the port can't be read, the first that wasn't waiting for an identifier is skipped.
 - A terminal that's already on its new port with the listed profile counts as completed. One with
   another profile, or on some other port, or on none or several, is skipped.
 - An operation that outlasts `--patience` is canceled. If the API won't say how it ended, the
@@ -79,7 +83,6 @@ An undo is a move from the new port to the old one, so the rules for a move hold
 - Room is looked at first, then the identifier, and then the way back. `--one-way` waives only the last.
 - A move waits while its identifier is listed or held for a terminal whose own move hasn't ended,
   and doesn't hold up other moves to that port. If two want the same one, the first to ask gets it.
-  Moves that have waited go one at a time for each port, whatever `--parallel` says.
 - The identifier that's kept is the one that the terminal had as its move began, even if that was
   out of range or shared there, or a rollback has tried another since. Once a rollback has given it
   another, a new move keeps that one.

@@ -1,5 +1,5 @@
-// Keeps the undos of a run out of each other's way, and has a move that keeps its identifier wait
-// for it as an undo does. It also knows which ports are worth another try, for any move that waits.
+// Decides which moves wait for room or for an identifier, and which of those can then go together.
+// It also keeps the undos of a run out of each other's way.
 //
 // Undoing one move at a time, latest first, always finds the place that each move left. Undos that
 // run at once overtake each other, so each leaves room for those ahead of it in the list, and waits
@@ -10,7 +10,7 @@
 // there again.
 import ./journal { Ending }
 import ./moves { Move }
-import ./slots { Onu, OnuId }
+import ./slots { Onu, OnuId, Port }
 
 // A terminal that's going back to an identifier, from the port that it's on.
 data Wish { serial: Text, id: OnuId, source: Text }
@@ -21,6 +21,7 @@ pub type Line {
   wishes: Map<Text, List<Wish>> = Map(),           // Each port's are in the order of the list.
   departures: Map<Text, List<Departure>> = Map(),  // This is empty unless trades go first.
   to_move: Set<Text> = Set(),
+  kept_ids: Map<Text, OnuId> = Map(),
   holders: Map<Text, Text> = Map(),     // This says who had the identifier that a terminal wants.
   tried: Map<Text, Set<Text>> = Map(),  // This has `ports_after` as it was at each port's last try.
 }
@@ -28,12 +29,15 @@ pub type Line {
 pub shared port Lineup = Line {
   fill,
   leave,
+  still_to_move,
+  note_kept_id,
   wanted_by_others,
   turns_on,
   places_owed,
   begin_wait,
-  is_waiting,
   begin_try,
+  note_change,
+  pick,
   end_a_wait,
 }
 
@@ -61,14 +65,21 @@ pub fn Line.leave(edit self, move: Move, ending: Ending) {
   serial = move.serial.upper_ascii()
   _ = @to_move.swap_remove(serial)
   _ = @holders.swap_remove(serial)
-  _ = @tried.swap_remove(move.old_port)
-  _ = @tried.swap_remove(move.new_port)
+  @note_change(move.old_port)
+  @note_change(move.new_port)
 
   // One that failed can be tried again, so its identifier is still left for it.
   if ending is :skipped and edit @wishes.get(move.new_port) is some(wishes) {
     wishes.retain(wish => wish.serial != serial)
   }
 }
+
+pub fn Line.still_to_move(self, moves: [Move]) -> List<Move> {
+  moves.filter(move => @to_move.has(move.serial.upper_ascii()))
+}
+
+// The list doesn't have the identifier that a move is to keep, so it's noted at the first try.
+pub fn Line.note_kept_id(edit self, serial: Str, id: OnuId) { @kept_ids[serial.upper_ascii()] = id }
 
 pub fn Line.wanted_by_others(self, port: Str, serial: Str) -> List<OnuId> {
   wishes = @wishes.get(port) else return []
@@ -125,17 +136,54 @@ pub fn Line.begin_wait(edit self, serial: Str, id: OnuId, onus: [Onu]) -> Bool {
   true
 }
 
-pub fn Line.is_waiting(self, serial: Str) -> Bool {
+fn Line.is_waiting(self, serial: Str) -> Bool {
   @holders.get(serial.upper_ascii()) is some(holder) and @to_move.has(holder)
 }
 
-// Returns false if the moves that wait for this port would fare as they did at their last try.
-// That's so until a move to or from it ends, or its undos may have changed turns.
-pub fn Line.begin_try(edit self, port: Str) -> Bool {
+// Returns the moves in a port's queue that aren't waiting for an identifier. It returns none of
+// them if they'd fare as at their last try, since nothing has changed there and no undos can have
+// changed turns.
+pub fn Line.begin_try(edit self, queue: [Move]) -> List<Move> {
+  port = queue.first()?.new_port else return []
   onward = @ports_after(port)
-  if @tried.get(port) == onward { return false }
+  if @tried.get(port) == onward { return [] }
   @tried[port] = onward
-  true
+  queue.filter(move => not @is_waiting(move.serial))
+}
+
+pub fn Line.note_change(edit self, port: Str) { _ = @tried.swap_remove(port) }
+
+// Returns as many of these moves as can be tried at once, with the same results as if they went one
+// by one in this order. `port` has all that's listed or held there.
+pub fn Line.pick(edit self, ready: [Move], port: Port) -> List<Move> {
+  taken = Set.of(port.onus.map(onu => onu.id))
+  var places = port.capacity - Set.of(port.onus.map(onu => onu.serial.upper_ascii())).size
+  var ids = Int(port.last_id) - Int(port.first_id) + 1 - taken.count(id => port.has_id(id))
+  var picked = List<Move>(), asked_for = Set<OnuId>()
+  for move in ready {
+    if places <= 0 { break }
+
+    kept_id = @kept_ids.get(move.serial.upper_ascii())
+    wanted = kept_id else move.wanted_id()
+    if wanted is some(id) and port.has_id(id) and @begin_wait(move.serial, id, port.onus) {
+      continue
+    }
+
+    // Of two that want one identifier, the second is left until the first has ended.
+    is_first = wanted is not some(id) or asked_for.add(id)
+
+    // A move that can't keep its identifier is only tried so as to be skipped.
+    needs_place = kept_id is not some(id) or (is_first and port.has_id(id) and not taken.has(id))
+    if needs_place {
+      if ids <= 0 { break }
+      places -= 1
+      ids -= 1
+    }
+
+    if is_first { picked.push(move) }
+  }
+
+  picked
 }
 
 // For when nothing can go on. Returns a move that should give up on its identifier. It's at the end

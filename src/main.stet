@@ -23,7 +23,7 @@ import ./slots
 // The rules that mover.stet proves can't be bypassed.
 claim never uses Olt.activate except [mover.carry_out, mover.resume]
 claim never uses Olt.deactivate except [mover.carry_out]
-claim never uses slots.Slots except [mover.carry_out, mover.resume, mover.hold_places]
+claim never uses slots.Slots except [mover.carry_out, mover.resume, mover.hold_places, mover.survey]
 
 // Nor can those in api.stet.
 claim never uses api.Api.perform except [Olt.activate, Olt.deactivate]

@@ -1221,6 +1221,33 @@ test "full ports are shifted along and back in seconds, whichever port's rows co
   })
 }
 
+test "if a port that moves wait for can't be read, only the first of them is skipped for it" {
+  Peers.network.capacities["b"] = 1
+  Peers.refusals = [Refusal { words: ["name=b"], status: 404, spared: 3, times: 1 }]
+  with_list(["X,a,b,gold", "Y,a,b,gold", "Z,b,c,gold"], () => {
+    expect run_command("{command} --parallel 1").stdout == """
+      Z b -> c completed: id 1
+      X a -> b skipped: can't read port b: the API answered with status 404
+      Y a -> b completed: id 1
+
+      """
+  })
+}
+
+test "Ctrl-C calls off the moves that wait for room, though their port hasn't changed" {
+  Peers.network = network_of(["X a 1", "Y a 2", "Z b 1", "W c 1"])
+  Peers.network.capacities = Map.of_pairs([("b", 1), ("d", 1), ("f", 0)])
+  Peers.delay = 10s
+  with_list(["X,a,f,gold", "Y,a,f,gold", "W,c,b,gold", "Z,b,d,gold"], () => {
+    process = start_command(command)
+    wait_for(2m, () => Peers.at_risk.has("W"))
+    process.signal(:int)
+    expect process.wait_for_exit(1m) == 1
+    expect process.stdout()
+      .ends_with("W c -> b completed: id 1\nX a -> f {interrupted}Y a -> f {interrupted}")
+  })
+}
+
 // ## Faults. The fake network checks the first three rules of NOTES.md at every activation.
 
 test "wherever a run is killed, the next one finishes it" {

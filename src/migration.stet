@@ -178,36 +178,26 @@ fn resume_all(
   }))
 }
 
-// A move to a full port waits, since another move may make room. It's skipped once a whole pass
-// over the waiting moves has got nowhere.
+// A move to a full port waits, since another move may make room. Those that wait go on in rounds,
+// and are skipped once there's nothing left to try.
 fn move_all(list: [Move], parallel: Count, one_way: Bool, keep_id: Bool) {
   claim before mover.carry_out(move, _, _) { list.has(move) }
   claim before mover.carry_out(_, _, _, keeps) { keeps == keep_id }
 
-  var waiting = run_queues(list.map(move => [move]), parallel, one_way, keep_id)
+  run_together(list, parallel, one_way, keep_id)
+  var waiting = Lineup.still_to_move(list)
   while not waiting.is_empty() {
     // Only listed moves ever wait.
     invariant every move in waiting { list.has(move) }
 
-    // With one queue for each port, a port that's still full costs one try, however many wait. It
-    // costs none if nothing has changed there. After a stop, each move is called off with no call.
-    var left = tasks
-      .map(queues_by_port(waiting), max_tasks: parallel, queue => {
-        is_due = Stop.check() is not none or Lineup.begin_try(queue[0].new_port)
-        if is_due { run_queue(queue, one_way, keep_id, waits_for_id: true) } else { queue }
-      })
-      .flat_map(queue => queue)
+    queues = queues_by_port(waiting)
+    picked = tasks.map(queues, max_tasks: parallel, queue => pick(queue)).flat_map(moves => moves)
+    run_together(picked, parallel, one_way, keep_id)
 
-    // Just one move stops waiting for its identifier, since that may let all the others go on.
-    while left.size == waiting.size and Lineup.end_a_wait(list) is some(move) {
-      invariant every other in left { list.has(other) }
-
-      at = left.find(move) else panic("a move that was waiting hasn't ended")
-      if run_queue([move], one_way, keep_id, waits_for_id: false).is_empty() { _ = left.remove(at) }
-    }
-
-    if left.size == waiting.size { break }
-    waiting = left
+    is_stuck = picked.is_empty() and Lineup.still_to_move(waiting).size == waiting.size
+    is_over = is_stuck and not end_a_wait(list, one_way, keep_id)
+    waiting = Lineup.still_to_move(queues.flat_map(queue => queue))
+    if is_over { break }
   }
 
   for move in waiting { report(move, mover.skipped("no room on {move.new_port}")) }
@@ -225,44 +215,64 @@ fn queues_by_port(waiting: [Move]) -> List<List<Move>> {
   })
 }
 
-fn run_queues(queues: [List<Move>], parallel: Count, one_way: Bool, keep_id: Bool) -> List<Move> {
-  claim before mover.carry_out(move, _, _) {
-    any queue in queues { queue.has(move) }
-  }
-
-  claim every move in result {
-    any queue in queues { queue.has(move) }
-  }
-
-  tasks
-    .map(
-      queues,
-      max_tasks: parallel,
-      queue => run_queue(queue, one_way, keep_id, waits_for_id: true),
-    )
-    .flat_map(left => left)
-}
-
-// Makes the moves in order until one finds no room, and returns those that are left. One that
-// waits for its identifier is passed over.
-fn run_queue(queue: [Move], one_way: Bool, keep_id: Bool, waits_for_id: Bool) -> List<Move> {
-  claim after mover.carry_out(move, _, _) returned outcome { report(move, outcome) called }
-  claim before mover.carry_out(move, _, _) { queue.has(move) }
+// Returns the moves in one port's queue that are to be tried in this round. That costs one read,
+// however many wait, and none if nothing has changed there.
+fn pick(queue: [Move]) -> List<Move> {
   claim every move in result { queue.has(move) }
 
-  var passed_over = List<Move>()
-  for at, move in queue {
-    outcome = try_move(move, one_way, keep_id, waits_for_id) catch e {
-      if e is mover.NoRoom(_) { return passed_over + queue[at..] }
-      passed_over.push(move)
-      continue
-    }
+  // After a stop, each is called off without a call.
+  if Stop.check() is not none { return queue }
 
-    if outcome.ending is :stranded { Run.count_stranding() }
-    report(move, outcome)
+  ready = Lineup.begin_try(queue)
+  first = ready.first() else return []
+
+  // This one can't take what another should get, so its own read will do.
+  if ready == queue[..1] { return ready }
+
+  port = mover.survey(first) catch problem {
+    report(first, mover.give_up(problem, problem.reason()))
+    return []
   }
 
-  passed_over
+  Lineup.pick(ready, port)
+}
+
+// Just one move stops waiting for its identifier, since that may let all the others go on. Returns
+// false if none could.
+fn end_a_wait(list: [Move], one_way: Bool, keep_id: Bool) -> Bool {
+  claim before mover.carry_out(move, _, _) { list.has(move) }
+
+  while Lineup.end_a_wait(list) is some(move) {
+    if run_move(move, one_way, keep_id, waits_for_id: false) { return true }
+  }
+
+  false
+}
+
+fn run_together(moves: [Move], parallel: Count, one_way: Bool, keep_id: Bool) {
+  claim before mover.carry_out(move, _, _) { moves.has(move) }
+
+  _ = tasks.map(
+    moves,
+    max_tasks: parallel,
+    move => run_move(move, one_way, keep_id, waits_for_id: true),
+  )
+}
+
+// Returns false if the move has to wait.
+fn run_move(move: Move, one_way: Bool, keep_id: Bool, waits_for_id: Bool) -> Bool {
+  claim after mover.carry_out(tried, _, _) returned outcome { report(tried, outcome) called }
+  claim before mover.carry_out(tried, _, _) { tried == move }
+
+  outcome = try_move(move, one_way, keep_id, waits_for_id) catch e {
+    // The place that it was picked for can go to the next in its queue.
+    if e is mover.IdInUse(_) { Lineup.note_change(move.new_port) }
+    return false
+  }
+
+  if outcome.ending is :stranded { Run.count_stranding() }
+  report(move, outcome)
+  true
 }
 
 fn try_move(move: Move, one_way: Bool, keep_id: Bool, waits_for_id: Bool) -> Outcome {
@@ -270,7 +280,6 @@ fn try_move(move: Move, one_way: Bool, keep_id: Bool, waits_for_id: Bool) -> Out
 
   if Stop.check() is some(cause) { return mover.skipped(mover.not_started(cause)) }
   if move.undo is some(:nothing) { return mover.look_for(move) }
-  if Lineup.is_waiting(move.serial) { fail mover.IdInUse {} }
 
   mover.carry_out(move, one_way, waits_for_id, keep_id) catch olt.Problem(problem) {
     mover.give_up(problem, problem.reason())

@@ -400,8 +400,17 @@ fn end_without_deactivation(move: Move, reason: Str, is_gone: Bool) -> Outcome {
   call_off(move, "deactivation failed: {reason}")
 }
 
+// Describes the new port of a move that's waiting, with the places that are held there.
+pub fn survey(move: Move) -> slots.Port {
+  claim never uses Slots except [Slots.others_on]
+
+  port = stop.interruptible(() => olt.read_port(move.new_port))
+  slots.Port { ..port, onus: Slots.others_on(port, move.serial) }
+}
+
 // Holds a place on the new port, and returns its identifier, or none if there's no room.
 fn secure_new_place(move: Move, kept_id: OnuId?, waits_for_id: Bool) -> OnuId? {
+  if kept_id is some(id) { Lineup.note_kept_id(move.serial, id) }
   wanted = (kept_id else move.wanted_id()) else return assign(move.new_port, move.serial, none)
   loop {
     releases = Slots.release_count(move.new_port)
@@ -410,7 +419,7 @@ fn secure_new_place(move: Move, kept_id: OnuId?, waits_for_id: Bool) -> OnuId? {
     capacity = try Size.of(port.capacity - Lineup.places_owed(move, others))
     if Slots.is_full(slots.Port { ..port, capacity }, move.serial) { return none }
 
-    is_in_range = port.first_id <= wanted <= port.last_id
+    is_in_range = port.has_id(wanted)
     if waits_for_id and is_in_range and Lineup.begin_wait(move.serial, wanted, others) {
       fail IdInUse {}
     }

@@ -12,6 +12,8 @@ pub data Onu { serial: Text, id: OnuId }
 pub data Port { name: Text, capacity: Size, first_id: OnuId, last_id: OnuId, onus: List<Onu> }
 pub Port is Json
 
+pub fn Port.has_id(self, id: OnuId) -> Bool { @first_id <= id <= @last_id }
+
 // The port as it will be once the terminal has left.
 pub fn Port.vacated_by(self, serial: Str) -> Port {
   Port { ..self, onus: @onus.filter(onu => not onu.serial.equals_no_case_ascii(serial)) }
