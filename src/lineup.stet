@@ -29,12 +29,13 @@ pub type Line {
 pub shared port Lineup = Line {
   fill,
   leave,
-  still_to_move,
+  is_to_move,
   note_kept_id,
   wanted_by_others,
   turns_on,
   places_owed,
   begin_wait,
+  is_waiting,
   begin_try,
   note_change,
   pick,
@@ -74,9 +75,7 @@ pub fn Line.leave(edit self, move: Move, ending: Ending) {
   }
 }
 
-pub fn Line.still_to_move(self, moves: [Move]) -> List<Move> {
-  moves.filter(move => @to_move.has(move.serial.upper_ascii()))
-}
+pub fn Line.is_to_move(self, serial: Str) -> Bool { @to_move.has(serial.upper_ascii()) }
 
 // The list doesn't have the identifier that a move is to keep, so it's noted at the first try.
 pub fn Line.note_kept_id(edit self, serial: Str, id: OnuId) { @kept_ids[serial.upper_ascii()] = id }
@@ -136,31 +135,29 @@ pub fn Line.begin_wait(edit self, serial: Str, id: OnuId, onus: [Onu]) -> Bool {
   true
 }
 
-fn Line.is_waiting(self, serial: Str) -> Bool {
+pub fn Line.is_waiting(self, serial: Str) -> Bool {
   @holders.get(serial.upper_ascii()) is some(holder) and @to_move.has(holder)
 }
 
-// Returns the moves in a port's queue that aren't waiting for an identifier. It returns none of
-// them if they'd fare as at their last try, since nothing has changed there and no undos can have
-// changed turns.
-pub fn Line.begin_try(edit self, queue: [Move]) -> List<Move> {
-  port = queue.first()?.new_port else return []
+// Returns false if the moves that wait for this port would fare as they did at their last try,
+// since nothing has changed there and its undos can't have changed turns.
+pub fn Line.begin_try(edit self, port: Str) -> Bool {
   onward = @ports_after(port)
-  if @tried.get(port) == onward { return [] }
+  if @tried.get(port) == onward { return false }
   @tried[port] = onward
-  queue.filter(move => not @is_waiting(move.serial))
+  true
 }
 
 pub fn Line.note_change(edit self, port: Str) { _ = @tried.swap_remove(port) }
 
-// Returns as many of these moves as can be tried at once, with the same results as if they went one
-// by one in this order. `port` has all that's listed or held there.
-pub fn Line.pick(edit self, ready: [Move], port: Port) -> List<Move> {
+// Returns the positions of as many of these moves as can be tried at once, with the same results as
+// if they went one by one in this order. `port` has all that's listed or held there.
+pub fn Line.pick(edit self, ready: [Move], port: Port) -> List<Int> {
   taken = Set.of(port.onus.map(onu => onu.id))
   var places = port.capacity - Set.of(port.onus.map(onu => onu.serial.upper_ascii())).size
   var ids = Int(port.last_id) - Int(port.first_id) + 1 - taken.count(id => port.has_id(id))
-  var picked = List<Move>(), asked_for = Set<OnuId>()
-  for move in ready {
+  var picked = List<Int>(), asked_for = Set<OnuId>()
+  for at, move in ready {
     if places <= 0 { break }
 
     kept_id = @kept_ids.get(move.serial.upper_ascii())
@@ -180,15 +177,16 @@ pub fn Line.pick(edit self, ready: [Move], port: Port) -> List<Move> {
       ids -= 1
     }
 
-    if is_first { picked.push(move) }
+    if is_first { picked.push(at) }
   }
 
   picked
 }
 
-// For when nothing can go on. Returns a move that should give up on its identifier. It's at the end
-// of a chain of waits, or in a ring of them, so that if it's an undo, those behind it get theirs.
-pub fn Line.end_a_wait(edit self, list: [Move]) -> Move? {
+// For when nothing can go on. Returns the serial number of a move that should give up on its
+// identifier. It's at the end of a chain of waits, or in a ring of them, so that if it's an undo,
+// those behind it get theirs.
+pub fn Line.end_a_wait(edit self, list: [Move]) -> Text? {
   first = try list.first_where(move => @is_waiting(move.serial))
   var serial = first.serial.upper_ascii(), seen = Set<Text>()
   while seen.add(serial) {
@@ -198,5 +196,5 @@ pub fn Line.end_a_wait(edit self, list: [Move]) -> Move? {
   }
 
   _ = @holders.swap_remove(serial)
-  list.first_where(move => move.serial.equals_no_case_ascii(serial))
+  serial
 }

@@ -185,22 +185,25 @@ fn move_all(list: [Move], parallel: Count, one_way: Bool, keep_id: Bool) {
   claim before mover.carry_out(_, _, _, keeps) { keeps == keep_id }
 
   run_together(list, parallel, one_way, keep_id)
-  var waiting = Lineup.still_to_move(list)
+  var waiting = still_waiting(list)
   while not waiting.is_empty() {
     // Only listed moves ever wait.
     invariant every move in waiting { list.has(move) }
 
     queues = queues_by_port(waiting)
-    picked = tasks.map(queues, max_tasks: parallel, queue => pick(queue)).flat_map(moves => moves)
-    run_together(picked, parallel, one_way, keep_id)
-
-    is_stuck = picked.is_empty() and Lineup.still_to_move(waiting).size == waiting.size
-    is_over = is_stuck and not end_a_wait(list, one_way, keep_id)
-    waiting = Lineup.still_to_move(queues.flat_map(queue => queue))
+    is_over =
+      not run_round(queues, parallel, one_way, keep_id) and not end_a_wait(list, one_way, keep_id)
+    waiting = still_waiting(queues.flat_map(queue => queue))
     if is_over { break }
   }
 
   for move in waiting { report(move, mover.skipped("no room on {move.new_port}")) }
+}
+
+fn still_waiting(moves: [Move]) -> List<Move> {
+  claim every move in result { moves.has(move) }
+
+  moves.filter(move => Lineup.is_to_move(move.serial))
 }
 
 // Moves stay in their order, and undos are put in the order in which they get room.
@@ -215,6 +218,21 @@ fn queues_by_port(waiting: [Move]) -> List<List<Move>> {
   })
 }
 
+// Returns false if there was nothing to try.
+fn run_round(queues: [List<Move>], parallel: Count, one_way: Bool, keep_id: Bool) -> Bool {
+  claim before mover.carry_out(move, _, _) {
+    any queue in queues { queue.has(move) }
+  }
+
+  claim before mover.carry_out(_, _, _, keeps) { keeps == keep_id }
+
+  picked = tasks.map(queues, max_tasks: parallel, queue => pick(queue)).flat_map(moves => moves)
+  run_together(picked, parallel, one_way, keep_id)
+
+  // With none picked, a move can still have ended because its port couldn't be read.
+  not picked.is_empty() or queues.any(queue => still_waiting(queue).size < queue.size)
+}
+
 // Returns the moves in one port's queue that are to be tried in this round. That costs one read,
 // however many wait, and none if nothing has changed there.
 fn pick(queue: [Move]) -> List<Move> {
@@ -223,8 +241,9 @@ fn pick(queue: [Move]) -> List<Move> {
   // After a stop, each is called off without a call.
   if Stop.check() is not none { return queue }
 
-  ready = Lineup.begin_try(queue)
+  ready = queue.filter(move => not Lineup.is_waiting(move.serial))
   first = ready.first() else return []
+  if not Lineup.begin_try(first.new_port) { return [] }
 
   // This one can't take what another should get, so its own read will do.
   if ready == queue[..1] { return ready }
@@ -234,15 +253,18 @@ fn pick(queue: [Move]) -> List<Move> {
     return []
   }
 
-  Lineup.pick(ready, port)
+  Lineup.pick(ready, port).map(at => ready.get(at) else panic("it only picks among those given"))
 }
 
 // Just one move stops waiting for its identifier, since that may let all the others go on. Returns
 // false if none could.
 fn end_a_wait(list: [Move], one_way: Bool, keep_id: Bool) -> Bool {
   claim before mover.carry_out(move, _, _) { list.has(move) }
+  claim before mover.carry_out(_, _, _, keeps) { keeps == keep_id }
 
-  while Lineup.end_a_wait(list) is some(move) {
+  while Lineup.end_a_wait(list) is some(serial) {
+    move = list.first_where(listed => listed.serial.equals_no_case_ascii(serial))
+      else panic("only listed moves wait")
     if run_move(move, one_way, keep_id, waits_for_id: false) { return true }
   }
 
