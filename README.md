@@ -47,6 +47,10 @@ long the API asks them to wait.
 
 `--rate` sets the calls a minute (300), and `--parallel` the moves at once (8). `--help` has the rest.
 
+A move to a full port waits for the others to make room. Once the moves under way have ended, all
+that can then go do so together. A port isn't read again just to see if another client has made
+room, so rerun for that.
+
 ## Keeping identifiers
 A terminal normally gets the lowest free identifier on its new port. With `--keep-ids`, it gets the
 one that it had on its old port, and never another.
@@ -88,6 +92,10 @@ An undo is a move from the new port to the old one, so the outcomes, options and
 with the ports swapped. One that fails is rolled back to the new port, and can be tried again. A
 terminal that this program didn't move, or whose port or profile has changed since, is left alone.
 Without `--undo`, the same command makes the undone moves again.
+
+Lists that share a log can be undone one by one, latest first. Running an undo again says `in an
+earlier run`, until the log has a later completed move or undo of that terminal. The row then stands
+for the latest move with its ports that hasn't been undone, or has nothing to undo.
 
 **An exact restore is only promised if no part of the list was undone on its own.** A shorter list
 isn't refused a place or an identifier that the rest would need. So a later undo may give a terminal
@@ -137,12 +145,17 @@ The proofs take the API and the disk at their word, and rely on the claims of St
   it there.
 - In such a run, a resumed move only activates a terminal on its new port with the identifier that
   was read from the log for it. That this is the one it had as its move began is only tested.
+- A resumed terminal that's rolled back is marked just if it's back with another identifier than
+  that one, and a marked one isn't among the moves that are left to do. Handing the mark from the
+  one step to the other is only tested.
 - A rollback may take any free identifier. So may an undo, and any move without the option.
 
 **Of an undo**
 - A row only undoes a move in the log with that terminal and those ports. That move was begun and
   then completed, isn't an undo, isn't marked as someone else's, and hasn't been undone already.
   That the terminal then gets its old identifier back is only tested.
+- Once a terminal's move or undo is noted as completed, no earlier undo of it counts as completed.
+  That the row then stands for an earlier move is only tested.
 - An undo only deactivates a terminal that the API lists on its move's new port alone, with the
   profile that the move gave it.
 - A run with `--undo` begins nothing but undos, and takes no unfinished move onward. A new undo only
@@ -168,8 +181,9 @@ The proofs take the API and the disk at their word, and rely on the claims of St
 **Of the log and the exit code**
 - Adding a line to the log succeeds only if it was written and synced. As lines are read, an attempt
   is remembered until a newer one replaces it, or it has an outcome other than stranded.
-- A rerun leaves out just the moves that are completed or still stranded. It takes the log's word
-  for one that was completed in an earlier run.
+- A rerun leaves out just the moves that are completed, are still stranded, or have just lost the
+  identifier that they were to keep. It takes the log's word for one that was completed in an
+  earlier run.
 - The outcome of each move that may have disturbed a terminal is noted in the summary. If the log
   doesn't take it, the run is stopped.
 - The exit code of a run is 3 just when the summary has a stranded terminal. It's 0 just when all
@@ -188,6 +202,9 @@ overflowing.
   interrupted move was made by someone else.
 - That with `--keep-ids` a move waits for an identifier that another will free, and is only skipped
   for it if it stays taken or is out of range.
+- That waiting moves go together, up to `--parallel`, that a scarce place or identifier goes to the
+  first that can use it, and that parts of a list which share no port cost the sum of their calls.
+- That each row of an accepted list is on a line of its own.
 - That Ctrl-C, `--max-stranded`, an unavailable API or a closed output stops the run, and that the
   moves which it calls off end at once, with that reason.
 - That the list and the log take serial numbers that differ only in case for one terminal.
