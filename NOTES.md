@@ -50,8 +50,9 @@ An undo is a move from the new port to the old one, so the rules for a move hold
   to or from it has ended, or its undos may have changed turns, so room that another client makes
   may go unnoticed.
 - Moves that wait go on in rounds, each once all the moves before it have ended. A round has all
-  that can go, up to `--parallel` at once. A port's places and identifiers go to the first listed that
-  can use them. If the port can't be read, the first that wasn't waiting for an identifier is skipped.
+  that can go, up to `--parallel` at once. A port's scarce places and identifiers go to the first
+  listed that can use them, or to undos as below. If the port can't be read, the first move that
+  wasn't waiting for an identifier is skipped with that error.
 - A terminal that's already on its new port with the listed profile counts as completed. One with
   another profile, or on some other port, or on none or several, is skipped.
 - An operation that outlasts `--patience` is canceled. If the API won't say how it ended, the
@@ -74,7 +75,7 @@ An undo is a move from the new port to the old one, so the rules for a move hold
   accepted there. On its old port it counts as rolled back, unless its profile has changed, and then
   it's skipped.
 - A resumed move that ends up rolled back or skipped is tried afresh in the same run, if it's listed,
-  unless `--keep-ids` is given and it's back with another identifier.
+  unless it has lost the identifier that it was to keep.
 - A move that the log has as completed isn't checked again. If its row has changed, it's a new move.
 - Only one run can use a log at a time. A torn last line is dropped, and any other damage refuses
   the log.
@@ -88,8 +89,9 @@ An undo is a move from the new port to the old one, so the rules for a move hold
   another, a new move keeps that one.
 - A resumed move doesn't wait, since its terminal is out of service. If its identifier is taken, or
   still held for another unfinished move, it goes back, and is then tried afresh.
-- A resumed terminal that's back with another identifier isn't tried afresh, whether this run's
-  rollback gave it that, or it's found so.
+- A resumed terminal has lost its identifier if it's rolled back with another, whether this run
+  gave it that, or it's found so. One whose rollback the API confirms counts as having been cut off,
+  even if the deactivation is denied, with or without the option.
 - An unfinished undo that goes back to the port that it left is a rollback, and chooses as one.
 - A log from before `--undo` existed lacks an identifier that was out of range or shared, unless the
   move was `--one-way`. Such a move is resumed with the one that was kept as the way back.
