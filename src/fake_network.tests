@@ -14,6 +14,7 @@ pub shared data Network {
   registrations: List<Registration> = [],
   dark_ports: List<Text> = [],         // Activations fail on these.
   unpatched: List<(Text, Text)> = [],  // They fail for just this terminal on this port.
+  unknown_profiles: List<Text> = [],   // They fail with these profiles, on any port.
 }
 
 // Each terminal is written as its serial, its port and its identifier, as in "X a 1".
@@ -67,6 +68,7 @@ pub fn Network.switch_on(edit self, serial: Str, place: Place) -> Verdict {
   expect @places_of(serial).is_empty()
   expect 1 <= place.id <= @last_id and neighbors.all(each => each.place.id != place.id)
   expect neighbors.size < @capacity_of(place.port)
+  if @unknown_profiles.has(place.profile) { return :failed("no such profile") }
   if @dark_ports.has(place.port) or @unpatched.has((serial.upper_ascii(), place.port)) {
     return :failed("no light")
   }

@@ -43,6 +43,14 @@ test "a new attempt replaces what was known of its terminal" {
   expect history().completed.is_empty() and history().unfinished.get("X")?.new_id == 3
 }
 
+// The first version of this program could write such a log.
+test "an attempt isn't forgotten because of a line that spells its serial number another way" {
+  other = Attempt { ..attempt, move: Move { ..move, serial: "x" }, key: "other" }
+  expect add_to_log([:started(Started { at: Moment.epoch(), attempt: other })]) == [true]
+  expect add_to_log([started(1), ended(each(:completed, :rolled_back, :skipped))]) == [true, true]
+  expect history().unfinished.values() == [other]
+}
+
 test "an attempt is read back as it was saved, whatever text the API gave" (
   saved: Attempt,
   detail: Text,

@@ -35,6 +35,12 @@ test "no more are picked than there are places, or identifiers" {
   expect picks([2, 3, 4], is_undo: true, Port { ..b, last_id: 2 }) == "T0"
 }
 
+test "a terminal that a port has with two identifiers takes both, and one place" {
+  twice = Port { ..b, onus: b.onus + [Onu { serial: "z", id: 2 }] }
+  expect picks([3, 4, 5], is_undo: true, twice) == "T0 T1"
+  expect picks([3, 4, 5], is_undo: true, Port { ..twice, last_id: 3 }) == "T0"
+}
+
 test "one that waits for its identifier needs no place yet" {
   expect picks([1, 2, 3, 4], each(true, false), z_is_leaving: true) == "T1 T2"
 }

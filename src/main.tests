@@ -199,6 +199,18 @@ test "the run stops once too many are stranded, but those don't hold up the next
   })
 }
 
+test "rollbacks never stop a run, even if a mistyped profile causes one for every row" {
+  use_large_ports()
+  Peers.network.unknown_profiles = ["glod"]
+  rows: List<Text> = populate("a", 12, "b").map(row => row.replace("gold", "glod"))
+  with_list(rows, () => {
+    before = Peers.network.summary()
+    run = run_command("{command} --max-stranded 1")
+    expect run.stderr == "ponmove: 0 completed, 12 rolled back, 0 skipped, 0 stranded\n"
+    expect run.exit_code == 1 and Peers.network.summary() == before
+  })
+}
+
 test "a signal lets the move under way finish, and starts no more" {
   Peers.delay = 10s
   with_list(["X,a,b,gold", "Y,a,b,gold"], () => {
@@ -317,6 +329,28 @@ test "a list with a line break in a cell is refused, whichever column it's in" {
         + "T2,A,B,gold,\"\"\"\"\r\n\r\nT3,A,B,gold,\"\"\"\"\r\n",
       "PON_API_URL",
     ),
+  )
+  scenarios.run(main, autostart: false, files: [("list.csv", list)], () => {
+    run = run_command("{command} {option}".trim())
+    expect run.exit_code == 2 and run.stdout == "" and run.stderr.contains(complaint)
+  })
+}
+
+test "a mistake in the list or an option is found before the API's address is needed" {
+  (option, list, complaint) = each(
+    (
+      "",
+      "\u{feff}Profile, Serial ,NEW_PORT,old_port,note\r\ngold, T1 ,B,A,x\r\n,,,,\r\n",
+      "PON_API_URL",
+    ),
+    (
+      "",
+      "serial,old_port,new_port,profile,Note,note\nT1,A,B,gold,x,y\n",
+      "two columns have the same name",
+    ),
+    ("", list_of(["T1,A,B,gold", "T2,A, ,gold"]), "new_port: can't be blank"),
+    ("", list_of(["T1,A,A,gold", "T2,A,B,\"go\nld\""]), "line 3: a cell has a line break"),
+    ("--patience 0s", list_of(["T1,A,B,gold"]), "must be more than 0s"),
   )
   scenarios.run(main, autostart: false, files: [("list.csv", list)], () => {
     run = run_command("{command} {option}".trim())
@@ -851,6 +885,53 @@ test "a completed undo is checked again once its terminal has been moved elsewhe
 
     expect_undone(to_c, "T1 c -> a completed: id 21")
     expect_undone(to_b, "T1 b -> a completed: found on the old port with id 21")
+  })
+}
+
+test "a row that had nothing to undo counts as the latest undo, once it's found done" {
+  use_large_ports_with(["T1 a 21"])
+  (to_b, to_c) = ("T1,a,b,gold", "T1,a,c,gold")
+  with_list([], () => {
+    expect run_row(to_b, command).exit_code == 0
+    expect_undone(to_b, "T1 b -> a completed: id 21")
+    expect_undone(to_c, "T1 c -> a completed: found on the old port with id 21")
+
+    calls = Peers.call_times.size
+    expect_undone(to_c, "T1 c -> a completed: in an earlier run")
+    expect Peers.call_times.size == calls
+
+    expect_undone(to_b, "T1 b -> a completed: found on the old port with id 21")
+  })
+}
+
+// Replaces the text of a line's member with an ellipsis, if it has that member.
+fn masked(line: Str, member: Str) -> Text {
+  opening = "\"{member}\":\""
+  (before, some(rest)) = line.cut_text(opening) else return line
+  "{before}{opening}…\"{rest.cut('"').1 else ""}"
+}
+
+test "the log of a move and its undo has exactly these lines, apart from times and keys" {
+  use_large_ports_with(["T1 A 200"])
+  Peers.network.capacities = Map.of_pairs([("A", 64), ("B", 64)])
+  with_list(["T1,A,B,gold"], () => {
+    expect run_command(command).exit_code == 0
+    expect_undone("T1,A,B,gold", "T1 B -> A completed: id 1, was 200")
+
+    out = `"move":{"serial":"T1","old_port":"A","new_port":"B","profile":"gold"}`
+    back = `"move":{"serial":"T1","old_port":"B","new_port":"A","profile":"basic",`
+      + `"undo":{"restore":{"id":200,"given_profile":"gold"}}}`
+    started = `{"event":"started","at":"…","attempt":{`
+    ended = `{"event":"ended","at":"…","outcome":"completed",`
+    expect log_text().lines().map(line => masked(masked(line, "at"), "key")) == [
+      started
+        + out
+        + `,"key":"…","round":0,"old_id":1,"old_profile":"basic","new_id":1,`
+        + `"unusable_id":200}}`,
+      ended + out + `,"detail":"id 1"}`,
+      started + back + `,"key":"…","round":0,"old_id":1,"old_profile":"gold","new_id":1}}`,
+      ended + back + `,"detail":"id 1, was 200"}`,
+    ]
   })
 }
 
