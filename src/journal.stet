@@ -119,8 +119,8 @@ pub fn History.respell(self, list: [Move]) -> List<Move> {
   claim every i in 0..list.size { result[i] == Move { ..list[i], serial: result[i].serial } }
 
   logged = @completed.values() + @unfinished.values().map(attempt => attempt.move)
-  known = Map.of(logged, move => (move.serial.upper_ascii(), move))
-  list.map(row => Move { ..row, serial: (known.get(row.serial.upper_ascii()) else row).serial })
+  known = Map.of(logged, move => (move.terminal(), move))
+  list.map(row => Move { ..row, serial: (known.get(row.terminal()) else row).serial })
 }
 
 pub data Damaged { line: Int }

@@ -10,19 +10,20 @@
 // there again.
 import ./journal { Ending }
 import ./moves { Move }
+import ./serials { SerialKey }
 import ./slots { Onu, OnuId, Port }
 
 // A terminal that's going back to an identifier, from the port that it's on.
-data Wish { serial: Text, id: OnuId, source: Text }
-data Departure { serial: Text, target: Text }
+data Wish { terminal: SerialKey, id: OnuId, source: Text }
+data Departure { terminal: SerialKey, target: Text }
 
-// Serial numbers are kept in capitals.
 pub type Line {
   wishes: Map<Text, List<Wish>> = Map(),           // Each port's are in the order of the list.
   departures: Map<Text, List<Departure>> = Map(),  // This is empty unless trades go first.
-  to_move: Set<Text> = Set(),
-  kept_ids: Map<Text, OnuId> = Map(),
-  holders: Map<Text, Text> = Map(),     // This says who had the identifier that a terminal wants.
+  to_move: Set<SerialKey> = Set(),
+  kept_ids: Map<SerialKey, OnuId> = Map(),
+  // This says who had the identifier that a terminal wants.
+  holders: Map<SerialKey, SerialKey> = Map(),
   tried: Map<Text, Set<Text>> = Map(),  // This has `ports_after` as it was at each port's last try.
 }
 
@@ -51,45 +52,47 @@ pub fn Line.fill(edit self, list: [Move], to_do: [Move], trades_first: Bool) {
   @departures = Map()
   for move in list {
     id = move.wanted_id() else continue
-    serial = move.serial.upper_ascii()
-    @wishes.get_or_insert(move.new_port, []).push(Wish { serial, id, source: move.old_port })
+    terminal = move.terminal()
+    @wishes.get_or_insert(move.new_port, []).push(Wish { terminal, id, source: move.old_port })
     if trades_first {
-      @departures.get_or_insert(move.old_port, []).push(Departure { serial, target: move.new_port })
+      @departures.get_or_insert(move.old_port, [])
+        .push(Departure { terminal, target: move.new_port })
     }
   }
 
   moving = to_do.filter(move => move.undo is not some(:nothing))
-  @to_move = Set.of(moving.map(move => move.serial.upper_ascii()))
+  @to_move = Set.of(moving.map(move => move.terminal()))
 }
 
 pub fn Line.leave(edit self, move: Move, ending: Ending) {
-  serial = move.serial.upper_ascii()
-  _ = @to_move.swap_remove(serial)
-  _ = @holders.swap_remove(serial)
+  terminal = move.terminal()
+  _ = @to_move.swap_remove(terminal)
+  _ = @holders.swap_remove(terminal)
   @note_change(move.old_port)
   @note_change(move.new_port)
 
   // One that failed can be tried again, so its identifier is still left for it.
   if ending is :skipped and edit @wishes.get(move.new_port) is some(wishes) {
-    wishes.retain(wish => wish.serial != serial)
+    wishes.retain(wish => wish.terminal != terminal)
   }
 }
 
-pub fn Line.is_to_move(self, serial: Str) -> Bool { @to_move.has(serial.upper_ascii()) }
+pub fn Line.is_to_move(self, serial: Str) -> Bool { @to_move.has(SerialKey(serial)) }
 
 // The list doesn't have the identifier that a move is to keep, so it's noted at the first try.
-pub fn Line.note_kept_id(edit self, serial: Str, id: OnuId) { @kept_ids[serial.upper_ascii()] = id }
+pub fn Line.note_kept_id(edit self, serial: Str, id: OnuId) { @kept_ids[SerialKey(serial)] = id }
 
 pub fn Line.wanted_by_others(self, port: Str, serial: Str) -> List<OnuId> {
   wishes = @wishes.get(port) else return []
-  wishes.filter(wish => not wish.serial.equals_no_case_ascii(serial)).map(wish => wish.id)
+  own = SerialKey(serial)
+  wishes.filter(wish => wish.terminal != own).map(wish => wish.id)
 }
 
 // The undos that are still to go to this port, in the order in which they get its room.
 fn Line.in_turn(self, port: Str) -> List<Wish> {
   wishes = @wishes.get(port) else return []
   onward = @ports_after(port)
-  wishes.filter(wish => @to_move.has(wish.serial)).sorted_by(wish => not onward.has(wish.source))
+  wishes.filter(wish => @to_move.has(wish.terminal)).sorted_by(wish => not onward.has(wish.source))
 }
 
 // The ports that a chain of undos leads to from this one.
@@ -97,18 +100,18 @@ fn Line.ports_after(self, start: Str) -> Set<Text> {
   var reached = Set<Text>(), to_visit: List<Text> = [start]
   while to_visit.pop() is some(port) {
     departures = @departures.get(port) else continue
-    for Departure { serial, target } in departures {
-      if @to_move.has(serial) and reached.add(target) { to_visit.push(target) }
+    for Departure { terminal, target } in departures {
+      if @to_move.has(terminal) and reached.add(target) { to_visit.push(target) }
     }
   }
 
   reached
 }
 
-// Numbers those undos, by their serial numbers in capitals.
-pub fn Line.turns_on(self, port: Str) -> Map<Text, Int> {
-  var turns = Map<Text, Int>()
-  for turn, wish in @in_turn(port) { turns[wish.serial] = turn }
+// Numbers those undos.
+pub fn Line.turns_on(self, port: Str) -> Map<SerialKey, Int> {
+  var turns = Map<SerialKey, Int>()
+  for turn, wish in @in_turn(port) { turns[wish.terminal] = turn }
   turns
 }
 
@@ -116,27 +119,28 @@ pub fn Line.turns_on(self, port: Str) -> Map<Text, Int> {
 // held. One that's waiting for an identifier will get its holder's place.
 pub fn Line.places_owed(self, move: Move, onus: [Onu]) -> Int {
   wishes = @in_turn(move.new_port)
-  ahead = wishes.find_where(wish => wish.serial.equals_no_case_ascii(move.serial)) else return 0
+  own = move.terminal()
+  ahead = wishes.find_where(wish => wish.terminal == own) else return 0
   wishes[..ahead].count(
-    wish => not onus.any(onu => onu.serial.equals_no_case_ascii(wish.serial))
+    wish => not onus.any(onu => wish.terminal.is_for(onu.serial))
       and @holder_of(wish.id, onus) is none
   )
 }
 
 // Returns a terminal that has this identifier, and whose move or undo hasn't ended.
-fn Line.holder_of(self, id: OnuId, onus: [Onu]) -> Text? {
-  holder = try onus.first_where(onu => onu.id == id and @to_move.has(onu.serial.upper_ascii()))
-  holder.serial.upper_ascii()
+fn Line.holder_of(self, id: OnuId, onus: [Onu]) -> SerialKey? {
+  holder = try onus.first_where(onu => onu.id == id and @to_move.has(SerialKey(onu.serial)))
+  SerialKey(holder.serial)
 }
 
 // Returns whether there's anyone for the terminal to wait for.
 pub fn Line.begin_wait(edit self, serial: Str, id: OnuId, onus: [Onu]) -> Bool {
-  @holders[serial.upper_ascii()] = @holder_of(id, onus) else return false
+  @holders[SerialKey(serial)] = @holder_of(id, onus) else return false
   true
 }
 
-pub fn Line.is_waiting(self, serial: Str) -> Bool {
-  @holders.get(serial.upper_ascii()) is some(holder) and @to_move.has(holder)
+pub fn Line.is_waiting(self, terminal: SerialKey) -> Bool {
+  @holders.get(terminal) is some(holder) and @to_move.has(holder)
 }
 
 // Returns false if the moves that wait for this port would fare as they did at their last try,
@@ -154,13 +158,13 @@ pub fn Line.note_change(edit self, port: Str) { _ = @tried.swap_remove(port) }
 // if they went one by one in this order. `port` has all that's listed or held there.
 pub fn Line.pick(edit self, ready: [Move], port: Port) -> List<Int> {
   taken = Set.of(port.onus.map(onu => onu.id))
-  var places = port.capacity - Set.of(port.onus.map(onu => onu.serial.upper_ascii())).size
+  var places = port.capacity - Set.of(port.onus.map(onu => SerialKey(onu.serial))).size
   var ids = Int(port.last_id) - Int(port.first_id) + 1 - taken.count(id => port.has_id(id))
   var picked = List<Int>(), asked_for = Set<OnuId>()
   for at, move in ready {
     if places <= 0 { break }
 
-    kept_id = @kept_ids.get(move.serial.upper_ascii())
+    kept_id = @kept_ids.get(move.terminal())
     wanted = kept_id else move.wanted_id()
     if wanted is some(id) and port.has_id(id) and @begin_wait(move.serial, id, port.onus) {
       continue
@@ -183,18 +187,18 @@ pub fn Line.pick(edit self, ready: [Move], port: Port) -> List<Int> {
   picked
 }
 
-// For when nothing can go on. Returns the serial number of a move that should give up on its
+// For when nothing can go on. Returns the terminal of a move that should give up on its
 // identifier. It's at the end of a chain of waits, or in a ring of them, so that if it's an undo,
 // those behind it get theirs.
-pub fn Line.end_a_wait(edit self, list: [Move]) -> Text? {
-  first = try list.first_where(move => @is_waiting(move.serial))
-  var serial = first.serial.upper_ascii(), seen = Set<Text>()
-  while seen.add(serial) {
-    holder = @holders.get(serial) else break
+pub fn Line.end_a_wait(edit self, list: [Move]) -> SerialKey? {
+  first = try list.first_where(move => @is_waiting(move.terminal()))
+  var terminal = first.terminal(), seen = Set<SerialKey>()
+  while seen.add(terminal) {
+    holder = @holders.get(terminal) else break
     if not @is_waiting(holder) { break }
-    serial = holder
+    terminal = holder
   }
 
-  _ = @holders.swap_remove(serial)
-  serial
+  _ = @holders.swap_remove(terminal)
+  terminal
 }

@@ -214,7 +214,7 @@ fn queues_by_port(waiting: [Move]) -> List<List<Move>> {
 
   waiting.group_by(move => move.new_port).map((port, queue) => {
     turns = Lineup.turns_on(port)
-    queue.sorted_by(move => turns.get(move.serial.upper_ascii()) else 0)
+    queue.sorted_by(move => turns.get(move.terminal()) else 0)
   })
 }
 
@@ -241,7 +241,7 @@ fn pick(queue: [Move]) -> List<Move> {
   // After a stop, each is called off without a call.
   if Stop.check() is not none { return queue }
 
-  ready = queue.filter(move => not Lineup.is_waiting(move.serial))
+  ready = queue.filter(move => not Lineup.is_waiting(move.terminal()))
   first = ready.first() else return []
   if not Lineup.begin_try(first.new_port) { return [] }
 
@@ -262,8 +262,8 @@ fn end_a_wait(list: [Move], one_way: Bool, keep_id: Bool) -> Bool {
   claim before mover.carry_out(move, _, _) { list.has(move) }
   claim before mover.carry_out(_, _, _, keeps) { keeps == keep_id }
 
-  while Lineup.end_a_wait(list) is some(serial) {
-    move = list.first_where(listed => listed.serial.equals_no_case_ascii(serial))
+  while Lineup.end_a_wait(list) is some(terminal) {
+    move = list.first_where(listed => terminal.is_for(listed.serial))
       else panic("only listed moves wait")
     if run_move(move, one_way, keep_id, waits_for_id: false) { return true }
   }

@@ -2,6 +2,7 @@
 import csv
 import json { Json }
 import printf
+import ./serials { SerialKey }
 import ./slots { OnuId }
 
 // A serial number, or the name of a port or a service profile.
@@ -22,6 +23,8 @@ pub Move is Json
 // It's `nothing` if the log has no move to undo, and then the terminal is only looked for.
 pub type Undo = restore(Restore) | nothing
 pub data Restore { id: OnuId, given_profile: Text }
+
+pub fn Move.terminal(self) -> SerialKey { SerialKey(@serial) }
 
 // The identifier that an undo takes its terminal back to.
 pub fn Move.wanted_id(self) -> OnuId? {
@@ -74,14 +77,14 @@ pub fn parse(text: Str) -> List<Move> {
 
   if find_line_break(text) is some(line) { fail Mistake.line_break(line) }
 
-  var rows = csv.named_reader(text, ','), moves = List<Move>(), lines = Map<Text, Int>()
+  var rows = csv.named_reader(text, ','), moves = List<Move>(), lines = Map<SerialKey, Int>()
   rows.rename_columns(name => name.trim().lower_ascii())
   for column in csv.column_names<Row>() {
     if not rows.names.has(column) { fail Mistake.missing_column(column) }
   }
 
   while rows.next() {
-    invariant every move in moves { lines.has(move.serial.upper_ascii()) }
+    invariant every move in moves { lines.has(move.terminal()) }
 
     if rows.row.all(cell => cell.is_blank()) { continue }
     row = rows.decode<Row>(csv.RecordOptions { trim_cells: true })
@@ -94,9 +97,9 @@ pub fn parse(text: Str) -> List<Move> {
 
     if move.old_port == move.new_port { fail Mistake.same_port(rows.line) }
 
-    serial = move.serial.upper_ascii()
-    if lines.get(serial) is some(first) { fail Mistake.repeated_serial(rows.line, first) }
-    lines[serial] = rows.line
+    terminal = move.terminal()
+    if lines.get(terminal) is some(first) { fail Mistake.repeated_serial(rows.line, first) }
+    lines[terminal] = rows.line
     moves.push(move)
   }
 

@@ -4,6 +4,7 @@
 // arrives. So a move holds its place on both of its ports here, and a port counts as occupied by
 // everything that the API lists on it and everything that's held on it.
 import json { Json }
+import ./serials { is_same_terminal }
 
 pub type OnuId = u16
 pub data Onu { serial: Text, id: OnuId }
@@ -16,7 +17,7 @@ pub fn Port.has_id(self, id: OnuId) -> Bool { @first_id <= id <= @last_id }
 
 // The port as it will be once the terminal has left.
 pub fn Port.vacated_by(self, serial: Str) -> Port {
-  Port { ..self, onus: @onus.filter(onu => not onu.serial.equals_no_case_ascii(serial)) }
+  Port { ..self, onus: @onus.filter(onu => not is_same_terminal(onu.serial, serial)) }
 }
 
 pub data Hold { port: Text, serial: Text, id: OnuId }
@@ -128,7 +129,7 @@ fn Ledger.choose(self, port: Port, serial: Str, preferred: OnuId?, spared: [OnuI
 // Whether the port's capacity keeps the terminal out, whatever identifiers are free.
 pub fn Ledger.is_full(self, port: Port, serial: Str) -> Bool {
   unlisted = @held_by_others(port, serial)
-    .count(hold => not port.onus.any(onu => onu.serial.equals_no_case_ascii(hold.serial)))
+    .count(hold => not port.onus.any(onu => is_same_terminal(onu.serial, hold.serial)))
   port.onus.size + unlisted >= port.capacity
 }
 

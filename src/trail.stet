@@ -2,17 +2,18 @@
 // it.
 import ./journal { Attempt, Outcome }
 import ./moves { Move, Restore }
+import ./serials { SerialKey }
 import ./slots { OnuId }
 
-// What a row is known by. The serial number is in capitals.
-data Route { serial: Text, old_port: Text, new_port: Text }
+// What a row is known by.
+data Route { terminal: SerialKey, old_port: Text, new_port: Text }
 
 fn route_of(move: Move) -> Route {
-  serial = move.serial.upper_ascii()
+  terminal = move.terminal()
   if move.undo is none {
-    Route { serial, old_port: move.old_port, new_port: move.new_port }
+    Route { terminal, old_port: move.old_port, new_port: move.new_port }
   } else {
-    Route { serial, old_port: move.new_port, new_port: move.old_port }
+    Route { terminal, old_port: move.new_port, new_port: move.old_port }
   }
 }
 
@@ -29,14 +30,14 @@ data Undone { route: Route, is_in_doubt: Bool = false }
 pub type Trail {
   begun: Map<Text, Begun> = Map(),  // This is by serial number, like the log's unfinished attempts.
   made: Map<Route, List<Made>> = Map(),  // These haven't been undone. The latest is last.
-  undone: Map<Text, Undone> = Map(),  // This is by serial number, in capitals.
+  undone: Map<SerialKey, Undone> = Map(),
   count: Size = 0,
 }
   // An undo is never itself undone.
   claim every route, moves in @made {
     every made in moves {
       made.begun.move.undo is none
-        and route.serial == made.begun.move.serial.upper_ascii()
+        and route.terminal.capitals == made.begun.move.serial.upper_ascii()
         and route.old_port == made.begun.move.old_port
         and route.new_port == made.begun.move.new_port
     }
@@ -61,7 +62,7 @@ pub fn Trail.note_start(edit self, attempt: Attempt) {
   @begun[move.serial] = Begun { move, key: attempt.key, old_id, old_profile: attempt.old_profile }
   route = route_of(move)
   if move.undo is none
-      and edit @undone.get(route.serial) is some(undone)
+      and edit @undone.get(route.terminal) is some(undone)
       and undone.route == route {
     undone.is_in_doubt = true
   }
@@ -118,19 +119,19 @@ pub fn Trail.note_end(edit self, move: Move, outcome: Outcome) {
   // A resumed move is skipped wherever its terminal turns up.
   if outcome.ending is :skipped
       and attempt is not none
-      and edit @undone.get(route.serial) is some(undone) {
+      and edit @undone.get(route.terminal) is some(undone) {
     undone.is_in_doubt = true
   }
 
   if outcome.ending is not :completed { return }
   if move.undo is some(undo) {
     if undo is :restore(_) and edit @made.get(route) is some(moves) { _ = moves.pop() }
-    @undone[route.serial] = Undone { route }
+    @undone[route.terminal] = Undone { route }
     return
   }
 
   // A move that wasn't begun was only found on its new port.
-  _ = @undone.swap_remove(route.serial)
+  _ = @undone.swap_remove(route.terminal)
   if attempt is some(begun) and begun.move == move and not outcome.by_others {
     @made.get_or_insert(route, []).push(Made { begun, number: @count })
     @count += 1
@@ -141,13 +142,13 @@ spec fn Trail.made_on(self, route: Route) -> List<Made> { @made.get(route) else 
 
 pub fn Trail.has_completed(self, undo: Move) -> Bool {
   route = route_of(undo)
-  @undone.get(route.serial) == Undone { route }
+  @undone.get(route.terminal) == Undone { route }
 }
 
 // The move that a row stands for. Right after the row's own undo there's none, or running the same
 // command again would take back an earlier move too.
 fn Trail.move_for(self, route: Route) -> Made? {
-  if @undone.get(route.serial)?.route == route { return none }
+  if @undone.get(route.terminal)?.route == route { return none }
   (try @made.get(route)).last()
 }
 
