@@ -1,30 +1,14 @@
 // Decides which moves wait for room or for an identifier, and which of those can then go together.
-// It also keeps the undos of a run out of each other's way.
-//
-// Undoing one move at a time, latest first, always finds the place that each move left. Undos that
-// run at once overtake each other, so each leaves room for those ahead of it in the list, and waits
-// for a terminal that has yet to give up its identifier.
-//
-// That order can fail if the log has other moves or undos among these. Then a port's room goes
-// first to the undos that are part of a trade, since each of those leads to a place being freed
-// there again.
-import ./journal { Ending }
 import ./moves { Move }
 import ./serials { SerialKey }
 import ./slots { Onu, OnuId, Port }
 
-// A terminal that's going back to an identifier, from the port that it's on.
-data Wish { terminal: SerialKey, id: OnuId, source: Text }
-data Departure { terminal: SerialKey, target: Text }
-
 pub type Line {
-  wishes: Map<Text, List<Wish>> = Map(),           // Each port's are in the order of the list.
-  departures: Map<Text, List<Departure>> = Map(),  // This is empty unless trades go first.
   to_move: Set<SerialKey> = Set(),
   kept_ids: Map<SerialKey, OnuId> = Map(),
   // This says who had the identifier that a terminal wants.
   holders: Map<SerialKey, SerialKey> = Map(),
-  tried: Map<Text, Set<Text>> = Map(),  // This has `ports_after` as it was at each port's last try.
+  tried: Map<Text, Set<Text>> = Map(),  // This has `onward` as it was at each port's last try.
 }
 
 pub shared port Lineup = Line {
@@ -32,9 +16,7 @@ pub shared port Lineup = Line {
   leave,
   is_to_move,
   note_kept_id,
-  wanted_by_others,
-  turns_on,
-  places_owed,
+  holder_of,
   begin_wait,
   is_waiting,
   begin_try,
@@ -47,88 +29,26 @@ default Lineup = Line.new()
 
 pub fn Line.new() -> Line { Line {} }
 
-pub fn Line.fill(edit self, list: [Move], to_do: [Move], trades_first: Bool) {
-  @wishes = Map()
-  @departures = Map()
-  for move in list {
-    id = move.wanted_id() else continue
-    terminal = move.terminal()
-    @wishes.get_or_insert(move.new_port, []).push(Wish { terminal, id, source: move.old_port })
-    if trades_first {
-      @departures.get_or_insert(move.old_port, [])
-        .push(Departure { terminal, target: move.new_port })
-    }
-  }
-
+pub fn Line.fill(edit self, to_do: [Move]) {
   moving = to_do.filter(move => move.undo is not some(:nothing))
   @to_move = Set.of(moving.map(move => move.terminal()))
 }
 
-pub fn Line.leave(edit self, move: Move, ending: Ending) {
+pub fn Line.leave(edit self, move: Move) {
   terminal = move.terminal()
   _ = @to_move.swap_remove(terminal)
   _ = @holders.swap_remove(terminal)
   @note_change(move.old_port)
   @note_change(move.new_port)
-
-  // One that failed can be tried again, so its identifier is still left for it.
-  if ending is :skipped and edit @wishes.get(move.new_port) is some(wishes) {
-    wishes.retain(wish => wish.terminal != terminal)
-  }
 }
 
-pub fn Line.is_to_move(self, serial: Str) -> Bool { @to_move.has(SerialKey(serial)) }
+pub fn Line.is_to_move(self, terminal: SerialKey) -> Bool { @to_move.has(terminal) }
 
 // The list doesn't have the identifier that a move is to keep, so it's noted at the first try.
 pub fn Line.note_kept_id(edit self, serial: Str, id: OnuId) { @kept_ids[SerialKey(serial)] = id }
 
-pub fn Line.wanted_by_others(self, port: Str, serial: Str) -> List<OnuId> {
-  wishes = @wishes.get(port) else return []
-  own = SerialKey(serial)
-  wishes.filter(wish => wish.terminal != own).map(wish => wish.id)
-}
-
-// The undos that are still to go to this port, in the order in which they get its room.
-fn Line.in_turn(self, port: Str) -> List<Wish> {
-  wishes = @wishes.get(port) else return []
-  onward = @ports_after(port)
-  wishes.filter(wish => @to_move.has(wish.terminal)).sorted_by(wish => not onward.has(wish.source))
-}
-
-// The ports that a chain of undos leads to from this one.
-fn Line.ports_after(self, start: Str) -> Set<Text> {
-  var reached = Set<Text>(), to_visit: List<Text> = [start]
-  while to_visit.pop() is some(port) {
-    departures = @departures.get(port) else continue
-    for Departure { terminal, target } in departures {
-      if @to_move.has(terminal) and reached.add(target) { to_visit.push(target) }
-    }
-  }
-
-  reached
-}
-
-// Numbers those undos.
-pub fn Line.turns_on(self, port: Str) -> Map<SerialKey, Int> {
-  var turns = Map<SerialKey, Int>()
-  for turn, wish in @in_turn(port) { turns[wish.terminal] = turn }
-  turns
-}
-
-// Counts the undos ahead of this one that need a free place on its port, where `onus` are listed or
-// held. One that's waiting for an identifier will get its holder's place.
-pub fn Line.places_owed(self, move: Move, onus: [Onu]) -> Int {
-  wishes = @in_turn(move.new_port)
-  own = move.terminal()
-  ahead = wishes.find_where(wish => wish.terminal == own) else return 0
-  wishes[..ahead].count(
-    wish => not onus.any(onu => wish.terminal.is_for(onu.serial))
-      and @holder_of(wish.id, onus) is none
-  )
-}
-
 // Returns a terminal that has this identifier, and whose move or undo hasn't ended.
-fn Line.holder_of(self, id: OnuId, onus: [Onu]) -> SerialKey? {
+pub fn Line.holder_of(self, id: OnuId, onus: [Onu]) -> SerialKey? {
   holder = try onus.first_where(onu => onu.id == id and @to_move.has(SerialKey(onu.serial)))
   SerialKey(holder.serial)
 }
@@ -144,9 +64,9 @@ pub fn Line.is_waiting(self, terminal: SerialKey) -> Bool {
 }
 
 // Returns false if the moves that wait for this port would fare as they did at their last try,
-// since nothing has changed there and its undos can't have changed turns.
-pub fn Line.begin_try(edit self, port: Str) -> Bool {
-  onward = @ports_after(port)
+// since nothing has changed there and its undos can't have changed turns. `onward` is the port's
+// `UndoOrder.ports_after`.
+pub fn Line.begin_try(edit self, port: Str, onward: Set<Text>) -> Bool {
   if @tried.get(port) == onward { return false }
   @tried[port] = onward
   true

@@ -24,7 +24,7 @@ fn picks(ids: [OnuId], is_undo: Bool, port: Port = b, z_is_leaving: Bool = false
   }
 
   z = Move { serial: "z", old_port: "b", new_port: "c", profile: "gold" }
-  line.fill(ready, if z_is_leaving { ready + [z] } else { ready }, trades_first: false)
+  line.fill(if z_is_leaving { ready + [z] } else { ready })
   line.pick(ready, port).map(at => ready[at].serial).join(" ")
 }
 

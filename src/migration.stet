@@ -11,6 +11,7 @@ import ./olt
 import ./slots { Ledger, Slots }
 import ./stop { Stop }
 import ./trail { Trail }
+import ./undo_order { UndoOrder, Undos }
 
 pub type Count = Int where it >= 1
 
@@ -73,12 +74,15 @@ pub fn run(
 
   keep_id = keep_ids and not undo
   list = history.respell(if undo { history.trail.undos(rows) } else { copy rows })
-  with Run = Progress { max_stranded }, Slots = Ledger.new(), Lineup = lineup.Line.new() {
+  with Run = Progress { max_stranded },
+      Slots = Ledger.new(),
+      Lineup = lineup.Line.new(),
+      UndoOrder = Undos.new() {
     sockets.receive_signals(
       [:int, :term, :hup],
       signals => tasks.cancel_when(
         () => {
-          Lineup.fill(list, [], trades_first: false)
+          UndoOrder.plan(list, trades_first: false)
           resumed = resume_all(history.unfinished.values(), list, parallel, history.trail, keep_id)
           latest = if undo { undos_after(resumed, rows, history) } else { list }
           to_do = still_to_do(latest, history, resumed)
@@ -91,7 +95,8 @@ pub fn run(
             every move in to_do { move.undo is not none }
           }
 
-          Lineup.fill(latest, to_do, trades_first: not history.trail.is_retraced_by(list))
+          Lineup.fill(to_do)
+          UndoOrder.plan(latest, trades_first: not history.trail.is_retraced_by(list))
           move_all(to_do, parallel, one_way, keep_id)
         },
         () => while signals.next() is not none {
@@ -203,7 +208,7 @@ fn move_all(list: [Move], parallel: Count, one_way: Bool, keep_id: Bool) {
 fn still_waiting(moves: [Move]) -> List<Move> {
   claim every move in result { moves.has(move) }
 
-  moves.filter(move => Lineup.is_to_move(move.serial))
+  moves.filter(move => Lineup.is_to_move(move.terminal()))
 }
 
 // Moves stay in their order, and undos are put in the order in which they get room.
@@ -213,7 +218,7 @@ fn queues_by_port(waiting: [Move]) -> List<List<Move>> {
   }
 
   waiting.group_by(move => move.new_port).map((port, queue) => {
-    turns = Lineup.turns_on(port)
+    turns = UndoOrder.turns_on(port)
     queue.sorted_by(move => turns.get(move.terminal()) else 0)
   })
 }
@@ -243,7 +248,7 @@ fn pick(queue: [Move]) -> List<Move> {
 
   ready = queue.filter(move => not Lineup.is_waiting(move.terminal()))
   first = ready.first() else return []
-  if not Lineup.begin_try(first.new_port) { return [] }
+  if not Lineup.begin_try(first.new_port, UndoOrder.ports_after(first.new_port)) { return [] }
 
   // This one can't take what another should get, so its own read will do.
   if ready == queue[..1] { return ready }
@@ -319,7 +324,8 @@ fn report(move: Move, outcome: Outcome) {
 
 fn show(move: Move, outcome: Outcome) {
   Run.note(move.serial, outcome.ending)
-  Lineup.leave(move, outcome.ending)
+  Lineup.leave(move)
+  UndoOrder.note_ending(move, outcome.ending)
   detail = printf.replace_control_chars(outcome.detail)
   line = "{move.serial} {move.old_port} -> {move.new_port} {outcome.ending.label}: {detail}\n"
 

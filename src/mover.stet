@@ -6,6 +6,7 @@ import ./moves { Move }
 import ./olt { Olt, Place, Verdict }
 import ./slots { OnuId, Slots }
 import ./stop { Stop }
+import ./undo_order { UndoOrder }
 
 // The new port can't take the terminal now. Nothing has been changed.
 pub data NoRoom {}
@@ -416,7 +417,7 @@ fn secure_new_place(move: Move, kept_id: OnuId?, waits_for_id: Bool) -> OnuId? {
     releases = Slots.release_count(move.new_port)
     port = olt.read_port(move.new_port)
     others = Slots.others_on(port, move.serial)
-    capacity = try Size.of(port.capacity - Lineup.places_owed(move, others))
+    capacity = try Size.of(port.capacity - UndoOrder.places_owed(move, others))
     if Slots.is_full(slots.Port { ..port, capacity }, move.serial) { return none }
 
     is_in_range = port.has_id(wanted)
@@ -437,7 +438,7 @@ fn secure_new_place(move: Move, kept_id: OnuId?, waits_for_id: Bool) -> OnuId? {
       fail NoPlace { reason: "id {wanted} is taken on {port.name} by {other.serial}" }
     }
 
-    spared = Lineup.wanted_by_others(port.name, move.serial)
+    spared = UndoOrder.wanted_by_others(port.name, move.serial)
     return Slots.assign(port, move.serial, wanted, spared, or_none: is_kept)
   }
 }
@@ -450,7 +451,7 @@ fn secure_way_back(move: Move, present_id: OnuId) -> OnuId {
   loop {
     releases = Slots.release_count(move.old_port)
     port = olt.read_port(move.old_port).vacated_by(move.serial)
-    spared = Lineup.wanted_by_others(move.old_port, move.serial)
+    spared = UndoOrder.wanted_by_others(move.old_port, move.serial)
     if Slots.assign(port, move.serial, present_id, spared, or_none: false) is some(id) { return id }
 
     // A slow reply may list a terminal whose place has since been given to another.
@@ -783,7 +784,7 @@ fn assign(port_name: Str, serial: Str, preferred: OnuId?, or_none: Bool = false)
   loop {
     releases = Slots.release_count(port_name)
     port = olt.read_port(port_name)
-    spared = Lineup.wanted_by_others(port_name, serial)
+    spared = UndoOrder.wanted_by_others(port_name, serial)
     id = Slots.assign(port, serial, preferred, spared, or_none)
 
     // A slow reply may list a terminal that has left since, and make the port look full.
