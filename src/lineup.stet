@@ -1,7 +1,7 @@
 // Decides which moves wait for room or for an identifier, and which of those can then go together.
 import ./moves { Move }
 import ./serials { SerialKey }
-import ./slots { Onu, OnuId, Port }
+import ./slots { Occupancy, OnuId }
 
 pub type Line {
   to_move: Set<SerialKey> = Set(),
@@ -16,7 +16,7 @@ pub shared port Lineup = Line {
   leave,
   is_to_move,
   note_kept_id,
-  holder_of,
+  leaver_with,
   begin_wait,
   is_waiting,
   begin_try,
@@ -48,14 +48,13 @@ pub fn Line.is_to_move(self, terminal: SerialKey) -> Bool { @to_move.has(termina
 pub fn Line.note_kept_id(edit self, serial: Str, id: OnuId) { @kept_ids[SerialKey(serial)] = id }
 
 // Returns a terminal that has this identifier, and whose move or undo hasn't ended.
-pub fn Line.holder_of(self, id: OnuId, onus: [Onu]) -> SerialKey? {
-  holder = try onus.first_where(onu => onu.id == id and @to_move.has(SerialKey(onu.serial)))
-  SerialKey(holder.serial)
+pub fn Line.leaver_with(self, id: OnuId, occupancy: Occupancy) -> SerialKey? {
+  SerialKey(try occupancy.holder_where(id, serial => @to_move.has(SerialKey(serial))))
 }
 
 // Returns whether there's anyone for the terminal to wait for.
-pub fn Line.begin_wait(edit self, serial: Str, id: OnuId, onus: [Onu]) -> Bool {
-  @holders[SerialKey(serial)] = @holder_of(id, onus) else return false
+pub fn Line.begin_wait(edit self, serial: Str, id: OnuId, occupancy: Occupancy) -> Bool {
+  @holders[SerialKey(serial)] = @leaver_with(id, occupancy) else return false
   true
 }
 
@@ -75,18 +74,17 @@ pub fn Line.begin_try(edit self, port: Str, onward: Set<Text>) -> Bool {
 pub fn Line.note_change(edit self, port: Str) { _ = @tried.swap_remove(port) }
 
 // Returns the positions of as many of these moves as can be tried at once, with the same results as
-// if they went one by one in this order. `port` has all that's listed or held there.
-pub fn Line.pick(edit self, ready: [Move], port: Port) -> List<Int> {
-  taken = Set.of(port.onus.map(onu => onu.id))
-  var places = port.capacity - Set.of(port.onus.map(onu => SerialKey(onu.serial))).size
-  var ids = Int(port.last_id) - Int(port.first_id) + 1 - taken.count(id => port.has_id(id))
+// if they went one by one in this order.
+pub fn Line.pick(edit self, ready: [Move], occupancy: Occupancy) -> List<Int> {
+  port = occupancy.port
+  var places = port.capacity - occupancy.terminal_count(), ids = occupancy.free_id_count()
   var picked = List<Int>(), asked_for = Set<OnuId>()
   for at, move in ready {
     if places <= 0 { break }
 
     kept_id = @kept_ids.get(move.terminal())
     wanted = kept_id else move.wanted_id()
-    if wanted is some(id) and port.has_id(id) and @begin_wait(move.serial, id, port.onus) {
+    if wanted is some(id) and port.has_id(id) and @begin_wait(move.serial, id, occupancy) {
       continue
     }
 
@@ -94,7 +92,8 @@ pub fn Line.pick(edit self, ready: [Move], port: Port) -> List<Int> {
     is_first = wanted is not some(id) or asked_for.add(id)
 
     // A move that can't keep its identifier is only tried so as to be skipped.
-    needs_place = kept_id is not some(id) or (is_first and port.has_id(id) and not taken.has(id))
+    needs_place =
+      kept_id is not some(id) or (is_first and port.has_id(id) and occupancy.holder_of(id) is none)
     if needs_place {
       if ids <= 0 { break }
       places -= 1

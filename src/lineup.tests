@@ -1,4 +1,5 @@
 import ./moves { Restore }
+import ./slots { Ledger, Onu, Port }
 
 // Z is on it with id 1.
 const b = Port {
@@ -25,7 +26,7 @@ fn picks(ids: [OnuId], is_undo: Bool, port: Port = b, z_is_leaving: Bool = false
 
   z = Move { serial: "z", old_port: "b", new_port: "c", profile: "gold" }
   line.fill(if z_is_leaving { ready + [z] } else { ready })
-  line.pick(ready, port).map(at => ready[at].serial).join(" ")
+  line.pick(ready, Ledger.new().occupancy(port, "T0")).map(at => ready[at].serial).join(" ")
 }
 
 test "no more are picked than there are places, or identifiers" {

@@ -253,12 +253,13 @@ fn pick(queue: [Move]) -> List<Move> {
   // This one can't take what another should get, so its own read will do.
   if ready == queue[..1] { return ready }
 
-  port = mover.survey(first) catch problem {
+  occupancy = mover.survey(first) catch problem {
     report(first, mover.give_up(problem, problem.reason()))
     return []
   }
 
-  Lineup.pick(ready, port).map(at => ready.get(at) else panic("it only picks among those given"))
+  Lineup.pick(ready, occupancy)
+    .map(at => ready.get(at) else panic("it only picks among those given"))
 }
 
 // Just one move stops waiting for its identifier, since that may let all the others go on. Returns

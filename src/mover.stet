@@ -402,11 +402,11 @@ fn end_without_deactivation(move: Move, reason: Str, is_gone: Bool) -> Outcome {
 }
 
 // Describes the new port of a move that's waiting, with the places that are held there.
-pub fn survey(move: Move) -> slots.Port {
-  claim never uses Slots except [Slots.others_on]
+pub fn survey(move: Move) -> slots.Occupancy {
+  claim never uses Slots except [Slots.occupancy]
 
   port = stop.interruptible(() => olt.read_port(move.new_port))
-  slots.Port { ..port, onus: Slots.others_on(port, move.serial) }
+  Slots.occupancy(port, move.serial)
 }
 
 // Holds a place on the new port, and returns its identifier, or none if there's no room.
@@ -416,17 +416,16 @@ fn secure_new_place(move: Move, kept_id: OnuId?, waits_for_id: Bool) -> OnuId? {
   loop {
     releases = Slots.release_count(move.new_port)
     port = olt.read_port(move.new_port)
-    others = Slots.others_on(port, move.serial)
-    capacity = try Size.of(port.capacity - UndoOrder.places_owed(move, others))
-    if Slots.is_full(slots.Port { ..port, capacity }, move.serial) { return none }
+    occupancy = Slots.occupancy(port, move.serial)
+    if occupancy.free_places() <= UndoOrder.places_owed(move, occupancy) { return none }
 
     is_in_range = port.has_id(wanted)
-    if waits_for_id and is_in_range and Lineup.begin_wait(move.serial, wanted, others) {
+    if waits_for_id and is_in_range and Lineup.begin_wait(move.serial, wanted, occupancy) {
       fail IdInUse {}
     }
 
     // A slow reply may list a terminal that has given the identifier up since.
-    holder = others.first_where(onu => onu.id == wanted)
+    holder = occupancy.holder_of(wanted)
     if holder is not none and Slots.release_count(move.new_port) != releases { continue }
 
     is_kept = kept_id is not none
@@ -435,7 +434,7 @@ fn secure_new_place(move: Move, kept_id: OnuId?, waits_for_id: Bool) -> OnuId? {
     }
 
     if is_kept and holder is some(other) {
-      fail NoPlace { reason: "id {wanted} is taken on {port.name} by {other.serial}" }
+      fail NoPlace { reason: "id {wanted} is taken on {port.name} by {other}" }
     }
 
     spared = UndoOrder.wanted_by_others(port.name, move.serial)

@@ -4,7 +4,7 @@
 // arrives. So a move holds its place on both of its ports here, and a port counts as occupied by
 // everything that the API lists on it and everything that's held on it.
 import json { Json }
-import ./serials { is_same_terminal }
+import ./serials { SerialKey, is_same_terminal }
 
 pub type OnuId = u16
 pub data Onu { serial: Text, id: OnuId }
@@ -23,7 +23,7 @@ pub fn Port.vacated_by(self, serial: Str) -> Port {
 pub data Hold { port: Text, serial: Text, id: OnuId }
 pub type Ledger { holds: List<Hold> = [], releases: Map<Text, Int> = Map() }
 
-pub shared port Slots = Ledger { assign, is_full, others_on, hold, release, release_count }
+pub shared port Slots = Ledger { assign, is_full, occupancy, hold, release, release_count }
 
 pub fn Ledger.new() -> Ledger { Ledger {} }
 
@@ -128,15 +128,12 @@ fn Ledger.choose(self, port: Port, serial: Str, preferred: OnuId?, spared: [OnuI
 
 // Whether the port's capacity keeps the terminal out, whatever identifiers are free.
 pub fn Ledger.is_full(self, port: Port, serial: Str) -> Bool {
-  unlisted = @held_by_others(port, serial)
-    .count(hold => not port.onus.any(onu => is_same_terminal(onu.serial, hold.serial)))
-  port.onus.size + unlisted >= port.capacity
+  places_left(port, @held_by_others(port, serial)) <= 0
 }
 
-// Everyone who's listed on the port, or besides this terminal has a place held there. Most of those
-// that have one appear twice.
-pub fn Ledger.others_on(self, port: Port, serial: Str) -> List<Onu> {
-  port.onus + @held_by_others(port, serial).map(hold => Onu { serial: hold.serial, id: hold.id })
+fn places_left(port: Port, held: [Hold]) -> Int {
+  unlisted = held.count(hold => not port.onus.any(onu => is_same_terminal(onu.serial, hold.serial)))
+  port.capacity - port.onus.size - unlisted
 }
 
 fn Ledger.held_by_others(self, port: Port, serial: Str) -> List<Hold> {
@@ -173,4 +170,44 @@ fn Ledger.put(edit self, take hold: Hold) {
 
 fn Ledger.forget(edit self, port: Str, serial: Str) {
   @holds.retain(hold => hold.port != port or hold.serial != serial)
+}
+
+// ## Looking at a port without taking a place
+
+// A port with all that's listed or held there. A terminal is often both, so ask the methods.
+pub type Occupancy { pub readonly port: Port, held: List<Hold> }
+
+// This leaves out the place that's held for `serial` itself, as `assign` does.
+pub fn Ledger.occupancy(self, port: Port, serial: Str) -> Occupancy {
+  Occupancy { port, held: @held_by_others(port, serial) }
+}
+
+// It's negative if the port is over its capacity.
+pub fn Occupancy.free_places(self) -> Int { places_left(@port, @held) }
+
+pub fn Occupancy.free_id_count(self) -> Int {
+  var taken = Set.of(@port.onus.map(onu => onu.id))
+  taken.extend(@held.map(hold => hold.id))
+  Int(@port.last_id) - Int(@port.first_id) + 1 - taken.count(id => @port.has_id(id))
+}
+
+pub fn Occupancy.terminal_count(self) -> Int {
+  listed = @port.onus.map(onu => SerialKey(onu.serial))
+  Set.of(listed + @held.map(hold => SerialKey(hold.serial))).size
+}
+
+pub fn Occupancy.has(self, terminal: SerialKey) -> Bool {
+  @port.onus.any(onu => terminal.is_for(onu.serial))
+    or @held.any(hold => terminal.is_for(hold.serial))
+}
+
+// Returns the serial number of a terminal that has this identifier.
+pub fn Occupancy.holder_of(self, id: OnuId) -> Text? { @holder_where(id, _ => true) }
+
+pub fn Occupancy.holder_where(self, id: OnuId, test: fn(Str) -> Bool) -> Text? {
+  if @port.onus.first_where(onu => onu.id == id and test(onu.serial)) is some(listed) {
+    return listed.serial
+  }
+
+  @held.first_where(hold => hold.id == id and test(hold.serial))?.serial
 }

@@ -52,6 +52,17 @@ test "a terminal that's both listed and held counts once" {
   expect ledger.assign(port_with(2, [1]), "B", none) == 2
 }
 
+test "an occupancy has each terminal once, with the identifiers that are listed or held for it" {
+  var ledger = Ledger.new()
+  for (serial, id) in [("OTHER 1", 1), ("A", 2), ("B", 3)] { ledger.hold("p", serial, u16(id)) }
+  occupancy = ledger.occupancy(port_with(3, [1]), "B")
+  expect occupancy.terminal_count() == 2 and occupancy.free_places() == 1
+  expect occupancy.free_id_count() == 2
+  expect occupancy.holder_of(1) == "other 1" and occupancy.holder_of(2) == "A"
+  expect occupancy.holder_of(3) is none
+  expect occupancy.has(SerialKey("a")) and not occupancy.has(SerialKey("B"))
+}
+
 test "odd ports have no room, and the highest identifier can be given" {
   var ledger = Ledger.new()
   expect ledger.assign(port_with(0, []), "A", 1) is none

@@ -11,7 +11,7 @@ import ./journal { Ending }
 import ./lineup { Lineup }
 import ./moves { Move }
 import ./serials { SerialKey }
-import ./slots { Onu, OnuId }
+import ./slots { Occupancy, OnuId }
 
 // A terminal that's going back to an identifier, from the port that it's on.
 data Wish { terminal: SerialKey, id: OnuId, source: Text }
@@ -93,14 +93,13 @@ pub fn Undos.turns_on(self, port: Str) -> Map<SerialKey, Int> {
   turns
 }
 
-// Counts the undos ahead of this one that need a free place on its port, where `onus` are listed or
-// held. One that's waiting for an identifier will get its holder's place.
-pub fn Undos.places_owed(self, move: Move, onus: [Onu]) -> Int {
+// Counts the undos ahead of this one that need a free place on its port. One that's waiting for an
+// identifier will get its holder's place.
+pub fn Undos.places_owed(self, move: Move, occupancy: Occupancy) -> Int {
   wishes = @in_turn(move.new_port)
   own = move.terminal()
   ahead = wishes.find_where(wish => wish.terminal == own) else return 0
   wishes[..ahead].count(
-    wish => not onus.any(onu => wish.terminal.is_for(onu.serial))
-      and Lineup.holder_of(wish.id, onus) is none
+    wish => not occupancy.has(wish.terminal) and Lineup.leaver_with(wish.id, occupancy) is none
   )
 }
