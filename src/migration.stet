@@ -3,8 +3,8 @@ import io
 import printf
 import sockets
 import tasks
+import ./admission
 import ./journal { Attempt, Ending, History, Journal, Outcome }
-import ./lineup { Lineup }
 import ./mover
 import ./moves { Move }
 import ./olt
@@ -12,6 +12,7 @@ import ./slots { Ledger, Slots }
 import ./stop { Stop }
 import ./trail { Trail }
 import ./undo_order { UndoOrder, Undos }
+import ./waits { Wait, WaitList, Waits }
 
 pub type Count = Int where it >= 1
 
@@ -76,7 +77,7 @@ pub fn run(
   list = history.respell(if undo { history.trail.undos(rows) } else { copy rows })
   with Run = Progress { max_stranded },
       Slots = Ledger.new(),
-      Lineup = lineup.Line.new(),
+      Waits = WaitList.new(),
       UndoOrder = Undos.new() {
     sockets.receive_signals(
       [:int, :term, :hup],
@@ -95,7 +96,7 @@ pub fn run(
             every move in to_do { move.undo is not none }
           }
 
-          Lineup.fill(to_do)
+          Waits.expect_moves(to_do)
           UndoOrder.plan(latest, trades_first: not history.trail.is_retraced_by(list))
           move_all(to_do, parallel, one_way, keep_id)
         },
@@ -208,7 +209,7 @@ fn move_all(list: [Move], parallel: Count, one_way: Bool, keep_id: Bool) {
 fn still_waiting(moves: [Move]) -> List<Move> {
   claim every move in result { moves.has(move) }
 
-  moves.filter(move => Lineup.is_to_move(move.terminal()))
+  moves.filter(move => Waits.is_to_move(move.terminal()))
 }
 
 // Moves stay in their order, and undos are put in the order in which they get room.
@@ -246,9 +247,9 @@ fn pick(queue: [Move]) -> List<Move> {
   // After a stop, each is called off without a call.
   if Stop.check() is not none { return queue }
 
-  ready = queue.filter(move => not Lineup.is_waiting(move.terminal()))
+  ready = queue.filter(move => not Waits.waits_for_id(move))
   first = ready.first() else return []
-  if not Lineup.begin_try(first.new_port, UndoOrder.ports_after(first.new_port)) { return [] }
+  if not Waits.begin_try(first.new_port, UndoOrder.ports_after(first.new_port)) { return [] }
 
   // This one can't take what another should get, so its own read will do.
   if ready == queue[..1] { return ready }
@@ -258,8 +259,7 @@ fn pick(queue: [Move]) -> List<Move> {
     return []
   }
 
-  Lineup.pick(ready, occupancy)
-    .map(at => ready.get(at) else panic("it only picks among those given"))
+  admission.admit_together(ready, occupancy)
 }
 
 // Just one move stops waiting for its identifier, since that may let all the others go on. Returns
@@ -268,7 +268,7 @@ fn end_a_wait(list: [Move], one_way: Bool, keep_id: Bool) -> Bool {
   claim before mover.carry_out(move, _, _) { list.has(move) }
   claim before mover.carry_out(_, _, _, keeps) { keeps == keep_id }
 
-  while Lineup.end_a_wait(list) is some(terminal) {
+  while Waits.release_one(list) is some(terminal) {
     move = list.first_where(listed => terminal.is_for(listed.serial))
       else panic("only listed moves wait")
     if run_move(move, one_way, keep_id, waits_for_id: false) { return true }
@@ -292,9 +292,11 @@ fn run_move(move: Move, one_way: Bool, keep_id: Bool, waits_for_id: Bool) -> Boo
   claim after mover.carry_out(tried, _, _) returned outcome { report(tried, outcome) called }
   claim before mover.carry_out(tried, _, _) { tried == move }
 
-  outcome = try_move(move, one_way, keep_id, waits_for_id) catch e {
-    // The place that it was picked for can go to the next in its queue.
-    if e is mover.IdInUse(_) { Lineup.note_change(move.new_port) }
+  outcome = try_move(move, one_way, keep_id, waits_for_id) catch Wait(wait) {
+    Waits.note_wait(move, wait)
+
+    // The place that it was admitted for can go to the next in its queue.
+    if wait.holder is not none { Waits.note_change(move.new_port) }
     return false
   }
 
@@ -325,7 +327,7 @@ fn report(move: Move, outcome: Outcome) {
 
 fn show(move: Move, outcome: Outcome) {
   Run.note(move.serial, outcome.ending)
-  Lineup.leave(move)
+  Waits.note_ending(move)
   UndoOrder.note_ending(move, outcome.ending)
   detail = printf.replace_control_chars(outcome.detail)
   line = "{move.serial} {move.old_port} -> {move.new_port} {outcome.ending.label}: {detail}\n"

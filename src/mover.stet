@@ -1,18 +1,13 @@
 // Takes one terminal from its old port to its new one, or back again if that fails.
 import uuid
+import ./admission { Refusal }
 import ./journal { Attempt, Journal, Outcome }
-import ./lineup { Lineup }
 import ./moves { Move }
 import ./olt { Olt, Place, Verdict }
-import ./slots { OnuId, Slots }
+import ./slots { OnuId, Slots, Want }
 import ./stop { Stop }
 import ./undo_order { UndoOrder }
-
-// The new port can't take the terminal now. Nothing has been changed.
-pub data NoRoom {}
-
-// The identifier that a move needs may yet be given up by another. Nothing has been changed.
-pub data IdInUse {}
+import ./waits { Wait }
 
 const log_failed = "the log can't be written"
 
@@ -305,20 +300,24 @@ pub fn carry_out(
 
   // The new place is secured first, so that nobody loses service for a move that can't fit.
   kept_id = if keep_id { home.id } else { none }
-  secured = stop.interruptible(
-    () => secure_new_place(move, kept_id, waits_for_id)
-  ) catch NoPlace(lack) {
-    return skipped(lack.reason)
+  want = want_for(move, kept_id)
+  new_id = stop.interruptible(
+    () => secure_new_place(move, want, waits_for_id)
+  ) catch Refusal(refusal) {
+    match refusal {
+      :no_room => fail Wait { want }
+      :id_in_use(holder) => fail Wait { want, holder }
+      :id_unavailable(reason) => return skipped(reason)
+    }
   }
 
-  new_id = secured else fail NoRoom {}
   old_id = if one_way {
     home.id
   } else {
     stop.interruptible(() => secure_way_back(move, home.id)) catch e {
       Slots.release(move.new_port, move.serial)
       return match e {
-        NoPlace(lack) => skipped(no_way_back(lack.reason))
+        NoWayBack(lack) => skipped(no_way_back(lack.reason))
         olt.Problem(problem) => give_up(problem, no_way_back(problem.reason()))
       }
     }
@@ -409,40 +408,35 @@ pub fn survey(move: Move) -> slots.Occupancy {
   Slots.occupancy(port, move.serial)
 }
 
-// Holds a place on the new port, and returns its identifier, or none if there's no room.
-fn secure_new_place(move: Move, kept_id: OnuId?, waits_for_id: Bool) -> OnuId? {
-  if kept_id is some(id) { Lineup.note_kept_id(move.serial, id) }
-  wanted = (kept_id else move.wanted_id()) else return assign(move.new_port, move.serial, none)
+fn want_for(move: Move, kept_id: OnuId?) -> Want {
+  if kept_id is some(id) { return :required(id) }
+  if move.wanted_id() is some(id) { :preferred(id) } else { :any_id }
+}
+
+// Holds a place on the new port, and returns its identifier. It fails with a Refusal if it can't.
+fn secure_new_place(move: Move, want: Want, waits_for_id: Bool) -> OnuId {
+  // Such a move isn't an undo and has no identifier to wait for, so the ledger alone decides.
+  wanted = want.id() else return assign(move.new_port, move.serial, none) else fail Refusal.no_room
   loop {
     releases = Slots.release_count(move.new_port)
     port = olt.read_port(move.new_port)
     occupancy = Slots.occupancy(port, move.serial)
-    if occupancy.free_places() <= UndoOrder.places_owed(move, occupancy) { return none }
-
-    is_in_range = port.has_id(wanted)
-    if waits_for_id and is_in_range and Lineup.begin_wait(move.serial, wanted, occupancy) {
-      fail IdInUse {}
-    }
+    places = occupancy.free_places() - UndoOrder.places_owed(move, occupancy)
+    refused = admission.refusal(want, occupancy, places, waits_for_id)
 
     // A slow reply may list a terminal that has given the identifier up since.
-    holder = occupancy.holder_of(wanted)
-    if holder is not none and Slots.release_count(move.new_port) != releases { continue }
-
-    is_kept = kept_id is not none
-    if is_kept and not is_in_range {
-      fail NoPlace { reason: "id {wanted} is out of range on {port.name}" }
-    }
-
-    if is_kept and holder is some(other) {
-      fail NoPlace { reason: "id {wanted} is taken on {port.name} by {other}" }
-    }
+    will_wait = refused is some(:no_room | :id_in_use(_))
+    is_stale = Slots.release_count(move.new_port) != releases
+    if is_stale and not will_wait and occupancy.holder_of(wanted) is not none { continue }
+    if refused is some(refusal) { fail refusal }
 
     spared = UndoOrder.wanted_by_others(port.name, move.serial)
-    return Slots.assign(port, move.serial, wanted, spared, or_none: is_kept)
+    return Slots.assign(port, move.serial, wanted, spared, or_none: want is :required(_))
+      else fail Refusal.no_room
   }
 }
 
-data NoPlace { reason: Text }
+data NoWayBack { reason: Text }
 
 // Holds the place that a rollback would get on the old port, and returns its identifier. That's the
 // terminal's present one, unless it's out of range or another terminal's too.
@@ -456,10 +450,10 @@ fn secure_way_back(move: Move, present_id: OnuId) -> OnuId {
     // A slow reply may list a terminal whose place has since been given to another.
     if Slots.release_count(move.old_port) != releases { continue }
     if Slots.is_full(port, move.serial) {
-      fail NoPlace { reason: "port {port.name} is over its capacity of {port.capacity}" }
+      fail NoWayBack { reason: "port {port.name} is over its capacity of {port.capacity}" }
     }
 
-    fail NoPlace { reason: "port {port.name} has no identifier in range for it" }
+    fail NoWayBack { reason: "port {port.name} has no identifier in range for it" }
   }
 }
 

@@ -39,7 +39,7 @@ test "a terminal that isn't on its old port is left alone" {
 
 test "nothing is deactivated without room, a known port and a log" {
   Olt.read_port.answer_next(port_b([1, 2, 3]))
-  expect carry_out(x_to_b) fails NoRoom {}
+  expect carry_out(x_to_b) fails Wait { holder: none, .. }
   expect carry_out(Move { ..x_to_b, new_port: "z" }) fails olt.Problem.unreadable(_)
   Olt.read_port.answer_next(port_b([]))
   expect carry_out(Move { ..x_to_b, new_port: "B" }) fails olt.Problem.unreadable(_)

@@ -20,6 +20,16 @@ pub fn Port.vacated_by(self, serial: Str) -> Port {
   Port { ..self, onus: @onus.filter(onu => not is_same_terminal(onu.serial, serial)) }
 }
 
+// Which identifier a terminal is to get. In place of one that's only preferred, it takes another.
+pub type Want = any_id | preferred(OnuId) | required(OnuId)
+
+pub fn Want.id(self) -> OnuId? {
+  match self {
+    :any_id => none
+    :preferred(id) | :required(id) => id
+  }
+}
+
 pub data Hold { port: Text, serial: Text, id: OnuId }
 pub type Ledger { holds: List<Hold> = [], releases: Map<Text, Int> = Map() }
 

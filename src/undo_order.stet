@@ -8,10 +8,10 @@
 // first to the undos that are part of a trade, since each of those leads to a place being freed
 // there again.
 import ./journal { Ending }
-import ./lineup { Lineup }
 import ./moves { Move }
 import ./serials { SerialKey }
 import ./slots { Occupancy, OnuId }
+import ./waits { Waits }
 
 // A terminal that's going back to an identifier, from the port that it's on.
 data Wish { terminal: SerialKey, id: OnuId, source: Text }
@@ -70,7 +70,7 @@ pub fn Undos.ports_after(self, start: Str) -> Set<Text> {
   while to_visit.pop() is some(port) {
     departures = @departures.get(port) else continue
     for Departure { terminal, target } in departures {
-      if Lineup.is_to_move(terminal) and reached.add(target) { to_visit.push(target) }
+      if Waits.is_to_move(terminal) and reached.add(target) { to_visit.push(target) }
     }
   }
 
@@ -82,7 +82,7 @@ fn Undos.in_turn(self, port: Str) -> List<Wish> {
   wishes = @wishes.get(port) else return []
   onward = @ports_after(port)
   wishes
-    .filter(wish => Lineup.is_to_move(wish.terminal))
+    .filter(wish => Waits.is_to_move(wish.terminal))
     .sorted_by(wish => not onward.has(wish.source))
 }
 
@@ -100,6 +100,6 @@ pub fn Undos.places_owed(self, move: Move, occupancy: Occupancy) -> Int {
   own = move.terminal()
   ahead = wishes.find_where(wish => wish.terminal == own) else return 0
   wishes[..ahead].count(
-    wish => not occupancy.has(wish.terminal) and Lineup.leaver_with(wish.id, occupancy) is none
+    wish => not occupancy.has(wish.terminal) and Waits.leaver_with(wish.id, occupancy) is none
   )
 }
