@@ -416,24 +416,19 @@ fn want_for(move: Move, kept_id: OnuId?) -> Want {
 // Holds a place on the new port, and returns its identifier. It fails with a Refusal if it can't.
 fn secure_new_place(move: Move, want: Want, waits_for_id: Bool) -> OnuId {
   // Such a move isn't an undo and has no identifier to wait for, so the ledger alone decides.
-  wanted = want.id() else return assign(move.new_port, move.serial, none) else fail Refusal.no_room
-  loop {
-    releases = Slots.release_count(move.new_port)
-    port = olt.read_port(move.new_port)
+  wanted =
+    want.id() else return secure_place(move.new_port, move.serial, none) else fail Refusal.no_room
+  read_until_decided(move.new_port, (port, is_stale) => {
     occupancy = Slots.occupancy(port, move.serial)
     places = occupancy.free_places() - UndoOrder.places_owed(move, occupancy)
     refused = admission.refusal(want, occupancy, places, waits_for_id)
-
-    // A slow reply may list a terminal that has given the identifier up since.
     will_wait = refused is some(:no_room | :id_in_use(_))
-    is_stale = Slots.release_count(move.new_port) != releases
-    if is_stale and not will_wait and occupancy.holder_of(wanted) is not none { continue }
+    if is_stale and not will_wait and occupancy.holder_of(wanted) is not none { return :read_again }
     if refused is some(refusal) { fail refusal }
 
-    spared = UndoOrder.wanted_by_others(port.name, move.serial)
-    return Slots.assign(port, move.serial, wanted, spared, or_none: want is :required(_))
-      else fail Refusal.no_room
-  }
+    id = take_place(port, move.serial, wanted, or_none: want is :required(_))
+    :decided(id else fail Refusal.no_room)
+  })
 }
 
 data NoWayBack { reason: Text }
@@ -441,20 +436,16 @@ data NoWayBack { reason: Text }
 // Holds the place that a rollback would get on the old port, and returns its identifier. That's the
 // terminal's present one, unless it's out of range or another terminal's too.
 fn secure_way_back(move: Move, present_id: OnuId) -> OnuId {
-  loop {
-    releases = Slots.release_count(move.old_port)
-    port = olt.read_port(move.old_port).vacated_by(move.serial)
-    spared = UndoOrder.wanted_by_others(move.old_port, move.serial)
-    if Slots.assign(port, move.serial, present_id, spared, or_none: false) is some(id) { return id }
-
-    // A slow reply may list a terminal whose place has since been given to another.
-    if Slots.release_count(move.old_port) != releases { continue }
+  read_until_decided(move.old_port, (described, is_stale) => {
+    port = described.vacated_by(move.serial)
+    if take_place(port, move.serial, present_id) is some(id) { return :decided(id) }
+    if is_stale { return :read_again }
     if Slots.is_full(port, move.serial) {
       fail NoWayBack { reason: "port {port.name} is over its capacity of {port.capacity}" }
     }
 
     fail NoWayBack { reason: "port {port.name} has no identifier in range for it" }
-  }
+  })
 }
 
 fn no_way_back(reason: Str) -> Text { "no way back: {reason}; --one-way moves it anyway" }
@@ -748,7 +739,7 @@ fn bring_up(edit attempt: Attempt, side: Side, kept_id: OnuId? = none) -> Verdic
 
   planned = plan_for(attempt, side)
   preferred = kept_id else planned.id else attempt.move.wanted_id()
-  assigned = assign(planned.port, serial, preferred, or_none: kept_id is not none) catch e {
+  assigned = secure_place(planned.port, serial, preferred, or_none: kept_id is not none) catch e {
     return :failed(e.reason())
   }
 
@@ -773,15 +764,31 @@ fn bring_up(edit attempt: Attempt, side: Side, kept_id: OnuId? = none) -> Verdic
   olt.activate(operation, serial, Place { port: planned.port, id, profile: planned.profile })
 }
 
-fn assign(port_name: Str, serial: Str, preferred: OnuId?, or_none: Bool = false) -> OnuId? {
+// Holds a place on a port, and returns its identifier, or none if there's no room.
+fn secure_place(port_name: Str, serial: Str, preferred: OnuId?, or_none: Bool = false) -> OnuId? {
+  read_until_decided<OnuId?>(port_name, (port, is_stale) => {
+    id = take_place(port, serial, preferred, or_none)
+    if id is none and is_stale { :read_again } else { :decided(id) }
+  })
+}
+
+fn take_place(port: slots.Port, serial: Str, preferred: OnuId?, or_none: Bool = false) -> OnuId? {
+  Slots.assign(port, serial, preferred, UndoOrder.wanted_by_others(port.name, serial), or_none)
+}
+
+type Decision<R> = decided(R) | read_again
+
+// `decide` gets a description of the port, and whether that's stale. It is if a terminal left while
+// the reply was on its way, and it may then show a place or an identifier as taken that's free.
+inline fn read_until_decided<R: Owned, E>(
+  port_name: Str,
+  decide: fn(slots.Port, Bool) -> Decision<R> fails E,
+) -> R {
   loop {
     releases = Slots.release_count(port_name)
     port = olt.read_port(port_name)
-    spared = UndoOrder.wanted_by_others(port_name, serial)
-    id = Slots.assign(port, serial, preferred, spared, or_none)
-
-    // A slow reply may list a terminal that has left since, and make the port look full.
-    if id is not none or Slots.release_count(port_name) == releases { return id }
+    is_stale = Slots.release_count(port_name) != releases
+    if decide(port, is_stale) is :decided(answer) { return answer }
   }
 }
 

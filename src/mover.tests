@@ -160,7 +160,7 @@ test "a port that fills up during the deactivation sends the terminal back" {
 }
 
 // Returns the identifier that another move would get on the port now, if any.
-fn offered_on(port: Str) -> OnuId? { assign(port, "V", none) }
+fn offered_on(port: Str) -> OnuId? { secure_place(port, "V", none) }
 
 test "a terminal that's in doubt keeps both of its places" {
   Olt.capacity = 2
@@ -195,7 +195,7 @@ SlowReads is Olt {
 test "a port that only looks full, from a slow reply, is read again" {
   Olt.capacity = 1
   (id, _) = tasks.all(
-    () => with Olt = SlowReads {} { assign("b", "X", none) },
+    () => with Olt = SlowReads {} { secure_place("b", "X", none) },
     () => {
       _ = tasks.sleep(500ms)
       carry_out(Move { serial: "Y", old_port: "b", new_port: "c", profile: "gold" })
