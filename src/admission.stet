@@ -8,14 +8,17 @@ import ./waits { Wait, Waits }
 // A move waits after the first two, and is skipped after the last.
 pub type Refusal = no_room | id_in_use(holder: SerialKey) | id_unavailable(reason: Text)
 
-// `places` is how many of the port's free places this move may choose from. Without `waits_for_id`,
-// an identifier that may yet be given up counts as taken.
-pub fn refusal(want: Want, occupancy: Occupancy, places: Int, waits_for_id: Bool) -> Refusal? {
+// What a move does about an identifier that another move may yet give up. If it counts as taken, a
+// move that requires it is skipped, and an undo takes another.
+pub type IfInUse = wait | count_as_taken
+
+// `places` is how many of the port's free places this move may choose from.
+pub fn refusal(want: Want, occupancy: Occupancy, places: Int, if_in_use: IfInUse) -> Refusal? {
   if places <= 0 { return :no_room }
 
   id = try want.id()
   is_in_range = occupancy.port.has_id(id)
-  if waits_for_id and is_in_range and Waits.leaver_with(id, occupancy) is some(holder) {
+  if if_in_use is :wait and is_in_range and Waits.leaver_with(id, occupancy) is some(holder) {
     return :id_in_use(holder)
   }
 
@@ -39,7 +42,7 @@ pub fn admit_together(ready: [Move], occupancy: Occupancy) -> List<Move> {
   var admitted = List<Move>(), asked_for = Set<OnuId>()
   for move in ready {
     want = Waits.want_of(move)
-    refused = refusal(want, occupancy, places, waits_for_id: true)
+    refused = refusal(want, occupancy, places, if_in_use: :wait)
     if refused is some(:no_room) { break }
     if refused is some(:id_in_use(holder)) {
       Waits.note_wait(move, Wait { want, holder })

@@ -18,6 +18,7 @@ import ./migration { Count, Summary }
 import ./mover
 import ./moves { Move }
 import ./olt { Olt }
+import ./policy { Policy }
 import ./slots
 
 // The rules that mover.stet proves can't be bypassed.
@@ -66,6 +67,7 @@ fn migrate(
   service: Api,
   options: Options,
 ) -> Summary {
+  policy = Policy { undo: options.undo, keep_ids: options.keep_ids, one_way: options.one_way }
   with Http = client.new_pool(quiet: true),
       Turns = api.turns(options.rate),
       Olt = service,
@@ -73,10 +75,7 @@ fn migrate(
       Journal = journal.Sender {} {
     tasks.cancel_when_with(
       edit log,
-      () => migration.run(
-        list, history, options.parallel, options.max_stranded, options.one_way, options.undo,
-        options.keep_ids,
-      ),
+      () => migration.run(list, history, policy, options.parallel, options.max_stranded),
       lent => lent.serve(),
     )
   }
@@ -111,20 +110,21 @@ fn conclude(summary: Summary, log_failure: Text?) -> u8 {
   if is_complete and is_clean { all_completed } else { some_not_moved }
 }
 
-fn main() -> u8 {
-  // The way back is only waived if the command line says so.
-  claim before mover.carry_out(_, one_way, _) {
-    any cli.read<Options>(_, _, _, _, _) returned given { one_way == given.one_way }
+spec fn is_as_given(policy: Policy) -> Bool {
+  any cli.read<Options>(_, _, _, _, _) returned given {
+    policy.undo == given.undo
+      and policy.keep_ids == given.keep_ids
+      and policy.one_way == given.one_way
   }
+}
 
-  claim before migration.run(_, _, _, _, _, undo, keep_ids) {
-    any cli.read<Options>(_, _, _, _, _) returned given {
-      undo == given.undo and keep_ids == given.keep_ids
-    }
-  }
+fn main() -> u8 {
+  // The run and each of its moves go by the command line. Only that can waive the way back.
+  claim before migration.run(_, _, policy, _, _) { is_as_given(policy) }
+  claim before mover.carry_out(_, policy, _) { is_as_given(policy) }
 
   // Once the run has begun, its summary decides the exit code.
-  claim after migration.run(_, _, _, _, _, _) returned summary { conclude(summary) called }
+  claim after migration.run(_, _, _, _, _) returned summary { conclude(summary) called }
   claim if last conclude returned code {
     result == code
   } else {

@@ -3,11 +3,12 @@ import io
 import printf
 import sockets
 import tasks
-import ./admission
+import ./admission { IfInUse }
 import ./journal { Attempt, Ending, History, Journal, Outcome }
 import ./mover
 import ./moves { Move }
 import ./olt
+import ./policy { Policy, keeps_ids }
 import ./slots { Ledger, Slots }
 import ./stop { Stop }
 import ./trail { Trail }
@@ -49,32 +50,32 @@ fn Progress.snapshot(self) -> Summary {
 pub fn run(
   rows: [Move],
   history: History,
+  policy: Policy,
   parallel: Count,
   max_stranded: Count,
-  one_way: Bool,
-  undo: Bool = false,
-  keep_ids: Bool = false,
 ) -> Summary {
   // A new move could otherwise take a place that an interrupted one has.
   claim before mover.carry_out(_, _, _) { resume_all(history.unfinished.values()) returned _ }
 
-  // With `undo`, no unfinished move is told to go onward, and nothing but undos is begun.
-  claim before mover.resume(_, listed) { not undo or listed is none or listed?.undo is not none }
-  claim before mover.carry_out(move, _, _) { not undo or move.undo is not none }
+  // With --undo, no unfinished move is told to go onward, and nothing but undos is begun.
+  claim before mover.resume(_, listed) {
+    not policy.undo or listed is none or listed?.undo is not none
+  }
 
-  // Identifiers are kept just if that's asked for and it isn't an undo. A resumed move keeps the
-  // one that its attempt began with.
-  claim before mover.carry_out(_, _, _, keeps) { keeps == (keep_ids and not undo) }
-  claim before mover.resume(attempt, _, kept_id) {
-    kept_id == if keep_ids and not undo { history.trail.original_id(attempt) } else { none }
+  claim before mover.carry_out(move, _, _) { not policy.undo or move.undo is not none }
+
+  // Every new move goes by the run's policy. A resumed one keeps an identifier just if that says
+  // so, and it's the one that its attempt began with.
+  claim before mover.carry_out(_, given, _) { given == policy }
+  claim before mover.resume(attempt, _, required_id) {
+    required_id == if keeps_ids(policy) { history.trail.original_id(attempt) } else { none }
   }
 
   // The summary is taken last, so that no outcome is missing from it.
   claim before Progress.note(_, _, _) { Progress.snapshot never called }
   claim last Progress.snapshot returned summary and identical(result, summary)
 
-  keep_id = keep_ids and not undo
-  list = history.respell(if undo { history.trail.undos(rows) } else { copy rows })
+  list = history.respell(if policy.undo { history.trail.undos(rows) } else { copy rows })
   with Run = Progress { max_stranded },
       Slots = Ledger.new(),
       Waits = WaitList.new(),
@@ -84,21 +85,21 @@ pub fn run(
       signals => tasks.cancel_when(
         () => {
           UndoOrder.plan(list, trades_first: false)
-          resumed = resume_all(history.unfinished.values(), list, parallel, history.trail, keep_id)
-          latest = if undo { undos_after(resumed, rows, history) } else { list }
+          resumed = resume_all(history.unfinished.values(), list, parallel, history.trail, policy)
+          latest = if policy.undo { undos_after(resumed, rows, history) } else { list }
           to_do = still_to_do(latest, history, resumed)
 
           // What's left to do is picked from the list.
           prove every move in to_do { latest.has(move) }
 
-          // So with `undo`, it's all undos.
-          prove if undo {
+          // So with --undo, it's all undos.
+          prove if policy.undo {
             every move in to_do { move.undo is not none }
           }
 
           Waits.expect_moves(to_do)
           UndoOrder.plan(latest, trades_first: not history.trail.is_retraced_by(list))
-          move_all(to_do, parallel, one_way, keep_id)
+          move_all(to_do, parallel, policy)
         },
         () => while signals.next() is not none {
           Stop.now("it was interrupted")
@@ -160,7 +161,7 @@ fn resume_all(
   list: [Move],
   parallel: Count,
   trail: Trail,
-  keep_id: Bool,
+  policy: Policy,
 ) -> Map<Text, (Move, Outcome)> {
   // Every interrupted move's places are held before any of those moves goes on, and none after.
   claim before mover.resume(_, _) {
@@ -177,8 +178,8 @@ fn resume_all(
       and result == (attempt.move.serial, (moved, how))
 
     listed = list.first_where(move => move.serial == attempt.move.serial)
-    kept_id = if keep_id { trail.original_id(attempt) } else { none }
-    (tried, outcome) = mover.resume(attempt, listed, kept_id)
+    required_id = policy.required_id(trail.original_id(attempt))
+    (tried, outcome) = mover.resume(attempt, listed, required_id)
     report(tried, outcome)
     (tried.serial, (tried, outcome))
   }))
@@ -186,19 +187,17 @@ fn resume_all(
 
 // A move to a full port waits, since another move may make room. Those that wait go on in rounds,
 // and are skipped once there's nothing left to try.
-fn move_all(list: [Move], parallel: Count, one_way: Bool, keep_id: Bool) {
+fn move_all(list: [Move], parallel: Count, policy: Policy) {
   claim before mover.carry_out(move, _, _) { list.has(move) }
-  claim before mover.carry_out(_, _, _, keeps) { keeps == keep_id }
 
-  run_together(list, parallel, one_way, keep_id)
+  run_together(list, parallel, policy)
   var waiting = still_waiting(list)
   while not waiting.is_empty() {
     // Only listed moves ever wait.
     invariant every move in waiting { list.has(move) }
 
     queues = queues_by_port(waiting)
-    is_over =
-      not run_round(queues, parallel, one_way, keep_id) and not end_a_wait(list, one_way, keep_id)
+    is_over = not run_round(queues, parallel, policy) and not end_a_wait(list, policy)
     waiting = still_waiting(queues.flat_map(queue => queue))
     if is_over { break }
   }
@@ -225,15 +224,13 @@ fn queues_by_port(waiting: [Move]) -> List<List<Move>> {
 }
 
 // Returns false if there was nothing to try.
-fn run_round(queues: [List<Move>], parallel: Count, one_way: Bool, keep_id: Bool) -> Bool {
+fn run_round(queues: [List<Move>], parallel: Count, policy: Policy) -> Bool {
   claim before mover.carry_out(move, _, _) {
     any queue in queues { queue.has(move) }
   }
 
-  claim before mover.carry_out(_, _, _, keeps) { keeps == keep_id }
-
   picked = tasks.map(queues, max_tasks: parallel, queue => pick(queue)).flat_map(moves => moves)
-  run_together(picked, parallel, one_way, keep_id)
+  run_together(picked, parallel, policy)
 
   // With none picked, a move can still have ended because its port couldn't be read.
   not picked.is_empty() or queues.any(queue => still_waiting(queue).size < queue.size)
@@ -264,35 +261,30 @@ fn pick(queue: [Move]) -> List<Move> {
 
 // Just one move stops waiting for its identifier, since that may let all the others go on. Returns
 // false if none could.
-fn end_a_wait(list: [Move], one_way: Bool, keep_id: Bool) -> Bool {
+fn end_a_wait(list: [Move], policy: Policy) -> Bool {
   claim before mover.carry_out(move, _, _) { list.has(move) }
-  claim before mover.carry_out(_, _, _, keeps) { keeps == keep_id }
 
   while Waits.release_one(list) is some(terminal) {
     move = list.first_where(listed => terminal.is_for(listed.serial))
       else panic("only listed moves wait")
-    if run_move(move, one_way, keep_id, waits_for_id: false) { return true }
+    if run_move(move, policy, if_in_use: :count_as_taken) { return true }
   }
 
   false
 }
 
-fn run_together(moves: [Move], parallel: Count, one_way: Bool, keep_id: Bool) {
+fn run_together(moves: [Move], parallel: Count, policy: Policy) {
   claim before mover.carry_out(move, _, _) { moves.has(move) }
 
-  _ = tasks.map(
-    moves,
-    max_tasks: parallel,
-    move => run_move(move, one_way, keep_id, waits_for_id: true),
-  )
+  _ = tasks.map(moves, max_tasks: parallel, move => run_move(move, policy, if_in_use: :wait))
 }
 
 // Returns false if the move has to wait.
-fn run_move(move: Move, one_way: Bool, keep_id: Bool, waits_for_id: Bool) -> Bool {
+fn run_move(move: Move, policy: Policy, if_in_use: IfInUse) -> Bool {
   claim after mover.carry_out(tried, _, _) returned outcome { report(tried, outcome) called }
   claim before mover.carry_out(tried, _, _) { tried == move }
 
-  outcome = try_move(move, one_way, keep_id, waits_for_id) catch Wait(wait) {
+  outcome = try_move(move, policy, if_in_use) catch Wait(wait) {
     Waits.note_wait(move, wait)
 
     // The place that it was admitted for can go to the next in its queue.
@@ -305,13 +297,13 @@ fn run_move(move: Move, one_way: Bool, keep_id: Bool, waits_for_id: Bool) -> Boo
   true
 }
 
-fn try_move(move: Move, one_way: Bool, keep_id: Bool, waits_for_id: Bool) -> Outcome {
+fn try_move(move: Move, policy: Policy, if_in_use: IfInUse) -> Outcome {
   claim before mover.carry_out(_, _, _) { last Stop.check returned none } except [olt.Olt]
 
   if Stop.check() is some(cause) { return mover.skipped(mover.not_started(cause)) }
   if move.undo is some(:nothing) { return mover.look_for(move) }
 
-  mover.carry_out(move, one_way, waits_for_id, keep_id) catch olt.Problem(problem) {
+  mover.carry_out(move, policy, if_in_use) catch olt.Problem(problem) {
     mover.give_up(problem, problem.reason())
   }
 }

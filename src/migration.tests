@@ -219,7 +219,7 @@ fn migrate(
   })
 
   summary = with Olt, Journal = Slow {} {
-    run(rows, Outside.read_log(), parallel, 99, one_way: false, undo: undo, keep_ids: keep_ids)
+    run(rows, Outside.read_log(), Policy { undo, keep_ids }, parallel, max_stranded: 99)
   }
 
   expect summary.endings.size == list.size

@@ -1,9 +1,10 @@
 // Takes one terminal from its old port to its new one, or back again if that fails.
 import uuid
-import ./admission { Refusal }
+import ./admission { IfInUse, Refusal }
 import ./journal { Attempt, Journal, Outcome }
 import ./moves { Move }
 import ./olt { Olt, Place, Verdict }
+import ./policy { Policy, keeps_ids }
 import ./slots { OnuId, Slots, Want }
 import ./stop { Stop }
 import ./undo_order { UndoOrder }
@@ -149,15 +150,9 @@ spec fn did_all_it_could() -> Bool {
 
 // ## Moving
 
-// With `one_way`, the move is made even if the terminal couldn't go back. With `keep_id`, the new
-// port has to give it the identifier that it has now. Without `waits_for_id`, an identifier that
-// may yet be given up counts as taken, so such a move is skipped, and an undo takes another.
-pub fn carry_out(
-  move: Move,
-  one_way: Bool = false,
-  waits_for_id: Bool = true,
-  keep_id: Bool = false,
-) -> Outcome {
+// Fails with a Wait if the move can't go yet, or with a Problem if one of its first reads fails.
+// Nothing has been changed then.
+pub fn carry_out(move: Move, policy: Policy = Policy {}, if_in_use: IfInUse = :wait) -> Outcome {
   // Only a confirmed deactivation on the old port lets the terminal be activated.
   claim before Olt.activate(_, serial, _) {
     serial == move.serial
@@ -190,12 +185,12 @@ pub fn carry_out(
       and place.port == move.old_port
       and place.profile == logged.old_profile
       and place.id == logged.original_id()
-      and (place.id == logged.old_id or not one_way)
+      and (place.id == logged.old_id or not policy.one_way)
   }
 
   // Nobody loses service unless the old port would take the terminal back, at the logged place.
   claim before Olt.deactivate(_, _, place) {
-    one_way
+    policy.one_way
       or (last Journal.start(logged) returned :saved
         and has_way_back(move, place.id, logged.old_id))
   }
@@ -206,16 +201,16 @@ pub fn carry_out(
       or (place.port == move.old_port and bring_up(side: :new_port) returned _)
   }
 
-  // With `keep_id`, it's only activated on the new port with the identifier that it had, and isn't
+  // With --keep-ids, it's only activated on the new port with the identifier that it had, and isn't
   // cut off until that one is held for it there.
   claim before Olt.activate(_, _, place) {
-    not keep_id
+    not keeps_ids(policy)
       or place.port == move.old_port
       or every Olt.deactivate(_, _, home) returned _ { was_assigned_only(home.id, place) }
   }
 
   claim before Olt.deactivate(_, _, home) {
-    not keep_id
+    not keeps_ids(policy)
       or any Slots.assign(port, _, preferred, _, or_none) returned some(_) {
         port.name == move.new_port and preferred == home.id and or_none
       }
@@ -223,7 +218,7 @@ pub fn carry_out(
 
   // Nothing else is refused a place for want of one identifier, least of all a rollback.
   claim before Slots.assign(port, _, _, _, or_none) {
-    not or_none or (keep_id and port.name == move.new_port)
+    not or_none or (keeps_ids(policy) and port.name == move.new_port)
   }
 
   // The log always has what a rerun needs to settle each operation that may take effect.
@@ -299,10 +294,10 @@ pub fn carry_out(
   }
 
   // The new place is secured first, so that nobody loses service for a move that can't fit.
-  kept_id = if keep_id { home.id } else { none }
-  want = want_for(move, kept_id)
+  required_id = policy.required_id(home.id)
+  want = want_for(move, required_id)
   new_id = stop.interruptible(
-    () => secure_new_place(move, want, waits_for_id)
+    () => secure_new_place(move, want, if_in_use)
   ) catch Refusal(refusal) {
     match refusal {
       :no_room => fail Wait { want }
@@ -311,7 +306,7 @@ pub fn carry_out(
     }
   }
 
-  old_id = if one_way {
+  old_id = if policy.one_way {
     home.id
   } else {
     stop.interruptible(() => secure_way_back(move, home.id)) catch e {
@@ -330,7 +325,7 @@ pub fn carry_out(
 
   Slots.hold(move.old_port, move.serial, old_id)
   match olt.deactivate(attempt.deactivation(), move.serial, home) {
-    :done => go_forward(attempt, kept_id)
+    :done => go_forward(attempt, required_id)
     :failed(reason) => {
       // An API that has restarted may call an operation failed because it had already been done.
       is_gone = olt.locate(move.serial).is_empty() catch e {
@@ -408,20 +403,20 @@ pub fn survey(move: Move) -> slots.Occupancy {
   Slots.occupancy(port, move.serial)
 }
 
-fn want_for(move: Move, kept_id: OnuId?) -> Want {
-  if kept_id is some(id) { return :required(id) }
+fn want_for(move: Move, required_id: OnuId?) -> Want {
+  if required_id is some(id) { return :required(id) }
   if move.wanted_id() is some(id) { :preferred(id) } else { :any_id }
 }
 
 // Holds a place on the new port, and returns its identifier. It fails with a Refusal if it can't.
-fn secure_new_place(move: Move, want: Want, waits_for_id: Bool) -> OnuId {
+fn secure_new_place(move: Move, want: Want, if_in_use: IfInUse) -> OnuId {
   // Such a move isn't an undo and has no identifier to wait for, so the ledger alone decides.
   wanted =
     want.id() else return secure_place(move.new_port, move.serial, none) else fail Refusal.no_room
   read_until_decided(move.new_port, (port, is_stale) => {
     occupancy = Slots.occupancy(port, move.serial)
     places = occupancy.free_places() - UndoOrder.places_owed(move, occupancy)
-    refused = admission.refusal(want, occupancy, places, waits_for_id)
+    refused = admission.refusal(want, occupancy, places, if_in_use)
     will_wait = refused is some(:no_room | :id_in_use(_))
     if is_stale and not will_wait and occupancy.holder_of(wanted) is not none { return :read_again }
     if refused is some(refusal) { fail refusal }
@@ -470,8 +465,8 @@ pub fn hold_places(attempt: Attempt) {
 
 // Takes up a move that was interrupted or stranded. A terminal that's on no port goes on as the
 // list now says, or back if the list no longer moves it. Returns the move that was tried too.
-// If there's a `kept_id`, it only goes on with that identifier.
-pub fn resume(attempt: Attempt, listed: Move?, kept_id: OnuId? = none) -> (Move, Outcome) {
+// If there's a `required_id`, it only goes on with that identifier.
+pub fn resume(attempt: Attempt, listed: Move?, required_id: OnuId? = none) -> (Move, Outcome) {
   // It only goes anywhere but back if the old port confirms the earlier run's deactivation.
   claim before Olt.activate(_, serial, place) {
     serial == attempt.move.serial
@@ -493,13 +488,15 @@ pub fn resume(attempt: Attempt, listed: Move?, kept_id: OnuId? = none) -> (Move,
         and (wanted == attempt.move or (wanted.undo is none and attempt.move.undo is none)))
   }
 
-  // If there's a `kept_id`, it only goes onward with that. It may still go back with any.
+  // If there's a `required_id`, it only goes onward with that. It may still go back with any.
   claim before Olt.activate(_, _, place) {
-    kept_id is none or place.port == attempt.move.old_port or was_assigned_only(kept_id, place)
+    required_id is none
+      or place.port == attempt.move.old_port
+      or was_assigned_only(required_id, place)
   }
 
   claim before Slots.assign(port, _, _, _, or_none) {
-    not or_none or (kept_id is not none and port.name == listed?.new_port)
+    not or_none or (required_id is not none and port.name == listed?.new_port)
   }
 
   // The earlier run's record is only replaced once its operations are over. Their ids are spent.
@@ -550,9 +547,11 @@ pub fn resume(attempt: Attempt, listed: Move?, kept_id: OnuId? = none) -> (Move,
     :stranded => Journal.start never returned :saved or did_all_it_could()
   }
 
-  // It says so just if the terminal has gone back with another identifier than `kept_id`.
+  // It says so just if the terminal has gone back with another identifier than `required_id`.
   claim result.1.lost_id
-    == (result.1.ending is :rolled_back and kept_id is some(kept) and not ends_with_id(kept))
+    == (result.1.ending is :rolled_back
+      and required_id is some(required)
+      and not ends_with_id(required))
 
   // The terminal may be out of service, so a stop makes no difference.
   claim never uses Stop.check except [Olt]
@@ -574,7 +573,7 @@ pub fn resume(attempt: Attempt, listed: Move?, kept_id: OnuId? = none) -> (Move,
     // An API that has restarted may deny the deactivation, but the identifier is then the logged
     // one.
     is_ours = not was_rolled_back and (was_deactivated or attempt.new_id == places[0].id)
-    outcome = outcome_of_settled(attempt, places, was_deactivated or was_rolled_back, kept_id)
+    outcome = outcome_of_settled(attempt, places, was_deactivated or was_rolled_back, required_id)
     return (move, Outcome { ..outcome, by_others: outcome.ending is :completed and not is_ours })
   }
 
@@ -586,10 +585,10 @@ pub fn resume(attempt: Attempt, listed: Move?, kept_id: OnuId? = none) -> (Move,
 
   Slots.release(move.new_port, move.serial)
   if onward is none {
-    return (move, go_back(next, "an earlier run left it on no port", kept_id))
+    return (move, go_back(next, "an earlier run left it on no port", required_id))
   }
 
-  (next.move, go_forward(next, kept_id))
+  (next.move, go_forward(next, required_id))
 }
 
 // The list may give a move another port or profile, but an undo has only one place to go.
@@ -619,7 +618,7 @@ fn outcome_of_settled(
   attempt: Attempt,
   places: [Place],
   had_left: Bool,
-  kept_id: OnuId?,
+  required_id: OnuId?,
 ) -> Outcome {
   move = attempt.move
   [place] = places else return outcome_for(move, places)
@@ -637,7 +636,7 @@ fn outcome_of_settled(
   Outcome {
     ending: :rolled_back,
     detail: "found back on the {name_of(:old_port, move)} port with id {place.id}",
-    lost_id: kept_id is some(kept) and kept != place.id,
+    lost_id: required_id is some(required) and required != place.id,
   }
 }
 
@@ -671,8 +670,8 @@ fn describe(places: [Place]) -> Text {
   "registered on {places.map(place => place.port).join(" and ")}"
 }
 
-fn go_forward(take attempt: Attempt, kept_id: OnuId?) -> Outcome {
-  match bring_up(edit attempt, :new_port, kept_id) {
+fn go_forward(take attempt: Attempt, required_id: OnuId?) -> Outcome {
+  match bring_up(edit attempt, :new_port, required_id) {
     :done => {
       Slots.release(attempt.move.old_port, attempt.move.serial)
       id = attempt.new_id else panic("an activation's identifier is logged before it's sent")
@@ -688,19 +687,19 @@ fn go_forward(take attempt: Attempt, kept_id: OnuId?) -> Outcome {
       attempt.new_id = none
       _ = record(attempt)
       Slots.release(attempt.move.new_port, attempt.move.serial)
-      go_back(attempt, "activation failed: {reason}", kept_id)
+      go_back(attempt, "activation failed: {reason}", required_id)
     }
     // The activation may still happen, so a rollback could put the terminal on both ports.
     :unknown(reason) => stranded("activation wasn't confirmed: {reason}")
   }
 }
 
-fn go_back(take attempt: Attempt, cause: Str, kept_id: OnuId?) -> Outcome {
+fn go_back(take attempt: Attempt, cause: Str, required_id: OnuId?) -> Outcome {
   match bring_up(edit attempt, :old_port) {
     :done => Outcome {
       ending: :rolled_back,
       detail: "{cause}; back with id {attempt.old_id}",
-      lost_id: kept_id is some(kept) and kept != attempt.old_id,
+      lost_id: required_id is some(required) and required != attempt.old_id,
     }
     :failed(reason) | :not_started(reason) => stranded("{cause}; rollback failed: {reason}")
     :unknown(reason) => stranded("{cause}; rollback wasn't confirmed: {reason}")
@@ -720,8 +719,8 @@ fn plan_for(attempt: Attempt, side: Side) -> Plan {
 }
 
 // Activates the terminal on one side of its move. The network is read again first, since others
-// may have changed it while the deactivation went on. If there's a `kept_id`, no other will do.
-fn bring_up(edit attempt: Attempt, side: Side, kept_id: OnuId? = none) -> Verdict {
+// may have changed it while the deactivation went on. If there's a `required_id`, no other will do.
+fn bring_up(edit attempt: Attempt, side: Side, required_id: OnuId? = none) -> Verdict {
   // It only gives up without asking if a read fails, the terminal is on a port, there's no room, or
   // the log fails.
   claim Olt.activate called
@@ -738,15 +737,23 @@ fn bring_up(edit attempt: Attempt, side: Side, kept_id: OnuId? = none) -> Verdic
   if not places.is_empty() { return :failed("the terminal is {describe(places)}") }
 
   planned = plan_for(attempt, side)
-  preferred = kept_id else planned.id else attempt.move.wanted_id()
-  assigned = secure_place(planned.port, serial, preferred, or_none: kept_id is not none) catch e {
+  preferred = required_id else planned.id else attempt.move.wanted_id()
+  assigned = secure_place(
+    planned.port,
+    serial,
+    preferred,
+    or_none: required_id is not none,
+  ) catch e {
     return :failed(e.reason())
   }
 
   id = assigned else {
     // Otherwise two terminals that want a port's last place would keep each other out.
     Slots.release(planned.port, serial)
-    if kept_id is some(kept) { return :failed("no room on {planned.port} for id {kept}") }
+    if required_id is some(required) {
+      return :failed("no room on {planned.port} for id {required}")
+    }
+
     return :failed("no room on {planned.port}")
   }
 

@@ -83,7 +83,7 @@ test "the log has the identifier that a terminal had, even if it's shared or hel
     else => {}
   }
 
-  expect carry_out(x_to_b, one_way: each(false, true)).ending == :completed
+  expect carry_out(x_to_b, Policy { one_way: each(false, true) }).ending == :completed
   expect Journal.start.calls[0].args.attempt.original_id() == 2
 }
 
@@ -357,14 +357,15 @@ test "an identifier is kept though it's out of range or shared on the old port" 
       )
     )
   )
-  expect carry_out(x_to_b, keep_id: true) == Outcome { ending: :completed, detail: "id 2" }
+  expect carry_out(x_to_b, Policy { keep_ids: true })
+    == Outcome { ending: :completed, detail: "id 2" }
   expect Journal.start.calls[0].args.attempt.old_id != 2
 }
 
 test "an identifier that's taken during the deactivation sends its terminal back" {
   Olt.add("U b 2")
   Olt.read_port.answer_next(port_b([1]))
-  expect carry_out(x_to_b, keep_id: true) == Outcome {
+  expect carry_out(x_to_b, Policy { keep_ids: true }) == Outcome {
     ending: :rolled_back,
     detail: "activation failed: no room on b for id 2; back with id 2",
   }
@@ -375,7 +376,7 @@ test "an identifier that's taken during the deactivation sends its terminal back
 test "a rollback still takes another identifier if it has to" {
   Olt.dark_ports = ["b"]
   Olt.add("U a 2")
-  expect carry_out(x_to_b, one_way: each(false, true), keep_id: true).detail
+  expect carry_out(x_to_b, Policy { one_way: each(false, true), keep_ids: true }).detail
     == "activation failed: no light; back with id 1"
 }
 
