@@ -29,9 +29,6 @@ pub data Attempt {
   unusable_id: OnuId? = none,  // The identifier that it had, if that couldn't be the way back.
 }
 
-// The identifier that the terminal had, if this is the first record with its key.
-pub fn Attempt.original_id(self) -> OnuId { @unusable_id else @old_id }
-
 pub fn Attempt.deactivation(self) -> Text { "{@key}-deactivate" }
 pub fn Attempt.activation(self) -> Text { "{@key}-activate-{@round}" }
 pub fn Attempt.rollback(self) -> Text { "{@key}-rollback-{@round}" }
@@ -67,9 +64,17 @@ Line is Json {
 
 const line_start = `{"event":"`
 
-// What earlier runs left, by serial number. A stranded terminal's attempt is still unfinished.
+// An attempt as its latest record has it. `original_id` is the identifier that the terminal had,
+// which comes from the first record, since a rollback may have tried another since.
+pub data Begun { attempt: Attempt, original_id: OnuId }
+
+// What earlier runs left. A stranded terminal's attempt is still unfinished.
+//
+// The two maps go by the serial number as it's spelled, and not by a SerialKey. A log from before
+// `respell` existed can have two spellings of one terminal, and a line with one mustn't end an
+// attempt with the other, whose terminal may be out of service.
 pub data History {
-  unfinished: Map<Text, Attempt> = Map(),
+  unfinished: Map<Text, Begun> = Map(),
   completed: Map<Text, Move> = Map(),
   trail: Trail = Trail.new(),
 }
@@ -77,11 +82,11 @@ pub data History {
 fn History.note(edit self, line: Line) {
   // A terminal's latest attempt is remembered until it has an outcome other than stranded.
   claim every serial: Text {
-    @unfinished.get(serial) == match line {
+    @unfinished.get(serial)?.attempt == match line {
       :started(Started { attempt, .. }) if attempt.move.serial == serial => attempt
       :ended(Ended { move, outcome, .. }) if move.serial == serial and outcome is not :stranded =>
         none
-      else => (old @unfinished).get(serial)
+      else => (old @unfinished).get(serial)?.attempt
     }
   }
 
@@ -95,17 +100,41 @@ fn History.note(edit self, line: Line) {
   }
 
   match line {
-    :started(Started { attempt, .. }) => {
-      _ = @completed.swap_remove(attempt.move.serial)
-      @unfinished[attempt.move.serial] = attempt
-      @trail.note_start(attempt)
-    }
-    :ended(Ended { move, outcome, detail, by_others, .. }) => {
-      if outcome is not :stranded { _ = @unfinished.swap_remove(move.serial) }
-      if outcome is :completed { @completed[move.serial] = move }
-      @trail.note_end(move, Outcome { ending: outcome, detail, by_others: by_others == true })
-    }
+    :started(Started { attempt, .. }) => @note_start(attempt)
+    :ended(Ended { move, outcome, detail, by_others, .. }) =>
+      @note_end(move, Outcome { ending: outcome, detail, by_others: by_others == true })
   }
+}
+
+pub fn History.note_start(edit self, attempt: Attempt) {
+  // What the terminal had is taken from the attempt's first record.
+  claim @unfinished.get(attempt.move.serial) is some(begun)
+    and begun.attempt == attempt
+    and begun.original_id == match (old @unfinished).get(attempt.move.serial) {
+      some(earlier) if earlier.attempt.key == attempt.key => earlier.original_id
+      else => attempt.unusable_id else attempt.old_id
+    }
+
+  serial = attempt.move.serial
+  original_id = match @unfinished.get(serial) {
+    some(earlier) if earlier.attempt.key == attempt.key => earlier.original_id
+    else => attempt.unusable_id else attempt.old_id
+  }
+
+  _ = @completed.swap_remove(serial)
+  @unfinished[serial] = Begun { attempt, original_id }
+  @trail.note_start(attempt.move)
+}
+
+pub fn History.note_end(edit self, move: Move, outcome: Outcome) {
+  // The trail is told that a move was begun just if this ends an attempt of its terminal.
+  claim before Trail.note_end(_, ended, how, begun) {
+    ended == move and how == outcome and begun == (old @unfinished).get(move.serial)
+  }
+
+  if outcome.ending is :stranded { return }
+  if outcome.ending is :completed { @completed[move.serial] = move }
+  @trail.note_end(move, outcome, @unfinished.swap_remove(move.serial))
 }
 
 pub fn History.has_completed(self, move: Move) -> Bool {
@@ -118,7 +147,7 @@ pub fn History.respell(self, list: [Move]) -> List<Move> {
   claim result.size == list.size
   claim every i in 0..list.size { result[i] == Move { ..list[i], serial: result[i].serial } }
 
-  logged = @completed.values() + @unfinished.values().map(attempt => attempt.move)
+  logged = @completed.values() + @unfinished.values().map(begun => begun.attempt.move)
   known = Map.of(logged, move => (move.terminal(), move))
   list.map(row => Move { ..row, serial: (known.get(row.terminal()) else row).serial })
 }

@@ -20,6 +20,8 @@ fn add_to_log(lines: [Line]) -> List<Bool> {
 
 fn history() -> History { open("log").1 }
 
+fn unfinished() -> List<Attempt> { history().unfinished.values().map(begun => begun.attempt) }
+
 fn started(new_id: OnuId) -> Line {
   :started(Started { at: Moment.epoch(), attempt: Attempt { ..attempt, new_id } })
 }
@@ -30,7 +32,7 @@ fn ended(outcome: Ending) -> Line {
 
 test "an attempt stays unfinished until it's completed, rolled back or skipped" {
   expect add_to_log([started(1)]) == [true]
-  expect history().unfinished.values() == [attempt]
+  expect unfinished() == [attempt]
 
   ending = each(Ending.all)
   expect add_to_log([ended(ending)]) == [true]
@@ -40,7 +42,7 @@ test "an attempt stays unfinished until it's completed, rolled back or skipped" 
 
 test "a new attempt replaces what was known of its terminal" {
   expect add_to_log([ended(:completed), started(1), started(3)]) == [true, true, true]
-  expect history().completed.is_empty() and history().unfinished.get("X")?.new_id == 3
+  expect history().completed.is_empty() and history().unfinished.get("X")?.attempt.new_id == 3
 }
 
 // The first version of this program could write such a log.
@@ -48,7 +50,7 @@ test "an attempt isn't forgotten because of a line that spells its serial number
   other = Attempt { ..attempt, move: Move { ..move, serial: "x" }, key: "other" }
   expect add_to_log([:started(Started { at: Moment.epoch(), attempt: other })]) == [true]
   expect add_to_log([started(1), ended(each(:completed, :rolled_back, :skipped))]) == [true, true]
-  expect history().unfinished.values() == [other]
+  expect unfinished() == [other]
 }
 
 test "an attempt is read back as it was saved, whatever text the API gave" (
@@ -65,13 +67,13 @@ test "an attempt is read back as it was saved, whatever text the API gave" (
 
   lines = [Line.started(Started { at: Moment.epoch(), attempt: awkward }), Line.ended(stranding)]
   expect add_to_log(lines) == [true, true]
-  expect history().unfinished.values() == [awkward]
+  expect unfinished() == [awkward]
 }
 
 test "a line that was acknowledged survives a power cut" {
   expect add_to_log([started(1)]) == [true]
   Disk.restart(each(0..10))
-  expect history().unfinished.values() == [attempt]
+  expect unfinished() == [attempt]
 }
 
 test "damage before the last line isn't taken for a torn end" {
@@ -130,7 +132,7 @@ test "an attempt is read with or without a place on its new port" {
       + field
       + "}}\n",
   )
-  expect history().unfinished.values() == [Attempt { ..attempt, new_id }]
+  expect unfinished() == [Attempt { ..attempt, new_id }]
 }
 
 test "some other file isn't erased because it begins with a zero" {

@@ -4,14 +4,13 @@ import printf
 import sockets
 import tasks
 import ./admission { IfInUse }
-import ./journal { Attempt, Ending, History, Journal, Outcome }
+import ./journal { Begun, Ending, History, Journal, Outcome }
 import ./mover
 import ./moves { Move }
 import ./olt
 import ./policy { Policy, keeps_ids }
 import ./slots { Ledger, Slots }
 import ./stop { Stop }
-import ./trail { Trail }
 import ./undo_order { UndoOrder, Undos }
 import ./waits { Wait, WaitList, Waits }
 
@@ -68,7 +67,10 @@ pub fn run(
   // so, and it's the one that its attempt began with.
   claim before mover.carry_out(_, given, _) { given == policy }
   claim before mover.resume(attempt, _, required_id) {
-    required_id == if keeps_ids(policy) { history.trail.original_id(attempt) } else { none }
+    any begun in history.unfinished.values() {
+      begun.attempt == attempt
+        and required_id == if keeps_ids(policy) { begun.original_id } else { none }
+    }
   }
 
   // The summary is taken last, so that no outcome is missing from it.
@@ -85,7 +87,7 @@ pub fn run(
       signals => tasks.cancel_when(
         () => {
           UndoOrder.plan(list, trades_first: false)
-          resumed = resume_all(history.unfinished.values(), list, parallel, history.trail, policy)
+          resumed = resume_all(history.unfinished.values(), list, parallel, policy)
           latest = if policy.undo { undos_after(resumed, rows, history) } else { list }
           to_do = still_to_do(latest, history, resumed)
 
@@ -117,12 +119,12 @@ fn undos_after(resumed: Map<Text, (Move, Outcome)>, rows: [Move], history: Histo
   claim every move in result { move.undo is not none }
 
   own = Set.of(history.respell(history.trail.undos(rows)))
-  var trail = copy history.trail
+  var after = copy history
   for _, (move, outcome) in resumed {
-    if not own.has(move) { trail.note_end(move, outcome) }
+    if not own.has(move) { after.note_end(move, outcome) }
   }
 
-  history.respell(trail.undos(rows))
+  history.respell(after.trail.undos(rows))
 }
 
 fn still_to_do(list: [Move], history: History, resumed: Map<Text, (Move, Outcome)>) -> List<Move> {
@@ -157,29 +159,27 @@ fn still_to_do(list: [Move], history: History, resumed: Map<Text, (Move, Outcome
 
 // These terminals may be out of service, so they come first, and even if the run has been stopped.
 fn resume_all(
-  attempts: [Attempt],
+  unfinished: [Begun],
   list: [Move],
   parallel: Count,
-  trail: Trail,
   policy: Policy,
 ) -> Map<Text, (Move, Outcome)> {
   // Every interrupted move's places are held before any of those moves goes on, and none after.
   claim before mover.resume(_, _) {
-    every attempt in attempts { mover.hold_places(attempt) called }
+    every begun in unfinished { mover.hold_places(begun.attempt) called }
   }
 
   claim before mover.hold_places(_) { mover.resume never called }
 
-  for attempt in attempts { mover.hold_places(attempt) }
+  for begun in unfinished { mover.hold_places(begun.attempt) }
 
-  Map.of_pairs(tasks.map(attempts, max_tasks: parallel, attempt => {
-    claim last mover.resume(attempt) returned (moved, how)
+  Map.of_pairs(tasks.map(unfinished, max_tasks: parallel, begun => {
+    claim last mover.resume(begun.attempt) returned (moved, how)
       and report(moved, how) called
-      and result == (attempt.move.serial, (moved, how))
+      and result == (begun.attempt.move.serial, (moved, how))
 
-    listed = list.first_where(move => move.serial == attempt.move.serial)
-    required_id = policy.required_id(trail.original_id(attempt))
-    (tried, outcome) = mover.resume(attempt, listed, required_id)
+    listed = list.first_where(move => move.serial == begun.attempt.move.serial)
+    (tried, outcome) = mover.resume(begun.attempt, listed, policy.required_id(begun.original_id))
     report(tried, outcome)
     (tried.serial, (tried, outcome))
   }))

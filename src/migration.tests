@@ -5,6 +5,7 @@ import sockets { FakeSignals, Signals }
 import system { FakeLog, FakeStdout }
 import ./fake_api { FakeApi, Operation }
 import ./fake_network { Network, Registration }
+import ./journal { Attempt }
 import ./olt { Olt, Place, Verdict }
 
 type PortName = a | b | c
@@ -110,18 +111,9 @@ fn World.end(edit self, id: Str, now: Moment) -> Verdict {
 
 fn World.end_lateness(edit self) { @late.clear() }
 
-fn World.start(edit self, attempt: Attempt) {
-  @history.unfinished[attempt.move.serial] = attempt
-  _ = @history.completed.swap_remove(attempt.move.serial)
-  @history.trail.note_start(attempt)
-}
+fn World.start(edit self, attempt: Attempt) { @history.note_start(attempt) }
 
-fn World.finish(edit self, move: Move, outcome: Outcome) {
-  ending = outcome.ending
-  if ending is not :stranded { _ = @history.unfinished.swap_remove(move.serial) }
-  if ending is :completed { @history.completed[move.serial] = move }
-  @history.trail.note_end(move, outcome)
-}
+fn World.finish(edit self, move: Move, outcome: Outcome) { @history.note_end(move, outcome) }
 
 fn World.read_log(self) -> History { @history }
 
@@ -242,7 +234,7 @@ fn expect_ways_back(network: Network) {
     port = network.port(place.port) else panic("the list only names a, b and c")
     vacated = slots.Port { ..port, onus: port.onus.filter(onu => onu.serial != serial) }
     with Slots = Ledger.new() {
-      for _, attempt in Outside.read_log().unfinished {
+      for _, Begun { attempt, .. } in Outside.read_log().unfinished {
         if attempt.move.serial.upper_ascii() != serial { mover.hold_places(attempt) }
       }
 

@@ -184,7 +184,7 @@ pub fn carry_out(move: Move, policy: Policy = Policy {}, if_in_use: IfInUse = :w
       and serial == move.serial
       and place.port == move.old_port
       and place.profile == logged.old_profile
-      and place.id == logged.original_id()
+      and place.id == (logged.unusable_id else logged.old_id)
       and (place.id == logged.old_id or not policy.one_way)
   }
 

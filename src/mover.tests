@@ -71,7 +71,7 @@ test "a terminal whose identifier is out of range has another kept for it, and l
   expect carry_out(Move { ..x_to_b, serial: "W" }).ending == :stranded
   expect Olt.deactivate.calls[0].args.place.id == 8
   expect Journal.start.calls[0].args.attempt.old_id == 1
-  expect Journal.start.calls[0].args.attempt.original_id() == 8
+  expect Journal.start.calls[0].args.attempt.unusable_id == 8
   expect carry_out(Move { ..x_to_b, serial: "V", new_port: "c" })
     == skipped(no_way_back("port a has no identifier in range for it"))
 }
@@ -84,7 +84,8 @@ test "the log has the identifier that a terminal had, even if it's shared or hel
   }
 
   expect carry_out(x_to_b, Policy { one_way: each(false, true) }).ending == :completed
-  expect Journal.start.calls[0].args.attempt.original_id() == 2
+  logged = Journal.start.calls[0].args.attempt
+  expect (logged.unusable_id else logged.old_id) == 2
 }
 
 test "a refused deactivation skips the move" {

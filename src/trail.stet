@@ -1,9 +1,8 @@
 // Keeps what the log says of the moves that were made, and turns a list into the moves that undo
 // it.
-import ./journal { Attempt, Outcome }
+import ./journal { Attempt, Begun, Outcome }
 import ./moves { Move, Restore }
 import ./serials { SerialKey }
-import ./slots { OnuId }
 
 // What a row is known by.
 data Route { terminal: SerialKey, old_port: Text, new_port: Text }
@@ -17,10 +16,7 @@ fn route_of(move: Move) -> Route {
   }
 }
 
-// A move that this program began, with the identifier and the profile that the terminal had.
-data Begun { move: Move, key: Text, old_id: OnuId, old_profile: Text }
-
-// `number` counts the moves that were completed before it.
+// A move that this program began and completed. `number` counts those before it.
 data Made { begun: Begun, number: Size }
 
 // An undo after which no move or undo of its terminal has been completed. It's in doubt if one
@@ -28,7 +24,6 @@ data Made { begun: Begun, number: Size }
 data Undone { route: Route, is_in_doubt: Bool = false }
 
 pub type Trail {
-  begun: Map<Text, Begun> = Map(),  // This is by serial number, like the log's unfinished attempts.
   made: Map<Route, List<Made>> = Map(),  // These haven't been undone. The latest is last.
   undone: Map<SerialKey, Undone> = Map(),
   count: Size = 0,
@@ -36,30 +31,18 @@ pub type Trail {
   // An undo is never itself undone.
   claim every route, moves in @made {
     every made in moves {
-      made.begun.move.undo is none
-        and route.terminal.capitals == made.begun.move.serial.upper_ascii()
-        and route.old_port == made.begun.move.old_port
-        and route.new_port == made.begun.move.new_port
+      made.begun.attempt.move.undo is none
+        and route.terminal.capitals == made.begun.attempt.move.serial.upper_ascii()
+        and route.old_port == made.begun.attempt.move.old_port
+        and route.new_port == made.begun.attempt.move.new_port
     }
   }
 
 pub fn Trail.new() -> Trail { Trail {} }
 
-pub fn Trail.note_start(edit self, attempt: Attempt) {
-  // What the terminal had is taken from the attempt's first record.
-  claim @begun.get(attempt.move.serial) is some(begun)
-    and begun.move == attempt.move
-    and begun.old_profile == attempt.old_profile
-    and begun.old_id == match (old @begun).get(attempt.move.serial) {
-      some(first) if first.key == attempt.key => first.old_id
-      else => attempt.original_id()
-    }
-
+pub fn Trail.note_start(edit self, move: Move) {
   claim identical(@made, old @made)
 
-  move = attempt.move
-  old_id = @original_id(attempt)
-  @begun[move.serial] = Begun { move, key: attempt.key, old_id, old_profile: attempt.old_profile }
   route = route_of(move)
   if move.undo is none
       and edit @undone.get(route.terminal) is some(undone)
@@ -68,28 +51,16 @@ pub fn Trail.note_start(edit self, attempt: Attempt) {
   }
 }
 
-// The identifier that the terminal had as the attempt began. A later record of the same attempt may
-// have another, which a rollback tried.
-pub fn Trail.original_id(self, attempt: Attempt) -> OnuId {
-  claim if @begun.get(attempt.move.serial) is some(first) and first.key == attempt.key {
-    result == first.old_id
-  }
-
-  match @begun.get(attempt.move.serial) {
-    some(first) if first.key == attempt.key => first.old_id
-    else => attempt.original_id()
-  }
-}
-
-pub fn Trail.note_end(edit self, move: Move, outcome: Outcome) {
+// `begun` is the attempt that this outcome ends, if there's one.
+pub fn Trail.note_end(edit self, move: Move, outcome: Outcome, take begun: Begun?) {
   // A move can only be undone if this program began it, and it was then completed.
   claim every route: Route {
     every made in @made_on(route) {
       (old self).made_on(route).has(made)
         or (outcome.ending is :completed
           and not outcome.by_others
-          and made.begun.move == move
-          and (old @begun).get(move.serial) == made.begun)
+          and made.begun.attempt.move == move
+          and old begun == made.begun)
     }
   }
 
@@ -112,13 +83,11 @@ pub fn Trail.note_end(edit self, move: Move, outcome: Outcome) {
     }
   }
 
-  if outcome.ending is :stranded { return }
-  attempt = @begun.swap_remove(move.serial)
   route = route_of(move)
 
   // A resumed move is skipped wherever its terminal turns up.
   if outcome.ending is :skipped
-      and attempt is not none
+      and begun is not none
       and edit @undone.get(route.terminal) is some(undone) {
     undone.is_in_doubt = true
   }
@@ -132,8 +101,8 @@ pub fn Trail.note_end(edit self, move: Move, outcome: Outcome) {
 
   // A move that wasn't begun was only found on its new port.
   _ = @undone.swap_remove(route.terminal)
-  if attempt is some(begun) and begun.move == move and not outcome.by_others {
-    @made.get_or_insert(route, []).push(Made { begun, number: @count })
+  if take begun is some(ours) and ours.attempt.move == move and not outcome.by_others {
+    @made.get_or_insert(route, []).push(Made { begun: ours, number: @count })
     @count += 1
   }
 }
@@ -142,7 +111,7 @@ spec fn Trail.made_on(self, route: Route) -> List<Made> { @made.get(route) else 
 
 pub fn Trail.has_completed(self, undo: Move) -> Bool {
   route = route_of(undo)
-  @undone.get(route.terminal) == Undone { route }
+  @undone.get(route.terminal) is some(undone) and undone.route == route and not undone.is_in_doubt
 }
 
 // The move that a row stands for. Right after the row's own undo there's none, or running the same
@@ -172,15 +141,16 @@ fn Trail.undo_of(self, row: Move) -> Move {
   // It only restores what the latest move with the row's terminal and ports changed.
   claim if result.undo is some(:restore(restore)) {
     @made_on(route_of(result)).last() is some(Made { begun, .. })
-      and (begun.move.serial, begun.move.old_port, begun.move.new_port)
+      and (begun.attempt.move.serial, begun.attempt.move.old_port, begun.attempt.move.new_port)
         == (result.serial, row.old_port, row.new_port)
-      and restore.given_profile == begun.move.profile
-      and restore.id == begun.old_id
-      and result.profile == begun.old_profile
+      and restore.given_profile == begun.attempt.move.profile
+      and restore.id == begun.original_id
+      and result.profile == begun.attempt.old_profile
   }
 
   back = Move { ..row, old_port: row.new_port, new_port: row.old_port, undo: :nothing }
   Made { begun, .. } = @move_for(route_of(back)) else return back
-  restore = Restore { id: begun.old_id, given_profile: begun.move.profile }
-  Move { ..back, serial: begun.move.serial, profile: begun.old_profile, undo: :restore(restore) }
+  Attempt { move, old_profile, .. } = begun.attempt
+  restore = Restore { id: begun.original_id, given_profile: move.profile }
+  Move { ..back, serial: move.serial, profile: old_profile, undo: :restore(restore) }
 }
