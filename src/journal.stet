@@ -23,11 +23,13 @@ pub data Attempt {
   move: Move,
   key: Text,
   round: Size = 0,
-  old_id: OnuId,  // This is the way back, which is nearly always the identifier that it had.
+  way_back_id: OnuId,  // A rollback asks for this. It's nearly always the identifier that it had.
   old_profile: Text,
   new_id: OnuId?,              // This is none while the move has no place on its new port.
   unusable_id: OnuId? = none,  // The identifier that it had, if that couldn't be the way back.
 }
+
+pub Attempt is Json { way_back_id as "old_id" }
 
 pub fn Attempt.deactivation(self) -> Text { "{@key}-deactivate" }
 pub fn Attempt.activation(self) -> Text { "{@key}-activate-{@round}" }
@@ -112,13 +114,13 @@ pub fn History.note_start(edit self, attempt: Attempt) {
     and begun.attempt == attempt
     and begun.original_id == match (old @unfinished).get(attempt.move.serial) {
       some(earlier) if earlier.attempt.key == attempt.key => earlier.original_id
-      else => attempt.unusable_id else attempt.old_id
+      else => attempt.unusable_id else attempt.way_back_id
     }
 
   serial = attempt.move.serial
   original_id = match @unfinished.get(serial) {
     some(earlier) if earlier.attempt.key == attempt.key => earlier.original_id
-    else => attempt.unusable_id else attempt.old_id
+    else => attempt.unusable_id else attempt.way_back_id
   }
 
   _ = @completed.swap_remove(serial)

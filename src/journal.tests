@@ -4,7 +4,7 @@ import tasks
 with Fs, Disk, FileInfo, FileControl = FakeDisk.new()
 
 const move = Move { serial: "X", old_port: "a", new_port: "b", profile: "gold" }
-const attempt = Attempt { move, key: "k", old_id: 2, old_profile: "basic", new_id: 1 }
+const attempt = Attempt { move, key: "k", way_back_id: 2, old_profile: "basic", new_id: 1 }
 
 // Lets one run open the log and add to it.
 fn add_to_log(lines: [Line]) -> List<Bool> {

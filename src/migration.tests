@@ -603,14 +603,14 @@ fn interrupt(move: Move, interruption: Interruption, taken: [(PortName, SmallId)
   if not is_denied { network.add("T a {id}") }
   Outside.set_network(network)
 
-  var attempt = Attempt { move, key: "k", old_id: id, old_profile: "basic", new_id: 9 }
+  var attempt = Attempt { move, key: "k", way_back_id: id, old_profile: "basic", new_id: 9 }
   Outside.start(attempt)
   if not is_denied {
     _ = operate(attempt.deactivation(), "deactivate", "T", Place { port: "a", id, profile: "" })
   }
 
   if went_back_with is some(other) and other > 0 {
-    attempt = Attempt { ..attempt, old_id: other, new_id: none }
+    attempt = Attempt { ..attempt, way_back_id: other, new_id: none }
     Outside.start(attempt)
     _ = operate(attempt.rollback(), "activate", "T", Place {
       port: "a",

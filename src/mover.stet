@@ -80,8 +80,11 @@ spec fn names_activation(logged: Attempt, operation: Str, serial: Str, place: Pl
         and place.port == logged.move.new_port
         and place.profile == logged.move.profile)
       or (operation == logged.rollback()
-        and place
-          == Place { port: logged.move.old_port, id: logged.old_id, profile: logged.old_profile }))
+        and place == Place {
+          port: logged.move.old_port,
+          id: logged.way_back_id,
+          profile: logged.old_profile,
+        }))
 }
 
 // The log has acknowledged a record of this activation. A later record has it too, since one that
@@ -184,15 +187,15 @@ pub fn carry_out(move: Move, policy: Policy = Policy {}, if_in_use: IfInUse = :w
       and serial == move.serial
       and place.port == move.old_port
       and place.profile == logged.old_profile
-      and place.id == (logged.unusable_id else logged.old_id)
-      and (place.id == logged.old_id or not policy.one_way)
+      and place.id == (logged.unusable_id else logged.way_back_id)
+      and (place.id == logged.way_back_id or not policy.one_way)
   }
 
   // Nobody loses service unless the old port would take the terminal back, at the logged place.
   claim before Olt.deactivate(_, _, place) {
     policy.one_way
       or (last Journal.start(logged) returned :saved
-        and has_way_back(move, place.id, logged.old_id))
+        and has_way_back(move, place.id, logged.way_back_id))
   }
 
   // It's only activated where it came from as a rollback, once going on has failed.
@@ -233,7 +236,8 @@ pub fn carry_out(move: Move, policy: Policy = Policy {}, if_in_use: IfInUse = :w
 
   // Both places are held before the terminal loses service, and for as long as it may need them.
   claim before Olt.deactivate(_, serial, place) {
-    (last Journal.start(logged) returned _ and Slots.hold(place.port, serial, logged.old_id) called)
+    (last Journal.start(logged) returned _
+        and Slots.hold(place.port, serial, logged.way_back_id) called)
       and Slots.release never called
       and any Slots.assign(port, _, _, _) returned some(_) { port.name == move.new_port }
   }
@@ -306,7 +310,7 @@ pub fn carry_out(move: Move, policy: Policy = Policy {}, if_in_use: IfInUse = :w
     }
   }
 
-  old_id = if policy.one_way {
+  way_back_id = if policy.one_way {
     home.id
   } else {
     stop.interruptible(() => secure_way_back(move, home.id)) catch e {
@@ -319,11 +323,11 @@ pub fn carry_out(move: Move, policy: Policy = Policy {}, if_in_use: IfInUse = :w
   }
 
   key = "{uuid.v4(Random.bytes(16))}"
-  unusable_id = if old_id == home.id { none } else { home.id }
-  attempt = Attempt { move, key, old_id, old_profile: home.profile, new_id, unusable_id }
+  unusable_id = if way_back_id == home.id { none } else { home.id }
+  attempt = Attempt { move, key, way_back_id, old_profile: home.profile, new_id, unusable_id }
   if not record(attempt) { return call_off(move, log_failed) }
 
-  Slots.hold(move.old_port, move.serial, old_id)
+  Slots.hold(move.old_port, move.serial, way_back_id)
   match olt.deactivate(attempt.deactivation(), move.serial, home) {
     :done => go_forward(attempt, required_id)
     :failed(reason) => {
@@ -447,7 +451,7 @@ fn no_way_back(reason: Str) -> Text { "no way back: {reason}; --one-way moves it
 
 // Holds the places of a move that an earlier run left unfinished, since either may yet be filled.
 pub fn hold_places(attempt: Attempt) {
-  claim Slots.hold(attempt.move.old_port, attempt.move.serial, attempt.old_id) called
+  claim Slots.hold(attempt.move.old_port, attempt.move.serial, attempt.way_back_id) called
   claim if attempt.new_id is some(id) {
     Slots.hold(attempt.move.new_port, attempt.move.serial, id) called
   }
@@ -459,7 +463,7 @@ pub fn hold_places(attempt: Attempt) {
 
   claim never uses Slots except [Slots.hold]
 
-  Slots.hold(attempt.move.old_port, attempt.move.serial, attempt.old_id)
+  Slots.hold(attempt.move.old_port, attempt.move.serial, attempt.way_back_id)
   if attempt.new_id is some(id) { Slots.hold(attempt.move.new_port, attempt.move.serial, id) }
 }
 
@@ -698,8 +702,8 @@ fn go_back(take attempt: Attempt, cause: Str, required_id: OnuId?) -> Outcome {
   match bring_up(edit attempt, :old_port) {
     :done => Outcome {
       ending: :rolled_back,
-      detail: "{cause}; back with id {attempt.old_id}",
-      lost_id: required_id is some(required) and required != attempt.old_id,
+      detail: "{cause}; back with id {attempt.way_back_id}",
+      lost_id: required_id is some(required) and required != attempt.way_back_id,
     }
     :failed(reason) | :not_started(reason) => stranded("{cause}; rollback failed: {reason}")
     :unknown(reason) => stranded("{cause}; rollback wasn't confirmed: {reason}")
@@ -713,7 +717,7 @@ data Plan { port: Text, id: OnuId?, profile: Text }
 fn plan_for(attempt: Attempt, side: Side) -> Plan {
   move = attempt.move
   match side {
-    :old_port => Plan { port: move.old_port, id: attempt.old_id, profile: attempt.old_profile }
+    :old_port => Plan { port: move.old_port, id: attempt.way_back_id, profile: attempt.old_profile }
     :new_port => Plan { port: move.new_port, id: attempt.new_id, profile: move.profile }
   }
 }
@@ -759,7 +763,7 @@ fn bring_up(edit attempt: Attempt, side: Side, required_id: OnuId? = none) -> Ve
 
   if id != planned.id {
     changed = match side {
-      :old_port => Attempt { ..attempt, old_id: id }
+      :old_port => Attempt { ..attempt, way_back_id: id }
       :new_port => Attempt { ..attempt, new_id: id }
     }
 

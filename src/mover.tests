@@ -70,7 +70,7 @@ test "a terminal whose identifier is out of range has another kept for it, and l
   Olt.activate.answer_next(:ok(:unknown("no reply")))
   expect carry_out(Move { ..x_to_b, serial: "W" }).ending == :stranded
   expect Olt.deactivate.calls[0].args.place.id == 8
-  expect Journal.start.calls[0].args.attempt.old_id == 1
+  expect Journal.start.calls[0].args.attempt.way_back_id == 1
   expect Journal.start.calls[0].args.attempt.unusable_id == 8
   expect carry_out(Move { ..x_to_b, serial: "V", new_port: "c" })
     == skipped(no_way_back("port a has no identifier in range for it"))
@@ -85,7 +85,7 @@ test "the log has the identifier that a terminal had, even if it's shared or hel
 
   expect carry_out(x_to_b, Policy { one_way: each(false, true) }).ending == :completed
   logged = Journal.start.calls[0].args.attempt
-  expect (logged.unusable_id else logged.old_id) == 2
+  expect (logged.unusable_id else logged.way_back_id) == 2
 }
 
 test "a refused deactivation skips the move" {
@@ -247,7 +247,14 @@ test "whatever calls are lost, confirmation comes first and no outage goes unrep
 // ## Resuming
 
 const w_to_b = Move { ..x_to_b, serial: "W" }  // W is on no port.
-const w_attempt = Attempt { move: w_to_b, key: "k", old_id: 3, old_profile: "basic", new_id: 4 }
+
+const w_attempt = Attempt {
+  move: w_to_b,
+  key: "k",
+  way_back_id: 3,
+  old_profile: "basic",
+  new_id: 4,
+}
 
 test "a terminal on no port goes on to the port that the list now gives" {
   Olt.settle.answer_next(:ok(:done))
@@ -272,7 +279,7 @@ test "it goes back if its deactivation was never confirmed" {
 test "if its old identifier has been taken, it goes back with another, which is logged first" {
   Olt.add("U a 3")
   expect resume(w_attempt, none).1.ending == :rolled_back
-  expect Journal.start.calls.map(call => call.args.attempt.old_id) == [3, 1]
+  expect Journal.start.calls.map(call => call.args.attempt.way_back_id) == [3, 1]
   expect Olt.activate.calls.map(call => (call.args.operation, call.args.place.id))
     == [("k-rollback-1", 1)]
 }
@@ -315,7 +322,10 @@ test "while an operation may still take effect, the terminal is left alone and k
 
 test "of two stranded terminals that want a port's last place, one gets it" {
   Olt.add("U a 1")
-  attempts = [w_attempt, Attempt { ..w_attempt, move: Move { ..w_to_b, serial: "V" }, old_id: 4 }]
+  attempts = [
+    w_attempt,
+    Attempt { ..w_attempt, move: Move { ..w_to_b, serial: "V" }, way_back_id: 4 },
+  ]
   for attempt in attempts { hold_places(attempt) }
   expect attempts.map(attempt => resume(attempt, none).1.ending) == [:stranded, :rolled_back]
 }
@@ -360,7 +370,7 @@ test "an identifier is kept though it's out of range or shared on the old port" 
   )
   expect carry_out(x_to_b, Policy { keep_ids: true })
     == Outcome { ending: :completed, detail: "id 2" }
-  expect Journal.start.calls[0].args.attempt.old_id != 2
+  expect Journal.start.calls[0].args.attempt.way_back_id != 2
 }
 
 test "an identifier that's taken during the deactivation sends its terminal back" {
@@ -448,6 +458,6 @@ test "an unfinished undo carries on only if it's listed, and a move never does f
     (forward, w_back, "W b 2 basic"),
   )
   Olt.settle.answer_next(:ok(:done))
-  _ = resume(Attempt { ..w_attempt, move: begun, old_id: 2, new_id: none }, listed)
+  _ = resume(Attempt { ..w_attempt, move: begun, way_back_id: 2, new_id: none }, listed)
   expect Olt.summary() == "{place}, {untouched}"
 }

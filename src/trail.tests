@@ -1,7 +1,7 @@
 import ./journal { Ending, History }
 
 const row = Move { serial: "X", old_port: "a", new_port: "b", profile: "gold" }
-const attempt = Attempt { move: row, key: "k", old_id: 21, old_profile: "basic", new_id: 1 }
+const attempt = Attempt { move: row, key: "k", way_back_id: 21, old_profile: "basic", new_id: 1 }
 
 const back = Move {
   serial: "X",
@@ -37,16 +37,16 @@ test "the latest move comes first, and stands for its row" {
   history.run(Attempt { ..attempt, move: y })
   expect history.trail.undos([z, row, y]).map(undo => undo.serial) == ["Y", "X", "Z"]
 
-  history.run(Attempt { ..attempt, key: "later", old_id: 5 })
-  history.run(Attempt { ..attempt, key: "failed", old_id: 6 }, :rolled_back)
+  history.run(Attempt { ..attempt, key: "later", way_back_id: 5 })
+  history.run(Attempt { ..attempt, key: "failed", way_back_id: 6 }, :rolled_back)
   expect history.trail.undos([z, y, row]).map(undo => undo.wanted_id()) == [5, 21, none]
 }
 
 test "the identifier is the one that the terminal had, whichever a rollback was to get" {
   var history = History {}
-  history.note_start(each(attempt, Attempt { ..attempt, old_id: 2, unusable_id: 21 }))
-  history.run(Attempt { ..attempt, old_id: 3 }, :stranded)
-  history.run(Attempt { ..attempt, old_id: 3, round: 1 })
+  history.note_start(each(attempt, Attempt { ..attempt, way_back_id: 2, unusable_id: 21 }))
+  history.run(Attempt { ..attempt, way_back_id: 3 }, :stranded)
+  history.run(Attempt { ..attempt, way_back_id: 3, round: 1 })
   expect history.trail.undos([row]) == [back]
 }
 
@@ -55,7 +55,7 @@ test "an undo can be tried until it's completed, and is never itself undone" {
   history.run(attempt)
   ending = each(Ending.all)
   history.run(
-    Attempt { ..attempt, move: back, key: "undo", old_id: 1, old_profile: "gold" },
+    Attempt { ..attempt, move: back, key: "undo", way_back_id: 1, old_profile: "gold" },
     ending,
   )
   expect history.trail.has_completed(back) == (ending is :completed)
@@ -85,7 +85,7 @@ test "nor once another move was begun and skipped, though it does if that was ro
 test "an earlier move with the same ports is only undone once the terminal has been moved since" {
   var history = History {}
   history.run(attempt)
-  history.run(Attempt { ..attempt, key: "later", old_id: 5 })
+  history.run(Attempt { ..attempt, key: "later", way_back_id: 5 })
   history.end(history.trail.undo_of(row), :completed)
   if each(true, false) {
     history.run(Attempt { ..attempt, key: "failed" }, :rolled_back)
