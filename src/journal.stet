@@ -14,8 +14,8 @@ pub table Ending | label: Str {
 }
 
 // `by_others` is for a move that this program began, and someone else then made from its start.
-// `lost_id` is for a terminal that was to keep its identifier, and is back with another.
-pub data Outcome { ending: Ending, detail: Text, by_others: Bool = false, lost_id: Bool = false }
+// `back_with` is the identifier of a terminal that's rolled back.
+pub data Outcome { ending: Ending, detail: Text, by_others: Bool = false, back_with: OnuId? = none }
 
 // All that a later run needs to finish or undo a move that has begun. The ids of its operations
 // are made from `key`. An id works only once, so each run that takes the move up adds to `round`.
@@ -52,6 +52,8 @@ pub port Journal {
   start(attempt: Attempt) keeps within forever -> saved | failed
   finish(move: Move, outcome: Outcome) keeps within forever -> saved | failed
 }
+
+pub const write_failed = "the log can't be written"
 
 // ## The file, which has one JSON object on each line
 

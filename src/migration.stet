@@ -5,7 +5,7 @@ import sockets
 import tasks
 import ./admission { IfInUse }
 import ./journal { Begun, Ending, History, Journal, Outcome }
-import ./mover
+import ./mover { Resumed }
 import ./moves { Move }
 import ./olt
 import ./policy { Policy, keeps_ids }
@@ -115,26 +115,26 @@ pub fn run(
 
 // A resumed move that turned out to have reached its new port can now be undone too. So can the
 // move before a resumed undo, unless that undo was the row's own.
-fn undos_after(resumed: Map<Text, (Move, Outcome)>, rows: [Move], history: History) -> List<Move> {
+fn undos_after(resumed: Map<Text, Resumed>, rows: [Move], history: History) -> List<Move> {
   claim every move in result { move.undo is not none }
 
   own = Set.of(history.respell(history.trail.undos(rows)))
   var after = copy history
-  for _, (move, outcome) in resumed {
+  for _, Resumed { move, outcome, .. } in resumed {
     if not own.has(move) { after.note_end(move, outcome) }
   }
 
   history.respell(after.trail.undos(rows))
 }
 
-fn still_to_do(list: [Move], history: History, resumed: Map<Text, (Move, Outcome)>) -> List<Move> {
+fn still_to_do(list: [Move], history: History, resumed: Map<Text, Resumed>) -> List<Move> {
   // A stranded terminal isn't tried again, since a new outcome would take its place in the log and
   // in the summary. Nor is one that has lost the identifier it was to keep, or a completed move.
   // Every other move is.
   claim result == list.filter(move => match resumed.get(move.serial) {
-    some((_, Outcome { ending: :stranded, .. })) => false
-    some((_, Outcome { lost_id: true, .. })) => false
-    some((tried, Outcome { ending: :completed, .. })) => tried != move
+    some(Resumed { outcome: Outcome { ending: :stranded, .. }, .. }) => false
+    some(Resumed { has_lost_id: true, .. }) => false
+    some(Resumed { move: tried, outcome: Outcome { ending: :completed, .. }, .. }) => tried != move
     some(_) => true
     none if move.undo is none => history.completed.get(move.serial) != move
     none => not history.trail.has_completed(move)
@@ -144,8 +144,9 @@ fn still_to_do(list: [Move], history: History, resumed: Map<Text, (Move, Outcome
 
   var to_do = List<Move>()
   for move in list {
-    if resumed.get(move.serial) is some((tried, Outcome { ending, lost_id, .. })) {
-      is_settled = ending is :stranded or lost_id or (ending is :completed and tried == move)
+    if resumed.get(move.serial) is some(Resumed { move: tried, outcome, has_lost_id }) {
+      is_done = outcome.ending is :completed and tried == move
+      is_settled = is_done or outcome.ending is :stranded or has_lost_id
       if not is_settled { to_do.push(move) }
     } else if history.has_completed(move) {
       show(move, Outcome { ending: :completed, detail: "in an earlier run" })
@@ -163,7 +164,7 @@ fn resume_all(
   list: [Move],
   parallel: Count,
   policy: Policy,
-) -> Map<Text, (Move, Outcome)> {
+) -> Map<Text, Resumed> {
   // Every interrupted move's places are held before any of those moves goes on, and none after.
   claim before mover.resume(_, _) {
     every begun in unfinished { mover.hold_places(begun.attempt) called }
@@ -174,14 +175,14 @@ fn resume_all(
   for begun in unfinished { mover.hold_places(begun.attempt) }
 
   Map.of_pairs(tasks.map(unfinished, max_tasks: parallel, begun => {
-    claim last mover.resume(begun.attempt) returned (moved, how)
-      and report(moved, how) called
-      and result == (begun.attempt.move.serial, (moved, how))
+    claim last mover.resume(begun.attempt) returned ended
+      and report(ended.move, ended.outcome) called
+      and result == (begun.attempt.move.serial, ended)
 
     listed = list.first_where(move => move.serial == begun.attempt.move.serial)
-    (tried, outcome) = mover.resume(begun.attempt, listed, policy.required_id(begun.original_id))
-    report(tried, outcome)
-    (tried.serial, (tried, outcome))
+    resumed = mover.resume(begun.attempt, listed, policy.required_id(begun.original_id))
+    report(resumed.move, resumed.outcome)
+    (resumed.move.serial, resumed)
   }))
 }
 
@@ -313,7 +314,7 @@ fn report(move: Move, outcome: Outcome) {
   claim Run.note(move.serial, outcome.ending) called
   claim Journal.finish(move, outcome) returned :saved or Stop.now called
 
-  if Journal.finish(move, outcome) is not :saved { Stop.now("the log can't be written") }
+  if Journal.finish(move, outcome) is not :saved { Stop.now(journal.write_failed) }
   show(move, outcome)
 }
 

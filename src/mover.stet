@@ -10,8 +10,6 @@ import ./stop { Stop }
 import ./undo_order { UndoOrder }
 import ./waits { Wait }
 
-const log_failed = "the log can't be written"
-
 // ## Terms for the claims, each about the calls that one move has made so far
 
 spec fn has_every_activation_failed() -> Bool {
@@ -325,7 +323,7 @@ pub fn carry_out(move: Move, policy: Policy = Policy {}, if_in_use: IfInUse = :w
   key = "{uuid.v4(Random.bytes(16))}"
   unusable_id = if way_back_id == home.id { none } else { home.id }
   attempt = Attempt { move, key, way_back_id, old_profile: home.profile, new_id, unusable_id }
-  if not record(attempt) { return call_off(move, log_failed) }
+  if not record(attempt) { return call_off(move, journal.write_failed) }
 
   Slots.hold(move.old_port, move.serial, way_back_id)
   match olt.deactivate(attempt.deactivation(), move.serial, home) {
@@ -387,7 +385,7 @@ pub fn not_started(cause: Str) -> Text { "not started, since {cause}" }
 // Returns whether the log took the attempt. If it didn't, the run stops.
 fn record(attempt: Attempt) -> Bool {
   if Journal.start(attempt) is :saved { return true }
-  Stop.now(log_failed)
+  Stop.now(journal.write_failed)
   false
 }
 
@@ -467,10 +465,14 @@ pub fn hold_places(attempt: Attempt) {
   if attempt.new_id is some(id) { Slots.hold(attempt.move.new_port, attempt.move.serial, id) }
 }
 
+// `move` is the one that was tried. `has_lost_id` is for a terminal that was to keep its
+// identifier, and is back with another.
+pub data Resumed { move: Move, outcome: Outcome, has_lost_id: Bool = false }
+
 // Takes up a move that was interrupted or stranded. A terminal that's on no port goes on as the
-// list now says, or back if the list no longer moves it. Returns the move that was tried too.
-// If there's a `required_id`, it only goes on with that identifier.
-pub fn resume(attempt: Attempt, listed: Move?, required_id: OnuId? = none) -> (Move, Outcome) {
+// list now says, or back if the list no longer moves it. If there's a `required_id`, it only goes
+// on with that identifier.
+pub fn resume(attempt: Attempt, listed: Move?, required_id: OnuId? = none) -> Resumed {
   // It only goes anywhere but back if the old port confirms the earlier run's deactivation.
   claim before Olt.activate(_, serial, place) {
     serial == attempt.move.serial
@@ -544,16 +546,16 @@ pub fn resume(attempt: Attempt, listed: Move?, required_id: OnuId? = none) -> (M
     }
 
   // A terminal that's on no port is brought up again or reported as stranded.
-  claim match result.1.ending {
-    :completed => ends_on(attempt.move.serial, result.0.new_port, result.0.profile)
+  claim match result.outcome.ending {
+    :completed => ends_on(attempt.move.serial, result.move.new_port, result.move.profile)
     :rolled_back => ends_on(attempt.move.serial, attempt.move.old_port, attempt.old_profile)
     :skipped => last Olt.locate returned :found(places) and not places.is_empty()
     :stranded => Journal.start never returned :saved or did_all_it_could()
   }
 
   // It says so just if the terminal has gone back with another identifier than `required_id`.
-  claim result.1.lost_id
-    == (result.1.ending is :rolled_back
+  claim result.has_lost_id
+    == (result.outcome.ending is :rolled_back
       and required_id is some(required)
       and not ends_with_id(required))
 
@@ -561,38 +563,59 @@ pub fn resume(attempt: Attempt, listed: Move?, required_id: OnuId? = none) -> (M
   claim never uses Stop.check except [Olt]
 
   // The log forgets an attempt that isn't stranded, so none of its operations may be left open.
-  claim result.1.ending is :stranded or is_over(attempt)
-  claim result.0.serial == attempt.move.serial and (result.0 == attempt.move or result.0 == listed)
+  claim result.outcome.ending is :stranded or is_over(attempt)
+  claim result.move.serial == attempt.move.serial
+    and (result.move == attempt.move or result.move == listed)
 
+  settled = settle_operations(attempt) catch problem {
+    outcome = stranded("can't tell how an earlier run left it: {problem.reason()}")
+    return Resumed { move: attempt.move, outcome }
+  }
+
+  (move, outcome) = if settled.places.is_empty() {
+    goes_on =
+      settled.was_deactivated and listed is some(wanted) and carries_on(wanted, attempt.move)
+    reconnect(attempt, onward: if goes_on { listed } else { none }, required_id)
+  } else {
+    (attempt.move, leave_where_found(attempt, settled))
+  }
+
+  has_lost_id = required_id is not none and outcome.back_with is some(id) and id != required_id
+  Resumed { move, outcome, has_lost_id }
+}
+
+// Takes a terminal that's on no port onward, or else back. Returns the move that was tried too.
+fn reconnect(attempt: Attempt, onward: Move?, required_id: OnuId?) -> (Move, Outcome) {
   move = attempt.move
-  (was_deactivated, was_rolled_back, places) = settle(attempt) catch problem {
-    return (move, stranded("can't tell how an earlier run left it: {problem.reason()}"))
-  }
-
-  if not places.is_empty() {
-    Slots.release(move.new_port, move.serial)
-    Slots.release(move.old_port, move.serial)
-    for place in places { Slots.hold(place.port, move.serial, place.id) }
-
-    // An API that has restarted may deny the deactivation, but the identifier is then the logged
-    // one.
-    is_ours = not was_rolled_back and (was_deactivated or attempt.new_id == places[0].id)
-    outcome = outcome_of_settled(attempt, places, was_deactivated or was_rolled_back, required_id)
-    return (move, Outcome { ..outcome, by_others: outcome.ending is :completed and not is_ours })
-  }
-
-  is_listed = listed is some(wanted) and carries_on(wanted, move)
-  onward = if is_listed and was_deactivated { listed } else { none }
   round = Size.of(attempt.round + 1) else return (move, stranded("its round in the log is wrong"))
   next = Attempt { ..attempt, move: onward else move, round, new_id: none }
-  if not record(next) { return (move, stranded(log_failed)) }
+  if not record(next) { return (move, stranded(journal.write_failed)) }
 
   Slots.release(move.new_port, move.serial)
   if onward is none {
-    return (move, go_back(next, "an earlier run left it on no port", required_id))
+    return (move, go_back(next, "an earlier run left it on no port"))
   }
 
   (next.move, go_forward(next, required_id))
+}
+
+fn leave_where_found(attempt: Attempt, settled: Settled) -> Outcome {
+  Settled { was_deactivated, was_rolled_back, places } = settled
+  move = attempt.move
+  Slots.release(move.new_port, move.serial)
+  Slots.release(move.old_port, move.serial)
+  for place in places { Slots.hold(place.port, move.serial, place.id) }
+
+  [place] = places else return outcome_for(move, places)
+  if place.port == move.old_port {
+    if was_deactivated or was_rolled_back { return found_back(attempt, place) }
+    return skipped("an earlier run ended before deactivating it")
+  }
+
+  // An API that has restarted may deny the deactivation, but the identifier is then the logged one.
+  is_ours = not was_rolled_back and (was_deactivated or attempt.new_id == place.id)
+  outcome = outcome_for(move, places)
+  Outcome { ..outcome, by_others: outcome.ending is :completed and not is_ours }
 }
 
 // The list may give a move another port or profile, but an undo has only one place to go.
@@ -601,13 +624,15 @@ fn carries_on(listed: Move, begun: Move) -> Bool {
   listed.serial == begun.serial and listed.old_port == begun.old_port
 }
 
-// Makes sure that none of an attempt's operations can still take effect. Returns whether the old
-// port confirmed the deactivation, whether it confirmed a rollback, and where the terminal is.
-fn settle(attempt: Attempt) -> (Bool, Bool, List<Place>) {
+// Which of an attempt's operations the old port confirmed, and where the terminal is now.
+data Settled { was_deactivated: Bool, was_rolled_back: Bool, places: List<Place> }
+
+// Makes sure that none of an attempt's operations can still take effect.
+fn settle_operations(attempt: Attempt) -> Settled {
   was_deactivated = was_done(attempt.deactivation())
   _ = was_done(attempt.activation())
   was_rolled_back = was_done(attempt.rollback())
-  (was_deactivated, was_rolled_back, olt.locate(attempt.move.serial))
+  Settled { was_deactivated, was_rolled_back, places: olt.locate(attempt.move.serial) }
 }
 
 fn was_done(operation: Str) -> Bool {
@@ -618,30 +643,14 @@ fn was_done(operation: Str) -> Bool {
   }
 }
 
-fn outcome_of_settled(
-  attempt: Attempt,
-  places: [Place],
-  had_left: Bool,
-  required_id: OnuId?,
-) -> Outcome {
-  move = attempt.move
-  [place] = places else return outcome_for(move, places)
-  if place.port != move.old_port { return outcome_for(move, places) }
-  if not had_left {
-    return skipped("an earlier run ended before deactivating it")
-  }
-
+// Describes a terminal that had left its old port, and is there again.
+fn found_back(attempt: Attempt, place: Place) -> Outcome {
+  port = name_of(:old_port, attempt.move)
   if place.profile != attempt.old_profile {
-    return skipped(
-      "back on the {name_of(:old_port, move)} port, but with the profile {place.profile}"
-    )
+    return skipped("back on the {port} port, but with the profile {place.profile}")
   }
 
-  Outcome {
-    ending: :rolled_back,
-    detail: "found back on the {name_of(:old_port, move)} port with id {place.id}",
-    lost_id: required_id is some(required) and required != place.id,
-  }
+  rolled_back("found back on the {port} port", place.id)
 }
 
 // Describes a terminal that isn't where the move starts.
@@ -691,20 +700,16 @@ fn go_forward(take attempt: Attempt, required_id: OnuId?) -> Outcome {
       attempt.new_id = none
       _ = record(attempt)
       Slots.release(attempt.move.new_port, attempt.move.serial)
-      go_back(attempt, "activation failed: {reason}", required_id)
+      go_back(attempt, "activation failed: {reason}")
     }
     // The activation may still happen, so a rollback could put the terminal on both ports.
     :unknown(reason) => stranded("activation wasn't confirmed: {reason}")
   }
 }
 
-fn go_back(take attempt: Attempt, cause: Str, required_id: OnuId?) -> Outcome {
+fn go_back(take attempt: Attempt, cause: Str) -> Outcome {
   match bring_up(edit attempt, :old_port) {
-    :done => Outcome {
-      ending: :rolled_back,
-      detail: "{cause}; back with id {attempt.way_back_id}",
-      lost_id: required_id is some(required) and required != attempt.way_back_id,
-    }
+    :done => rolled_back("{cause}; back", attempt.way_back_id)
     :failed(reason) | :not_started(reason) => stranded("{cause}; rollback failed: {reason}")
     :unknown(reason) => stranded("{cause}; rollback wasn't confirmed: {reason}")
   }
@@ -767,7 +772,7 @@ fn bring_up(edit attempt: Attempt, side: Side, required_id: OnuId? = none) -> Ve
       :new_port => Attempt { ..attempt, new_id: id }
     }
 
-    if not record(changed) { return :failed(log_failed) }
+    if not record(changed) { return :failed(journal.write_failed) }
     attempt = changed
   }
 
@@ -812,3 +817,7 @@ fn call_off(move: Move, reason: Str) -> Outcome {
 
 pub fn skipped(reason: Str) -> Outcome { Outcome { ending: :skipped, detail: reason } }
 fn stranded(reason: Str) -> Outcome { Outcome { ending: :stranded, detail: reason } }
+
+fn rolled_back(how: Str, id: OnuId) -> Outcome {
+  Outcome { ending: :rolled_back, detail: "{how} with id {id}", back_with: id }
+}

@@ -44,7 +44,7 @@ test "nothing is deactivated without room, a known port and a log" {
   Olt.read_port.answer_next(port_b([]))
   expect carry_out(Move { ..x_to_b, new_port: "B" }) fails olt.Problem.unreadable(_)
   Journal.start.answer_next(:failed)
-  expect carry_out(x_to_b) == skipped(log_failed)
+  expect carry_out(x_to_b) == skipped(journal.write_failed)
   expect Olt.deactivate never called
 }
 
@@ -121,8 +121,12 @@ test "a deactivation that's in doubt, or confirmed falsely, activates nothing" {
 
 test "a failed activation restores the old identifier and profile" {
   Olt.activate.answer_next(:ok(each(:failed("no light"), :not_started("no light"))))
-  expect carry_out(x_to_b)
-    == Outcome { ending: :rolled_back, detail: "activation failed: no light; back with id 2" }
+  expect carry_out(x_to_b) == Outcome {
+    ending: :rolled_back,
+    detail: "activation failed: no light; back with id 2",
+    back_with: 2,
+  }
+
   expect Olt.summary() == untouched
 }
 
@@ -148,8 +152,8 @@ test "an identifier that can't be logged isn't used" {
   Olt.read_port.answer_next(port_b([]))
   Journal.start.answer_next(:saved)
   Journal.start.answer_next(:failed)
-  expect carry_out(x_to_b).detail == "activation failed: {log_failed}; back with id 2"
-  expect Olt.summary() == untouched and Stop.reason() == log_failed
+  expect carry_out(x_to_b).detail == "activation failed: {journal.write_failed}; back with id 2"
+  expect Olt.summary() == untouched and Stop.reason() == journal.write_failed
 }
 
 test "a port that fills up during the deactivation sends the terminal back" {
@@ -259,7 +263,8 @@ const w_attempt = Attempt {
 test "a terminal on no port goes on to the port that the list now gives" {
   Olt.settle.answer_next(:ok(:done))
   w_to_c = Move { ..w_to_b, new_port: "c" }
-  expect resume(w_attempt, w_to_c) == (w_to_c, Outcome { ending: :completed, detail: "id 1" })
+  expect resume(w_attempt, w_to_c)
+    == Resumed { move: w_to_c, outcome: Outcome { ending: :completed, detail: "id 1" } }
   expect Olt.settle.calls.map(call => call.args.operation)
     == ["k-deactivate", "k-activate-0", "k-rollback-0"]
   expect Olt.activate.calls.map(call => call.args.operation) == ["k-activate-1"]
@@ -267,18 +272,19 @@ test "a terminal on no port goes on to the port that the list now gives" {
 
 test "it goes back if it's no longer listed from there" {
   Olt.settle.answer_next(:ok(:done))
-  expect resume(w_attempt, each(none, Move { ..w_to_b, old_port: "c" })).1.ending == :rolled_back
+  expect resume(w_attempt, each(none, Move { ..w_to_b, old_port: "c" })).outcome.ending
+    == :rolled_back
   expect Olt.summary() == "W a 3 basic, {untouched}"
 }
 
 test "it goes back if its deactivation was never confirmed" {
-  expect resume(w_attempt, w_to_b).1.ending == :rolled_back
+  expect resume(w_attempt, w_to_b).outcome.ending == :rolled_back
   expect Olt.summary() == "W a 3 basic, {untouched}"
 }
 
 test "if its old identifier has been taken, it goes back with another, which is logged first" {
   Olt.add("U a 3")
-  expect resume(w_attempt, none).1.ending == :rolled_back
+  expect resume(w_attempt, none).outcome.ending == :rolled_back
   expect Journal.start.calls.map(call => call.args.attempt.way_back_id) == [3, 1]
   expect Olt.activate.calls.map(call => (call.args.operation, call.args.place.id))
     == [("k-rollback-1", 1)]
@@ -286,12 +292,13 @@ test "if its old identifier has been taken, it goes back with another, which is 
 
 test "it stays stranded while the log can't be written" {
   Journal.start.answer_next(:failed)
-  expect resume(w_attempt, w_to_b) == (w_to_b, stranded(log_failed))
+  expect resume(w_attempt, w_to_b)
+    == Resumed { move: w_to_b, outcome: stranded(journal.write_failed) }
   expect Olt.activate never called
 }
 
 test "a round that can't be added to strands just that terminal" {
-  expect resume(Attempt { ..w_attempt, round: 1 << 56 }, w_to_b).1.ending == :stranded
+  expect resume(Attempt { ..w_attempt, round: 1 << 56 }, w_to_b).outcome.ending == :stranded
   expect Olt.activate never called
 }
 
@@ -299,14 +306,14 @@ test "a terminal that someone has put on a port by hand is left there" {
   Olt.settle.answer_next(:ok(:done))
   (terminal, ending) = each(("W a 1", Ending.rolled_back), ("W c 1", Ending.skipped))
   Olt.add(terminal)
-  expect resume(w_attempt, w_to_b).1.ending == ending
+  expect resume(w_attempt, w_to_b).outcome.ending == ending
   expect Olt.activate never called
 }
 
 test "one that was put back with another profile doesn't count as rolled back" {
   Olt.settle.answer_next(:ok(:done))
   Olt.add("W a 1")
-  expect resume(Attempt { ..w_attempt, old_profile: "silver" }, w_to_b).1
+  expect resume(Attempt { ..w_attempt, old_profile: "silver" }, w_to_b).outcome
     == skipped("back on the old port, but with the profile basic")
   expect Olt.activate never called
 }
@@ -315,7 +322,7 @@ test "while an operation may still take effect, the terminal is left alone and k
   for _ in 0..each(0..3) { Olt.settle.answer_next(:ok(:done)) }
   Olt.settle.answer_next(:ok(:unknown("no reply")))
   hold_places(Attempt { ..w_attempt, new_id: 2 })
-  expect resume(w_attempt, w_to_b).1.ending == :stranded
+  expect resume(w_attempt, w_to_b).outcome.ending == :stranded
   expect Olt.activate never called
   expect carry_out(x_to_b).detail == "id 3"
 }
@@ -327,7 +334,7 @@ test "of two stranded terminals that want a port's last place, one gets it" {
     Attempt { ..w_attempt, move: Move { ..w_to_b, serial: "V" }, way_back_id: 4 },
   ]
   for attempt in attempts { hold_places(attempt) }
-  expect attempts.map(attempt => resume(attempt, none).1.ending) == [:stranded, :rolled_back]
+  expect attempts.map(attempt => resume(attempt, none).outcome.ending) == [:stranded, :rolled_back]
 }
 
 test "a place that a stranded terminal gave up doesn't keep another from going back in a rerun" {
@@ -344,7 +351,7 @@ test "a place that a stranded terminal gave up doesn't keep another from going b
   with Slots = Ledger.new() {
     hold_places(logged)
     Olt.settle.answer_next(:ok(:unknown("no reply")))
-    expect resume(logged, x_to_b).1.ending == :stranded
+    expect resume(logged, x_to_b).outcome.ending == :stranded
     expect carry_out(Move { ..x_to_b, serial: "Y", old_port: "b", new_port: "c" }).ending
       == :rolled_back
   }
@@ -379,6 +386,7 @@ test "an identifier that's taken during the deactivation sends its terminal back
   expect carry_out(x_to_b, Policy { keep_ids: true }) == Outcome {
     ending: :rolled_back,
     detail: "activation failed: no room on b for id 2; back with id 2",
+    back_with: 2,
   }
 
   expect Olt.summary() == "U b 2 basic, {untouched}" and offered_on("b") == 3
@@ -441,7 +449,7 @@ test "a move that's found done is someone else's if it never left, or had gone b
 
   Olt.add(terminal)
   Olt.set_profile("W", "gold")
-  outcome = resume(w_attempt, none).1
+  outcome = resume(w_attempt, none).outcome
   expect outcome.ending == :completed and outcome.by_others == by_others
 }
 
