@@ -8,6 +8,7 @@ import ./journal { Begun, Ending, History, Journal, Outcome }
 import ./mover { Resumed }
 import ./moves { Move }
 import ./olt
+import ./outcomes { skipped }
 import ./policy { Policy, keeps_ids }
 import ./slots { Ledger, Slots }
 import ./stop { Stop }
@@ -203,7 +204,7 @@ fn move_all(list: [Move], parallel: Count, policy: Policy) {
     if is_over { break }
   }
 
-  for move in waiting { report(move, mover.skipped("no room on {move.new_port}")) }
+  for move in waiting { report(move, skipped("no room on {move.new_port}")) }
 }
 
 fn still_waiting(moves: [Move]) -> List<Move> {
@@ -301,7 +302,7 @@ fn run_move(move: Move, policy: Policy, if_in_use: IfInUse) -> Bool {
 fn try_move(move: Move, policy: Policy, if_in_use: IfInUse) -> Outcome {
   claim before mover.carry_out(_, _, _) { last Stop.check returned none } except [olt.Olt]
 
-  if Stop.check() is some(cause) { return mover.skipped(mover.not_started(cause)) }
+  if Stop.check() is some(cause) { return skipped(outcomes.not_started(cause)) }
   if move.undo is some(:nothing) { return mover.look_for(move) }
 
   mover.carry_out(move, policy, if_in_use) catch olt.Problem(problem) {

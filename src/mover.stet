@@ -2,8 +2,9 @@
 import uuid
 import ./admission { IfInUse, Refusal }
 import ./journal { Attempt, Journal, Outcome }
-import ./moves { Move }
+import ./moves { Move, Side }
 import ./olt { Olt, Place, Verdict }
+import ./outcomes { skipped, stranded }
 import ./policy { Policy, keeps_ids }
 import ./slots { OnuId, Slots, Want }
 import ./stop { Stop }
@@ -289,8 +290,8 @@ pub fn carry_out(move: Move, policy: Policy = Policy {}, if_in_use: IfInUse = :w
   } except [Olt]
 
   places = stop.interruptible(() => olt.locate(move.serial))
-  [home] = places else return outcome_for(move, places)
-  if home.port != move.old_port { return outcome_for(move, places) }
+  [home] = places else return outcomes.found_elsewhere(move, places)
+  if home.port != move.old_port { return outcomes.found_elsewhere(move, places) }
   if not may_cut_off(move, home.profile) {
     return skipped("on the new port, but with the profile {home.profile}")
   }
@@ -314,8 +315,8 @@ pub fn carry_out(move: Move, policy: Policy = Policy {}, if_in_use: IfInUse = :w
     stop.interruptible(() => secure_way_back(move, home.id)) catch e {
       Slots.release(move.new_port, move.serial)
       return match e {
-        NoWayBack(lack) => skipped(no_way_back(lack.reason))
-        olt.Problem(problem) => give_up(problem, no_way_back(problem.reason()))
+        NoWayBack(lack) => skipped(outcomes.no_way_back(lack.reason))
+        olt.Problem(problem) => give_up(problem, outcomes.no_way_back(problem.reason()))
       }
     }
   }
@@ -338,7 +339,10 @@ pub fn carry_out(move: Move, policy: Policy = Policy {}, if_in_use: IfInUse = :w
     }
     :not_started(reason) => {
       is_gone = stop.interruptible(() => olt.locate(move.serial)).is_empty() catch _ { false }
-      if not is_gone and Stop.check() is some(cause) { return call_off(move, not_started(cause)) }
+      if not is_gone and Stop.check() is some(cause) {
+        return call_off(move, outcomes.not_started(cause))
+      }
+
       end_without_deactivation(move, reason, is_gone)
     }
     :unknown(reason) => stranded("deactivation wasn't confirmed: {reason}")
@@ -362,25 +366,19 @@ pub fn look_for(undo: Move) -> Outcome {
       and place.port == undo.new_port)
 
   places = stop.interruptible(() => olt.locate(undo.serial)) catch problem {
-    return give_up(problem, nothing_to_undo(problem.reason()))
+    return give_up(problem, outcomes.nothing_to_undo(problem.reason()))
   }
 
-  if places is [place] and place.port == undo.new_port { return found(undo, place) }
-  skipped(nothing_to_undo(describe(places)))
-}
-
-fn nothing_to_undo(reason: Str) -> Text {
-  "nothing to undo: the log has no such move to take back; {reason}"
+  if places is [place] and place.port == undo.new_port { return outcomes.found_done(undo, place) }
+  skipped(outcomes.nothing_to_undo(outcomes.describe(places)))
 }
 
 // Ends a move because one of its first reads failed, or was interrupted by a stop.
 pub fn give_up(problem: olt.Problem, detail: Str) -> Outcome {
-  if Stop.check() is some(cause) { return skipped(not_started(cause)) }
+  if Stop.check() is some(cause) { return skipped(outcomes.not_started(cause)) }
   if problem is :unavailable(reason) { Stop.for_outage(reason) }
   skipped(detail)
 }
-
-pub fn not_started(cause: Str) -> Text { "not started, since {cause}" }
 
 // Returns whether the log took the attempt. If it didn't, the run stops.
 fn record(attempt: Attempt) -> Bool {
@@ -444,8 +442,6 @@ fn secure_way_back(move: Move, present_id: OnuId) -> OnuId {
     fail NoWayBack { reason: "port {port.name} has no identifier in range for it" }
   })
 }
-
-fn no_way_back(reason: Str) -> Text { "no way back: {reason}; --one-way moves it anyway" }
 
 // Holds the places of a move that an earlier run left unfinished, since either may yet be filled.
 pub fn hold_places(attempt: Attempt) {
@@ -606,15 +602,15 @@ fn leave_where_found(attempt: Attempt, settled: Settled) -> Outcome {
   Slots.release(move.old_port, move.serial)
   for place in places { Slots.hold(place.port, move.serial, place.id) }
 
-  [place] = places else return outcome_for(move, places)
+  [place] = places else return outcomes.found_elsewhere(move, places)
   if place.port == move.old_port {
-    if was_deactivated or was_rolled_back { return found_back(attempt, place) }
+    if was_deactivated or was_rolled_back { return outcomes.found_back(attempt, place) }
     return skipped("an earlier run ended before deactivating it")
   }
 
   // An API that has restarted may deny the deactivation, but the identifier is then the logged one.
   is_ours = not was_rolled_back and (was_deactivated or attempt.new_id == place.id)
-  outcome = outcome_for(move, places)
+  outcome = outcomes.found_elsewhere(move, places)
   Outcome { ..outcome, by_others: outcome.ending is :completed and not is_ours }
 }
 
@@ -643,56 +639,12 @@ fn was_done(operation: Str) -> Bool {
   }
 }
 
-// Describes a terminal that had left its old port, and is there again.
-fn found_back(attempt: Attempt, place: Place) -> Outcome {
-  port = name_of(:old_port, attempt.move)
-  if place.profile != attempt.old_profile {
-    return skipped("back on the {port} port, but with the profile {place.profile}")
-  }
-
-  rolled_back("found back on the {port} port", place.id)
-}
-
-// Describes a terminal that isn't where the move starts.
-fn outcome_for(move: Move, places: [Place]) -> Outcome {
-  [place] = places else return skipped(describe(places))
-  if place.port != move.new_port { return skipped(describe(places)) }
-  if place.profile != move.profile {
-    return skipped(
-      "already on the {name_of(:new_port, move)} port, but with the profile {place.profile}"
-    )
-  }
-
-  found(move, place)
-}
-
-fn found(move: Move, place: Place) -> Outcome {
-  Outcome {
-    ending: :completed,
-    detail: "found on the {name_of(:new_port, move)} port with id {place.id}",
-  }
-}
-
-// A port is called old or new as the list has it, which for an undo is the other way round.
-fn name_of(side: Side, move: Move) -> Str {
-  if (side is :old_port) == (move.undo is none) { "old" } else { "new" }
-}
-
-fn describe(places: [Place]) -> Text {
-  if places.is_empty() { return "not registered on any port" }
-  "registered on {places.map(place => place.port).join(" and ")}"
-}
-
 fn go_forward(take attempt: Attempt, required_id: OnuId?) -> Outcome {
   match bring_up(edit attempt, :new_port, required_id) {
     :done => {
       Slots.release(attempt.move.old_port, attempt.move.serial)
       id = attempt.new_id else panic("an activation's identifier is logged before it's sent")
-      wanted = attempt.move.wanted_id() else id
-      Outcome {
-        ending: :completed,
-        detail: if id == wanted { "id {id}" } else { "id {id}, was {wanted}" },
-      }
+      outcomes.completed(attempt.move, id)
     }
     :failed(reason) | :not_started(reason) => {
       // A rerun mustn't hold the place once another move may have it. If the log fails, no more
@@ -709,13 +661,11 @@ fn go_forward(take attempt: Attempt, required_id: OnuId?) -> Outcome {
 
 fn go_back(take attempt: Attempt, cause: Str) -> Outcome {
   match bring_up(edit attempt, :old_port) {
-    :done => rolled_back("{cause}; back", attempt.way_back_id)
+    :done => outcomes.rolled_back("{cause}; back", attempt.way_back_id)
     :failed(reason) | :not_started(reason) => stranded("{cause}; rollback failed: {reason}")
     :unknown(reason) => stranded("{cause}; rollback wasn't confirmed: {reason}")
   }
 }
-
-type Side = old_port | new_port
 
 data Plan { port: Text, id: OnuId?, profile: Text }
 
@@ -743,7 +693,9 @@ fn bring_up(edit attempt: Attempt, side: Side, required_id: OnuId? = none) -> Ve
 
   serial = attempt.move.serial
   places = olt.locate(serial) catch e { return :failed(e.reason()) }
-  if not places.is_empty() { return :failed("the terminal is {describe(places)}") }
+  if not places.is_empty() {
+    return :failed("the terminal is {outcomes.describe(places)}")
+  }
 
   planned = plan_for(attempt, side)
   preferred = required_id else planned.id else attempt.move.wanted_id()
@@ -813,11 +765,4 @@ fn call_off(move: Move, reason: Str) -> Outcome {
   Slots.release(move.old_port, move.serial)
   Slots.release(move.new_port, move.serial)
   skipped(reason)
-}
-
-pub fn skipped(reason: Str) -> Outcome { Outcome { ending: :skipped, detail: reason } }
-fn stranded(reason: Str) -> Outcome { Outcome { ending: :stranded, detail: reason } }
-
-fn rolled_back(how: Str, id: OnuId) -> Outcome {
-  Outcome { ending: :rolled_back, detail: "{how} with id {id}", back_with: id }
 }

@@ -54,11 +54,11 @@ test "a move with no way back gives up its new place, and says why" {
   Olt.add("U a 1")
   Olt.add("W a 7")
   expect carry_out(Move { ..x_to_b, serial: "W" })
-    == skipped(no_way_back("port a has no identifier in range for it"))
+    == skipped(outcomes.no_way_back("port a has no identifier in range for it"))
 
   // A place that's held counts against the capacity too.
   Slots.hold("a", "in doubt", 3)
-  expect carry_out(x_to_b) == skipped(no_way_back("port a is over its capacity of 3"))
+  expect carry_out(x_to_b) == skipped(outcomes.no_way_back("port a is over its capacity of 3"))
   expect Olt.deactivate never called and Journal.start never called and offered_on("b") == 2
 }
 
@@ -73,7 +73,7 @@ test "a terminal whose identifier is out of range has another kept for it, and l
   expect Journal.start.calls[0].args.attempt.way_back_id == 1
   expect Journal.start.calls[0].args.attempt.unusable_id == 8
   expect carry_out(Move { ..x_to_b, serial: "V", new_port: "c" })
-    == skipped(no_way_back("port a has no identifier in range for it"))
+    == skipped(outcomes.no_way_back("port a has no identifier in range for it"))
 }
 
 test "the log has the identifier that a terminal had, even if it's shared or held for another" {
@@ -430,10 +430,10 @@ test "an undo leaves a terminal alone unless it's as its move left it" {
 
 test "with nothing to undo, a terminal is only looked for" {
   nothing = Move { ..y_back, undo: :nothing }
-  expect look_for(nothing) == skipped(nothing_to_undo("registered on b"))
+  expect look_for(nothing) == skipped(outcomes.nothing_to_undo("registered on b"))
   expect look_for(Move { ..nothing, serial: "X" }).detail == "found on the old port with id 2"
   Olt.locate.answer_next(:failed(:unavailable("502")))
-  expect look_for(nothing) == skipped(nothing_to_undo("502")) and Stop.reason() is not none
+  expect look_for(nothing) == skipped(outcomes.nothing_to_undo("502")) and Stop.reason() is not none
 }
 
 test "a move that's found done is someone else's if it never left, or had gone back" {

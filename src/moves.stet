@@ -24,6 +24,9 @@ pub Move is Json
 pub type Undo = restore(Restore) | nothing
 pub data Restore { id: OnuId, given_profile: Text }
 
+// One of a move's two ports.
+pub type Side = old_port | new_port
+
 pub fn Move.terminal(self) -> SerialKey { SerialKey(@serial) }
 
 // The identifier that an undo takes its terminal back to.
