@@ -18,13 +18,20 @@ import ./migration { Count, Summary }
 import ./mover
 import ./moves { Move }
 import ./olt { Olt }
+import ./placing
 import ./policy { Policy }
 import ./slots
 
 // The rules that mover.stet proves can't be bypassed.
 claim never uses Olt.activate except [mover.carry_out, mover.resume]
 claim never uses Olt.deactivate except [mover.carry_out]
-claim never uses slots.Slots except [mover.carry_out, mover.resume, mover.hold_places, mover.survey]
+
+claim never uses slots.Slots except [
+  mover.carry_out,
+  mover.resume,
+  mover.hold_places,
+  placing.survey,
+]
 
 // Nor can those in api.stet.
 claim never uses api.Api.perform except [Olt.activate, Olt.deactivate]

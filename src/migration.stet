@@ -9,6 +9,7 @@ import ./mover { Resumed }
 import ./moves { Move }
 import ./olt
 import ./outcomes { skipped }
+import ./placing
 import ./policy { Policy, keeps_ids }
 import ./slots { Ledger, Slots }
 import ./stop { Stop }
@@ -253,7 +254,7 @@ fn pick(queue: [Move]) -> List<Move> {
   // This one can't take what another should get, so its own read will do.
   if ready == queue[..1] { return ready }
 
-  occupancy = mover.survey(first) catch problem {
+  occupancy = placing.survey(first) catch problem {
     report(first, mover.give_up(problem, problem.reason()))
     return []
   }

@@ -5,10 +5,10 @@ import ./journal { Attempt, Journal, Outcome }
 import ./moves { Move, Side }
 import ./olt { Olt, Place, Verdict }
 import ./outcomes { skipped, stranded }
+import ./placing
 import ./policy { Policy, keeps_ids }
 import ./slots { OnuId, Slots, Want }
 import ./stop { Stop }
-import ./undo_order { UndoOrder }
 import ./waits { Wait }
 
 // ## Terms for the claims, each about the calls that one move has made so far
@@ -300,7 +300,7 @@ pub fn carry_out(move: Move, policy: Policy = Policy {}, if_in_use: IfInUse = :w
   required_id = policy.required_id(home.id)
   want = want_for(move, required_id)
   new_id = stop.interruptible(
-    () => secure_new_place(move, want, if_in_use)
+    () => placing.secure_new_place(move, want, if_in_use)
   ) catch Refusal(refusal) {
     match refusal {
       :no_room => fail Wait { want }
@@ -312,10 +312,10 @@ pub fn carry_out(move: Move, policy: Policy = Policy {}, if_in_use: IfInUse = :w
   way_back_id = if policy.one_way {
     home.id
   } else {
-    stop.interruptible(() => secure_way_back(move, home.id)) catch e {
+    stop.interruptible(() => placing.secure_way_back(move, home.id)) catch e {
       Slots.release(move.new_port, move.serial)
       return match e {
-        NoWayBack(lack) => skipped(outcomes.no_way_back(lack.reason))
+        placing.NoWayBack(lack) => skipped(outcomes.no_way_back(lack.reason))
         olt.Problem(problem) => give_up(problem, outcomes.no_way_back(problem.reason()))
       }
     }
@@ -395,52 +395,9 @@ fn end_without_deactivation(move: Move, reason: Str, is_gone: Bool) -> Outcome {
   call_off(move, "deactivation failed: {reason}")
 }
 
-// Describes the new port of a move that's waiting, with the places that are held there.
-pub fn survey(move: Move) -> slots.Occupancy {
-  claim never uses Slots except [Slots.occupancy]
-
-  port = stop.interruptible(() => olt.read_port(move.new_port))
-  Slots.occupancy(port, move.serial)
-}
-
 fn want_for(move: Move, required_id: OnuId?) -> Want {
   if required_id is some(id) { return :required(id) }
   if move.wanted_id() is some(id) { :preferred(id) } else { :any_id }
-}
-
-// Holds a place on the new port, and returns its identifier. It fails with a Refusal if it can't.
-fn secure_new_place(move: Move, want: Want, if_in_use: IfInUse) -> OnuId {
-  // Such a move isn't an undo and has no identifier to wait for, so the ledger alone decides.
-  wanted =
-    want.id() else return secure_place(move.new_port, move.serial, none) else fail Refusal.no_room
-  read_until_decided(move.new_port, (port, is_stale) => {
-    occupancy = Slots.occupancy(port, move.serial)
-    places = occupancy.free_places() - UndoOrder.places_owed(move, occupancy)
-    refused = admission.refusal(want, occupancy, places, if_in_use)
-    will_wait = refused is some(:no_room | :id_in_use(_))
-    if is_stale and not will_wait and occupancy.holder_of(wanted) is not none { return :read_again }
-    if refused is some(refusal) { fail refusal }
-
-    id = take_place(port, move.serial, wanted, or_none: want is :required(_))
-    :decided(id else fail Refusal.no_room)
-  })
-}
-
-data NoWayBack { reason: Text }
-
-// Holds the place that a rollback would get on the old port, and returns its identifier. That's the
-// terminal's present one, unless it's out of range or another terminal's too.
-fn secure_way_back(move: Move, present_id: OnuId) -> OnuId {
-  read_until_decided(move.old_port, (described, is_stale) => {
-    port = described.vacated_by(move.serial)
-    if take_place(port, move.serial, present_id) is some(id) { return :decided(id) }
-    if is_stale { return :read_again }
-    if Slots.is_full(port, move.serial) {
-      fail NoWayBack { reason: "port {port.name} is over its capacity of {port.capacity}" }
-    }
-
-    fail NoWayBack { reason: "port {port.name} has no identifier in range for it" }
-  })
 }
 
 // Holds the places of a move that an earlier run left unfinished, since either may yet be filled.
@@ -699,7 +656,7 @@ fn bring_up(edit attempt: Attempt, side: Side, required_id: OnuId? = none) -> Ve
 
   planned = plan_for(attempt, side)
   preferred = required_id else planned.id else attempt.move.wanted_id()
-  assigned = secure_place(
+  assigned = placing.secure_place(
     planned.port,
     serial,
     preferred,
@@ -730,34 +687,6 @@ fn bring_up(edit attempt: Attempt, side: Side, required_id: OnuId? = none) -> Ve
 
   operation = if side is :old_port { attempt.rollback() } else { attempt.activation() }
   olt.activate(operation, serial, Place { port: planned.port, id, profile: planned.profile })
-}
-
-// Holds a place on a port, and returns its identifier, or none if there's no room.
-fn secure_place(port_name: Str, serial: Str, preferred: OnuId?, or_none: Bool = false) -> OnuId? {
-  read_until_decided<OnuId?>(port_name, (port, is_stale) => {
-    id = take_place(port, serial, preferred, or_none)
-    if id is none and is_stale { :read_again } else { :decided(id) }
-  })
-}
-
-fn take_place(port: slots.Port, serial: Str, preferred: OnuId?, or_none: Bool = false) -> OnuId? {
-  Slots.assign(port, serial, preferred, UndoOrder.wanted_by_others(port.name, serial), or_none)
-}
-
-type Decision<R> = decided(R) | read_again
-
-// `decide` gets a description of the port, and whether that's stale. It is if a terminal left while
-// the reply was on its way, and it may then show a place or an identifier as taken that's free.
-inline fn read_until_decided<R: Owned, E>(
-  port_name: Str,
-  decide: fn(slots.Port, Bool) -> Decision<R> fails E,
-) -> R {
-  loop {
-    releases = Slots.release_count(port_name)
-    port = olt.read_port(port_name)
-    is_stale = Slots.release_count(port_name) != releases
-    if decide(port, is_stale) is :decided(answer) { return answer }
-  }
 }
 
 // Ends a move whose terminal never left its old port.

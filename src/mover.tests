@@ -165,7 +165,7 @@ test "a port that fills up during the deactivation sends the terminal back" {
 }
 
 // Returns the identifier that another move would get on the port now, if any.
-fn offered_on(port: Str) -> OnuId? { secure_place(port, "V", none) }
+fn offered_on(port: Str) -> OnuId? { placing.secure_place(port, "V", none) }
 
 test "a terminal that's in doubt keeps both of its places" {
   Olt.capacity = 2
@@ -200,7 +200,7 @@ SlowReads is Olt {
 test "a port that only looks full, from a slow reply, is read again" {
   Olt.capacity = 1
   (id, _) = tasks.all(
-    () => with Olt = SlowReads {} { secure_place("b", "X", none) },
+    () => with Olt = SlowReads {} { placing.secure_place("b", "X", none) },
     () => {
       _ = tasks.sleep(500ms)
       carry_out(Move { serial: "Y", old_port: "b", new_port: "c", profile: "gold" })
@@ -214,7 +214,7 @@ test "an old port that only looks overfull, from a slow reply, is read again" {
   Olt.add("U a 1")
   (id, _) = tasks.all(
     () => with Olt = SlowReads {} {
-      secure_way_back(x_to_b, 2) catch _ { 0 }
+      placing.secure_way_back(x_to_b, 2) catch _ { 0 }
     },
     () => {
       _ = tasks.sleep(500ms)
