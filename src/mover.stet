@@ -1,9 +1,10 @@
 // Takes one terminal from its old port to its new one, or back again if that fails.
 import uuid
+import ./activation
 import ./admission { IfInUse, Refusal }
 import ./journal { Attempt, Journal, Outcome }
-import ./moves { Move, Side }
-import ./olt { Olt, Place, Verdict }
+import ./moves { Move }
+import ./olt { Olt, Place }
 import ./outcomes { skipped, stranded }
 import ./placing
 import ./policy { Policy, keeps_ids }
@@ -144,7 +145,7 @@ spec fn ends_with_id(id: OnuId) -> Bool {
 
 // Going back was tried, or could have put the terminal on two ports.
 spec fn did_all_it_could() -> Bool {
-  bring_up(side: :old_port) called
+  activation.bring_up(side: :old_port) called
     or any Olt.activate(_, _, _) returned verdict {
       verdict is not :ok(:done | :failed(_) | :not_started(_))
     }
@@ -200,7 +201,7 @@ pub fn carry_out(move: Move, policy: Policy = Policy {}, if_in_use: IfInUse = :w
   // It's only activated where it came from as a rollback, once going on has failed.
   claim before Olt.activate(_, _, place) {
     place.port == move.new_port
-      or (place.port == move.old_port and bring_up(side: :new_port) returned _)
+      or (place.port == move.old_port and activation.bring_up(side: :new_port) returned _)
   }
 
   // With --keep-ids, it's only activated on the new port with the identifier that it had, and isn't
@@ -324,11 +325,11 @@ pub fn carry_out(move: Move, policy: Policy = Policy {}, if_in_use: IfInUse = :w
   key = "{uuid.v4(Random.bytes(16))}"
   unusable_id = if way_back_id == home.id { none } else { home.id }
   attempt = Attempt { move, key, way_back_id, old_profile: home.profile, new_id, unusable_id }
-  if not record(attempt) { return call_off(move, journal.write_failed) }
+  if not activation.record(attempt) { return call_off(move, journal.write_failed) }
 
   Slots.hold(move.old_port, move.serial, way_back_id)
   match olt.deactivate(attempt.deactivation(), move.serial, home) {
-    :done => go_forward(attempt, required_id)
+    :done => activation.go_forward(attempt, required_id)
     :failed(reason) => {
       // An API that has restarted may call an operation failed because it had already been done.
       is_gone = olt.locate(move.serial).is_empty() catch e {
@@ -378,13 +379,6 @@ pub fn give_up(problem: olt.Problem, detail: Str) -> Outcome {
   if Stop.check() is some(cause) { return skipped(outcomes.not_started(cause)) }
   if problem is :unavailable(reason) { Stop.for_outage(reason) }
   skipped(detail)
-}
-
-// Returns whether the log took the attempt. If it didn't, the run stops.
-fn record(attempt: Attempt) -> Bool {
-  if Journal.start(attempt) is :saved { return true }
-  Stop.now(journal.write_failed)
-  false
 }
 
 fn end_without_deactivation(move: Move, reason: Str, is_gone: Bool) -> Outcome {
@@ -542,14 +536,14 @@ fn reconnect(attempt: Attempt, onward: Move?, required_id: OnuId?) -> (Move, Out
   move = attempt.move
   round = Size.of(attempt.round + 1) else return (move, stranded("its round in the log is wrong"))
   next = Attempt { ..attempt, move: onward else move, round, new_id: none }
-  if not record(next) { return (move, stranded(journal.write_failed)) }
+  if not activation.record(next) { return (move, stranded(journal.write_failed)) }
 
   Slots.release(move.new_port, move.serial)
   if onward is none {
-    return (move, go_back(next, "an earlier run left it on no port"))
+    return (move, activation.go_back(next, "an earlier run left it on no port"))
   }
 
-  (next.move, go_forward(next, required_id))
+  (next.move, activation.go_forward(next, required_id))
 }
 
 fn leave_where_found(attempt: Attempt, settled: Settled) -> Outcome {
@@ -594,99 +588,6 @@ fn was_done(operation: Str) -> Bool {
     :failed(_) => false
     :not_started(reason) | :unknown(reason) => fail olt.Problem.unreadable(reason)
   }
-}
-
-fn go_forward(take attempt: Attempt, required_id: OnuId?) -> Outcome {
-  match bring_up(edit attempt, :new_port, required_id) {
-    :done => {
-      Slots.release(attempt.move.old_port, attempt.move.serial)
-      id = attempt.new_id else panic("an activation's identifier is logged before it's sent")
-      outcomes.completed(attempt.move, id)
-    }
-    :failed(reason) | :not_started(reason) => {
-      // A rerun mustn't hold the place once another move may have it. If the log fails, no more
-      // moves start, and the terminal goes back all the same.
-      attempt.new_id = none
-      _ = record(attempt)
-      Slots.release(attempt.move.new_port, attempt.move.serial)
-      go_back(attempt, "activation failed: {reason}")
-    }
-    // The activation may still happen, so a rollback could put the terminal on both ports.
-    :unknown(reason) => stranded("activation wasn't confirmed: {reason}")
-  }
-}
-
-fn go_back(take attempt: Attempt, cause: Str) -> Outcome {
-  match bring_up(edit attempt, :old_port) {
-    :done => outcomes.rolled_back("{cause}; back", attempt.way_back_id)
-    :failed(reason) | :not_started(reason) => stranded("{cause}; rollback failed: {reason}")
-    :unknown(reason) => stranded("{cause}; rollback wasn't confirmed: {reason}")
-  }
-}
-
-data Plan { port: Text, id: OnuId?, profile: Text }
-
-fn plan_for(attempt: Attempt, side: Side) -> Plan {
-  move = attempt.move
-  match side {
-    :old_port => Plan { port: move.old_port, id: attempt.way_back_id, profile: attempt.old_profile }
-    :new_port => Plan { port: move.new_port, id: attempt.new_id, profile: move.profile }
-  }
-}
-
-// Activates the terminal on one side of its move. The network is read again first, since others
-// may have changed it while the deactivation went on. If there's a `required_id`, no other will do.
-fn bring_up(edit attempt: Attempt, side: Side, required_id: OnuId? = none) -> Verdict {
-  // It only gives up without asking if a read fails, the terminal is on a port, there's no room, or
-  // the log fails.
-  claim Olt.activate called
-    or olt.locate failed _
-    or olt.read_port failed _
-    or (last Olt.locate returned :found(places) and not places.is_empty())
-    or last Slots.assign returned none
-    or (last Journal.start returned answer and answer is not :saved)
-
-  claim if result is :done and side is :new_port { attempt.new_id is not none }
-
-  serial = attempt.move.serial
-  places = olt.locate(serial) catch e { return :failed(e.reason()) }
-  if not places.is_empty() {
-    return :failed("the terminal is {outcomes.describe(places)}")
-  }
-
-  planned = plan_for(attempt, side)
-  preferred = required_id else planned.id else attempt.move.wanted_id()
-  assigned = placing.secure_place(
-    planned.port,
-    serial,
-    preferred,
-    or_none: required_id is not none,
-  ) catch e {
-    return :failed(e.reason())
-  }
-
-  id = assigned else {
-    // Otherwise two terminals that want a port's last place would keep each other out.
-    Slots.release(planned.port, serial)
-    if required_id is some(required) {
-      return :failed("no room on {planned.port} for id {required}")
-    }
-
-    return :failed("no room on {planned.port}")
-  }
-
-  if id != planned.id {
-    changed = match side {
-      :old_port => Attempt { ..attempt, way_back_id: id }
-      :new_port => Attempt { ..attempt, new_id: id }
-    }
-
-    if not record(changed) { return :failed(journal.write_failed) }
-    attempt = changed
-  }
-
-  operation = if side is :old_port { attempt.rollback() } else { attempt.activation() }
-  olt.activate(operation, serial, Place { port: planned.port, id, profile: planned.profile })
 }
 
 // Ends a move whose terminal never left its old port.

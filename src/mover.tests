@@ -104,8 +104,8 @@ test "a terminal that's gone after a refused deactivation is stranded" {
 
 test "one that can't be found then is stranded, unless no try of the deactivation got through" {
   (verdict, ending) = each(
-    (Verdict.failed("locked"), Ending.stranded),
-    (Verdict.not_started("status 409"), Ending.skipped),
+    (olt.Verdict.failed("locked"), Ending.stranded),
+    (olt.Verdict.not_started("status 409"), Ending.skipped),
   )
   Olt.locate.answer_next(:found(Olt.places_of("X")))
   Olt.locate.answer_next(each(:failed(:unavailable("502")), :failed(:unreadable("500")), :canceled))
