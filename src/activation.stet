@@ -1,5 +1,5 @@
 // Brings up a terminal that's cut off: on its new port, or else back on its old one. The claims of
-// mover.carry_out and mover.resume cover this, and main.stet lets nothing else reach it.
+// mover.carry_out and resumer.resume cover this, and main.stet lets nothing else reach it.
 import ./journal { Attempt, Journal, Outcome }
 import ./moves { Side }
 import ./olt { Olt, Place, Verdict }

@@ -20,16 +20,17 @@ import ./moves { Move }
 import ./olt { Olt }
 import ./placing
 import ./policy { Policy }
+import ./resumer
 import ./slots
 
 // The rules that mover.stet proves can't be bypassed.
-claim never uses Olt.activate except [mover.carry_out, mover.resume]
+claim never uses Olt.activate except [mover.carry_out, resumer.resume]
 claim never uses Olt.deactivate except [mover.carry_out]
 
 claim never uses slots.Slots except [
   mover.carry_out,
-  mover.resume,
-  mover.hold_places,
+  resumer.resume,
+  resumer.hold_places,
   placing.survey,
 ]
 

@@ -5,12 +5,13 @@ import sockets
 import tasks
 import ./admission { IfInUse }
 import ./journal { Begun, Ending, History, Journal, Outcome }
-import ./mover { Resumed }
+import ./mover
 import ./moves { Move }
 import ./olt
 import ./outcomes { skipped }
 import ./placing
 import ./policy { Policy, keeps_ids }
+import ./resumer { Resumed }
 import ./slots { Ledger, Slots }
 import ./stop { Stop }
 import ./undo_order { UndoOrder, Undos }
@@ -59,7 +60,7 @@ pub fn run(
   claim before mover.carry_out(_, _, _) { resume_all(history.unfinished.values()) returned _ }
 
   // With --undo, no unfinished move is told to go onward, and nothing but undos is begun.
-  claim before mover.resume(_, listed) {
+  claim before resumer.resume(_, listed) {
     not policy.undo or listed is none or listed?.undo is not none
   }
 
@@ -68,7 +69,7 @@ pub fn run(
   // Every new move goes by the run's policy. A resumed one keeps an identifier just if that says
   // so, and it's the one that its attempt began with.
   claim before mover.carry_out(_, given, _) { given == policy }
-  claim before mover.resume(attempt, _, required_id) {
+  claim before resumer.resume(attempt, _, required_id) {
     any begun in history.unfinished.values() {
       begun.attempt == attempt
         and required_id == if keeps_ids(policy) { begun.original_id } else { none }
@@ -168,21 +169,21 @@ fn resume_all(
   policy: Policy,
 ) -> Map<Text, Resumed> {
   // Every interrupted move's places are held before any of those moves goes on, and none after.
-  claim before mover.resume(_, _) {
-    every begun in unfinished { mover.hold_places(begun.attempt) called }
+  claim before resumer.resume(_, _) {
+    every begun in unfinished { resumer.hold_places(begun.attempt) called }
   }
 
-  claim before mover.hold_places(_) { mover.resume never called }
+  claim before resumer.hold_places(_) { resumer.resume never called }
 
-  for begun in unfinished { mover.hold_places(begun.attempt) }
+  for begun in unfinished { resumer.hold_places(begun.attempt) }
 
   Map.of_pairs(tasks.map(unfinished, max_tasks: parallel, begun => {
-    claim last mover.resume(begun.attempt) returned ended
+    claim last resumer.resume(begun.attempt) returned ended
       and report(ended.move, ended.outcome) called
       and result == (begun.attempt.move.serial, ended)
 
     listed = list.first_where(move => move.serial == begun.attempt.move.serial)
-    resumed = mover.resume(begun.attempt, listed, policy.required_id(begun.original_id))
+    resumed = resumer.resume(begun.attempt, listed, policy.required_id(begun.original_id))
     report(resumed.move, resumed.outcome)
     (resumed.move.serial, resumed)
   }))

@@ -235,7 +235,7 @@ fn expect_ways_back(network: Network) {
     vacated = slots.Port { ..port, onus: port.onus.filter(onu => onu.serial != serial) }
     with Slots = Ledger.new() {
       for _, Begun { attempt, .. } in Outside.read_log().unfinished {
-        if attempt.move.serial.upper_ascii() != serial { mover.hold_places(attempt) }
+        if attempt.move.serial.upper_ascii() != serial { resumer.hold_places(attempt) }
       }
 
       expect Slots.assign(vacated, serial, place.id, [], or_none: false) == place.id
