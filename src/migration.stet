@@ -22,11 +22,11 @@ pub type Count = Int where it >= 1
 // `endings` has the latest for each serial number.
 pub data Summary { endings: Map<Text, Ending> = Map(), stop_reason: Text? = none }
 
-type Progress { max_stranded: Count, newly_stranded: Size = 0, endings: Map<Text, Ending> = Map() }
+type Tally { max_stranded: Count, newly_stranded: Size = 0, endings: Map<Text, Ending> = Map() }
 
-shared port Run = Progress { note, count_stranding, snapshot }
+shared port Run = Tally { note, count_stranding, snapshot }
 
-fn Progress.note(edit self, serial: Str, ending: Ending) {
+fn Tally.note(edit self, serial: Str, ending: Ending) {
   claim every other: Text {
     @endings.get(other) == if other == serial { ending } else { (old @endings).get(other) }
   }
@@ -35,14 +35,14 @@ fn Progress.note(edit self, serial: Str, ending: Ending) {
 }
 
 // Without this, a fault that strands every terminal would take the whole list out of service.
-fn Progress.count_stranding(edit self) {
+fn Tally.count_stranding(edit self) {
   claim identical(@endings, old @endings)
 
   @newly_stranded += 1
   if @newly_stranded >= @max_stranded { Stop.now("too many terminals were stranded") }
 }
 
-fn Progress.snapshot(self) -> Summary {
+fn Tally.snapshot(self) -> Summary {
   claim identical(result.endings, @endings)
   claim last Stop.reason returned reason and result.stop_reason == reason
 
@@ -77,11 +77,11 @@ pub fn run(
   }
 
   // The summary is taken last, so that no outcome is missing from it.
-  claim before Progress.note(_, _, _) { Progress.snapshot never called }
-  claim last Progress.snapshot returned summary and identical(result, summary)
+  claim before Tally.note(_, _, _) { Tally.snapshot never called }
+  claim last Tally.snapshot returned summary and identical(result, summary)
 
   list = history.respell(if policy.undo { history.trail.undos(rows) } else { copy rows })
-  with Run = Progress { max_stranded },
+  with Run = Tally { max_stranded },
       Slots = Ledger.new(),
       Waits = WaitList.new(),
       UndoOrder = Undos.new() {
@@ -152,7 +152,7 @@ fn still_to_do(list: [Move], history: History, resumed: Map<Text, Resumed>) -> L
       is_settled = is_done or outcome.ending is :stranded or has_lost_id
       if not is_settled { to_do.push(move) }
     } else if history.has_completed(move) {
-      show(move, Outcome { ending: :completed, detail: "in an earlier run" })
+      end_move(move, Outcome { ending: :completed, detail: "in an earlier run" })
     } else {
       to_do.push(move)
     }
@@ -201,7 +201,7 @@ fn move_all(list: [Move], parallel: Count, policy: Policy) {
     invariant every move in waiting { list.has(move) }
 
     queues = queues_by_port(waiting)
-    is_over = not run_round(queues, parallel, policy) and not end_a_wait(list, policy)
+    is_over = not run_round(queues, parallel, policy) and not break_deadlock(list, policy)
     waiting = still_waiting(queues.flat_map(queue => queue))
     if is_over { break }
   }
@@ -233,7 +233,8 @@ fn run_round(queues: [List<Move>], parallel: Count, policy: Policy) -> Bool {
     any queue in queues { queue.has(move) }
   }
 
-  picked = tasks.map(queues, max_tasks: parallel, queue => pick(queue)).flat_map(moves => moves)
+  picked =
+    tasks.map(queues, max_tasks: parallel, queue => next_in_queue(queue)).flat_map(moves => moves)
   run_together(picked, parallel, policy)
 
   // With none picked, a move can still have ended because its port couldn't be read.
@@ -242,7 +243,7 @@ fn run_round(queues: [List<Move>], parallel: Count, policy: Policy) -> Bool {
 
 // Returns the moves in one port's queue that are to be tried in this round. That costs one read,
 // however many wait, and none if nothing has changed there.
-fn pick(queue: [Move]) -> List<Move> {
+fn next_in_queue(queue: [Move]) -> List<Move> {
   claim every move in result { queue.has(move) }
 
   // After a stop, each is called off without a call.
@@ -265,7 +266,7 @@ fn pick(queue: [Move]) -> List<Move> {
 
 // Just one move stops waiting for its identifier, since that may let all the others go on. Returns
 // false if none could.
-fn end_a_wait(list: [Move], policy: Policy) -> Bool {
+fn break_deadlock(list: [Move], policy: Policy) -> Bool {
   claim before mover.carry_out(move, _, _) { list.has(move) }
 
   while Waits.release_one(list) is some(terminal) {
@@ -318,13 +319,18 @@ fn report(move: Move, outcome: Outcome) {
   claim Journal.finish(move, outcome) returned :saved or Stop.now called
 
   if Journal.finish(move, outcome) is not :saved { Stop.now(journal.write_failed) }
-  show(move, outcome)
+  end_move(move, outcome)
 }
 
-fn show(move: Move, outcome: Outcome) {
+// Puts the outcome in the summary, lets the moves that wait for this one go on, and prints it.
+fn end_move(move: Move, outcome: Outcome) {
   Run.note(move.serial, outcome.ending)
   Waits.note_ending(move)
   UndoOrder.note_ending(move, outcome.ending)
+  print_outcome(move, outcome)
+}
+
+fn print_outcome(move: Move, outcome: Outcome) {
   detail = printf.replace_control_chars(outcome.detail)
   line = "{move.serial} {move.old_port} -> {move.new_port} {outcome.ending.label}: {detail}\n"
 
