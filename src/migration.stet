@@ -192,7 +192,7 @@ fn resume_all(
 // A move to a full port waits, since another move may make room. Those that wait go on in rounds,
 // and are skipped once there's nothing left to try.
 fn move_all(list: [Move], parallel: Count, policy: Policy) {
-  claim before mover.carry_out(move, _, _) { list.has(move) }
+  claim before mover.carry_out(move, given, _) { list.has(move) and given == policy }
 
   run_together(list, parallel, policy)
   var waiting = still_waiting(list)
@@ -233,8 +233,22 @@ fn run_round(queues: [List<Move>], parallel: Count, policy: Policy) -> Bool {
     any queue in queues { queue.has(move) }
   }
 
-  picked =
-    tasks.map(queues, max_tasks: parallel, queue => next_in_queue(queue)).flat_map(moves => moves)
+  by_port = tasks.map(queues, max_tasks: parallel, queue => next_in_queue(queue))
+  picked = by_port.flat_map(moves => moves)
+
+  // Each port's moves come from its own queue.
+  prove every at, moves in by_port {
+    every move in moves { queues[at].has(move) }
+  }
+
+  prove every move in picked {
+    any moves in by_port { moves.has(move) }
+  }
+
+  prove every move in picked {
+    any queue in queues { queue.has(move) }
+  }
+
   run_together(picked, parallel, policy)
 
   // With none picked, a move can still have ended because its port couldn't be read.
