@@ -36,6 +36,12 @@ pub fn Network.set_profile(edit self, serial: Str, profile: Str) {
   }
 }
 
+pub fn Network.set_id(edit self, serial: Str, id: OnuId) {
+  for edit each in @registrations {
+    if each.serial == serial { each.place.id = id }
+  }
+}
+
 pub fn Network.summary(self) -> Text {
   @registrations
     .map(each => "{each.serial} {each.place.port} {each.place.id} {each.place.profile}")

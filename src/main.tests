@@ -26,6 +26,15 @@ fn with_list(rows: [Str], story: fn()) {
   )
 }
 
+// Runs the command with no API, and expects it not to start. `earlier` is a file of that name.
+fn expect_refused(arguments: Str, list: Str, complaint: Str, earlier: Str = "") {
+  scenarios.run(main, autostart: false, files: [("list.csv", list), ("earlier", earlier)], () => {
+    run = run_command(arguments.trim())
+    expect run.exit_code == 2 and run.stdout == "" and run.stderr.contains(complaint)
+    expect read_file("log") is none
+  })
+}
+
 fn log_text() -> Text { read_file("log") else "" }
 
 test "moves are completed, rolled back or skipped, and each is logged" {
@@ -330,10 +339,7 @@ test "a list with a line break in a cell is refused, whichever column it's in" {
       "PON_API_URL",
     ),
   )
-  scenarios.run(main, autostart: false, files: [("list.csv", list)], () => {
-    run = run_command("{command} {option}".trim())
-    expect run.exit_code == 2 and run.stdout == "" and run.stderr.contains(complaint)
-  })
+  expect_refused("{command} {option}", list, complaint)
 }
 
 test "a mistake in the list or an option is found before the API's address is needed" {
@@ -352,10 +358,7 @@ test "a mistake in the list or an option is found before the API's address is ne
     ("", list_of(["T1,A,A,gold", "T2,A,B,\"go\nld\""]), "line 3: a cell has a line break"),
     ("--patience 0s", list_of(["T1,A,B,gold"]), "must be more than 0s"),
   )
-  scenarios.run(main, autostart: false, files: [("list.csv", list)], () => {
-    run = run_command("{command} {option}".trim())
-    expect run.exit_code == 2 and run.stdout == "" and run.stderr.contains(complaint)
-  })
+  expect_refused("{command} {option}", list, complaint)
 }
 
 test "a second run with the same log is refused" {
@@ -458,10 +461,7 @@ test "--one-way takes no value, wherever it stands" {
     ("list.csv --one-way", ["ALCL1,A,B,gold"], "--log"),
     ("list.csv --one-way --log log", ["ALCL1,A,B,gold"], "PON_API_URL"),
   )
-  scenarios.run(main, autostart: false, files: [("list.csv", list_of(rows))], () => {
-    run = run_command(arguments)
-    expect run.exit_code == 2 and run.stdout == "" and run.stderr.contains(complaint)
-  })
+  expect_refused(arguments, list_of(rows), complaint)
 }
 
 // ## Stopping
@@ -626,16 +626,7 @@ test "an undo needs a log, which is checked after the list and before the API's 
     + move
     + `,"detail":"id 1"}`
     + "\n"
-  scenarios.run(
-    main,
-    autostart: false,
-    files: [("list.csv", list_of([row])), ("earlier", earlier)],
-    () => {
-      run = run_command(arguments)
-      expect run.exit_code == 2 and run.stdout == "" and run.stderr.contains(complaint)
-      expect read_file("log") is none
-    },
-  )
+  expect_refused(arguments, list_of([row]), complaint, earlier)
 }
 
 fn use_large_ports_with(terminals: [Str]) {
@@ -777,21 +768,12 @@ test "a chain of waits for identifiers doesn't cost calls for each pass over it"
   })
 }
 
-// Another client gives these terminals new identifiers, and leaves their ports and profiles.
-fn renumber(terminals: [Str]) {
-  for terminal in terminals {
-    serial = terminal.cut(' ').0
-    Peers.network.registrations.retain(each => each.serial != serial)
-    Peers.network.add(terminal)
-    Peers.network.set_profile(serial, "gold")
-  }
-}
-
 test "of two undos that wait for each other's identifier, only one has to take another" {
   use_large_ports_with(["T1 a 5", "T2 b 6"])
   with_list(["T1,a,b,gold", "T2,b,a,gold"], () => {
     expect run_command("{command} --parallel 1").exit_code == 0
-    renumber(["T1 b 6", "T2 a 5"])
+    Peers.network.set_id("T1", 6)
+    Peers.network.set_id("T2", 5)
     expect run_command(undo).stdout
       == "T2 a -> b completed: id 1, was 6\nT1 b -> a completed: id 5\n"
   })
@@ -801,7 +783,8 @@ test "an undo waits for one that must take another identifier, but not for one w
   use_large_ports_with(["T1 c 7", "T2 b 6", "T3 a 5"])
   with_list(["T1,c,b,gold", "T2,b,a,gold", "T3,a,b,gold"], () => {
     expect run_command("{command} --parallel 1").exit_code == 0
-    renumber(["T1 b 6", "T2 a 5"])
+    Peers.network.set_id("T1", 6)
+    Peers.network.set_id("T2", 5)
     Peers.network.capacities["c"] = 0
     expect run_command(undo).stdout == """
       T2 a -> b completed: id 1, was 6
@@ -966,7 +949,7 @@ fn kill_after(operations: Int, arguments: Str) {
   wait_for(1m, () => Peers.ended.size + Peers.pending.size == count)
   process.signal(:kill)
   _ = process.wait_for_exit(1s)
-  _ = ports()
+  wait_for_operations()
 }
 
 test "with --undo, an interrupted move goes back and never onward, or is undone if it arrived" {
@@ -997,7 +980,9 @@ test "an interrupted move isn't undone if it was someone else who then made it" 
     wait(10s)
     process.signal(:kill)
     _ = process.wait_for_exit(1s)
-    renumber(["X b 4"])
+    expect Peers.network.switch_off("X", "a") == :done
+    Peers.network.add("X b 4")
+    Peers.network.set_profile("X", "gold")
     for _ in 0..2 {
       expect run_command(undo).stdout.contains("X b -> a skipped: nothing to undo: ")
     }
@@ -1051,11 +1036,11 @@ test "--keep-ids takes no value, wherever it stands" {
     ("{keep} --undo", "T1,A,B,gold", "no log to undo"),
     ("{keep}=21", "T1,A,B,gold", "take a value"),
   )
-  scenarios.run(main, autostart: false, files: [("list.csv", list_of([row]))], () => {
-    run = run_command(arguments)
-    expect run.exit_code == 2 and run.stdout == "" and run.stderr.contains(complaint)
-    expect run_command("--help").stdout.contains("--keep-ids")
-  })
+  expect_refused(arguments, list_of([row]), complaint)
+}
+
+test "--help lists --keep-ids" {
+  with_list([], () => { expect run_command("--help").stdout.contains("--keep-ids") })
 }
 
 test "terminals keep their identifiers, and the same command line backs out" {
@@ -1339,14 +1324,19 @@ test "wherever a run is killed, the next one finishes it" {
     first.signal(:kill)
     _ = first.wait_for_exit(1s)
     expect run_command(command).exit_code == 0
+    wait_for_operations()
     expect ports() == "b b b"
   })
 }
 
-// Returns the ports that X, Y and Z are on, once all that was under way has taken effect.
-fn ports() -> Text {
+// Waits until every operation that's under way has taken effect.
+fn wait_for_operations() {
   wait(1m)
   Peers.catch_up(Clock.now())
+}
+
+// Returns the ports that X, Y and Z are on.
+fn ports() -> Text {
   ["X", "Y", "Z"]
     .map(serial => Peers.network.places_of(serial).map(place => place.port).join("+"))
     .join(" ")
@@ -1354,7 +1344,7 @@ fn ports() -> Text {
 
 // A run that ends by itself has to name each terminal that it leaves out of service.
 fn expect_outages_reported(run: CommandResult) {
-  _ = ports()
+  wait_for_operations()
   for serial in ["X", "Y"] {
     if Peers.network.places_of(serial).is_empty() and run.exit_code <= 3 {
       expect run.exit_code == 3
@@ -1370,6 +1360,7 @@ test "whatever fails, an outage is reported and a rerun ends it" {
     run = simulate(() => run_command("{command} --patience 2s --timeout 2s"))
     expect_outages_reported(run)
     expect run_command(command).exit_code == 1
+    wait_for_operations()
     expect ports() == "b a b"
   })
 }
@@ -1386,6 +1377,7 @@ test "whatever the API says of a deactivation, an outage is reported and a rerun
     Peers.mishaps = []
     Peers.denies_deactivations = false
     expect run_command(command).exit_code == 0
+    wait_for_operations()
     expect ports() == "b a b"
   })
 }
@@ -1401,6 +1393,7 @@ test "an API that's often wrong can't break a rule, even across reruns" {
 
     set_peer("olt", :ok)
     expect run_command(command).exit_code == 0
+    wait_for_operations()
     expect ports() == "b b b"
   })
 }

@@ -536,20 +536,35 @@ test "whatever failed or was changed, an undo only takes back what the migration
 
 // ## Keeping identifiers
 
-// Gives the terminals identifiers that differ within a port, and often clash between ports. Each
-// operation works at once, or finds no light.
-fn clashing_list(split: Split, residents: [Resident]) -> List<(Move, Fate)> {
-  var network = Network { capacity: split, last_id: 5 }, list = List<(Move, Fate)>()
+// Adds three ports whose names begin with `part`, and returns the moves among them. The terminals'
+// identifiers differ within a port, and often clash between ports. Each operation works at once, or
+// finds no light.
+fn add_part(
+  edit network: Network,
+  part: Str,
+  split: Split,
+  residents: [Resident],
+) -> List<(Move, Fate)> {
+  for name in PortName.all { network.capacities["{part}{name.name}"] = split }
+  var list = List<(Move, Fate)>()
   for number, Resident { terminal, id, .. } in residents {
-    (serial, home, target) = ("T{number}", terminal.home.name, terminal.target())
-    port = network.port(home) else panic("the list only names a, b and c")
+    (home, target) = ("{part}{terminal.home.name}", "{part}{terminal.target()}")
+    port = network.port(home) else panic("it has just been added")
     if port.onus.size == split or port.onus.any(onu => onu.id == id + 1) { continue }
 
+    serial = "{part}T{number}"
     network.add("{serial} {home} {id + 1}")
     if terminal.fate is :unpatched { network.unpatched.push((serial, target)) }
     list.push((Move { serial, old_port: home, new_port: target, profile: "gold" }, terminal.fate))
   }
 
+  list
+}
+
+// Makes one such part the whole network.
+fn clashing_list(split: Split, residents: [Resident]) -> List<(Move, Fate)> {
+  var network = Network { last_id: 5 }
+  list = add_part(edit network, "", split, residents)
   Outside.set_network(network)
   list
 }
@@ -646,29 +661,6 @@ test "however a move was interrupted, it only succeeds with the identifier that 
 }
 
 // ## What waiting costs
-
-// Adds three ports whose names begin with `part`, and returns the moves among them.
-fn add_part(
-  edit network: Network,
-  part: Str,
-  split: Split,
-  residents: [Resident],
-) -> List<(Move, Fate)> {
-  for name in PortName.all { network.capacities["{part}{name.name}"] = split }
-  var list = List<(Move, Fate)>()
-  for number, Resident { terminal, id, .. } in residents {
-    (home, target) = ("{part}{terminal.home.name}", "{part}{terminal.target()}")
-    port = network.port(home) else panic("it has just been added")
-    if port.onus.size == split or port.onus.any(onu => onu.id == id + 1) { continue }
-
-    serial = "{part}T{number}"
-    network.add("{serial} {home} {id + 1}")
-    if terminal.fate is :unpatched { network.unpatched.push((serial, target)) }
-    list.push((Move { serial, old_port: home, new_port: target, profile: "gold" }, terminal.fate))
-  }
-
-  list
-}
 
 // Counts the reads that it takes to make the moves and undo them.
 fn cost_of(list: [(Move, Fate)], network: Network, keep_ids: Bool) -> Int {
