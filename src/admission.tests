@@ -23,7 +23,7 @@ fn admitted(ids: [OnuId], is_undo: Bool, port: Port = b, z_is_leaving: Bool = fa
   admit_together(ready, Ledger.new().occupancy(port, "T0")).map(move => move.serial).join(" ")
 }
 
-test "no more are admitted than there are places, or identifiers" {
+test "no more moves are admitted than there are places, or identifiers" {
   is_undo = each(true, false)
   expect admitted([2, 3, 4], is_undo) == "T0 T1"
   expect admitted([2, 3, 4], is_undo, Port { ..b, capacity: each(0, 1) }) == ""
@@ -36,7 +36,7 @@ test "a terminal that a port has with two identifiers takes both, and one place"
   expect admitted([3, 4, 5], is_undo: true, Port { ..twice, last_id: 3 }) == "T0"
 }
 
-test "one that waits for its identifier needs no place yet" {
+test "a move that waits for its identifier needs no place yet" {
   expect admitted([1, 2, 3, 4], each(true, false), z_is_leaving: true) == "T1 T2"
 }
 

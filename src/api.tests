@@ -82,7 +82,7 @@ test "a 2xx that doesn't say done is no confirmation" {
   expect exchange.result is some(:unknown(_))
 }
 
-test "nor is `done` under any other status" {
+test "`done` is no confirmation under any status but a 2xx" {
   exchange = deactivating([Reply { ..done, status: each(303, 500, 503) }])
   expect exchange.result is some(:unknown(_))
 }

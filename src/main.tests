@@ -723,7 +723,7 @@ test "full ports that traded terminals get them all back, however many go at onc
   })
 }
 
-test "so they do if the move that made room was undone and made again, and is now the latest" {
+test "full ports get back what they traded, though the move that made room was redone last" {
   use_large_ports_with(["U a 65", "W a 66", "X b 65", "V b 66"])
   Peers.network.capacity = 2
   with_list(["X,b,c,gold", "U,a,b,gold", "V,b,a,gold"], () => {
@@ -1201,7 +1201,7 @@ test "an interrupted move whose identifier is taken goes back, and is then tried
   })
 }
 
-test "one that goes back with another identifier is left there until the next run" {
+test "with --keep-ids, a terminal that goes back renumbered is left until the next run" {
   use_large_ports_with(["T1 a 21"])
   with_list(["T1,a,b,gold"], () => {
     kill_after(1, keep)

@@ -400,7 +400,7 @@ test "undoing a whole list leaves the network as it was, however many go at once
   }
 }
 
-test "so it does if the migration or the undo has crashed" (
+test "undoing a whole list restores the network, even if the migration or the undo crashed" (
   split: Split,
   targets: List<Bool>,
   high_ids: Bool,
@@ -415,7 +415,7 @@ test "so it does if the migration or the undo has crashed" (
   expect_restored(summary, before)
 }
 
-test "so it does if some of the moves were undone and made again" (
+test "undoing a whole list restores the network, even if some moves were undone and redone" (
   split: Split,
   targets: List<Bool>,
   redone: List<Bool>,

@@ -93,7 +93,7 @@ test "a terminal that's gone after a refused deactivation is stranded" {
   expect Olt.activate never called
 }
 
-test "one that can't be found then is stranded, unless no try of the deactivation got through" {
+test "a failed deactivation that can't be checked is stranded, unless no try got through" {
   (verdict, ending) = each(
     (Verdict.failed("locked"), Ending.stranded),
     (Verdict.not_started("status 409"), Ending.skipped),

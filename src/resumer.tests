@@ -25,19 +25,19 @@ test "a terminal on no port goes on to the port that the list now gives" {
   expect Olt.activate.calls.map(call => call.args.operation) == ["k-activate-1"]
 }
 
-test "it goes back if it's no longer listed from there" {
+test "a terminal on no port goes back if it's no longer listed from its old port" {
   Olt.settle.answer_next(:ok(:done))
   expect resume(w_attempt, each(none, Move { ..w_to_b, old_port: "c" })).outcome.ending
     == :rolled_back
   expect Olt.summary() == "W a 3 basic, {untouched}"
 }
 
-test "it goes back if its deactivation was never confirmed" {
+test "a terminal on no port goes back if its deactivation was never confirmed" {
   expect resume(w_attempt, w_to_b).outcome.ending == :rolled_back
   expect Olt.summary() == "W a 3 basic, {untouched}"
 }
 
-test "if its old identifier has been taken, it goes back with another, which is logged first" {
+test "a terminal whose old identifier is taken goes back with another, which is logged first" {
   Olt.add("U a 3")
   expect resume(w_attempt, none).outcome.ending == :rolled_back
   expect Journal.start.calls.map(call => call.args.attempt.way_back_id) == [3, 1]
@@ -45,7 +45,7 @@ test "if its old identifier has been taken, it goes back with another, which is 
     == [("k-rollback-1", 1)]
 }
 
-test "it stays stranded while the log can't be written" {
+test "a terminal on no port stays stranded while the log can't be written" {
   Journal.start.answer_next(:failed)
   expect resume(w_attempt, w_to_b)
     == Resumed { move: w_to_b, outcome: stranded(journal.write_failed) }
@@ -65,7 +65,7 @@ test "a terminal that someone has put on a port by hand is left there" {
   expect Olt.activate never called
 }
 
-test "one that was put back with another profile doesn't count as rolled back" {
+test "a terminal that was put back with another profile doesn't count as rolled back" {
   Olt.settle.answer_next(:ok(:done))
   Olt.add("W a 1")
   expect resume(Attempt { ..w_attempt, old_profile: "silver" }, w_to_b).outcome

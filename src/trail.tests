@@ -71,7 +71,7 @@ test "an undo doesn't count as completed once its move is begun again, or found 
   expect not history.trail.has_completed(back) and history.trail.undo_of(row).undo == :nothing
 }
 
-test "nor once another move was begun and skipped, though it does if that was rolled back" {
+test "an undo is in doubt once a later move was begun and skipped, but not if it was rolled back" {
   var history = History {}
   history.run(attempt)
   history.end(back, :completed)
