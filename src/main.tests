@@ -6,25 +6,14 @@ import server/scenarios {
 }
 import ./fake_api { FakeApi, Mishap, Refusal }
 import ./fake_network { Network, network_of }
+import ./scenes/helpers {
+  command, expect_outages_reported, interrupted, keep, kill_after, list_of, log_text, populate,
+  run_row, small_api, undo, untouched, use_large_ports, use_large_ports_with, wait_for_operations,
+  with_list,
+}
 
 with scenarios
-with Peers = FakeApi { network: network_of(["X a 1", "Y a 2", "Z b 1"]) }
-
-const command = "list.csv --log log"
-const untouched = "X a 1 basic, Y a 2 basic, Z b 1 basic"
-
-fn list_of(rows: [Str]) -> Text { "serial,old_port,new_port,profile\n{rows.join("\n")}\n" }
-
-fn with_list(rows: [Str], story: fn()) {
-  settings: [Str] = ["PON_API_URL={peer_address("olt")}", "PON_API_TOKEN=test-token"]
-  scenarios.run(
-    main,
-    autostart: false,
-    settings: settings,
-    files: [("list.csv", list_of(rows))],
-    story,
-  )
-}
+with Peers = small_api()
 
 // Runs the command with no API, and expects it not to start. `earlier` is a file of that name.
 fn expect_refused(arguments: Str, list: Str, complaint: Str, earlier: Str = "") {
@@ -34,8 +23,6 @@ fn expect_refused(arguments: Str, list: Str, complaint: Str, earlier: Str = "") 
     expect read_file("log") is none
   })
 }
-
-fn log_text() -> Text { read_file("log") else "" }
 
 test "moves are completed, rolled back or skipped, and each is logged" {
   Peers.network.dark_ports = ["c"]
@@ -373,21 +360,6 @@ test "a second run with the same log is refused" {
 
 // ## The way back
 
-// Starts again with ports that are empty, and have the identifiers 1 to 128 and a capacity of 64.
-fn use_large_ports() { Peers.network = Network { capacity: 64, last_id: 128 } }
-
-// Puts terminals on a port, and returns the rows that move them all to another.
-fn populate(port: Str, count: Size, new_port: Str, first_id: Size = 1) -> List<Text> {
-  var rows = List<Text>()
-  for id in first_id..first_id + count {
-    serial = "{port.upper_ascii()}{id}"
-    Peers.network.add("{serial} {port} {id}")
-    rows.push("{serial},{port},{new_port},gold")
-  }
-
-  rows
-}
-
 test "nobody is cut off from a port that's overfull or can't be read" {
   use_large_ports()
   Peers.network.capacities["a"] = 32
@@ -481,8 +453,6 @@ fn interrupt_wait_at(words: List<Text>, check: fn(CommandResult, Duration)) {
     check(CommandResult { exit_code, stdout: process.stdout() }, Clock.now() - pressed_at)
   })
 }
-
-const interrupted = "skipped: not started, since it was interrupted\n"
 
 test "Ctrl-C during a wait calls off a move that has changed nothing" {
   interrupt_wait_at(each(["GET"], ["name=b"], ["name=a"], ["PUT"]), (run, took) => {
@@ -608,8 +578,6 @@ test "a failed deactivation that can't be checked is stranded, until a rerun see
 
 // ## Undoing
 
-const undo = "list.csv --log log --undo"
-
 test "an undo needs a log, which is checked after the list and before the API's address" {
   (arguments, row, complaint) = each(
     (undo, "T1,A,B,gold", "no log to undo"),
@@ -627,11 +595,6 @@ test "an undo needs a log, which is checked after the list and before the API's 
     + `,"detail":"id 1"}`
     + "\n"
   expect_refused(arguments, list_of([row]), complaint, earlier)
-}
-
-fn use_large_ports_with(terminals: [Str]) {
-  use_large_ports()
-  for terminal in terminals { Peers.network.add(terminal) }
 }
 
 test "an undo restores each terminal, latest first, and the moves can be made and undone again" {
@@ -826,12 +789,6 @@ test "lists that share a log are undone one by one, and an undo is never itself 
   })
 }
 
-// Runs a list that has just this row.
-fn run_row(row: Str, arguments: Str) -> CommandResult {
-  write_file("list.csv", list_of([row]))
-  run_command(arguments)
-}
-
 fn expect_undone(row: Str, line: Str) {
   run = run_row(row, undo)
   expect run.stdout == "{line}\n" and run.exit_code == 0
@@ -941,17 +898,6 @@ test "an undo needs a way back, unless it's --one-way" {
   })
 }
 
-// Kills a run once this many more of its operations have been carried out, before it starts
-// another.
-fn kill_after(operations: Int, arguments: Str) {
-  count = Peers.ended.size + operations
-  process = start_command(arguments)
-  wait_for(1m, () => Peers.ended.size + Peers.pending.size == count)
-  process.signal(:kill)
-  _ = process.wait_for_exit(1s)
-  wait_for_operations()
-}
-
 test "with --undo, an interrupted move goes back and never onward, or is undone if it arrived" {
   use_large_ports_with(["T1 a 21"])
   (operations, lines) = each(
@@ -1026,8 +972,6 @@ test "without --undo, an interrupted undo leaves the terminal moved, and it can 
 }
 
 // ## Keeping identifiers
-
-const keep = "list.csv --log log --keep-ids"
 
 test "--keep-ids takes no value, wherever it stands" {
   (arguments, row, complaint) = each(
@@ -1329,28 +1273,11 @@ test "wherever a run is killed, the next one finishes it" {
   })
 }
 
-// Waits until every operation that's under way has taken effect.
-fn wait_for_operations() {
-  wait(1m)
-  Peers.catch_up(Clock.now())
-}
-
 // Returns the ports that X, Y and Z are on.
 fn ports() -> Text {
   ["X", "Y", "Z"]
     .map(serial => Peers.network.places_of(serial).map(place => place.port).join("+"))
     .join(" ")
-}
-
-// A run that ends by itself has to name each terminal that it leaves out of service.
-fn expect_outages_reported(run: CommandResult) {
-  wait_for_operations()
-  for serial in ["X", "Y"] {
-    if Peers.network.places_of(serial).is_empty() and run.exit_code <= 3 {
-      expect run.exit_code == 3
-        and run.stderr.cut_text("out of service:").1?.contains(serial) == true
-    }
-  }
 }
 
 test "whatever fails, an outage is reported and a rerun ends it" {
