@@ -1,26 +1,12 @@
 // Scenes of a plain run, and of what's refused before one starts. scenes/ has the rest, by subject.
 import sim
 import server/scenarios {
-  CommandResult, Peers, read_file, run_command, set_peer, start_command, wait, wait_for, write_file,
+  CommandResult, Peers, read_file, run_command, start_command, wait, write_file,
 }
-import ./fake_api { Mishap, Refusal }
-import ./fake_network { network_of }
-import ./scenes/helpers {
-  command, expect_outages_reported, interrupted, keep, list_of, log_text, populate, small_api, undo,
-  untouched, use_large_ports, wait_for_operations, with_list,
-}
+import ./scenes/helpers { command, keep, list_of, log_text, small_api, undo, untouched, with_list }
 
 with scenarios
 with Peers = small_api()
-
-// Runs the command with no API, and expects it not to start. `earlier` is a file of that name.
-fn expect_refused(arguments: Str, list: Str, complaint: Str, earlier: Str = "") {
-  scenarios.run(main, autostart: false, files: [("list.csv", list), ("earlier", earlier)], () => {
-    run = run_command(arguments.trim())
-    expect run.exit_code == 2 and run.stdout == "" and run.stderr.contains(complaint)
-    expect read_file("log") is none
-  })
-}
 
 test "moves are completed, rolled back or skipped, and each is logged" {
   Peers.network.dark_ports = ["c"]
@@ -73,25 +59,6 @@ test "moves that run at once don't overfill a port, and keep to the rate" {
   })
 }
 
-test "two ports with one free place between them trade their terminals" {
-  Peers.network = network_of(["U a 1", "V a 2", "W a 3", "X b 1", "Y b 2"])
-  with_list(["X,b,a,gold", "Y,b,a,gold", "U,a,b,gold", "V,a,b,gold", "W,a,b,gold"], () => {
-    expect simulate(only: [], () => run_command(command)).exit_code == 0
-    expect ["U", "V", "W", "X", "Y"].map(serial => Peers.network.places_of(serial)[0].port)
-      == ["b", "b", "b", "a", "a"]
-  })
-}
-
-test "two full ports can't trade, since neither terminal would have a place to go back to" {
-  Peers.network = network_of(["X a 1", "Y b 1"])
-  Peers.network.capacity = 1
-  with_list(["X,a,b,gold", "Y,b,a,gold"], () => {
-    expect run_command(command).stdout
-      == "X a -> b skipped: no room on b\nY b -> a skipped: no room on a\n"
-    expect Peers.ended.is_empty()
-  })
-}
-
 test "terminals that are listed in lower case can go back to a full port" {
   Peers.network.capacity = 2
   Peers.network.dark_ports = ["c"]
@@ -112,41 +79,14 @@ test "a terminal that's listed in another case is still the one in the log" {
   })
 }
 
-test "a stranded terminal goes on to its new port, though it's now listed in another case" {
-  Peers.network.dark_ports = ["a", "b"]
-  with_list(["x,a,b,gold"], () => {
-    expect run_command(command).exit_code == 3
-    Peers.network.dark_ports = ["a"]
-    write_file("list.csv", list_of(["X,a,b,gold"]))
-    expect run_command(command).exit_code == 0
-    expect Peers.network.summary() == "X b 2 gold, Y a 2 basic, Z b 1 basic"
-  })
-}
+// ## What's refused
 
-test "a terminal that neither port takes is stranded until a rerun can bring it up" {
-  Peers.network.dark_ports = ["a", "b"]
-  with_list(["X,a,b,gold"], () => {
-    run = run_command(command)
-    expect run.exit_code == 3 and run.stderr.ends_with("these may be out of service: X\n")
-    expect log_text().contains(`"outcome":"stranded"`)
-    expect run_command(command).exit_code == 3
-
-    Peers.network.dark_ports = ["a"]
-    expect run_command(command).stdout == "X a -> b completed: id 2\n"
-  })
-}
-
-test "a stranded terminal is still reported and brought back once it's no longer listed" {
-  Peers.network.dark_ports = ["a", "b"]
-  with_list(["X,a,b,gold"], () => {
-    expect run_command(command).exit_code == 3
-    write_file("list.csv", list_of([]))
-    expect run_command(command).exit_code == 3
-
-    Peers.network.dark_ports = []
-    expect run_command(command).exit_code == 1
-    expect Peers.network.summary() == untouched
-    expect run_command(command).exit_code == 0
+// Runs the command with no API, and expects it not to start. `earlier` is a file of that name.
+fn expect_refused(arguments: Str, list: Str, complaint: Str, earlier: Str = "") {
+  scenarios.run(main, autostart: false, files: [("list.csv", list), ("earlier", earlier)], () => {
+    run = run_command(arguments.trim())
+    expect run.exit_code == 2 and run.stdout == "" and run.stderr.contains(complaint)
+    expect read_file("log") is none
   })
 }
 
@@ -265,168 +205,5 @@ test "a second run with the same log is refused" {
     expect run_command(command)
       == CommandResult { exit_code: 2, stderr: "ponmove: another run is using the log\n" }
     expect first.wait_for_exit(1m) == 0
-  })
-}
-
-// ## A deactivation that's reported as failed
-
-test "a failed deactivation that can't be checked is stranded, until a rerun sees to it" {
-  use_large_ports()
-  Peers.denies_deactivations = true
-  Peers.refusals = [Refusal { words: ["registrations"], status: 502, spared: 1 }]
-  with_list(populate("a", 1, "b"), () => {
-    run = run_command("{command} --patience 1s")
-    expect run.exit_code == 3 and run.stderr.ends_with("these may be out of service: A1\n")
-    expect run.stdout.starts_with("A1 a -> b stranded: ")
-    expect run.stdout.contains("couldn't be checked")
-
-    Peers.denies_deactivations = false
-    Peers.refusals = []
-    rerun = run_command("{command} --patience 1s")
-    expect rerun.exit_code == 0 and rerun.stdout == """
-      A1 a -> b rolled back: an earlier run left it on no port; back with id 1
-      A1 a -> b completed: id 1
-
-      """
-  })
-}
-
-// ## What waiting costs
-
-test "rows to full ports aren't tried again whenever something happens elsewhere" {
-  set_time_limit(120s)
-  use_large_ports()
-  Peers.delay = 0s
-  (arguments, on_a, on_b, tally, most_calls) = each(
-    (keep, 60, 60, "0 completed, 0 rolled back, 130 skipped", 650),
-    (command, 64, 63, "126 completed, 0 rolled back, 10 skipped", 2000),
-  )
-  var rows = populate("a", on_a, "b").first_items(on_b) + populate("b", on_b, "a")
-  Peers.network.capacities["x"] = 64
-  for n in 0..10 {
-    Peers.network.capacities["f{n}-"] = 64
-    _ = populate("f{n}-", 64, "x")
-    Peers.network.add("X{n} x {n + 1}")
-    rows.push("X{n},x,f{n}-,gold")
-  }
-
-  with_list(rows, () => {
-    expect run_command(arguments).stderr == "ponmove: {tally}, 0 stranded\n"
-    expect Peers.call_times.size <= most_calls
-  })
-}
-
-test "full ports are shifted along and back in seconds, whichever port's rows come first" {
-  set_time_limit(120s)
-  use_large_ports()
-  Peers.delay = 500ms
-  for n in 0..4 { Peers.network.capacities["p{n}-"] = 32 }
-  var rows = List<Text>()
-  for n in each([0, 1, 2], [2, 1, 0]) { rows.append(populate("p{n}-", 32, "p{n + 1}-")) }
-  fast = "{each(command, keep)} --parallel 32 --rate 60000"
-  with_list(rows, () => {
-    before = Peers.network.summary()
-    for arguments in [fast, "{fast} --undo"] {
-      began = Clock.now()
-      expect run_command(arguments).stderr
-        == "ponmove: 96 completed, 0 rolled back, 0 skipped, 0 stranded\n"
-      expect Clock.now() - began < 20s
-    }
-
-    expect Peers.network.summary() == before
-  })
-}
-
-test "if a port that moves wait for can't be read, only the first of them is skipped for it" {
-  Peers.network.capacities["b"] = 1
-  Peers.refusals = [Refusal { words: ["name=b"], status: 404, spared: 3, times: 1 }]
-  with_list(["X,a,b,gold", "Y,a,b,gold", "Z,b,c,gold"], () => {
-    expect run_command("{command} --parallel 1").stdout == """
-      Z b -> c completed: id 1
-      X a -> b skipped: can't read port b: the API answered with status 404
-      Y a -> b completed: id 1
-
-      """
-  })
-}
-
-test "Ctrl-C calls off the moves that wait for room, though their port hasn't changed" {
-  Peers.network = network_of(["X a 1", "Y a 2", "Z b 1", "W c 1"])
-  Peers.network.capacities = Map.of_pairs([("b", 1), ("d", 1), ("f", 0)])
-  Peers.delay = 10s
-  with_list(["X,a,f,gold", "Y,a,f,gold", "W,c,b,gold", "Z,b,d,gold"], () => {
-    process = start_command(command)
-    wait_for(2m, () => Peers.at_risk.has("W"))
-    process.signal(:int)
-    expect process.wait_for_exit(1m) == 1
-    expect process.stdout()
-      .ends_with("W c -> b completed: id 1\nX a -> f {interrupted}Y a -> f {interrupted}")
-  })
-}
-
-// ## Faults. The fake network checks the first three rules of NOTES.md at every activation.
-
-test "wherever a run is killed, the next one finishes it" {
-  Peers.delay = 1s
-  with_list(["X,a,b,gold", "Y,a,b,gold"], () => {
-    first = start_command(command)
-    wait(400ms * each(0..16))
-    first.signal(:kill)
-    _ = first.wait_for_exit(1s)
-    expect run_command(command).exit_code == 0
-    wait_for_operations()
-    expect ports() == "b b b"
-  })
-}
-
-// Returns the ports that X, Y and Z are on.
-fn ports() -> Text {
-  ["X", "Y", "Z"]
-    .map(serial => Peers.network.places_of(serial).map(place => place.port).join("+"))
-    .join(" ")
-}
-
-test "whatever fails, an outage is reported and a rerun ends it" {
-  set_time_limit(120s)
-  Peers.network.dark_ports = ["c"]
-  with_list(["X,a,b,gold", "Y,a,c,gold"], () => {
-    run = simulate(() => run_command("{command} --patience 2s --timeout 2s"))
-    expect_outages_reported(run)
-    expect run_command(command).exit_code == 1
-    wait_for_operations()
-    expect ports() == "b a b"
-  })
-}
-
-test "whatever the API says of a deactivation, an outage is reported and a rerun ends it" (
-  mishaps: List<Mishap>,
-  is_denied: Bool,
-) {
-  Peers.delay = 0s
-  Peers.mishaps = mishaps
-  Peers.denies_deactivations = is_denied
-  with_list(["X,a,b,gold"], () => {
-    expect_outages_reported(run_command("{command} --patience 200ms"))
-    Peers.mishaps = []
-    Peers.denies_deactivations = false
-    expect run_command(command).exit_code == 0
-    wait_for_operations()
-    expect ports() == "b a b"
-  })
-}
-
-test "an API that's often wrong can't break a rule, even across reruns" {
-  set_time_limit(120s)
-  with_list(["X,a,b,gold", "Y,a,b,gold"], () => {
-    set_peer("olt", :flaky(40))
-    simulate(
-      only: [],
-      () => for _ in 0..3 { _ = run_command("{command} --patience 1s --timeout 1s") },
-    )
-
-    set_peer("olt", :ok)
-    expect run_command(command).exit_code == 0
-    wait_for_operations()
-    expect ports() == "b b b"
   })
 }
