@@ -23,7 +23,7 @@ import ./policy { Policy }
 import ./resumer
 import ./slots
 
-// The rules that mover.stet proves can't be bypassed.
+// The rules that mover.stet and resumer.stet prove can't be bypassed.
 claim never uses Olt.activate except [mover.carry_out, resumer.resume]
 claim never uses Olt.deactivate except [mover.carry_out]
 

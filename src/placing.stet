@@ -17,6 +17,8 @@ pub fn secure_new_place(move: Move, want: Want, if_in_use: IfInUse) -> OnuId {
     occupancy = Slots.occupancy(port, move.serial)
     places = occupancy.free_places() - UndoOrder.places_owed(move, occupancy)
     refused = admission.refusal(want, occupancy, places, if_in_use)
+
+    // The identifier's holder may have just left. A move that waits gets another try anyway.
     will_wait = refused is some(:no_room | :id_in_use(_))
     if is_stale and not will_wait and occupancy.holder_of(wanted) is not none { return :read_again }
     if refused is some(refusal) { fail refusal }
